@@ -1,0 +1,138 @@
+// Parses a file of formulas:
+//
+//     word N [accumulator N]
+//     input NAME in [LOW, HIGH] [bits N]
+//     let NAME = EXPRESSION [bits N]
+//     output NAME = EXPRESSION within ERROR [bits N]
+import scan { Scanner }
+import ./expression { Graph, name_bytes, token_start }
+import ./formula { NodeId }
+import ./range { Range }
+import ./real
+import ./source { Bits, Machine, Origin, Output, Source }
+
+const keywords: List<Text> = [
+  "word", "accumulator", "input", "in", "let", "output", "within", "bits",
+]
+
+pub fn parse(text: Str) -> Source fails scan.ParseError {
+  var input = scan.new(text, scan.Comments { line: "#" })
+  parse_source(edit input) catch TooDeep {} {
+    fail input.error("this is nested more than {expression.max_nesting} deep")
+  }
+}
+
+fn parse_source(edit input: Scanner) -> Source {
+  machine = parse_machine(edit input)
+  var graph = Graph {}, outputs = List<Output>()
+  while input.skip_to_token() is not none {
+    offset = input.offset()
+    match input.eat_while(name_bytes) {
+      "input" => parse_input(edit input, edit graph, machine)
+      "let" => parse_let(edit input, edit graph, machine)
+      "output" => outputs.push(parse_output(edit input, edit graph, machine))
+      else => fail input.error_at(offset, "expected input, let or output")
+    }
+  }
+
+  if outputs.is_empty() { fail input.error("expected an output") }
+  Source { machine, formula: graph.formula, origins: graph.origins, outputs }
+}
+
+fn parse_machine(edit input: Scanner) -> Machine {
+  expect_keyword(edit input, "word", "the controller's word size first, as in: word 16")
+  word = parse_bits(edit input, "a word", 2, 64)
+  if not input.eat_keyword("accumulator", name_bytes) {
+    return Machine { word, accumulator: min(2 * word, 64) }
+  }
+
+  Machine { word, accumulator: parse_bits(edit input, "the accumulator", word, 64) }
+}
+
+fn parse_input(edit input: Scanner, edit graph: Graph, machine: Machine) {
+  (name, offset) = parse_new_name(edit input, graph)
+  expect_keyword(edit input, "in", "{name}'s range, as in: in [0, 25]")
+  input.expect_token("[")
+  low = parse_constant(edit input, edit graph).low
+  input.expect_token(",")
+  high = parse_constant(edit input, edit graph).high
+  input.expect_token("]")
+  if not real.is_at_most(low, high) {
+    fail input.error_at(offset, "{name}'s range has to give its low end first")
+  }
+
+  bits = parse_own_bits(edit input, machine) else machine.word
+  origin = Origin { text: name, offset, is_constant: false, bits }
+  node = graph.add(input, :input(Range { low, high }), origin)
+  graph.names[name] = node
+}
+
+fn parse_let(edit input: Scanner, edit graph: Graph, machine: Machine) {
+  (name, offset) = parse_new_name(edit input, graph)
+  input.expect_token("=")
+  value = graph.parse_sum(edit input).node
+  own_bits = parse_own_bits(edit input, machine)
+
+  // A constant isn't stored unless it asks to be, so each use can round it afresh.
+  is_constant = own_bits is none and graph.origins[value].is_constant
+  bits: Bits? = if is_constant { none } else { own_bits else machine.word }
+  _ = define(input, edit graph, value, Origin { text: name, offset, is_constant, bits })
+}
+
+fn parse_output(edit input: Scanner, edit graph: Graph, machine: Machine) -> Output {
+  (name, offset) = parse_new_name(edit input, graph)
+  input.expect_token("=")
+  value = graph.parse_sum(edit input).node
+  expect_keyword(edit input, "within", "the error that {name} may have, as in: within 0.01")
+  tolerance_offset = token_start(edit input)
+  tolerance = parse_constant(edit input, edit graph).low
+  if tolerance.negative {
+    fail input.error_at(tolerance_offset, "an error can't be negative")
+  }
+
+  bits = parse_own_bits(edit input, machine) else machine.word
+  node = define(input, edit graph, value, Origin { text: name, offset, is_constant: false, bits })
+  Output { node, tolerance }
+}
+
+fn define(input: Scanner, edit graph: Graph, value: NodeId, origin: Origin) -> NodeId {
+  node = graph.add(input, :unary(:keep, value), origin)
+  graph.names[origin.text] = node
+  node
+}
+
+fn parse_new_name(edit input: Scanner, graph: Graph) -> (Text, Size) {
+  offset = token_start(edit input)
+  name = input.eat_while(name_bytes)
+  has_other_letter = input.peek_byte() is some(byte) and byte >= 0x80
+  if name.is_empty() or name[0].is_digit() or has_other_letter {
+    fail input.error_at(offset, "expected a name, made of the letters a to z, digits and _")
+  }
+
+  if keywords.has(name) { fail input.error_at(offset, "{name} is a keyword") }
+  if graph.names.has(name) { fail input.error_at(offset, "{name} is already declared") }
+  (name, offset)
+}
+
+// The result is a range, since a constant such as 1/3 isn't a whole number of grains.
+fn parse_constant(edit input: Scanner, edit graph: Graph) -> Range {
+  offset = token_start(edit input)
+  node = graph.parse_sum(edit input).node
+  if not graph.origins[node].is_constant { fail input.error_at(offset, "expected a constant") }
+  graph.formula.nodes[node].range
+}
+
+fn parse_own_bits(edit input: Scanner, machine: Machine) -> Bits? {
+  if not input.eat_keyword("bits", name_bytes) { return none }
+  parse_bits(edit input, "a value", 2, machine.accumulator)
+}
+
+fn parse_bits(edit input: Scanner, what: Str, least: Bits, most: Bits) -> Bits {
+  offset = token_start(edit input)
+  if input.eat_while(name_bytes).to_int() is some(bits) and least <= bits <= most { return bits }
+  fail input.error_at(offset, "{what} has to have {least} to {most} bits")
+}
+
+fn expect_keyword(edit input: Scanner, keyword: Str, wanted: Str) {
+  if not input.eat_keyword(keyword, name_bytes) { fail input.error("expected {wanted}") }
+}

@@ -1,0 +1,53 @@
+fn refusal(text: Str) -> Text {
+  _ = parse(text) catch e { return "{e.line}:{e.column}: {e.message}" }
+  "accepted"
+}
+
+test "a file declares a machine, inputs, named values and outputs" {
+  parsed = parse("""
+    word 16  # Målt på møllen.
+    let limit = 1/4
+    input angle in [-limit, limit] bits 12
+    let twice = angle
+      + angle
+    output y = twice + 1 within 1e-3 bits 32
+    """)
+  expect parsed.machine == Machine { word: 16, accumulator: 32 }
+
+  stored = parsed.origins.filter_map(origin => origin.bits.map(bits => "{origin.text} {bits}"))
+  expect stored == ["angle 12", "twice 16", "y 32"]
+
+  [output] = parsed.outputs else panic("there's one output")
+  expect parsed.formula.nodes[output.node].range.text() == "[0.5, 1.5]"
+  expect real.text(output.tolerance) == "0.001"
+}
+
+test "the accumulator is two words, up to 64 bits, unless it's given" {
+  expect parse("word 48 output y = 1 within 0").machine.accumulator == 64
+  expect parse("word 24 accumulator 56 output y = 1 within 0").machine.accumulator == 56
+}
+
+test "a wrong declaration is reported where it is" {
+  expect refusal("") == "1:1: expected the controller's word size first, as in: word 16"
+  expect refusal(each("word 1", "word 65", "word x")) == "1:6: a word has to have 2 to 64 bits"
+  expect refusal("word 16 accumulator 8") == "1:21: the accumulator has to have 16 to 64 bits"
+  expect refusal("word 8\nlet x = 1") == "2:10: expected an output"
+  expect refusal("word 8\nx = 1") == "2:1: expected input, let or output"
+  expect refusal("word 8\nlet x = 1 bits 17") == "2:16: a value has to have 2 to 16 bits"
+  expect refusal("word 8\nlet x = 1 let x = 2") == "2:15: x is already declared"
+  expect refusal("word 8\nlet x = x") == "2:9: x isn't declared above this"
+  expect refusal("word 8\nlet within = 1") == "2:5: within is a keyword"
+  expect refusal("word 8\nlet mølle = 1")
+    == "2:5: expected a name, made of the letters a to z, digits and _"
+  expect refusal("word 8\ninput x") == "2:8: expected x's range, as in: in [0, 25]"
+  expect refusal("word 8\ninput x in [2, 1]") == "2:7: x's range has to give its low end first"
+  expect refusal("word 8\ninput x in [0, 1] input y in [0, x]") == "2:34: expected a constant"
+  expect refusal("word 8\noutput y = 1")
+    == "2:13: expected the error that y may have, as in: within 0.01"
+  expect refusal("word 8\noutput y = 1 within -1") == "2:21: an error can't be negative"
+}
+
+test "deep nesting is refused, and doesn't crash" {
+  expect refusal("word 8 let x = {each("(", "-", "abs(").repeat(100_000)}")
+    .ends_with("this is nested more than 200 deep")
+}
