@@ -1,0 +1,111 @@
+// The integer program. It grows by one instruction at a time, and turns down any that could
+// overflow or divide by zero, so the code that chooses the scales doesn't have to be trusted.
+import big { Integer }
+import ./fixed { Scale }
+import ./formula { Binary, Formula, NodeId, Unary }
+import ./range { Range }
+import ./source { Bits }
+
+// A value's position in its Program.
+pub type ValueId = Size
+
+pub type Shift = Int where 1 <= it <= 63
+
+pub type Instruction =
+  | input(Scale)
+  | constant(Integer, Scale)
+  | shift_left(ValueId, Shift)
+  | shift_right(ValueId, Shift)
+  | unary(Unary, ValueId)
+  | binary(Binary, ValueId, ValueId)
+
+// An integer that the controller computes. It approximates the real value of `node`.
+pub data Value { node: NodeId, instruction: Instruction, scale: Scale, bits: Bits, range: Range }
+
+pub type Program { pub readonly formula: Formula, pub readonly values: List<Value> }
+
+// Real values stay under 1e100, so only rounding errors that feed on each other need a scale this
+// coarse. Without a limit, they could use up the memory.
+pub const min_scale = -500
+
+pub type Rejection =
+  | overflow
+  | divisor_rounds_to_zero
+  | out_of_scale
+  | mismatch  // The instruction doesn't compute its node, or its operands' scales differ.
+
+pub fn Program.new(take formula: Formula) -> Program { Program { formula, values: [] } }
+
+pub fn Program.add(edit self, node: NodeId, take instruction: Instruction, bits: Bits) -> ValueId {
+  if not @computes(node, instruction) { fail Rejection.mismatch }
+  scale = Scale.of(@scale_of(instruction)) else fail Rejection.out_of_scale
+  if scale < min_scale { fail Rejection.out_of_scale }
+
+  range = @range_of(node, instruction)
+  if not fixed.fits(range, bits) or not @shift_fits(instruction, bits) { fail Rejection.overflow }
+
+  @values.push(Value { node, instruction, scale, bits, range })
+  @values.size - 1
+}
+
+// Any node may be replaced by a constant, since the bound then counts the whole difference.
+fn Program.computes(self, node: NodeId, instruction: Instruction) -> Bool {
+  operation = @formula.nodes[node].operation
+  match instruction {
+    :input(_) => operation is :input(_)
+    :constant(_, _) => true
+    :shift_left(operand, _) | :shift_right(operand, _) => @values[operand].node == node
+    :unary(operator, operand) => operation == :unary(operator, @values[operand].node)
+    :binary(operator, left, right) => operation
+        == :binary(operator, @values[left].node, @values[right].node)
+      and (operator is :multiply | :divide or @values[left].scale == @values[right].scale)
+  }
+}
+
+fn Program.scale_of(self, instruction: Instruction) -> Int {
+  match instruction {
+    :input(scale) | :constant(_, scale) => scale
+    :shift_left(operand, count) => @values[operand].scale + count
+    :shift_right(operand, count) => @values[operand].scale - count
+    :binary(:multiply, left, right) => @values[left].scale + @values[right].scale
+    :binary(:divide, left, right) => @values[left].scale - @values[right].scale
+    :unary(_, operand) | :binary(_, operand, _) => @values[operand].scale
+  }
+}
+
+// A shift by a whole word is undefined. A left shift is a product, whose factor has to fit too.
+fn Program.shift_fits(self, instruction: Instruction, bits: Bits) -> Bool {
+  match instruction {
+    :shift_left(_, count) => count < bits - 1
+    :shift_right(operand, count) => count < @values[operand].bits
+    else => true
+  }
+}
+
+// The integers that the instruction may give.
+pub fn Program.range_of(self, node: NodeId, instruction: Instruction) -> Range {
+  match instruction {
+    :input(scale) => fixed.nearest_integers(@formula.nodes[node].range, scale)
+    :constant(number, _) => Range.point(number)
+    :shift_left(operand, count) => fixed.shifted_left(@values[operand].range, count)
+    :shift_right(operand, count) => fixed.shifted_right(@values[operand].range, count)
+    :unary(operator, operand) => formula.unary_range(operator, @values[operand].range)
+    :binary(:multiply, left, right) if left == right => @values[left].range.square()
+    :binary(operator, left, right) =>
+      binary_range(operator, @values[left].range, @values[right].range)
+  }
+}
+
+pub fn binary_range(operator: Binary, left: Range, right: Range) -> Range {
+  match operator {
+    :add => left.add(right)
+    :subtract => left.subtract(right)
+    :multiply => left.multiply(right)
+    :divide => {
+      if right.includes_zero() { fail Rejection.divisor_rounds_to_zero }
+      left.divide(right, :down, :down)
+    }
+    :min => left.min(right)
+    :max => left.max(right)
+  }
+}

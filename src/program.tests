@@ -1,0 +1,62 @@
+import ./real
+
+const x_node = 0
+const y_node = 1
+const result_node = 2
+
+// An empty program for one operation on x, from 0.1 to 3, and y, from 1 to 2.
+fn program_for(take operation: formula.Operation) -> Program {
+  var graph = Formula()
+  _ = graph.add(:input(Range { low: real.parse("0.1"), high: real.parse("3") }))
+  _ = graph.add(:input(Range { low: real.parse("1"), high: real.parse("2") }))
+  _ = graph.add(operation)
+  Program(graph)
+}
+
+fn Program.last_range(self) -> Text {
+  value = @values[@values.size - 1]
+  "{value.range.low}..{value.range.high} at {value.scale}"
+}
+
+test "an instruction that may overflow is turned down" {
+  var program = program_for(:binary(:multiply, x_node, y_node))
+  expect program.add(x_node, :input(6), 8) fails :overflow
+  x = program.add(x_node, :input(5), 8)
+  y = program.add(y_node, :input(5), 8)
+
+  expect program.add(result_node, :binary(:multiply, x, y), 13) fails :overflow
+  wide = program.add(result_node, :binary(:multiply, x, y), 14)
+  expect program.last_range() == "96..6144 at 10"
+
+  expect program.add(result_node, :shift_left(wide, 1), 14) fails :overflow
+  expect program.add(result_node, :shift_right(wide, 5), 8) fails :overflow
+  expect program.add(result_node, :shift_right(wide, 14), 8) fails :overflow
+  _ = program.add(result_node, :shift_right(wide, 6), 8)
+  expect program.last_range() == "2..96 at 4"
+}
+
+test "a divisor that may round to zero is turned down" {
+  var program = program_for(:binary(:divide, y_node, x_node))
+  y = program.add(y_node, :input(10), 16)
+  coarse = program.add(x_node, :input(2), 8)
+  expect program.add(result_node, :binary(:divide, y, coarse), 16) fails :divisor_rounds_to_zero
+
+  fine = program.add(x_node, :input(3), 8)
+  _ = program.add(result_node, :binary(:divide, y, fine), 16)
+  expect program.last_range() == "42..2048 at 7"
+}
+
+test "an instruction that doesn't compute its node is turned down" {
+  var program = program_for(:binary(:subtract, x_node, y_node))
+  x = program.add(x_node, :input(4), 8)
+  y = program.add(y_node, :input(4), 8)
+  finer_y = program.add(y_node, :shift_left(y, 1), 8)
+
+  expect program.add(result_node, :binary(:add, x, y), 8) fails :mismatch
+  expect program.add(result_node, :binary(:subtract, y, x), 8) fails :mismatch
+  expect program.add(result_node, :binary(:subtract, x, finer_y), 8) fails :mismatch
+  expect program.add(result_node, :shift_left(x, 1), 8) fails :mismatch
+  expect program.add(result_node, :input(4), 8) fails :mismatch
+  _ = program.add(result_node, :binary(:subtract, x, y), 8)
+  expect program.last_range() == "-30..32 at 4"
+}
