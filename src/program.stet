@@ -4,6 +4,7 @@ import big { Integer }
 import ./fixed { Scale }
 import ./formula { Binary, Formula, NodeId, Unary }
 import ./range { Range }
+import ./real
 import ./source { Bits }
 
 // A value's position in its Program.
@@ -19,8 +20,23 @@ pub type Instruction =
   | unary(Unary, ValueId)
   | binary(Binary, ValueId, ValueId)
 
+// How far a value may be from the real one, in grains, and where that comes from. An instruction
+// with one operand has only a left one.
+pub data Bound { own: Integer = zero, from_left: Integer = zero, from_right: Integer = zero }
+
+const zero: Integer = Integer.from_int(0)
+
+pub fn Bound.total(self) -> Integer { @own.add(@from_left).add(@from_right) }
+
 // An integer that the controller computes. It approximates the real value of `node`.
-pub data Value { node: NodeId, instruction: Instruction, scale: Scale, bits: Bits, range: Range }
+pub data Value {
+  node: NodeId,
+  instruction: Instruction,
+  scale: Scale,
+  bits: Bits,
+  range: Range,
+  bound: Bound,
+}
 
 pub type Program { pub readonly formula: Formula, pub readonly values: List<Value> }
 
@@ -44,7 +60,8 @@ pub fn Program.add(edit self, node: NodeId, take instruction: Instruction, bits:
   range = @range_of(node, instruction)
   if not fixed.fits(range, bits) or not @shift_fits(instruction, bits) { fail Rejection.overflow }
 
-  @values.push(Value { node, instruction, scale, bits, range })
+  bound = @bound_of(node, instruction, scale)
+  @values.push(Value { node, instruction, scale, bits, range, bound })
   @values.size - 1
 }
 
@@ -108,4 +125,60 @@ pub fn binary_range(operator: Binary, left: Range, right: Range) -> Range {
     :min => left.min(right)
     :max => left.max(right)
   }
+}
+
+fn Program.bound_of(self, node: NodeId, instruction: Instruction, scale: Scale) -> Bound {
+  reals = @formula.nodes[node].range
+  match instruction {
+    :input(_) => Bound { own: fixed.half_step(scale) }
+    :constant(number, _) => Bound {
+      own: reals.subtract(Range.point(number.mul(fixed.step(scale)))).magnitude(),
+    }
+    :shift_left(operand, _) | :unary(_, operand) => Bound {
+      from_left: @values[operand].bound.total(),
+    }
+    :shift_right(operand, _) => Bound {
+      own: fixed.half_step(scale),
+      from_left: @values[operand].bound.total(),
+    }
+    :binary(operator, left, right) => {
+      (a, b) = (@values[left], @values[right])
+      match operator {
+        :add | :subtract => Bound { from_left: a.bound.total(), from_right: b.bound.total() }
+        :multiply => product_bound(a, b, @formula.nodes[b.node].range)
+        :divide => quotient_bound(a, b, reals, scale)
+        :min | :max => choice_bound(a, b)
+      }
+    }
+  }
+}
+
+// If A and B stand in for a and b, then AB - ab = (A - a)b + A(B - b).
+fn product_bound(a: Value, b: Value, real_b: Range) -> Bound {
+  largest_a = a.range.magnitude().mul(fixed.step(a.scale))
+  Bound {
+    from_left: amplified(a.bound, real_b.magnitude(), real.one),
+    from_right: amplified(b.bound, largest_a, real.one),
+  }
+}
+
+// Likewise A/B - a/b = (A - a)/B - (a/b)(B - b)/B. Truncating then loses less than a step.
+fn quotient_bound(a: Value, b: Value, real_quotient: Range, scale: Scale) -> Bound {
+  least_b = b.range.least_magnitude().mul(fixed.step(b.scale))
+  is_exact = real.is_at_most(b.range.magnitude(), Integer.from_int(1))
+  Bound {
+    own: if is_exact { zero } else { fixed.step(scale) },
+    from_left: amplified(a.bound, real.one, least_b),
+    from_right: amplified(b.bound, real_quotient.magnitude(), least_b),
+  }
+}
+
+// A min or a max is no further off than its worse operand, even if rounding changes the choice.
+fn choice_bound(a: Value, b: Value) -> Bound {
+  (left, right) = (a.bound.total(), b.bound.total())
+  if real.is_at_most(right, left) { Bound { from_left: left } } else { Bound { from_right: right } }
+}
+
+fn amplified(bound: Bound, numerator: Integer, denominator: Integer) -> Integer {
+  real.divide(bound.total().mul(numerator), denominator, :ceiling)
 }

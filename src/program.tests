@@ -60,3 +60,43 @@ test "an instruction that doesn't compute its node is turned down" {
   _ = program.add(result_node, :binary(:subtract, x, y), 8)
   expect program.last_range() == "-30..32 at 4"
 }
+
+fn Program.bound_text(self, value: ValueId) -> Text {
+  bound = @values[value].bound
+  [bound.own, bound.from_left, bound.from_right].map(part => real.text(part)).join(" + ")
+}
+
+// At scale 3, x is from 1 to 24 and is off by 1/16 at most. At scale 4, y is from 16 to 32.
+test "each operation's bound is what working it out by hand gives" {
+  (operator, expected) = each(
+    (Binary.multiply, "0 + 0.125 + 0.09375"),  // 2/16 + 3/32
+    (Binary.divide, "2 + 0.0625 + 0.09375"),   // a step + (1/16)/1 + 3 (1/32)/1
+  )
+  var program = program_for(:binary(operator, x_node, y_node))
+  x = program.add(x_node, :input(3), 8)
+  y = program.add(y_node, :input(4), 8)
+  value = program.add(result_node, :binary(operator, x, y), 16)
+  expect program.bound_text(value) == expected
+}
+
+test "a sum has both operands' errors, and a choice has the larger" {
+  (operator, expected) =
+    each((Binary.subtract, "0 + 0.0625 + 0.09375"), (Binary.max, "0 + 0 + 0.09375"))
+  var program = program_for(:binary(operator, x_node, y_node))
+  x = program.add(x_node, :input(3), 8)
+  fine_y = program.add(y_node, :input(4), 8)
+  y = program.add(y_node, :shift_right(fine_y, 1), 8)
+  expect program.bound_text(y) == "0.0625 + 0.03125 + 0"
+
+  value = program.add(result_node, :binary(operator, x, y), 8)
+  expect program.bound_text(value) == expected
+}
+
+test "a constant's error is its distance from all that it stands for" {
+  var program = program_for(:number(real.parse("0.3")))
+  quarter = program.add(result_node, :constant(Integer.from_int(1), 2), 8)
+  expect program.bound_text(quarter) == "0.05 + 0 + 0"
+
+  wiped_out = program.add(x_node, :constant(zero, 2), 8)
+  expect program.bound_text(wiped_out) == "3 + 0 + 0"
+}
