@@ -1,0 +1,226 @@
+// Chooses where each value's binary point sits, and inserts the shifts. Each value gets the finest
+// scale that its word allows, and nothing is rounded until a word or the accumulator demands it.
+import big { Integer }
+import ./fixed { Scale, max_scale }
+import ./formula { Binary, NodeId, Unary }
+import ./program { Instruction, Program, Rejection, ValueId }
+import ./range { Range }
+import ./real
+import ./source { Bits, Machine, Source }
+
+// `values` has the result of each node that isn't constant.
+pub data Scaled { program: Program, values: Map<NodeId, ValueId> }
+
+pub type Refusal =
+  | divisor_rounds_to_zero(division: NodeId, divisor: NodeId, scale: Scale)
+  | error_runs_away(NodeId)
+
+type Chooser {
+  machine: Machine,
+  program: Program,
+  values: Map<NodeId, ValueId> = Map(),
+  rescaled: Map<(NodeId, Scale), ValueId> = Map(),
+}
+
+pub fn choose(declared: Source) -> Scaled {
+  var chooser = Chooser { machine: declared.machine, program: Program(declared.formula) }
+  for node, origin in declared.origins {
+    if origin.is_constant { continue }
+    bits = origin.bits else declared.machine.word
+    value = match declared.formula.nodes[node].operation {
+      :input(_) => chooser.input(node, bits)
+      :number(_) => panic("a number is constant")
+      :unary(:keep, operand) => chooser.store(node, operand, bits)
+      :unary(operator, operand) => chooser.unary(node, operator, operand)
+      :binary(:multiply, left, right) => chooser.product(node, left, right)
+      :binary(:divide, left, right) => chooser.quotient(node, left, right)
+      :binary(operator, left, right) => chooser.aligned(node, operator, left, right)
+    }
+
+    chooser.values[node] = value
+  }
+
+  Scaled { program: chooser.program, values: chooser.values }
+}
+
+fn Chooser.input(edit self, node: NodeId, bits: Bits) -> ValueId {
+  reals = @program.formula.nodes[node].range
+  scale = finest_scale(reals.magnitude(), bits, scale => fixed.nearest_integers(reals, scale))
+  @emit(node, :input(scale), bits)
+}
+
+fn Chooser.store(edit self, node: NodeId, operand: NodeId, bits: Bits) -> ValueId {
+  value = @value_at(operand, @narrowed(operand, bits))
+  @emit(node, :unary(:keep, value), bits)
+}
+
+fn Chooser.unary(edit self, node: NodeId, operator: Unary, operand: NodeId) -> ValueId {
+  value = @values[operand]
+  @emit(node, :unary(operator, value), @program.values[value].bits)
+}
+
+// The operands of a sum, a difference, a min or a max need the same scale. That's the finer of
+// theirs, if the accumulator has room. A constant counts as having a word's precision.
+fn Chooser.aligned(
+  edit self,
+  node: NodeId,
+  operator: Binary,
+  left: NodeId,
+  right: NodeId,
+) -> ValueId {
+  wide = @machine.accumulator
+  (left_bits, right_bits) = (@bits_to_align(left), @bits_to_align(right))
+  wanted = max(@narrowed(left, left_bits), @narrowed(right, right_bits))
+  var scale: Scale = min(wanted, min(@room(left, wide), @room(right, wide)))
+  while not fixed.fits(@result_range(operator, left, scale, right, scale), wide) { scale -= 1 }
+
+  @binary(node, operator, left, scale, right, scale)
+}
+
+fn Chooser.bits_to_align(self, node: NodeId) -> Bits {
+  if @values.has(node) { @machine.accumulator } else { @machine.word }
+}
+
+// Each factor is a word. If the product is still too wide, the longer factor gives up bits first.
+fn Chooser.product(edit self, node: NodeId, left: NodeId, right: NodeId) -> ValueId {
+  var a = @narrowed(left, @machine.word), b = @narrowed(right, @machine.word)
+  loop {
+    is_too_fine = a + b > max_scale
+    product = @result_range(:multiply, left, a, right, b)
+    if not is_too_fine and fixed.fits(product, @machine.accumulator) { break }
+
+    left_gives = if is_too_fine {
+      a > b
+    } else {
+      length(@range_at(left, a).magnitude()) > length(@range_at(right, b).magnitude())
+    }
+
+    if left_gives or left == right { a -= 1 }
+    if not left_gives or left == right { b -= 1 }
+  }
+
+  @binary(node, :multiply, left, a, right, b)
+}
+
+// The dividend fills the accumulator, and the quotient has the bits that the divisor leaves. So the
+// smallest divisor gets half of them at most.
+fn Chooser.quotient(edit self, node: NodeId, left: NodeId, right: NodeId) -> ValueId {
+  wide = @machine.accumulator
+  var b = @narrowed(right, @machine.word)
+  while length(@range_at(right, b).least_magnitude()) > wide / 2 { b -= 1 }
+
+  divisor = @range_at(right, b)
+  if divisor.includes_zero() { fail Refusal.divisor_rounds_to_zero(node, right, b) }
+
+  // Dividing by a power of two only moves the binary point, so extra bits would gain nothing.
+  is_exact = length(divisor.magnitude()) == 1
+  a = if is_exact { @narrowed(left, wide) } else { @room(left, wide) }
+  @binary(node, :divide, left, min(a, max_scale + b), right, b)
+}
+
+fn Chooser.result_range(
+  self,
+  operator: Binary,
+  left: NodeId,
+  a: Scale,
+  right: NodeId,
+  b: Scale,
+) -> Range {
+  program.binary_range(operator, @range_at(left, a), @range_at(right, b)) catch _ {
+    panic("only a division is turned down")
+  }
+}
+
+fn Chooser.binary(
+  edit self,
+  node: NodeId,
+  operator: Binary,
+  left: NodeId,
+  a: Scale,
+  right: NodeId,
+  b: Scale,
+) -> ValueId {
+  left_value = @value_at(left, a)
+  right_value = @value_at(right, b)
+  @emit(node, :binary(operator, left_value, right_value))
+}
+
+// The finest scale at which the node fits in `bits`, even if that takes a left shift.
+fn Chooser.room(self, node: NodeId, bits: Bits) -> Scale {
+  magnitude = if @values.get(node) is some(id) {
+    @program.values[id].range.magnitude().mul(fixed.step(@program.values[id].scale))
+  } else {
+    @program.formula.nodes[node].range.magnitude()
+  }
+
+  finest_scale(magnitude, bits, scale => @range_at(node, scale))
+}
+
+// The same, but without low bits that would always be zero.
+fn Chooser.narrowed(self, node: NodeId, bits: Bits) -> Scale {
+  scale = @room(node, bits)
+  if @values.get(node) is some(id) { return min(scale, @program.values[id].scale) }
+
+  // Zero is the same at every scale.
+  zeros = @range_at(node, scale).low.magnitude.trailing_zeros() else return 0
+  scale - zeros
+}
+
+// `magnitude` is in grains. It only tells the search where to start.
+fn finest_scale(magnitude: Integer, bits: Bits, range_at: fn(Scale) -> Range) -> Scale {
+  var scale: Scale = min(bits - (length(magnitude) - length(real.one)), max_scale)
+  while not fixed.fits(range_at(scale), bits) { scale -= 1 }
+  scale
+}
+
+fn length(number: Integer) -> Int { number.magnitude.bit_length() }
+
+// The integers that `value_at` would give.
+fn Chooser.range_at(self, node: NodeId, scale: Scale) -> Range {
+  id = @values.get(node) else {
+    grains = @program.formula.nodes[node].range.low
+    return Range.point(real.divide(grains, fixed.step(scale), :half_even))
+  }
+
+  value = @program.values[id]
+  if scale >= value.scale {
+    fixed.shifted_left(value.range, scale - value.scale)
+  } else {
+    fixed.shifted_right(value.range, value.scale - scale)
+  }
+}
+
+// Returns the node's value at this scale, and adds a shift or a constant if there's none yet.
+fn Chooser.value_at(edit self, node: NodeId, scale: Scale) -> ValueId {
+  computed = @values.get(node)
+  if computed is some(id) and @program.values[id].scale == scale { return id }
+  if @rescaled.get((node, scale)) is some(id) { return id }
+
+  // A value that comes out as zero may be more than a word's shift away.
+  range = @range_at(node, scale)
+  instruction: Instruction = if computed is some(id) and not range.magnitude().is_zero() {
+    count = scale - @program.values[id].scale
+    if count > 0 { :shift_left(id, count) } else { :shift_right(id, -count) }
+  } else {
+    :constant(range.low, scale)
+  }
+
+  value = @emit(node, instruction)
+  @rescaled[(node, scale)] = value
+  value
+}
+
+// Without `bits`, the value gets a word if that's enough, and otherwise the accumulator.
+fn Chooser.emit(edit self, node: NodeId, instruction: Instruction, bits: Bits? = none) -> ValueId {
+  {
+    fits_word = fixed.fits(@program.range_of(node, instruction), @machine.word)
+    @program.add(
+      node,
+      instruction,
+      bits else if fits_word { @machine.word } else { @machine.accumulator },
+    )
+  } catch rejection {
+    if rejection is :out_of_scale { fail Refusal.error_runs_away(node) }
+    panic("a chosen instruction was turned down: {rejection}")
+  }
+}

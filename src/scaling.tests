@@ -1,0 +1,72 @@
+import ./parser
+
+// One entry for each instruction, with the word and the scale of its result.
+fn listing(text: Str) -> List<Text> {
+  choose(parser.parse(text)).program.values.map(value => {
+    what = match value.instruction {
+      :input(_) => "input"
+      :constant(number, _) => "{number}"
+      :shift_left(_, count) => "<< {count}"
+      :shift_right(_, count) => ">> {count}"
+      :unary(operator, _) => "{operator.name}"
+      :binary(operator, _, _) => "{operator.name}"
+    }
+
+    "{what} i{value.bits}/{value.scale}"
+  })
+}
+
+test "an input gets the finest scale that its word allows" {
+  (range, expected) = each(
+    ("[0, 25]", "input i16/10"),
+    ("[-1, 1]", "input i16/14"),
+    ("[0, 0.9999]", "input i16/15"),
+    ("[0, 0.99999]", "input i16/14"),  // At scale 15, this would round up to 32768.
+    ("[0, 8e6]", "input i16/-8"),
+    ("[0, 0.001] bits 12", "input i12/20"),
+    ("[0, 0]", "input i16/199"),
+  )
+  expect listing("word 16 input x in {range} output y = x within 1")[0] == expected
+}
+
+test "a sum of products stays in the accumulator, and is rounded once" {
+  expect listing("word 8 input x in [0, 3] input y in [0, 100] output z = x * x + y within 1") == [
+    "input i8/5", "input i8/0", "multiply i16/10", ">> 2 i16/8", "<< 8 i16/8", "add i16/8",
+    ">> 8 i8/0", "keep i8/0",
+  ]
+}
+
+test "constants are worked out, and an exact one has no spare bits" {
+  expect listing("word 8 input x in [0, 3] output y = (1/2 + 1/4) * x within 1 bits 16")
+    == ["input i8/5", "3 i8/2", "multiply i16/7", "keep i16/7"]
+}
+
+test "factors give up bits if the accumulator is only a word" {
+  expect listing("word 8 accumulator 8 input x in [0, 3] output y = x^2 within 1")
+    == ["input i8/5", ">> 4 i8/1", "multiply i8/2", "keep i8/2"]
+}
+
+test "a dividend fills the accumulator, unless the divisor is a power of two" {
+  expect listing("word 8 input x in [1, 3] output y = x / 3 within 1 bits 16")
+    == ["input i8/5", "<< 8 i16/13", "3 i8/0", "divide i16/13", "keep i16/13"]
+  expect listing("word 8 input x in [1, 3] output y = x / 4 within 1")
+    == ["input i8/5", "1 i8/-2", "divide i8/7", "keep i8/7"]
+}
+
+test "a term that's too small to matter becomes zero" {
+  expect listing("word 8 input x in [0, 1e9] input y in [0, 1e-9] output z = x + y within 1")
+    .has("0 i8/-15")
+}
+
+test "a divisor that only includes zero after rounding is refused" {
+  formulas = "input x in [0.0001, 25] output y = 1 / x within 1"
+  expect listing("word 16 {formulas}") fails Refusal.divisor_rounds_to_zero(_, _, 10)
+  expect listing("word 24 {formulas}").has("divide i48/28")
+}
+
+// The input rounds up to 65/64, whose power is about 1e188 where the real one is 1e97.
+test "an error that feeds on itself is refused" {
+  expect listing(
+    "word 8 input x in [1, 1.008] output y = x^28000 within 1"
+  ) fails Refusal.error_runs_away(_)
+}
