@@ -20,6 +20,14 @@ pub type Instruction =
   | unary(Unary, ValueId)
   | binary(Binary, ValueId, ValueId)
 
+pub fn Instruction.operands(self) -> List<ValueId> {
+  match self {
+    :input(_) | :constant(_, _) => []
+    :shift_left(operand, _) | :shift_right(operand, _) | :unary(_, operand) => [operand]
+    :binary(_, left, right) => [left, right]
+  }
+}
+
 // How far a value may be from the real one, in grains, and where that comes from. An instruction
 // with one operand has only a left one.
 pub data Bound { own: Integer = zero, from_left: Integer = zero, from_right: Integer = zero }
