@@ -1,2 +1,66 @@
-// Compiles control formulas in real numbers to a fixed-point integer program.
-fn main() -> u8 { 0 }
+// fixpoint [FILE]
+//
+// Exits with 1 if the formulas are refused, and with 2 if the command line is wrong or the input or
+// output fails.
+import cli
+import io
+import scan { LineIndex }
+import system
+import ./compiled
+import ./parser
+import ./report
+
+// Compiles control formulas in real numbers to fixed-point integer code, and bounds its error.
+data Options {
+  file: cli.File?,  // the formulas, if they aren't on standard input
+}
+
+Options is cli.Cli { file as "FILE" }
+
+// `report` has the bounds, if the compiler got that far.
+data Refused { offset: Size, message: Text, report: List<Text> = [] }
+
+fn translate(text: Str) -> Text fails Refused {
+  declared = parser.parse(text) catch e { fail Refused { offset: e.offset, message: e.message } }
+  result = compiled.compile(declared) catch reason {
+    (offset, message) = report.refusal(declared, reason)
+    fail Refused { offset, message }
+  }
+
+  bounds = report.bounds(declared, result, LineIndex(text))
+  if result.outcomes.first_where(outcome => not outcome.is_acceptable()) is some(outcome) {
+    origin = declared.origins[outcome.output.node]
+    message = "{origin.text} may be off by more than is accepted"
+    fail Refused { offset: origin.offset, message, report: bounds }
+  }
+
+  "{bounds.join("\n")}\n"
+}
+
+fn complain(exit_code: u8, message: Str) -> u8 {
+  io.report(exit_code, system.unquoted_line(message))
+}
+
+fn main() -> u8 {
+  options = cli.read<Options>("fixpoint") catch e { return cli.report(e) }
+  name = options.file?.text() else "<stdin>"
+  bytes = io.reader_or_stdin(options.file?.path()).read_all() catch e {
+    return complain(2, "fixpoint: {e}")
+  }
+
+  contents = bytes.utf8() else return complain(2, "fixpoint: {name} isn't UTF-8 text")
+  text = contents.trim_prefix("\u{feff}")
+
+  output = translate(text) catch refused {
+    at = scan.position(text, refused.offset)
+    exit_code = complain(1, "{name}:{at.line}:{at.column}: {refused.message}")
+    if not refused.report.is_empty() { io.print_error("\n{refused.report.join("\n")}") }
+    return exit_code
+  }
+
+  io.with_stdout(add => add(output)) catch e {
+    return complain(2, "fixpoint: output was lost: {e}")
+  }
+
+  0
+}

@@ -1,0 +1,90 @@
+// These tests run the real main on a simulated machine.
+import server/scenarios { CommandResult, run_command, write_file }
+
+fn with_tool(scene: fn()) { scenarios.run(main, autostart: false, files: [], scene) }
+
+fn refused(message: Str) -> CommandResult { CommandResult { exit_code: 1, stderr: "{message}\n" } }
+
+const gain = "word 8\ninput x in [0, 3]\noutput y = 0.3 * x within"
+
+test "the bound is printed with its causes" with scenarios {
+  with_tool(() => {
+    write_file("gain.ctl", "\u{feff}{gain} 0.02\r\n")
+
+    // The constant becomes 77/256, so the bound is (77/256)/64 + 1/256 + 3 (77/256 - 0.3).
+    expect run_command("gain.ctl") == CommandResult {
+      stdout: """
+        y: error at most 0.01095, within the accepted 0.02
+           42.9%  rounding the input x to a step of 2^-5, at 2:7
+           35.7%  rounding 0.3 * x to a step of 2^-7, at 3:16
+           21.4%  rounding the constant 0.3 to a step of 2^-8, at 3:12
+
+        """,
+    }
+  })
+}
+
+test "a bound above the accepted error is reported, with nothing on standard output"
+    with scenarios {
+  with_tool(() => {
+    expect run_command("", input: "{gain} 0.01 output fine = x within 1") == refused("""
+      <stdin>:3:8: y may be off by more than is accepted
+
+      y: error at most 0.01095, MORE THAN the accepted 0.01
+         42.9%  rounding the input x to a step of 2^-5, at 2:7
+         35.7%  rounding 0.3 * x to a step of 2^-7, at 3:16
+         21.4%  rounding the constant 0.3 to a step of 2^-8, at 3:12
+
+      fine: error at most 0.01563, within the accepted 1
+        100.0%  rounding the input x to a step of 2^-5, at 2:7
+      """)
+  })
+}
+
+test "a bound that equals the accepted error is accepted" with scenarios {
+  with_tool(() => {
+    formulas = "word 8 input x in [0, 3] output y = x within"
+    expect run_command("", input: "{formulas} 1/64").stdout
+      .contains("y: error at most 0.015625, within the accepted 0.015625")
+    expect run_command("", input: "{formulas} 1/64 - 1e-200").exit_code == 1
+  })
+}
+
+test "five causes are named, and the rest are summed" with scenarios {
+  with_tool(() => {
+    names = ["a", "b", "c", "d", "e", "f", "g", "h"]
+    inputs = names.map(name => "input {name} in [0, 1]").join("\n")
+    formulas = "word 8\n{inputs}\noutput y = {names.join(" + ")} within 1 bits 16"
+    expect run_command("", input: formulas).stdout.contains(
+      "  12.5%  rounding the input e to a step of 2^-6, at 6:7\n   37.5%  3 other roundings\n"
+    )
+  })
+}
+
+test "each kind of refusal says where and why" with scenarios {
+  with_tool(() => {
+    expect run_command("", input: "word 16\ninput v in [0, 25]\noutput y = 1 / v within 1")
+      == refused(
+        "<stdin>:3:14: the division 1 / v is refused: its divisor's range [0, 25] includes zero"
+      )
+    expect run_command("", input: "word 8\ninput v in [0.1, 25]\noutput y = 1 / v within 1")
+      == refused(
+        "<stdin>:3:14: the division 1 / v is refused: its divisor's range [0.1, 25] includes zero after rounding to a step of 2^-2"
+      )
+    expect run_command("", input: "word 8\ninput x in [1, 1.008]\noutput y = x^28000 within 1")
+      == refused("<stdin>:3:13: rounding errors may make x^28000 larger than 1e100")
+    expect run_command("", input: "word 8\nlet x = (1") == refused("<stdin>:2:11: expected `)`")
+  })
+}
+
+test "input that can't be read, and a wrong option, exit with 2" with scenarios {
+  with_tool(() => {
+    expect run_command("x")
+      == CommandResult { exit_code: 2, stderr: "fixpoint: \"x\": no such file or folder\n" }
+    write_file("latin1", [u8(0xf8)])
+    expect run_command("latin1")
+      == CommandResult { exit_code: 2, stderr: "fixpoint: latin1 isn't UTF-8 text\n" }
+    expect run_command("--what").exit_code == 2
+    expect run_command("--help").stdout.contains("usage")
+  })
+}
