@@ -1,4 +1,4 @@
-// fixpoint [FILE]
+// fixpoint [--name NAME] [FILE]
 //
 // Exits with 1 if the formulas are refused, and with 2 if the command line is wrong or the input or
 // output fails.
@@ -6,21 +6,23 @@ import cli
 import io
 import scan { LineIndex }
 import system
+import ./c_code
 import ./compiled
 import ./parser
 import ./report
 
 // Compiles control formulas in real numbers to fixed-point integer code, and bounds its error.
 data Options {
-  file: cli.File?,  // the formulas, if they aren't on standard input
+  file: cli.File?,                  // the formulas, if they aren't on standard input
+  name: c_code.Prefix = "control",  // call the C function NAME_step
 }
 
-Options is cli.Cli { file as "FILE" }
+Options is cli.Cli { file as "FILE", name as "--name NAME" }
 
 // `report` has the bounds, if the compiler got that far.
-data Refused { offset: Size, message: Text, report: List<Text> = [] }
+data Refused { offset: Size, message: Text, report: Text = "" }
 
-fn translate(text: Str) -> Text fails Refused {
+fn translate(text: Str, prefix: c_code.Prefix) -> Text fails Refused {
   declared = parser.parse(text) catch e { fail Refused { offset: e.offset, message: e.message } }
   result = compiled.compile(declared) catch reason {
     (offset, message) = report.refusal(declared, reason)
@@ -34,7 +36,7 @@ fn translate(text: Str) -> Text fails Refused {
     fail Refused { offset: origin.offset, message, report: bounds }
   }
 
-  "{bounds.join("\n")}\n"
+  c_code.write(declared, result, prefix, bounds)
 }
 
 fn complain(exit_code: u8, message: Str) -> u8 {
@@ -43,18 +45,18 @@ fn complain(exit_code: u8, message: Str) -> u8 {
 
 fn main() -> u8 {
   options = cli.read<Options>("fixpoint") catch e { return cli.report(e) }
-  name = options.file?.text() else "<stdin>"
+  file_name = options.file?.text() else "<stdin>"
   bytes = io.reader_or_stdin(options.file?.path()).read_all() catch e {
     return complain(2, "fixpoint: {e}")
   }
 
-  contents = bytes.utf8() else return complain(2, "fixpoint: {name} isn't UTF-8 text")
+  contents = bytes.utf8() else return complain(2, "fixpoint: {file_name} isn't UTF-8 text")
   text = contents.trim_prefix("\u{feff}")
 
-  output = translate(text) catch refused {
+  output = translate(text, options.name) catch refused {
     at = scan.position(text, refused.offset)
-    exit_code = complain(1, "{name}:{at.line}:{at.column}: {refused.message}")
-    if not refused.report.is_empty() { io.print_error("\n{refused.report.join("\n")}") }
+    exit_code = complain(1, "{file_name}:{at.line}:{at.column}: {refused.message}")
+    if not refused.report.is_empty() { io.print_error("\n{refused.report}") }
     return exit_code
   }
 

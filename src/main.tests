@@ -7,17 +7,45 @@ fn refused(message: Str) -> CommandResult { CommandResult { exit_code: 1, stderr
 
 const gain = "word 8\ninput x in [0, 3]\noutput y = 0.3 * x within"
 
-test "the bound is printed with its causes" with scenarios {
+test "the program is printed with its bound and the causes" with scenarios {
   with_tool(() => {
     write_file("gain.ctl", "\u{feff}{gain} 0.02\r\n")
 
     // The constant becomes 77/256, so the bound is (77/256)/64 + 1/256 + 3 (77/256 - 0.3).
-    expect run_command("gain.ctl") == CommandResult {
+    expect run_command("--name gain gain.ctl") == CommandResult {
       stdout: """
-        y: error at most 0.01095, within the accepted 0.02
-           42.9%  rounding the input x to a step of 2^-5, at 2:7
-           35.7%  rounding 0.3 * x to a step of 2^-7, at 3:16
-           21.4%  rounding the constant 0.3 to a step of 2^-8, at 3:12
+        // Generated by fixpoint. At scale s, the integer n stands for n / 2^s. The bounds below hold if
+        // each input is inside its range, and is rounded to the nearest integer at its scale.
+        //
+        //         name  range     bits  scale  integers
+        // input   x     [0, 3]       8      5  [0, 96]
+        // output  y     [0, 0.9]     8      7  [0, 116]
+        //
+        // y: error at most 0.01095, within the accepted 0.02
+        //    42.9%  rounding the input x to a step of 2^-5, at 2:7
+        //    35.7%  rounding 0.3 * x to a step of 2^-7, at 3:16
+        //    21.4%  rounding the constant 0.3 to a step of 2^-8, at 3:12
+
+        #include <stdint.h>
+
+        // (n >> k) + ((n >> (k - 1)) & 1) is n / 2^k, rounded to the nearest. It needs no spare bit.
+        _Static_assert((-3 >> 1) == -2, "a right shift has to keep the sign");
+
+        enum \{
+          gain_x_scale = 5,
+          gain_y_scale = 7,
+        };
+
+        void gain_step(
+          int8_t in_x,
+          int8_t *out_y
+        ) \{
+          const int8_t t1 = 77;                           // 8 bits, scale 8: 0.3
+          const int16_t t2 = (int16_t)t1 * in_x;          // 16 bits, scale 13: 0.3 * x
+          const int8_t t3 = (t2 >> 6) + ((t2 >> 5) & 1);  // 8 bits, scale 7: 0.3 * x
+          const int8_t v_y = t3;                          // 8 bits, scale 7: y
+          *out_y = v_y;
+        }
 
         """,
     }
@@ -56,7 +84,7 @@ test "five causes are named, and the rest are summed" with scenarios {
     inputs = names.map(name => "input {name} in [0, 1]").join("\n")
     formulas = "word 8\n{inputs}\noutput y = {names.join(" + ")} within 1 bits 16"
     expect run_command("", input: formulas).stdout.contains(
-      "  12.5%  rounding the input e to a step of 2^-6, at 6:7\n   37.5%  3 other roundings\n"
+      "  12.5%  rounding the input e to a step of 2^-6, at 6:7\n//    37.5%  3 other roundings\n"
     )
   })
 }
@@ -85,6 +113,20 @@ test "input that can't be read, and a wrong option, exit with 2" with scenarios 
     expect run_command("latin1")
       == CommandResult { exit_code: 2, stderr: "fixpoint: latin1 isn't UTF-8 text\n" }
     expect run_command("--what").exit_code == 2
+    expect run_command("--name 9a") == CommandResult {
+      exit_code: 2,
+      stderr: "fixpoint: --name: has to be a name in C (see --help)\n",
+    }
+
     expect run_command("--help").stdout.contains("usage")
+  })
+}
+
+test "what no output needs is left out, but every input stays a parameter" with scenarios {
+  with_tool(() => {
+    formulas = "word 8 input x in [0, 1] let unused = x + x output y = 2 within 0"
+    code = run_command("", input: formulas).stdout
+    expect code.contains("int8_t in_x,") and code.contains("(void)in_x;")
+    expect not code.contains("unused")
   })
 }

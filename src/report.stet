@@ -9,8 +9,8 @@ import ./source { Origin, Source }
 
 const culprits_named = 5
 
-// Returns the lines that give each output's bound, and the roundings that add most to it.
-pub fn bounds(declared: Source, result: Compiled, lines: LineIndex) -> List<Text> {
+// Gives each output's bound, and the roundings that add most to it.
+pub fn bounds(declared: Source, result: Compiled, lines: LineIndex) -> Text {
   shares = Blame(result.program)
   var report = List<Text>()
   for outcome in result.outcomes {
@@ -33,7 +33,7 @@ pub fn bounds(declared: Source, result: Compiled, lines: LineIndex) -> List<Text
     }
   }
 
-  report
+  report.join("\n")
 }
 
 fn headline(name: Str, outcome: Outcome) -> Text {

@@ -1,0 +1,190 @@
+// Writes the integer program as a C function, with one line for each instruction.
+import unicode
+import ./compiled { Compiled }
+import ./expression { name_bytes }
+import ./formula { Binary, Unary }
+import ./program { Value, ValueId }
+import ./source { Bits, Source }
+
+// The start of each name that the C file exports. With a suffix, it can't be one of C's keywords.
+pub type Prefix = Text where is_name(it), "has to be a name in C"
+
+fn is_name(text: Str) -> Bool {
+  text.get(0) is some(first) and first.is_letter() and text.bytes.all(byte => name_bytes.has(byte))
+}
+
+const introduction = """
+  // Generated by fixpoint. At scale s, the integer n stands for n / 2^s. The bounds below hold if
+  // each input is inside its range, and is rounded to the nearest integer at its scale.
+  """
+
+const preamble = """
+  #include <stdint.h>
+
+  // (n >> k) + ((n >> (k - 1)) & 1) is n / 2^k, rounded to the nearest. It needs no spare bit.
+  _Static_assert((-3 >> 1) == -2, "a right shift has to keep the sign");
+  """
+
+// An input or an output.
+data Parameter { is_input: Bool, name: Text, value: ValueId }
+
+// `report` goes in the opening comment.
+pub fn write(declared: Source, result: Compiled, prefix: Prefix, report: Str) -> Text {
+  values = result.program.values
+  parameters = parameters_of(declared, result)
+  summary = "{interface(declared, values, parameters)}\n{report}"
+  comment = summary.lines().map(line => if line.is_empty() { "//" } else { "// {line}" })
+  scales = parameters.map(
+    parameter => "  {prefix}_{parameter.name}_scale = {values[parameter.value].scale},"
+  )
+  declarations = parameters.map(parameter => {
+    "  {c_type(values[parameter.value].bits)} {if parameter.is_input { "in_" } else { "*out_" }}{parameter.name}"
+  })
+
+  """
+    {introduction}
+    //
+    {comment.join("\n")}
+
+    {preamble}
+
+    enum \{
+    {scales.join("\n")}
+    };
+
+    void {prefix}_step(
+    {declarations.join(",\n")}
+    ) \{
+    {body(declared, values, parameters)}}
+
+    """
+}
+
+fn parameters_of(declared: Source, result: Compiled) -> List<Parameter> {
+  var parameters = List<Parameter>()
+  for id, value in result.program.values {
+    if value.instruction is not :input(_) { continue }
+    parameters.push(Parameter {
+      is_input: true,
+      name: declared.origins[value.node].text,
+      value: id,
+    })
+  }
+
+  for outcome in result.outcomes {
+    name = declared.origins[outcome.output.node].text
+    parameters.push(Parameter { is_input: false, name, value: outcome.value })
+  }
+
+  parameters
+}
+
+fn interface(declared: Source, values: [Value], parameters: [Parameter]) -> Text {
+  var rows: List<List<Text>> = [["", "name", "range", "bits", "scale", "integers"]]
+  for parameter in parameters {
+    value = values[parameter.value]
+    rows.push([
+      if parameter.is_input { "input" } else { "output" },
+      parameter.name,
+      declared.formula.nodes[value.node].range.text(),
+      "{value.bits}",
+      "{value.scale}",
+      "[{value.range.low}, {value.range.high}]",
+    ])
+  }
+
+  unicode.format_table(rows, [:left, :left, :left, :right, :right])
+}
+
+fn body(declared: Source, values: [Value], parameters: [Parameter]) -> Text {
+  is_needed = needed_values(values, parameters)
+  var variables = List<Text>(), rows = List<List<Text>>()
+  for id, value in values {
+    origin = declared.origins[value.node].text
+    variable = match value.instruction {
+      :input(_) => "in_{origin}"
+      :unary(:keep, _) => "v_{origin}"
+      else => "t{id}"
+    }
+
+    if value.instruction is :input(_) {
+      if not is_needed[id] { rows.push(["  (void){variable};"]) }
+    } else if is_needed[id] {
+      rows.push([
+        "  const {c_type(value.bits)} {variable} = {c_expression(value, values, variables)};",
+        "// {value.bits} bits, scale {value.scale}: {origin}",
+      ])
+    }
+
+    variables.push(variable)
+  }
+
+  for output in parameters {
+    if not output.is_input {
+      rows.push(["  *out_{output.name} = {variables[output.value]};"])
+    }
+  }
+
+  unicode.format_table(rows, [])
+}
+
+// Leaves out what no output depends on, which a C compiler would warn about.
+fn needed_values(values: [Value], parameters: [Parameter]) -> List<Bool> {
+  var is_needed = List.filled(values.size, false)
+  for parameter in parameters {
+    if not parameter.is_input { is_needed[parameter.value] = true }
+  }
+
+  for id, value in reverse values {
+    if not is_needed[id] { continue }
+    for operand in value.instruction.operands() { is_needed[operand] = true }
+  }
+
+  is_needed
+}
+
+fn c_expression(value: Value, values: [Value], variables: [Text]) -> Text {
+  match value.instruction {
+    :input(_) => panic("an input is a parameter")
+    :constant(number, _) => "{number}"
+    // C leaves the left shift of a negative number undefined.
+    :shift_left(id, count) => "{variables[id]} * (({c_type(value.bits)})1 << {count})"
+    :shift_right(id, count) =>
+      "({variables[id]} >> {count}) + (({variables[id]} >> {count - 1}) & 1)"
+    :unary(operator, id) => c_unary(operator, variables[id])
+    :binary(operator, left, right) => {
+      // C computes in the operands' type, so one of them has to be as wide as the result.
+      is_narrow = c_width(max(values[left].bits, values[right].bits)) < c_width(value.bits)
+      cast = if is_narrow { "({c_type(value.bits)})" } else { "" }
+      c_binary(operator, "{cast}{variables[left]}", variables[right])
+    }
+  }
+}
+
+fn c_unary(operator: Unary, a: Str) -> Text {
+  match operator {
+    :keep => a
+    :negate => "-{a}"
+    :abs => "{a} < 0 ? -{a} : {a}"
+  }
+}
+
+fn c_binary(operator: Binary, a: Str, b: Str) -> Text {
+  match operator {
+    :add => "{a} + {b}"
+    :subtract => "{a} - {b}"
+    :multiply => "{a} * {b}"
+    :divide => "{a} / {b}"
+    :min => "{a} < {b} ? {a} : {b}"
+    :max => "{a} > {b} ? {a} : {b}"
+  }
+}
+
+fn c_type(bits: Bits) -> Text { "int{c_width(bits)}_t" }
+
+table c_width(bits: Bits) -> Int {
+  2..=8   => 8
+  9..=16  => 16
+  17..=32 => 32
+  else    => 64
+}
