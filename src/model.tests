@@ -1,0 +1,234 @@
+// Compiles random formulas, and runs each program on a plain model of the controller. The answers
+// are compared with exact fractions, worked out from the formulas and not from the compiler's
+// graph.
+import big { Integer }
+import random { Rng }
+import ./compiled
+import ./parser
+import ./program { Value }
+import ./real
+
+// The denominator is positive.
+data Fraction { top: Integer, bottom: Integer }
+
+fn whole(n: Int) -> Integer { Integer.from_int(n) }
+
+fn Fraction.add(self, other: Fraction) -> Fraction {
+  Fraction {
+    top: @top.mul(other.bottom).add(other.top.mul(@bottom)),
+    bottom: @bottom.mul(other.bottom),
+  }
+}
+
+fn Fraction.negate(self) -> Fraction { Fraction { ..self, top: @top.neg() } }
+
+fn Fraction.abs(self) -> Fraction { Fraction { ..self, top: @top.abs() } }
+
+fn Fraction.multiply(self, other: Fraction) -> Fraction {
+  Fraction { top: @top.mul(other.top), bottom: @bottom.mul(other.bottom) }
+}
+
+fn Fraction.invert(self) -> Fraction {
+  expect not @top.is_zero()
+  Fraction { top: @bottom.mul_int(@top.sign()), bottom: @top.abs() }
+}
+
+fn Fraction.is_at_most(self, other: Fraction) -> Bool { @add(other.negate()).top.sign() <= 0 }
+
+fn power(base: Int, exponent: Int) -> Fraction {
+  size = Fraction { top: whole(base).pow(exponent.abs()), bottom: whole(1) }
+  if exponent < 0 { size.invert() } else { size }
+}
+
+// The number `digits` times 10^`exponent`.
+data Number { digits: Int, exponent: Int }
+
+fn Number.text(self) -> Text { "({@digits}e{@exponent})" }
+
+fn Number.exact(self) -> Fraction {
+  Fraction { top: whole(@digits), bottom: whole(1) }.multiply(power(10, @exponent))
+}
+
+// An expression, and its exact value for each sample of the inputs. A division by zero has none.
+data Expression { text: Text, samples: List<Fraction?> }
+
+type Form = add | subtract | multiply | divide | min | max | negate | abs | square
+
+fn apply(form: Form, a: Fraction, b: Fraction) -> Fraction? {
+  match form {
+    :add => a.add(b)
+    :subtract => a.add(b.negate())
+    :multiply => a.multiply(b)
+    :divide => if b.top.is_zero() { none } else { a.multiply(b.invert()) }
+    :min => if a.is_at_most(b) { a } else { b }
+    :max => if a.is_at_most(b) { b } else { a }
+    :negate => a.negate()
+    :abs => a.abs()
+    :square => a.multiply(a)
+  }
+}
+
+fn written(form: Form, a: Str, b: Str) -> Text {
+  match form {
+    :add => "({a} + {b})"
+    :subtract => "({a} - {b})"
+    :multiply => "({a} * {b})"
+    :divide => "({a} / {b})"
+    :min | :max => "{form.name}({a}, {b})"
+    :negate => "(-{a})"
+    :abs => "abs({a})"
+    :square => "({a}^2)"
+  }
+}
+
+const sample_count = 12
+
+fn pick<T: Copy>(edit rng: Rng, choices: [T]) -> T { choices[rng.below(choices.size)] }
+
+fn random_literal(edit rng: Rng) -> Number {
+  digits = pick(edit rng, [0, 1, 2, 4, 127, 128, 1 + rng.below(9), rng.below(100_000)])
+  Number {
+    digits: if rng.below(4) == 0 { -digits } else { digits },
+    exponent: pick(edit rng, [0, 0, 0, -1, -2, -4, 3, rng.below(81) - 60]),
+  }
+}
+
+// Each sample is an end of the range, or lies between them.
+fn random_input(edit rng: Rng, name: Str) -> (Text, Expression) {
+  a = random_literal(edit rng)
+  b = random_literal(edit rng)
+  (low, high) = if a.exact().is_at_most(b.exact()) { (a, b) } else { (b, a) }
+  width = high.exact().add(low.exact().negate())
+  var samples = List<Fraction?>()
+  for _ in 0..sample_count {
+    part = pick(edit rng, [0, 4096, rng.below(4096), rng.below(4096)])
+    samples.push(low.exact()
+      .add(width.multiply(Fraction { top: whole(part), bottom: whole(4096) })))
+  }
+
+  ("input {name} in [{low.text()}, {high.text()}]", Expression { text: name, samples })
+}
+
+fn random_expression(edit rng: Rng, named: [Expression], depth: Int) -> Expression {
+  if depth == 0 or rng.below(6) == 0 {
+    if rng.below(4) > 0 { return pick(edit rng, named) }
+    literal = random_literal(edit rng)
+    return Expression {
+      text: literal.text(),
+      samples: List.filled(sample_count, some(literal.exact())),
+    }
+  }
+
+  form = pick(edit rng, Form.all)
+  a = random_expression(edit rng, named, depth - 1)
+  b = if form is :negate | :abs | :square {
+    a
+  } else {
+    random_expression(edit rng, named, depth - 1)
+  }
+
+  samples = List.filled_by(sample_count, i => apply(form, try a.samples[i], try b.samples[i]))
+  Expression { text: written(form, a.text, b.text), samples }
+}
+
+data Case { text: Text, inputs: List<Expression>, outputs: List<Expression> }
+
+fn random_case(edit rng: Rng) -> Case {
+  word = pick(edit rng, [2, 3, 4, 8, 8, 12, 16, 16, 24, 32, 64])
+  accumulator = min(pick(edit rng, [word, word + 1, 2 * word, 2 * word, 2 * word + 8]), 64)
+  var case = Case { text: "word {word} accumulator {accumulator}", inputs: [], outputs: [] }
+  for i in 0..5 {
+    if i < 3 {
+      (declaration, input) = random_input(edit rng, "x{i}")
+      case.text.add("\n{declaration}")
+      case.inputs.push(input)
+    } else {
+      expression = random_expression(edit rng, case.inputs + case.outputs, 3)
+      case.text.add("\noutput y{i} = {expression.text} within 1")
+      case.outputs.push(Expression { ..expression, text: "y{i}" })
+    }
+
+    if rng.below(4) == 0 { case.text.add(" bits {2 + rng.below(accumulator - 1)}") }
+  }
+
+  case
+}
+
+// Returns every integer that the controller computes. An input's tie goes as `ties` says.
+fn run(values: [Value], inputs: [Fraction], ties: Round) -> List<i128> {
+  var integers = List<i128>()
+  for id, value in values {
+    integer: i128 = match value.instruction {
+      :input(scale) => {
+        scaled = inputs[id].multiply(power(2, scale))
+        scaled.top.div_rounded(scaled.bottom, ties)?.to_i128() else panic("an input is too wide")
+      }
+      :constant(number, _) => number.to_i128() else panic("a constant is too wide")
+      :shift_left(a, count) => integers[a] * (i128(1) << count)
+      :shift_right(a, count) => (integers[a] >> count) + ((integers[a] >> (count - 1)) & 1)
+      :unary(:keep, a) => integers[a]
+      :unary(:negate, a) => -integers[a]
+      :unary(:abs, a) => integers[a].abs()
+      :binary(:add, a, b) => integers[a] + integers[b]
+      :binary(:subtract, a, b) => integers[a] - integers[b]
+      :binary(:multiply, a, b) => integers[a] * integers[b]
+      :binary(:divide, a, b) => integers[a] / integers[b]
+      :binary(:min, a, b) => min(integers[a], integers[b])
+      :binary(:max, a, b) => max(integers[a], integers[b])
+    }
+
+    expect integer.abs() < i128(1) << (value.bits - 1)
+    integers.push(integer)
+  }
+
+  integers
+}
+
+// Returns none if the formulas are refused, and otherwise each output's worst error as a part of
+// its bound.
+fn check(case: Case) -> List<F64>? {
+  declared = parser.parse(case.text) catch e {
+    expect e.message.ends_with("includes zero") or e.message.ends_with("larger than 1e100")
+    return none
+  }
+
+  result = compiled.compile(declared) catch _ { return none }
+  values = result.program.values
+  expect values.all(value => value.bits <= declared.machine.accumulator)
+
+  var worst = List.filled(case.outputs.size, 0.0)
+  for sample in 0..sample_count {
+    inputs = case.inputs.map(input => input.samples[sample] else panic("an input has a value"))
+    integers = run(values, inputs, if sample % 2 == 0 { :half_up } else { :half_down })
+    for i, outcome in result.outcomes {
+      exact = case.outputs[i].samples[sample] else panic("a division by zero was accepted")
+      integer = Fraction { top: Integer.from_i128(integers[outcome.value]), bottom: whole(1) }
+      error = integer.multiply(power(2, -values[outcome.value].scale)).add(exact.negate()).abs()
+      bound = Fraction { top: outcome.bound, bottom: real.one }
+      expect error.is_at_most(bound)
+
+      part = error.top.mul(bound.bottom).divide_to_float(error.bottom.mul(bound.top))
+      worst[i] = max(worst[i], part else 1.0)  // A bound of zero is exact.
+    }
+  }
+
+  worst
+}
+
+test "no integer overflows, and no error passes its bound" (seed: u64) {
+  var rng = random.new(seed)
+  _ = check(random_case(edit rng))
+}
+
+// A compiler that refused everything, or gave huge bounds, would pass the test above.
+test "most formulas compile, and most bounds are close to an error that really occurs" {
+  var rng = random.new(1), accepted = 0, parts = List<F64>()
+  for _ in 0..300 {
+    worst = check(random_case(edit rng)) else continue
+    accepted += 1
+    parts.extend(worst)
+  }
+
+  expect accepted >= 150
+  expect 2 * parts.count(part => part >= 0.25) > parts.size
+}
