@@ -24,13 +24,14 @@ type Chooser {
 
 pub fn choose(declared: Source) -> Scaled {
   var chooser = Chooser { machine: declared.machine, program: Program(declared.formula) }
+  outputs = Set.of(declared.outputs.map(output => output.node))
   for node, origin in declared.origins {
     if origin.is_constant { continue }
     bits = origin.bits else declared.machine.word
     value = match declared.formula.nodes[node].operation {
       :input(_) => chooser.input(node, bits)
       :number(_) => panic("a number is constant")
-      :unary(:keep, operand) => chooser.store(node, operand, bits)
+      :unary(:keep, operand) => chooser.store(node, operand, bits, outputs.has(node))
       :unary(operator, operand) => chooser.unary(node, operator, operand)
       :binary(:multiply, left, right) => chooser.product(node, left, right)
       :binary(:divide, left, right) => chooser.quotient(node, left, right)
@@ -49,8 +50,10 @@ fn Chooser.input(edit self, node: NodeId, bits: Bits) -> ValueId {
   @emit(node, :input(scale), bits)
 }
 
-fn Chooser.store(edit self, node: NodeId, operand: NodeId, bits: Bits) -> ValueId {
-  value = @value_at(operand, @narrowed(operand, bits))
+// An output fills its word as an input does, so that an integrator's state can be passed back in.
+fn Chooser.store(edit self, node: NodeId, operand: NodeId, bits: Bits, is_output: Bool) -> ValueId {
+  scale = if is_output { @room(operand, bits) } else { @narrowed(operand, bits) }
+  value = @value_at(operand, scale)
   @emit(node, :unary(:keep, value), bits)
 }
 

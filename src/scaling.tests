@@ -38,17 +38,17 @@ test "a sum of products stays in the accumulator, and is rounded once" {
 
 test "constants are worked out, and an exact one has no spare bits" {
   expect listing("word 8 input x in [0, 3] output y = (1/2 + 1/4) * x within 1 bits 16")
-    == ["input i8/5", "3 i8/2", "multiply i16/7", "keep i16/7"]
+    == ["input i8/5", "3 i8/2", "multiply i16/7", "<< 6 i16/13", "keep i16/13"]
 }
 
 test "factors give up bits if the accumulator is only a word" {
   expect listing("word 8 accumulator 8 input x in [0, 3] output y = x^2 within 1")
-    == ["input i8/5", ">> 4 i8/1", "multiply i8/2", "keep i8/2"]
+    == ["input i8/5", ">> 4 i8/1", "multiply i8/2", "<< 1 i8/3", "keep i8/3"]
 }
 
 test "a dividend fills the accumulator, unless the divisor is a power of two" {
   expect listing("word 8 input x in [1, 3] output y = x / 3 within 1 bits 16")
-    == ["input i8/5", "<< 8 i16/13", "3 i8/0", "divide i16/13", "keep i16/13"]
+    == ["input i8/5", "<< 8 i16/13", "3 i8/0", "divide i16/13", "<< 1 i16/14", "keep i16/14"]
   expect listing("word 8 input x in [1, 3] output y = x / 4 within 1")
     == ["input i8/5", "1 i8/-2", "divide i8/7", "keep i8/7"]
 }
@@ -69,4 +69,14 @@ test "an error that feeds on itself is refused" {
   expect listing(
     "word 8 input x in [1, 1.008] output y = x^28000 within 1"
   ) fails Refusal.error_runs_away(_)
+}
+
+test "an output gets the scale of an input with the same range and word" {
+  instructions = listing("""
+    word 16
+    input state in [0, 90] bits 32
+    input change in [-1000, 1000]
+    output next = clamp(state + change, 0, 90) within 1 bits 32
+    """)
+  expect instructions[0] == "input i32/24" and instructions.last() == "keep i32/24"
 }
