@@ -209,7 +209,8 @@ fn Graph.parse_call(edit self, edit input: Scanner, offset: Size, name: Str) -> 
       }
 
       raised = @binary(input, offset, :max, x, low)
-      @binary(input, offset, :min, raised, high)
+      text = "clamp({x.text}, {low.text}, {high.text})"
+      @term(input, offset, text, :binary(:min, raised.node, high.node))
     }
     else => fail input.error_at(offset, "expected {function.usage}")
   }

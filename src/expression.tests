@@ -53,3 +53,8 @@ test "a mistake is reported where it is" {
   expect refusal("1 / (x + 1)")
     == "3: the division 1 / (x + 1) is refused: its divisor's range [0, 2] includes zero"
 }
+
+test "a clamp is reported as it was written, though it's a max and a min" {
+  (graph, term) = parsed("clamp(x, 0, 1)")
+  expect graph.origins[term.node].text == "clamp(x, 0, 1)"
+}
