@@ -1,0 +1,28 @@
+#!/bin/sh
+# Runs the built program on far more formulas than a controller could hold.
+set -eu
+
+# 20,000 filter stages, each with a product, a division and a clamp, and 200 outputs.
+awk 'BEGIN {
+  print "word 16 input s0 in [-1, 1] input v in [3, 25]"
+  for (i = 1; i <= 20000; i++) {
+    stage = "s" i " = clamp(0.9 * s" (i - 1) " + 1 / (v + " i "), -1, 1)"
+    print (i % 100 ? "let " stage : "output " stage " within 0.01")
+  }
+}' > stages.ctl
+"$PROGRAM" stages.ctl > stages.c
+test "$(grep -c 'error at most' stages.c)" = 200
+
+# One line with 100,000 terms.
+awk 'BEGIN {
+  printf "word 32 input x in [0, 1] output y = x"
+  for (i = 1; i < 100000; i++) printf " + x"
+  print " within 0.001"
+}' | "$PROGRAM" > sum.c
+grep -q 'output  y  *\[0, 100000\]' sum.c
+
+# Output that can't be written is a failure.
+code=0
+echo 'word 8 output y = 1 within 0' | "$PROGRAM" > /dev/full 2> err || code=$?
+test "$code" = 2
+grep -q 'output was lost' err
