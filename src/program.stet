@@ -4,7 +4,7 @@ import big { Integer }
 import ./fixed { Scale }
 import ./formula { Binary, Formula, NodeId, Unary }
 import ./range { Range }
-import ./real
+import ./real { zero }
 import ./source { Bits }
 
 // A value's position in its Program.
@@ -31,8 +31,6 @@ pub fn Instruction.operands(self) -> List<ValueId> {
 // How far a value may be from the real one, in grains, and where that comes from. An instruction
 // with one operand has only a left one.
 pub data Bound { own: Integer = zero, from_left: Integer = zero, from_right: Integer = zero }
-
-const zero: Integer = Integer.from_int(0)
 
 pub fn Bound.total(self) -> Integer { @own.add(@from_left).add(@from_right) }
 

@@ -6,6 +6,8 @@ import big { Integer }
 
 pub const places = 200
 
+pub const zero: Integer = Integer.from_int(0)
+
 // The number 1, in grains.
 pub const one: Integer = Integer.from_int(10).pow(places)
 
@@ -13,17 +15,29 @@ pub const one: Integer = Integer.from_int(10).pow(places)
 pub const max_exponent = 100
 pub const largest: Integer = Integer.from_int(10).pow(places + max_exponent)
 
-pub fn is_at_most(a: Integer, b: Integer) -> Bool { a.compare(b) <= 0 }
+pub fn is_at_most(a: Integer, b: Integer) -> Bool {
+  claim result == (a.value() <= b.value())
+
+  a.compare(b) <= 0
+}
 
 pub fn lesser(a: Integer, b: Integer) -> Integer {
+  claim result.value() == min(a.value(), b.value())
+
   if is_at_most(a, b) { a } else { b }
 }
 
 pub fn greater(a: Integer, b: Integer) -> Integer {
+  claim result.value() == max(a.value(), b.value())
+
   if is_at_most(a, b) { b } else { a }
 }
 
 pub fn divide(dividend: Integer, divisor: Integer, rounding: Round) -> Integer {
+  claim if divisor.value() > 0 {
+    big.is_rounded_quotient(result.value(), dividend.value(), divisor.value(), rounding)
+  }
+
   dividend.div_rounded(divisor, rounding) else panic("callers rule out a divisor of zero")
 }
 
@@ -46,7 +60,7 @@ pub fn parse(text: Str) -> Integer {
 
   all_digits = "{whole}{fraction}"
   significant = all_digits.trim_chars("0")
-  if significant.is_empty() { return Integer.from_int(0) }
+  if significant.is_empty() { return zero }
 
   // The number is `significant` grains, followed by this many zeros.
   trailing_zeros = all_digits.size - all_digits.skip(0, "0") - significant.size
@@ -72,7 +86,11 @@ fn shorten(grains: Integer, digits: Size, rounding: Round) -> Integer {
 }
 
 // Returns the nearest number of at most `digits` significant digits that's no less than this one.
-pub fn round_up(grains: Integer, digits: Size) -> Integer { shorten(grains, digits, :ceiling) }
+pub fn round_up(grains: Integer, digits: Size) -> Integer {
+  claim result.value() >= grains.value()
+
+  shorten(grains, digits, :ceiling)
+}
 
 // The same, but no greater.
 pub fn round_down(grains: Integer, digits: Size) -> Integer { shorten(grains, digits, :floor) }
