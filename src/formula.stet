@@ -1,6 +1,6 @@
 // The formulas as a graph of operations on real numbers, with the range of each one's result.
 import big { Integer }
-import ./range { Range }
+import ./range { Fraction, Range, are_in, size }
 import ./real
 
 // A node's position in its Formula.
@@ -20,20 +20,94 @@ pub data Node { operation: Operation, range: Range }
 
 // Operands come before the nodes that use them.
 pub type Formula { pub readonly nodes: List<Node> = [] }
+  // For any inputs in their ranges, every real value is in its range, and no divisor is zero.
+  claim every exact: Exact {
+    if exact.solves(@nodes) {
+      every id, node in @nodes { exact.is_covered(node, id) }
+    }
+  }
+
+// A real value for each node, as a fraction of grains. The bottom can be any size, so this takes in
+// all rational inputs, and everything that the formulas make of them.
+pub spec data Exact { tops: List<Int>, bottom: Int }
+
+pub spec fn Exact.at(self, id: Int) -> Fraction {
+  Fraction { top: @tops.get(id) else 0, bottom: @bottom }
+}
+
+pub spec fn Exact.solves(self, nodes: [Node]) -> Bool {
+  @bottom > 0 and every id, node in nodes { @obeys(node.operation, id) }
+}
+
+// What each operation means in real numbers.
+pub spec fn Exact.obeys(self, operation: Operation, id: Int) -> Bool {
+  (x, one) = (@at(id).top, real.one.value() * @bottom)
+  match operation {
+    :input(range) => range.has(@at(id))
+    :number(grains) => x == grains.value() * @bottom
+    :unary(operator, operand) => x == operator.apply(@at(operand).top)
+    :binary(operator, left, right) => operator.gives(x, @at(left).top, @at(right).top, one)
+  }
+}
+
+pub spec fn Unary.apply(self, a: Int) -> Int {
+  match self {
+    :keep => a
+    :negate => -a
+    :abs => size(a)
+  }
+}
+
+// All three numbers are counted in a unit of which `one` make 1.
+pub spec fn Binary.gives(self, x: Int, a: Int, b: Int, one: Int) -> Bool {
+  match self {
+    :add => x == a + b
+    :subtract => x == a - b
+    :multiply => x * one == a * b
+    :divide => b == 0 or x * b == a * one
+    :min => x == min(a, b)
+    :max => x == max(a, b)
+  }
+}
+
+pub spec fn Exact.is_covered(self, node: Node, id: Int) -> Bool {
+  node.range.has(@at(id))
+    and if node.operation is :binary(:divide, _, divisor) { @at(divisor).top != 0 }
+}
 
 pub type RangeError = divisor_includes_zero(Range) | too_large
 
 pub fn Formula.new() -> Formula { Formula {} }
 
 pub fn Formula.add(edit self, take operation: Operation) -> NodeId {
+  claim if succeeds { @nodes[result].operation == old operation }
+  claim if succeeds and old operation is :binary(:divide, _, divisor) {
+    not @nodes[divisor].range.includes_zero()
+  }
+
   range = @range_of(operation)
   if not real.is_at_most(range.magnitude(), real.largest) { fail RangeError.too_large }
 
+  spec before = @nodes
   @nodes.push(Node { operation, range })
+  prove every exact: Exact {
+    if exact.solves(@nodes) {
+      exact.solves(before) and exact.obeys(@nodes[before.size].operation, before.size)
+    }
+  }
+
   @nodes.size - 1
 }
 
 fn Formula.range_of(self, operation: Operation) -> Range {
+  claim if succeeds {
+    every exact: Exact {
+      if exact.solves(@nodes) and exact.obeys(operation, @nodes.size) {
+        exact.is_covered(Node { operation, range: result }, @nodes.size)
+      }
+    }
+  }
+
   match operation {
     :input(range) => range
     :number(grains) => Range.point(grains)
@@ -45,6 +119,10 @@ fn Formula.range_of(self, operation: Operation) -> Range {
 }
 
 pub fn unary_range(operator: Unary, operand: Range) -> Range {
+  claim every a: Fraction {
+    if operand.has(a) { result.has(a.with_top(operator.apply(a.top))) }
+  }
+
   match operator {
     :keep => operand
     :negate => operand.negate()
@@ -53,6 +131,17 @@ pub fn unary_range(operator: Unary, operand: Range) -> Range {
 }
 
 fn binary_range(operator: Binary, left: Range, right: Range) -> Range {
+  claim fails == (operator == :divide and right.low.value() <= 0 <= right.high.value())
+  claim if succeeds {
+    every a: Fraction, b: Fraction, x: Fraction {
+      if are_in(a, b, left, right)
+          and x.bottom == a.bottom
+          and operator.gives(x.top, a.top, b.top, real.one.value() * a.bottom) {
+        result.has(x) and (operator != :divide or b.top != 0)
+      }
+    }
+  }
+
   match operator {
     :add => left.add(right)
     :subtract => left.subtract(right)
@@ -67,4 +156,39 @@ fn binary_range(operator: Binary, left: Range, right: Range) -> Range {
 }
 
 // A product of two numbers of grains has a factor of `one` too many.
-fn in_grains(product: Range) -> Range { product.over(real.one, :floor, :ceiling) }
+fn in_grains(products: Range) -> Range {
+  claim every product: Fraction, x: Fraction {
+    if products.has(product) and is_in_grains(x, product) { result.has(x) }
+  } by {
+    rounding_up_covers(
+      x.top,
+      x.bottom,
+      products.high.value(),
+      result.high.value(),
+      real.one.value(),
+    )
+    rounding_up_covers(
+      -x.top,
+      x.bottom,
+      -products.low.value(),
+      -result.low.value(),
+      real.one.value(),
+    )
+  }
+
+  products.over(real.one, :floor, :ceiling)
+}
+
+spec fn is_in_grains(x: Fraction, product: Fraction) -> Bool {
+  x.bottom > 0
+    and product.bottom == x.bottom * x.bottom
+    and x.top * (real.one.value() * x.bottom) == product.top
+}
+
+proof fn rounding_up_covers(top: Int, bottom: Int, limit: Int, rounded: Int, one: Int) {
+  require bottom > 0,
+    one > 0,
+    top * (one * bottom) <= limit * (bottom * bottom),
+    limit <= rounded * one
+  claim top <= rounded * bottom
+}
