@@ -2,8 +2,8 @@
 // overflow or divide by zero, so the code that chooses the scales doesn't have to be trusted.
 import big { Integer }
 import ./fixed { Scale }
-import ./formula { Binary, Formula, NodeId, Unary }
-import ./range { Range }
+import ./formula { Binary, Exact, Formula, NodeId, Unary }
+import ./range { Fraction, Range, are_in, size, whole }
 import ./real { zero }
 import ./source { Bits }
 
@@ -45,6 +45,48 @@ pub data Value {
 }
 
 pub type Program { pub readonly formula: Formula, pub readonly values: List<Value> }
+  // For any inputs in their ranges, no integer overflows its word, and no divisor is zero.
+  claim every run: Run {
+    if run.follows(@formula, @values) {
+      every id, value in @values { run.is_safe(value, id) }
+    }
+  }
+
+// The real values of the formulas, and the controller's integers, for the same inputs. The integers
+// have no size limit here, so that the claim has to show that they fit.
+pub spec data Run { exact: Exact, integers: List<Int> }
+
+pub spec fn Run.at(self, id: Int) -> Int { @integers.get(id) else 0 }
+
+pub spec fn Run.follows(self, formula: Formula, values: [Value]) -> Bool {
+  @exact.solves(formula.nodes)
+    and every id, value in values { @executes(value.node, value.instruction, id) }
+}
+
+// What each instruction does on the controller.
+pub spec fn Run.executes(self, node: NodeId, instruction: Instruction, id: Int) -> Bool {
+  n = @at(id)
+  match instruction {
+    :input(scale) => fixed.is_nearest(n, scale, @exact.at(node))
+    :constant(number, _) => n == number.value()
+    :shift_left(operand, count) => n == @at(operand) * big.power(2, count)
+    :shift_right(operand, count) => n == fixed.rounding_shift(@at(operand), count)
+    :unary(operator, operand) => n == operator.apply(@at(operand))
+    :binary(operator, left, right) => gives_integer(operator, n, @at(left), @at(right))
+  }
+}
+
+pub spec fn gives_integer(operator: Binary, n: Int, a: Int, b: Int) -> Bool {
+  if operator == :divide { b == 0 or n == a / b } else { operator.gives(n, a, b, 1) }
+}
+
+pub spec fn Run.is_safe(self, value: Value, id: Int) -> Bool {
+  size(@at(id)) < big.power(2, value.bits - 1) and @is_in(value.range, value.instruction, id)
+}
+
+pub spec fn Run.is_in(self, range: Range, instruction: Instruction, id: Int) -> Bool {
+  range.has(whole(@at(id))) and if instruction is :binary(:divide, _, divisor) { @at(divisor) != 0 }
+}
 
 // Real values stay under 1e100, so only rounding errors that feed on each other need a scale this
 // coarse. Without a limit, they could use up the memory.
@@ -67,7 +109,14 @@ pub fn Program.add(edit self, node: NodeId, take instruction: Instruction, bits:
   if not fixed.fits(range, bits) or not @shift_fits(instruction, bits) { fail Rejection.overflow }
 
   bound = @bound_of(node, instruction, scale)
+  spec before = @values
   @values.push(Value { node, instruction, scale, bits, range, bound })
+  prove every run: Run {
+    if run.follows(@formula, @values) {
+      run.follows(@formula, before) and run.executes(node, old instruction, before.size)
+    }
+  }
+
   @values.size - 1
 }
 
@@ -107,6 +156,14 @@ fn Program.shift_fits(self, instruction: Instruction, bits: Bits) -> Bool {
 
 // The integers that the instruction may give.
 pub fn Program.range_of(self, node: NodeId, instruction: Instruction) -> Range {
+  claim if succeeds {
+    every run: Run {
+      if run.follows(@formula, @values) and run.executes(node, instruction, @values.size) {
+        run.is_in(result, instruction, @values.size)
+      }
+    }
+  }
+
   match instruction {
     :input(scale) => fixed.nearest_integers(@formula.nodes[node].range, scale)
     :constant(number, _) => Range.point(number)
@@ -120,6 +177,18 @@ pub fn Program.range_of(self, node: NodeId, instruction: Instruction) -> Range {
 }
 
 pub fn binary_range(operator: Binary, left: Range, right: Range) -> Range {
+  claim fails == (operator == :divide and right.low.value() <= 0 <= right.high.value())
+  claim if succeeds {
+    every a: Fraction, b: Fraction, n: Fraction {
+      if are_in(a, b, left, right)
+          and a.bottom == 1
+          and n.bottom == 1
+          and gives_integer(operator, n.top, a.top, b.top) {
+        result.has(n) and (operator != :divide or b.top != 0)
+      }
+    }
+  }
+
   match operator {
     :add => left.add(right)
     :subtract => left.subtract(right)
