@@ -1,11 +1,13 @@
 // The integer program. It grows by one instruction at a time, and turns down any that could
 // overflow or divide by zero, so the code that chooses the scales doesn't have to be trusted.
 import big { Integer }
-import ./fixed { Scale }
+import ./fixed { Scale, step_size }
 import ./formula { Binary, Exact, Formula, NodeId, Unary }
 import ./range { Fraction, Range, are_in, size, whole }
 import ./real { zero }
 import ./source { Bits }
+
+part proofs/program
 
 // A value's position in its Program.
 pub type ValueId = Size
@@ -32,7 +34,13 @@ pub fn Instruction.operands(self) -> List<ValueId> {
 // with one operand has only a left one.
 pub data Bound { own: Integer = zero, from_left: Integer = zero, from_right: Integer = zero }
 
-pub fn Bound.total(self) -> Integer { @own.add(@from_left).add(@from_right) }
+pub spec fn Bound.value(self) -> Int { @own.value() + @from_left.value() + @from_right.value() }
+
+pub fn Bound.total(self) -> Integer {
+  claim result.value() == @value()
+
+  @own.add(@from_left).add(@from_right)
+}
 
 // An integer that the controller computes. It approximates the real value of `node`.
 pub data Value {
@@ -51,6 +59,15 @@ pub type Program { pub readonly formula: Formula, pub readonly values: List<Valu
       every id, value in @values { run.is_safe(value, id) }
     }
   }
+  // Nor is any value further from the real one than its bound says.
+  claim every run: Run {
+    if run.follows(@formula, @values) {
+      every id, value in @values {
+        run.reading(value.node, id).is_within(value.scale, value.bound.value())
+      }
+    }
+  }
+  claim every value in @values { value.node < @formula.nodes.size }
 
 // The real values of the formulas, and the controller's integers, for the same inputs. The integers
 // have no size limit here, so that the claim has to show that they fit.
@@ -86,6 +103,18 @@ pub spec fn Run.is_safe(self, value: Value, id: Int) -> Bool {
 
 pub spec fn Run.is_in(self, range: Range, instruction: Instruction, id: Int) -> Bool {
   range.has(whole(@at(id))) and if instruction is :binary(:divide, _, divisor) { @at(divisor) != 0 }
+}
+
+// An integer, and the real value that it stands in for.
+pub spec data Reading { n: Int, exact: Fraction }
+
+pub spec fn Run.reading(self, node: NodeId, id: Int) -> Reading {
+  Reading { n: @at(id), exact: @exact.at(node) }
+}
+
+// True if n / 2^scale is within `bound` grains of the real value.
+pub spec fn Reading.is_within(self, scale: Int, bound: Int) -> Bool {
+  size(@n * step_size(scale) * @exact.bottom - @exact.top) <= bound * @exact.bottom
 }
 
 // Real values stay under 1e100, so only rounding errors that feed on each other need a scale this
@@ -156,6 +185,10 @@ fn Program.shift_fits(self, instruction: Instruction, bits: Bits) -> Bool {
 
 // The integers that the instruction may give.
 pub fn Program.range_of(self, node: NodeId, instruction: Instruction) -> Range {
+  claim if succeeds and instruction is :binary(:divide, _, divisor) {
+    not @values[divisor].range.includes_zero()
+  }
+
   claim if succeeds {
     every run: Run {
       if run.follows(@formula, @values) and run.executes(node, instruction, @values.size) {
@@ -203,6 +236,50 @@ pub fn binary_range(operator: Binary, left: Range, right: Range) -> Range {
 }
 
 fn Program.bound_of(self, node: NodeId, instruction: Instruction, scale: Scale) -> Bound {
+  proved require @is_well_formed(node, instruction, scale)
+  claim every run: Run {
+    if run.follows(@formula, @values) and run.executes(node, instruction, @values.size) {
+      run.reading(node, @values.size).is_within(scale, result.value())
+    }
+  } by {
+    id = @values.size
+    prove run.exact.obeys(@formula.nodes[node].operation, node)
+      and run.exact.is_covered(@formula.nodes[node], node)
+    match instruction {
+      :input(_) => prove run.reading(node, id).is_within(scale, result.value())
+      :constant(_, _) =>
+        constant_is_within(run.reading(node, id), @formula.nodes[node].range, scale, result.value())
+      :shift_left(operand, count) => left_shift_is_exact(
+        run.reading(node, operand),
+        run.reading(node, id),
+        @values[operand].scale,
+        count,
+        result.value(),
+      )
+      :shift_right(operand, count) => right_shift_adds_half_a_step(
+        run.reading(node, operand),
+        run.reading(node, id),
+        scale,
+        count,
+        @values[operand].bound.value(),
+        result.value(),
+      )
+      :unary(operator, operand) => unary_keeps_bound(
+        operator,
+        run.reading(@values[operand].node, operand),
+        run.reading(node, id),
+        scale,
+        result.value(),
+      )
+      :binary(operator, left, right) => {
+        (x, y) = (run.reading(@values[left].node, left), run.reading(@values[right].node, right))
+        prove is_binary_step(operator, @values[left], @values[right], x, y, run.reading(node, id))
+        prove @formula.nodes[@values[right].node].range.has(y.exact)
+        prove run.reading(node, id).is_within(scale, result.value()) by { cases operator }
+      }
+    }
+  }
+
   reals = @formula.nodes[node].range
   match instruction {
     :input(_) => Bound { own: fixed.half_step(scale) }
@@ -219,7 +296,7 @@ fn Program.bound_of(self, node: NodeId, instruction: Instruction, scale: Scale) 
     :binary(operator, left, right) => {
       (a, b) = (@values[left], @values[right])
       match operator {
-        :add | :subtract => Bound { from_left: a.bound.total(), from_right: b.bound.total() }
+        :add | :subtract => sum_bound(a, b)
         :multiply => product_bound(a, b, @formula.nodes[b.node].range)
         :divide => quotient_bound(a, b, reals, scale)
         :min | :max => choice_bound(a, b)
@@ -228,8 +305,37 @@ fn Program.bound_of(self, node: NodeId, instruction: Instruction, scale: Scale) 
   }
 }
 
+fn sum_bound(a: Value, b: Value) -> Bound {
+  claim every x: Reading, y: Reading, z: Reading {
+    if (is_binary_step(:add, a, b, x, y, z) or is_binary_step(:subtract, a, b, x, y, z))
+        and a.scale == b.scale {
+      z.is_within(a.scale, result.value())
+    }
+  }
+
+  Bound { from_left: a.bound.total(), from_right: b.bound.total() }
+}
+
 // If A and B stand in for a and b, then AB - ab = (A - a)b + A(B - b).
 fn product_bound(a: Value, b: Value, real_b: Range) -> Bound {
+  proved require a.scale + b.scale <= fixed.max_scale
+  claim every x: Reading, y: Reading, z: Reading {
+    if is_binary_step(:multiply, a, b, x, y, z) and real_b.has(y.exact) {
+      z.is_within(a.scale + b.scale, result.value())
+    }
+  } by {
+    product_is_within(
+      a,
+      b,
+      x,
+      y,
+      z,
+      a.range.magnitude().value(),
+      real_b.magnitude().value(),
+      result,
+    )
+  }
+
   largest_a = a.range.magnitude().mul(fixed.step(a.scale))
   Bound {
     from_left: amplified(a.bound, real_b.magnitude(), real.one),
@@ -239,6 +345,24 @@ fn product_bound(a: Value, b: Value, real_b: Range) -> Bound {
 
 // Likewise A/B - a/b = (A - a)/B - (a/b)(B - b)/B. Truncating then loses less than a step.
 fn quotient_bound(a: Value, b: Value, real_quotient: Range, scale: Scale) -> Bound {
+  proved require scale == a.scale - b.scale and not b.range.includes_zero()
+  claim every x: Reading, y: Reading, z: Reading {
+    if is_binary_step(:divide, a, b, x, y, z) and y.exact.top != 0 and real_quotient.has(z.exact) {
+      z.is_within(scale, result.value())
+    }
+  } by {
+    quotient_is_within(
+      a,
+      b,
+      x,
+      y,
+      z,
+      b.range.least_magnitude().value(),
+      real_quotient.magnitude().value(),
+      result,
+    )
+  }
+
   least_b = b.range.least_magnitude().mul(fixed.step(b.scale))
   is_exact = real.is_at_most(b.range.magnitude(), Integer.from_int(1))
   Bound {
@@ -250,10 +374,23 @@ fn quotient_bound(a: Value, b: Value, real_quotient: Range, scale: Scale) -> Bou
 
 // A min or a max is no further off than its worse operand, even if rounding changes the choice.
 fn choice_bound(a: Value, b: Value) -> Bound {
+  claim every x: Reading, y: Reading, z: Reading {
+    if (is_binary_step(:min, a, b, x, y, z) or is_binary_step(:max, a, b, x, y, z))
+        and a.scale == b.scale {
+      z.is_within(a.scale, result.value())
+    }
+  } by {
+    choice_is_within(a, b, x, y, z, result.value())
+  }
+
   (left, right) = (a.bound.total(), b.bound.total())
   if real.is_at_most(right, left) { Bound { from_left: left } } else { Bound { from_right: right } }
 }
 
 fn amplified(bound: Bound, numerator: Integer, denominator: Integer) -> Integer {
+  claim if denominator.value() > 0 {
+    result.value() * denominator.value() >= bound.value() * numerator.value()
+  }
+
   real.divide(bound.total().mul(numerator), denominator, :ceiling)
 }
