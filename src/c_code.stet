@@ -30,6 +30,9 @@ data Parameter { is_input: Bool, name: Text, value: ValueId }
 
 // `report` goes in the opening comment.
 pub fn write(declared: Source, result: Compiled, prefix: Prefix, report: Str) -> Text {
+  // No program is written unless every output's bound is within the accepted error.
+  proved require result.is_acceptable()
+
   values = result.program.values
   parameters = parameters_of(declared, result)
   summary = "{interface(declared, values, parameters)}\n{report}"

@@ -1,6 +1,6 @@
 // A finished program, with the bound that's reported for each output.
 import big { Integer }
-import ./program { Program, ValueId }
+import ./program { Program, Run, ValueId }
 import ./real
 import ./scaling
 import ./source { Output, Source }
@@ -13,10 +13,29 @@ pub data Outcome { output: Output, value: ValueId, bound: Integer }
 pub fn Outcome.is_acceptable(self) -> Bool { real.is_at_most(@bound, @output.tolerance) }
 
 pub type Compiled { pub readonly program: Program, pub readonly outcomes: List<Outcome> }
+  claim every outcome in @outcomes { never_understates(@program, outcome) }
 
-pub fn Compiled.is_acceptable(self) -> Bool { @outcomes.all(outcome => outcome.is_acceptable()) }
+// For any inputs in their ranges, the controller's output is within the reported bound of the real
+// formula's value.
+pub spec fn never_understates(program: Program, outcome: Outcome) -> Bool {
+  value = program.values.get(outcome.value) else return false
+  every run: Run {
+    if run.follows(program.formula, program.values) {
+      run.reading(outcome.output.node, outcome.value).is_within(value.scale, outcome.bound.value())
+    }
+  }
+}
+
+pub spec fn Compiled.is_acceptable(self) -> Bool {
+  every outcome in @outcomes { outcome.bound.value() <= outcome.output.tolerance.value() }
+}
 
 pub fn compile(declared: Source) -> Compiled {
+  claim if succeeds { result.program.formula == declared.formula }
+  claim if succeeds {
+    result.outcomes.map(outcome => outcome.output) == declared.outputs
+  }
+
   scaled = scaling.choose(declared)
   outcomes =
     declared.outputs.map(output => outcome(scaled.program, output, scaled.values[output.node]))
@@ -25,6 +44,7 @@ pub fn compile(declared: Source) -> Compiled {
 
 fn outcome(program: Program, output: Output, value: ValueId) -> Outcome {
   require value < program.values.size and program.values[value].node == output.node
+  claim result.output == output and never_understates(program, result)
 
   // The bound is rounded up for printing, but that alone mustn't take it past the tolerance.
   exact = program.values[value].bound.total()

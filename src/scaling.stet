@@ -23,6 +23,8 @@ type Chooser {
 }
 
 pub fn choose(declared: Source) -> Scaled {
+  claim if succeeds { result.program.formula == declared.formula }
+
   var chooser = Chooser { machine: declared.machine, program: Program(declared.formula) }
   outputs = Set.of(declared.outputs.map(output => output.node))
   for node, origin in declared.origins {
