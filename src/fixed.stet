@@ -52,7 +52,6 @@ pub proof fn steps_multiply(a: Int, b: Int) {
   require a <= max_scale, b <= max_scale, a + b <= max_scale
   claim step_size(a) * step_size(b) == step_size(a + b) * real.one.value()
 
-  scale_zero_is_whole()
   big.exponents_add(2, real.places - a, real.places - b)
   big.exponents_add(2, real.places - a - b, real.places)
 }
@@ -100,8 +99,6 @@ proof fn nearest_is_at_most(n: Int, top: Int, bottom: Int, high: Int, limit: Int
   require bottom > 0, step > 0, top <= high * bottom, 2 * (n * step * bottom - top) <= step * bottom
   require 2 * high + step < 2 * (limit + 1) * step
   claim n <= limit
-
-  prove 2 * n * step <= 2 * high + step
 }
 
 pub fn shifted_left(range: Range, count: Size) -> Range {
@@ -126,7 +123,6 @@ pub proof fn shift_rounds_to_nearest(n: Int, count: Int) {
     <= big.power(2, count)
 
   half = big.power(2, count - 1)
-  prove big.power(2, count) == 2 * half
   prove n.floor_div(2 * half) == n.floor_div(half).floor_div(2)
 }
 

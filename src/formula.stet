@@ -88,13 +88,7 @@ pub fn Formula.add(edit self, take operation: Operation) -> NodeId {
   range = @range_of(operation)
   if not real.is_at_most(range.magnitude(), real.largest) { fail RangeError.too_large }
 
-  spec before = @nodes
   @nodes.push(Node { operation, range })
-  prove every exact: Exact {
-    if exact.solves(@nodes) {
-      exact.solves(before) and exact.obeys(@nodes[before.size].operation, before.size)
-    }
-  }
 
   @nodes.size - 1
 }

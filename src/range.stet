@@ -127,6 +127,8 @@ pub fn Range.square(self) -> Range {
     if @has(x) { squares.has(product(x, x)) }
   } by {
     squares_keep_order(least.value() * x.bottom, size(x.top))
+
+    // The upper end follows in the same way.
     squares_keep_order(size(x.top), most.value() * x.bottom)
   }
 

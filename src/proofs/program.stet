@@ -118,7 +118,6 @@ proof fn part_covers(
   claim size(error * factor) <= (part * bottom) * (divisor * bottom)
 
   sizes_multiply(error, factor, bound * bottom, most * bottom)
-  mul_monotonic(bound * most, part * divisor, bottom * bottom)
 }
 
 proof fn factor_cancels(x: Int, factor: Int, limit: Int) {
@@ -150,7 +149,6 @@ proof fn product_is_within(
   fixed.steps_multiply(a.scale, b.scale)
   prove held_z * (one * bottom) == held_a * held_b
 
-  sizes_multiply(x.n, step_size(a.scale) * bottom, most_n, step_size(a.scale) * bottom)
   part_covers(
     held_a - x.exact.top,
     y.exact.top,
@@ -206,6 +204,8 @@ proof fn quotient_is_within(
     bound.own.value() * bottom,
   )
   truncated = (z.n * y.n - x.n) * (step_size(scale) * bottom) * (step_size(b.scale) * bottom)
+
+  // This is how far truncating moves the quotient, times the divisor.
   prove truncated == held_z * held_b - held_a * (one * bottom)
 
   prove 0 < least_b * bottom <= size(held_b)
@@ -243,8 +243,6 @@ proof fn quotient_is_within(
 proof fn truncation_is_within(a: Int, b: Int, step: Int, divisor_step: Int, own: Int) {
   require b != 0, step > 0, divisor_step > 0, own == step or (own == 0 and size(b) == 1)
   claim size((a / b * b - a) * step * divisor_step) <= own * size(b * divisor_step)
-
-  sizes_multiply(a / b * b - a, step * divisor_step, size(b), step * divisor_step)
 }
 
 proof fn parts_add_up(
@@ -261,8 +259,4 @@ proof fn parts_add_up(
   require 0 < least <= size(divisor), error * divisor == p + q - r
   require size(p) <= own * size(divisor), size(q) <= left * least, size(r) <= right * least
   claim size(error) <= own + left + right
-
-  mul_monotonic(least, size(divisor), left)
-  mul_monotonic(least, size(divisor), right)
-  factor_cancels(error, divisor, own + left + right)
 }

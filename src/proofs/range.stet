@@ -65,7 +65,7 @@ proof fn quotient_is_at_most(
   require top <= limit * least, top <= limit * most
   claim q <= limit * parts
 
-  prove x <= limit * y by { cases limit >= 0 }
+  prove x <= limit * y
 }
 
 proof fn truncation_is_between(x: Int, y: Int, a: Int, b: Int, c: Int, d: Int) {
