@@ -130,3 +130,19 @@ test "what no output needs is left out, but every input stays a parameter" with 
     expect not code.contains("unused")
   })
 }
+
+const example: [u8] = embed "../examples/pitch.ctl"
+
+test "the example compiles" {
+  expect translate(example.utf8_lossy(), "control").contains("pitch: error at most 0.06614, within")
+}
+
+// Changes one byte of the example, or cuts it off there.
+test "a damaged file is compiled or refused, and never crashes" (position: u16, new_byte: u8?) {
+  var bytes = copy example
+  at = Int(position) % bytes.size
+  if new_byte is some(byte) { bytes[at] = byte } else { bytes.truncate(at) }
+
+  text = bytes.utf8_lossy()
+  _ = translate(text, "control") catch refusal { expect refusal.offset <= text.size }
+}

@@ -7,6 +7,7 @@ import ./compiled
 import ./parser
 import ./program { Value }
 import ./real
+import ./source { Source }
 
 // The denominator is positive.
 data Fraction { top: Integer, bottom: Integer }
@@ -184,6 +185,25 @@ fn run(values: [Value], inputs: [Fraction], ties: Round) -> List<i128> {
   integers
 }
 
+// The program keeps to the word sizes that were declared.
+fn check_words(declared: Source, values: [Value]) {
+  word_limit = whole(2).pow(declared.machine.word - 1)
+  for value in values {
+    expect value.bits <= declared.machine.accumulator
+    word_operands: List<Size> = match value.instruction {
+      :binary(:multiply, a, b) => [a, b]
+      :binary(:divide, _, b) => [b]
+      else => []
+    }
+
+    expect word_operands.all(id => values[id].range.magnitude().compare(word_limit) < 0)
+
+    if value.instruction is :input(_) | :unary(:keep, _) {
+      expect value.bits == declared.origins[value.node].bits
+    }
+  }
+}
+
 // Returns none if the formulas are refused, and otherwise each output's worst error as a part of
 // its bound.
 fn check(case: Case) -> List<F64>? {
@@ -194,7 +214,7 @@ fn check(case: Case) -> List<F64>? {
 
   result = compiled.compile(declared) catch _ { return none }
   values = result.program.values
-  expect values.all(value => value.bits <= declared.machine.accumulator)
+  check_words(declared, values)
 
   var worst = List.filled(case.outputs.size, 0.0)
   for sample in 0..sample_count {
