@@ -166,8 +166,9 @@ fn Chooser.narrowed(self, node: NodeId, bits: Bits) -> Scale {
   scale = @room(node, bits)
   if @values.get(node) is some(id) { return min(scale, @program.values[id].scale) }
 
-  // Zero is the same at every scale.
-  zeros = @range_at(node, scale).low.magnitude.trailing_zeros() else return 0
+  // Zero is exact at every scale, but a constant that only rounds to zero has no bits to spare.
+  if @program.formula.nodes[node].range.magnitude().is_zero() { return 0 }
+  zeros = @range_at(node, scale).low.magnitude.trailing_zeros() else return scale
   scale - zeros
 }
 

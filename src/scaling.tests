@@ -80,3 +80,9 @@ test "an output gets the scale of an input with the same range and word" {
     """)
   expect instructions[0] == "input i32/24" and instructions.last() == "keep i32/24"
 }
+
+test "a constant divisor that's too small for any scale is refused at the finest one" {
+  expect listing(
+    "word 16 input x in [0, 1] output y = x / 1e-80 within 1"
+  ) fails Refusal.divisor_rounds_to_zero(_, _, 199)
+}
