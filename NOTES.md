@@ -10,6 +10,8 @@
 - **Is the accepted error absolute or relative?** We take it as absolute, in the output's own unit,
   and for one evaluation. An integrator's state is an input and an output, so error that builds up
   over many control cycles isn't covered.
+- **Do the formulas need more operations?** The spec names only division. We have arithmetic, whole
+  powers, abs, min, max and clamp, and no roots, trigonometry, tables or conditions.
 - **What if the bound is above the accepted error?** We print the report but no program, so that a
   build can't pick up code that the team wouldn't accept.
 
@@ -20,3 +22,22 @@
    in real numbers or after rounding.
 4. No program is printed unless every output's bound is within the error that the team accepts.
 5. The operations that are named as the largest sources of error are those that add most to the bound.
+
+## Other rules
+- A word's most negative number is never used, so 16 bits hold -32767 to 32767.
+- A right shift rounds to the nearest, with a tie going up. A division truncates toward zero.
+- Constant expressions are worked out by the compiler, and rounded afresh for each use. A `let` with
+  `bits` is stored, so it isn't a constant. Nothing is reordered: `2 * x * 3` is two products.
+- A range's ends and an accepted error may be constant expressions. A name is declared once, before
+  it's used, and has only the letters a to z in either case, digits and `_`.
+- An output gets the finest scale that its word allows, as an input does. So state that's clamped to
+  its input's range usually keeps that scale, but the caller should compare the two constants.
+- A clamp's limits are rounded too, so an output can pass a limit such as 0.1, by no more than its
+  bound. If the limits cross, the high one wins, and if they always do, the clamp is refused.
+- A division is checked even if no output uses it, but unused values are left out of the C.
+- An operation or a number that's written twice is computed once, and reported where it's first
+  written. Positions are line:column.
+- A bound is rounded up to four digits, unless that alone would take it past the accepted error. A
+  real range is printed to six digits, rounded outward. Five operations are named for each output.
+- To keep memory and stack in check, a number may have 200 decimal places, no value may pass 1e100,
+  no step is finer than 2^-199, and expressions nest 200 deep.

@@ -1,4 +1,81 @@
 # fixpoint
 
-Compiles control formulas in real numbers to a fixed-point integer program, with a bound on the
-rounding error.
+Compiles control formulas in real numbers to fixed-point integer code. You declare the inputs'
+ranges, the word sizes and the error that you accept. It chooses where each value's binary point
+sits, inserts the shifts and the rounding, and prints a C function. The function's opening comment
+gives each output's error bound, and names the operations that add most to it.
+
+    stet build
+    tmp/main examples/pitch.ctl > pitch.c
+    printf 'word 8\ninput x in [0, 3]\noutput y = 0.3 * x within 0.02\n' | tmp/main --name gain
+
+The last command prints this, among other lines. At scale s, the integer n stands for n / 2^s.
+
+```c
+//         name  range     bits  scale  integers
+// input   x     [0, 3]       8      5  [0, 96]
+// output  y     [0, 0.9]     8      7  [0, 116]
+//
+// y: error at most 0.01095, within the accepted 0.02
+//    42.9%  rounding the input x to a step of 2^-5, at 2:7
+//    35.7%  rounding 0.3 * x to a step of 2^-7, at 3:16
+//    21.4%  rounding the constant 0.3 to a step of 2^-8, at 3:12
+
+void gain_step(
+  int8_t in_x,
+  int8_t *out_y
+) {
+  const int8_t t1 = 77;                           // 8 bits, scale 8: 0.3
+  const int16_t t2 = (int16_t)t1 * in_x;          // 16 bits, scale 13: 0.3 * x
+  const int8_t t3 = (t2 >> 6) + ((t2 >> 5) & 1);  // 8 bits, scale 7: 0.3 * x
+  const int8_t v_y = t3;                          // 8 bits, scale 7: y
+  *out_y = v_y;
+}
+```
+
+The caller rounds each input to the nearest integer at its scale, and keeps it inside its range. The
+C code doesn't check that. Scales change when the formulas do, so use the constants that the file
+defines, such as `gain_x_scale`.
+
+The exit code is 1 if the formulas are refused, and then only standard error is written. It's 2 for a
+wrong option, or if reading or writing fails.
+
+## The formulas
+
+| Write | To declare |
+|-|-|
+| `word 16` | The size of stored values, factors and divisors, from 2 to 64 bits. This comes first. |
+| `accumulator 32` | The size of sums, products and dividends. This may come next, and is otherwise two words, up to 64 bits. |
+| `input speed in [0.7, 1.6]` | An input and its range. |
+| `let excess = speed - 1.267` | A named value or a constant. |
+| `output torque = 2330 * speed^2 within 1` | An output, and the absolute error that you accept. |
+
+End an `input`, a `let` or an `output` with `bits 32` to give it a size of its own, up to the
+accumulator's. Expressions have `+ - * /`, `^` with a positive whole number, `abs(x)`, `min(x, y)`,
+`max(x, y)` and `clamp(x, low, high)`. `#` starts a comment, and line breaks are free.
+
+Each operand's range is taken by itself, so a range or a bound can be wider than what really occurs.
+With `x` in [0, 1], `1 / (1 + x - x^2)` is refused. Rewrite such a divisor as `1 + x * (1 - x)`, or
+state its limit with `max`. A square is known not to be negative.
+
+## What's proved, and what isn't
+
+These are proved of the integer program as the compiler holds it, for all inputs in their ranges:
+
+- **No integer overflows its word.** The range worked out for each integer is proved to hold it. That
+  the range fits the word is checked on every compile.
+- **The reported bound never understates the error,** measured against the exact formula. That each
+  instruction computes its part of the formula is checked on every compile.
+- **No divisor is ever zero,** in the real formula or after rounding. A division whose divisor's
+  range includes zero is refused.
+- **No C is generated unless every output's bound is within the accepted error.**
+
+The proofs take the real inputs to be fractions, of any size and precision.
+
+These are only tested:
+
+- Reading the formulas, and writing the C and the numbers in the report. The tests compile the C,
+  and run it against exact fractions with overflow checks on.
+- That the words chosen are the ones declared, that the scales are good ones, and that the bounds are
+  close to errors that really occur.
+- The ranking of the operations, and their percentages.
