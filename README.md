@@ -76,6 +76,6 @@ These are only tested:
 
 - Reading the formulas, and writing the C and the numbers in the report. The tests compile the C,
   and run it against exact fractions with overflow checks on.
-- That the words chosen are the ones declared, that the scales are good ones, and that the bounds are
-  close to errors that really occur.
+- That reasonable formulas are accepted, that the words chosen are the ones declared, that the scales
+  are good ones, and that most bounds are close to errors that really occur.
 - The ranking of the operations, and their percentages.
