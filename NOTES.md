@@ -22,6 +22,8 @@
    in real numbers or after rounding.
 4. No program is printed unless every output's bound is within the error that the team accepts.
 5. The operations that are named as the largest sources of error are those that add most to the bound.
+6. A caller that keeps its inputs inside the printed table's ranges is covered by rules 1 to 3, and
+   gets outputs that are inside the table's integers.
 
 ## Other rules
 - A word's most negative number is never used, so 16 bits hold -32767 to 32767.
@@ -37,7 +39,9 @@
 - A division is checked even if no output uses it, but unused values are left out of the C.
 - An operation or a number that's written twice is computed once, and reported where it's first
   written. Positions are line:column.
-- A bound is rounded up to four digits, unless that alone would take it past the accepted error. A
-  real range is printed to six digits, rounded outward. Five operations are named for each output.
+- A bound is rounded up to four digits, unless that alone would take it past the accepted error.
+  Five operations are named for each output.
+- An input's range is printed to twelve digits, rounded inward, or in full if that would leave it
+  empty. Any other real range is printed to six digits, rounded outward.
 - To keep memory and stack in check, a number may have 200 decimal places, no value may pass 1e100,
   no step is finer than 2^-199, and expressions nest 200 deep.

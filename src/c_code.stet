@@ -86,10 +86,11 @@ fn interface(declared: Source, values: [Value], parameters: [Parameter]) -> Text
   var rows: List<List<Text>> = [["", "name", "range", "bits", "scale", "integers"]]
   for parameter in parameters {
     value = values[parameter.value]
+    reals = declared.formula.nodes[value.node].range
     rows.push([
       if parameter.is_input { "input" } else { "output" },
       parameter.name,
-      declared.formula.nodes[value.node].range.text(),
+      if parameter.is_input { reals.limits_text() } else { reals.text() },
       "{value.bits}",
       "{value.scale}",
       "[{value.range.low}, {value.range.high}]",

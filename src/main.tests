@@ -131,6 +131,17 @@ test "what no output needs is left out, but every input stays a parameter" with 
   })
 }
 
+// Rounded outward, the first range would offer x = 1, and the controller would divide by zero.
+test "an input's printed range has nothing that wasn't declared" {
+  (declared, printed) = each(
+    ("[1.0000004, 2]", "[1.0000004, 2]"),
+    ("[4/3, 5/3]", "[1.33333333334, 1.66666666666]"),
+    ("[1.5000000000001, 1.5000000000002]", "[1.5000000000001, 1.5000000000002]"),
+  )
+  formulas = "word 32 input x in {declared} output y = 1 / (x - 1) within 1e4"
+  expect translate(formulas, "control").contains("input   x     {printed} ")
+}
+
 const example: [u8] = embed "../examples/pitch.ctl"
 
 test "the example compiles" {

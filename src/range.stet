@@ -227,6 +227,24 @@ pub spec fn is_quotient(q: Fraction, x: Fraction, y: Fraction, low: Round, high:
 }
 
 // Writes a range of grains to six digits, rounded outward.
-pub fn Range.text(self) -> Text {
-  "[{real.text(real.round_down(@low, 6))}, {real.text(real.round_up(@high, 6))}]"
+pub fn Range.text(self) -> Text { @rounded_outward(6).exact_text() }
+
+// Writes a range that the reader has to stay inside, so it's rounded inward.
+pub fn Range.limits_text(self) -> Text { @rounded_inward(12).exact_text() }
+
+fn Range.exact_text(self) -> Text { "[{real.text(@low)}, {real.text(@high)}]" }
+
+fn Range.rounded_outward(self, digits: Size) -> Range {
+  claim result.low.value() <= @low.value() and @high.value() <= result.high.value()
+
+  Range { low: real.round_down(@low, digits), high: real.round_up(@high, digits) }
+}
+
+// A range that has no member this short is left as it is.
+fn Range.rounded_inward(self, digits: Size) -> Range {
+  claim @low.value() <= result.low.value() and result.high.value() <= @high.value()
+  claim if @low.value() <= @high.value() { result.low.value() <= result.high.value() }
+
+  inner = Range { low: real.round_up(@low, digits), high: real.round_down(@high, digits) }
+  if is_at_most(inner.low, inner.high) { inner } else { self }
 }

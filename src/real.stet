@@ -93,7 +93,11 @@ pub fn round_up(grains: Integer, digits: Size) -> Integer {
 }
 
 // The same, but no greater.
-pub fn round_down(grains: Integer, digits: Size) -> Integer { shorten(grains, digits, :floor) }
+pub fn round_down(grains: Integer, digits: Size) -> Integer {
+  claim result.value() <= grains.value()
+
+  shorten(grains, digits, :floor)
+}
 
 // Writes the number exactly, with an exponent if it's very large or very small.
 pub fn text(grains: Integer) -> Text {

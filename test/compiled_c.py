@@ -12,6 +12,7 @@ import re
 import shutil
 import subprocess
 import sys
+from collections import namedtuple
 from fractions import Fraction
 from pathlib import Path
 
@@ -23,6 +24,16 @@ SAMPLES = 40
 FUNCTIONS = {"abs": abs, "min": min, "max": max, "F": Fraction,
              "clamp": lambda x, low, high: min(max(x, low), high)}
 rng = random.Random(1)
+
+# Ends that take many digits to print, and ends that are halfway between two steps.
+AWKWARD_ENDS = """word 32
+input above_one in [1.0000004, 1.9999996]
+input thirds in [-2/3, -1/3]
+input narrow in [1.00000000000001, 1.00000000000002]
+input ties in [-100.5, 100.5] bits 8
+output y = 1 / (above_one - 1) within 1e4
+output z = thirds * narrow within 1
+output same = ties within 1 bits 8"""
 
 
 def number():
@@ -73,8 +84,11 @@ class Formulas:
     """What a file declares, if it has one declaration on each line."""
 
     def __init__(self, text):
-        self.ranges, self.definitions = {}, {}
-        for line in re.sub("#.*", "", text).splitlines():
+        self.ranges, self.definitions, self.parameters = {}, {}, []
+        word = re.search(r"^word (\d+)", text, re.M)[1]
+        for line in re.sub(" *#.*", "", text).splitlines():
+            if found := re.fullmatch(r"(input|output) (\w+) .*?(?: bits (\d+))?", line):
+                self.parameters.append((found[1], found[2], int(found[3] or word)))
             if found := re.match(r"input (\w+) in (\[.*\])", line):
                 self.ranges[found[1]] = exactly(found[2], {})
             elif found := re.match(r"(?:let|output) (\w+) = (.*?)( within | bits |$)", line):
@@ -100,24 +114,67 @@ def translate(text, prefix):
     return None
 
 
+Row = namedtuple("Row", "kind name low high bits step least most")
+
+
+def read_table(code):
+    rows = re.findall(r"^// (input|output) +(\w+) +\[(\S+), (\S+)\] +(\d+) +(\S+) +\[(\S+), (\S+)\]$",
+                      code, re.M)
+    return {name: Row(kind, name, Fraction(low), Fraction(high), int(bits),
+                      Fraction(2) ** -int(scale), int(least), int(most))
+            for kind, name, low, high, bits, scale, least, most in rows}
+
+
+def nearest(value, step):
+    """Returns the nearest integer if a tie goes down, and if it goes up."""
+    return math.ceil(value / step - Fraction(1, 2)), math.floor(value / step + Fraction(1, 2))
+
+
+def check_table(formulas, table, prefix, code):
+    assert [(row.kind, row.name, row.bits) for row in table.values()] == formulas.parameters, code
+    for row in table.values():
+        scale = re.search(rf"{prefix}_{row.name}_scale = (-?\d+),", code)[1]
+        assert row.step == Fraction(2) ** -int(scale), row
+        assert max(-row.least, row.most) < 2 ** (row.bits - 1), row
+
+    # A caller limits its inputs by these, so they may offer nothing that wasn't declared.
+    for name, (low, high) in formulas.ranges.items():
+        row = table[name]
+        assert low <= row.low <= row.high <= high, row
+        assert row.low - low <= abs(low) / 10**11 and high - row.high <= abs(high) / 10**11, row
+        assert (row.least, row.most) == (nearest(low, row.step)[0], nearest(high, row.step)[1]), row
+
+
 def run_on_model(text, prefix, code):
-    """Holds the outputs to their bounds, and returns the integers that went in and came out."""
-    formulas, function = Formulas(text), c_machine.Function(code)
-    steps = {name: Fraction(2) ** -int(scale)
-             for name, scale in re.findall(rf"{prefix}_(\w+)_scale = (-?\d+),", code)}
+    """Holds the table and the bounds to what occurs. Returns the integers that went in and out."""
+    formulas, function, table = Formulas(text), c_machine.Function(code), read_table(code)
+    check_table(formulas, table, prefix, code)
     bounds = dict(re.findall(r"// (\w+): error at most (\S+),", code))
     calls = []
     for _ in range(SAMPLES):
         values = formulas.sample()
-        inputs = {name: math.floor(values[name] / steps[name] + Fraction(1, 2))
+        inputs = {name: rng.choice(nearest(values[name], table[name].step))
                   for name in formulas.ranges}
         outputs = function.call(inputs, int_bits=16)
-        assert list(outputs) == re.findall(r"^output (\w+)", text, re.M), text
+        assert [*inputs, *outputs] == list(table), text
         for name, integer in outputs.items():
-            error = abs(integer * steps[name] - values[name])
-            assert error <= Fraction(bounds[name]), (text, values, name, integer)
+            row, context = table[name], (text, values, name, integer)
+            assert abs(integer * row.step - values[name]) <= Fraction(bounds[name]), context
+            assert row.low <= values[name] <= row.high and row.least <= integer <= row.most, context
         calls.append((inputs, outputs))
     return calls
+
+
+def check_example_ends():
+    """Ranges that were far too wide would hold every value too. These ends are really reached."""
+    code = translate(EXAMPLE.read_text(), "example")
+    function, table = c_machine.Function(code), read_table(code)
+    for end in ["least", "most"]:
+        inputs = {row.name: getattr(row, end) for row in table.values() if row.kind == "input"}
+        outputs = function.call(inputs, int_bits=16)
+        for name in ["next_integral", "pitch"]:
+            assert outputs[name] == getattr(table[name], end), (name, end)
+            assert (table[name].low, table[name].high) == (0, 90), name
 
 
 def with_word_checks(code):
@@ -146,12 +203,13 @@ sources = ["""
 #include <assert.h>
 #include <stdio.h>
 static long long fit(long long n, int bits) {
-  assert(n >> (bits - 1) == 0 || n >> (bits - 1) == -1);
+  assert((n < 0 ? -n : n) >> (bits - 1) == 0);
   return n;
 }"""]
 printed, callers, expectations = [], [], []
 
-reasonable = [EXAMPLE.read_text(), *map(full_words, [8, 9, 16, 17, 32])]
+check_example_ends()
+reasonable = [EXAMPLE.read_text(), AWKWARD_ENDS, *map(full_words, [8, 9, 16, 17, 32])]
 for index, text in enumerate([*reasonable, *(random_file() for _ in range(FILES))]):
     prefix = f"f{index}"
     code = translate(text, prefix)
