@@ -78,6 +78,11 @@ test "a bound that equals the accepted error is accepted" with scenarios {
   })
 }
 
+test "an accepted bound is never printed above the accepted error" {
+  expect translate("word 8 input x in [0, 3] output y = x within 1/64 + 1e-15", "control")
+    .contains("y: error at most 0.015625000000001, within the accepted 0.015625000000001\n")
+}
+
 test "five causes are named, and the rest are summed" with scenarios {
   with_tool(() => {
     names = ["a", "b", "c", "d", "e", "f", "g", "h"]

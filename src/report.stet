@@ -1,4 +1,5 @@
 // Words the error bounds and the refusals.
+import big { Integer }
 import scan { LineIndex }
 import ./blame { Blame, Culprit }
 import ./compiled { Compiled, Outcome }
@@ -37,9 +38,18 @@ pub fn bounds(declared: Source, result: Compiled, lines: LineIndex) -> Text {
 }
 
 fn headline(name: Str, outcome: Outcome) -> Text {
-  accepted = real.text(real.round_down(outcome.output.tolerance, 12))
+  accepted = real.text(shown_tolerance(outcome))
   verdict = if outcome.is_acceptable() { "within" } else { "MORE THAN" }
   "{name}: error at most {real.text(outcome.bound)}, {verdict} the accepted {accepted}"
+}
+
+// The accepted error is shortened for printing, but that mustn't contradict the verdict.
+fn shown_tolerance(outcome: Outcome) -> Integer {
+  claim result.value() <= outcome.output.tolerance.value()
+  claim (outcome.bound.value() <= result.value()) == outcome.is_acceptable()
+
+  shortened = real.round_down(outcome.output.tolerance, 12)
+  if outcome.is_acceptable() { real.greater(shortened, outcome.bound) } else { shortened }
 }
 
 fn percent(share: F64) -> Text { "{(100.0 * share).to_fixed(1)}%".pad_start(8) }
