@@ -4,10 +4,12 @@
 import big { Integer }
 import random { Rng }
 import ./compiled
+import ./formula { Formula, NodeId }
 import ./parser
 import ./program { Value }
 import ./real
-import ./source { Source }
+import ./scaling
+import ./source { Origin, Source }
 
 // The denominator is positive.
 data Fraction { top: Integer, bottom: Integer }
@@ -113,11 +115,7 @@ fn random_input(edit rng: Rng, name: Str) -> (Text, Expression) {
 fn random_expression(edit rng: Rng, named: [Expression], depth: Int) -> Expression {
   if depth == 0 or rng.below(6) == 0 {
     if rng.below(4) > 0 { return pick(edit rng, named) }
-    literal = random_literal(edit rng)
-    return Expression {
-      text: literal.text(),
-      samples: List.filled(sample_count, some(literal.exact())),
-    }
+    return constant(random_literal(edit rng))
   }
 
   form = pick(edit rng, Form.all)
@@ -128,13 +126,40 @@ fn random_expression(edit rng: Rng, named: [Expression], depth: Int) -> Expressi
     random_expression(edit rng, named, depth - 1)
   }
 
+  combined(form, a, b)
+}
+
+fn constant(number: Number) -> Expression {
+  Expression { text: number.text(), samples: List.filled(sample_count, some(number.exact())) }
+}
+
+fn combined(form: Form, a: Expression, b: Expression) -> Expression {
   samples = List.filled_by(sample_count, i => apply(form, try a.samples[i], try b.samples[i]))
   Expression { text: written(form, a.text, b.text), samples }
 }
 
+// A quotient whose divisor misses zero by about one step of a word, so that rounding decides.
+fn risky_quotient(edit rng: Rng, named: [Expression], word: Int) -> Expression {
+  (a, b) = (random_expression(edit rng, named, 1), pick(edit rng, named))
+  difference = combined(:subtract, a, b)
+  distance = combined(pick(edit rng, [Form.abs, :square]), difference, difference)
+
+  var margin = Number { digits: 1 + rng.below(9), exponent: -40 }
+  for sample in distance.samples.filter_map(sample => sample) {
+    while margin.exact().is_at_most(sample.multiply(power(2, -word - 1))) { margin.exponent += 1 }
+  }
+
+  positive = combined(pick(edit rng, [Form.add, :max]), distance, constant(margin))
+  divisor = if rng.below(2) == 0 { positive } else { combined(:negate, positive, positive) }
+  combined(:divide, pick(edit rng, named), divisor)
+}
+
+// What a case's last output is.
+type Shape = anything | risky_quotient
+
 data Case { text: Text, inputs: List<Expression>, outputs: List<Expression> }
 
-fn random_case(edit rng: Rng) -> Case {
+fn random_case(edit rng: Rng, shape: Shape) -> Case {
   word = pick(edit rng, [2, 3, 4, 8, 8, 12, 16, 16, 24, 32, 64])
   accumulator = min(pick(edit rng, [word, word + 1, 2 * word, 2 * word, 2 * word + 8]), 64)
   var case = Case { text: "word {word} accumulator {accumulator}", inputs: [], outputs: [] }
@@ -144,7 +169,12 @@ fn random_case(edit rng: Rng) -> Case {
       case.text.add("\n{declaration}")
       case.inputs.push(input)
     } else {
-      expression = random_expression(edit rng, case.inputs + case.outputs, 3)
+      expression = if i == 4 and shape == :risky_quotient {
+        risky_quotient(edit rng, case.inputs, word)
+      } else {
+        random_expression(edit rng, case.inputs + case.outputs, 3)
+      }
+
       case.text.add("\noutput y{i} = {expression.text} within 1")
       case.outputs.push(Expression { ..expression, text: "y{i}" })
     }
@@ -204,15 +234,81 @@ fn check_words(declared: Source, values: [Value]) {
   }
 }
 
-// Returns none if the formulas are refused, and otherwise each output's worst error as a part of
-// its bound.
-fn check(case: Case) -> List<F64>? {
-  declared = parser.parse(case.text) catch e {
-    expect e.message.ends_with("includes zero") or e.message.ends_with("larger than 1e100")
-    return none
+// Compiles what comes before a refused node, and then stores one of its operands in a word.
+fn stored_operand(declared: Source, refused: NodeId, operand: NodeId) -> Value {
+  var formula = Formula(), origins = copy declared.origins[..refused]
+  for node in declared.formula.nodes[..refused] { _ = formula.add(node.operation) }
+  stored = formula.add(:unary(:keep, operand))
+  origins.push(Origin {
+    text: "stored",
+    offset: 0,
+    is_constant: false,
+    bits: declared.machine.word,
+  })
+
+  scaled = scaling.choose(Source { ..declared, formula, origins })
+  scaled.program.values[scaled.values[stored]]
+}
+
+// The real divisor is never zero, but in a word it may be, and its rounding error accounts for
+// that.
+fn check_rounds_to_zero(declared: Source, division: NodeId, divisor: NodeId, scale: Int) {
+  expect declared.formula.nodes[division].operation is :binary(:divide, _, right)
+    and right == divisor
+
+  reals = declared.formula.nodes[divisor].range
+  stored = stored_operand(declared, division, divisor)
+  expect not reals.includes_zero() and stored.range.includes_zero()
+  expect stored.scale == scale
+  expect real.is_at_most(reals.least_magnitude(), stored.bound.total())
+}
+
+fn held(integer: Integer, scale: Int) -> Fraction {
+  Fraction { top: integer, bottom: whole(1) }.multiply(power(2, -scale))
+}
+
+// The operands, as the controller holds them, really may give more than 1e100.
+fn check_runs_away(declared: Source, node: NodeId) {
+  operation = declared.formula.nodes[node].operation
+  (left, right) = match operation {
+    :binary(_, left, right) => (left, right)
+    :unary(_, operand) => (operand, operand)
+    :input(_) | :number(_) => panic("this has no operand to take an error from")
   }
 
-  result = compiled.compile(declared) catch _ { return none }
+  (a, b) = (stored_operand(declared, node, left), stored_operand(declared, node, right))
+  (most_a, most_b) = (held(a.range.magnitude(), a.scale), held(b.range.magnitude(), b.scale))
+  most = match operation {
+    :binary(:multiply, _, _) => most_a.multiply(most_b)
+    :binary(:divide, _, _) => most_a.multiply(held(b.range.least_magnitude(), b.scale).invert())
+    else => most_a.add(most_b)
+  }
+
+  expect not most.is_at_most(power(10, 100))
+}
+
+// `worst` has each output's worst error, as a part of its bound.
+type Verdict = accepted(worst: List<F64>) | bad_range | divisor_rounds_to_zero | error_runs_away
+
+fn check(case: Case) -> Verdict {
+  declared = parser.parse(case.text) catch e {
+    expect e.message.ends_with("includes zero") or e.message.ends_with("larger than 1e100")
+    return :bad_range
+  }
+
+  result = compiled.compile(declared) catch refusal {
+    match refusal {
+      :divisor_rounds_to_zero(division, divisor, scale) => {
+        check_rounds_to_zero(declared, division, divisor, scale)
+        return :divisor_rounds_to_zero
+      }
+      :error_runs_away(node) => {
+        check_runs_away(declared, node)
+        return :error_runs_away
+      }
+    }
+  }
+
   values = result.program.values
   check_words(declared, values)
 
@@ -222,8 +318,8 @@ fn check(case: Case) -> List<F64>? {
     integers = run(values, inputs, if sample % 2 == 0 { :half_up } else { :half_down })
     for i, outcome in result.outcomes {
       exact = case.outputs[i].samples[sample] else panic("a division by zero was accepted")
-      integer = Fraction { top: Integer.from_i128(integers[outcome.value]), bottom: whole(1) }
-      error = integer.multiply(power(2, -values[outcome.value].scale)).add(exact.negate()).abs()
+      output = held(Integer.from_i128(integers[outcome.value]), values[outcome.value].scale)
+      error = output.add(exact.negate()).abs()
       bound = Fraction { top: outcome.bound, bottom: real.one }
       expect error.is_at_most(bound)
 
@@ -232,23 +328,37 @@ fn check(case: Case) -> List<F64>? {
     }
   }
 
-  worst
+  :accepted(worst)
 }
 
-test "no integer overflows, and no error passes its bound" (seed: u64) {
+test "no integer overflows, no error passes its bound, and each refusal is true" (seed: u64) {
   var rng = random.new(seed)
-  _ = check(random_case(edit rng))
+  for shape in Shape.all { _ = check(random_case(edit rng, shape)) }
 }
 
 // A compiler that refused everything, or gave huge bounds, would pass the test above.
 test "most formulas compile, and most bounds are close to an error that really occurs" {
   var rng = random.new(1), accepted = 0, parts = List<F64>()
   for _ in 0..300 {
-    worst = check(random_case(edit rng)) else continue
+    :accepted(worst) = check(random_case(edit rng, :anything)) else continue
     accepted += 1
     parts.extend(worst)
   }
 
   expect accepted >= 150
   expect 2 * parts.count(part => part >= 0.25) > parts.size
+}
+
+test "risky divisors fall on both sides of being refused" {
+  var rng = random.new(1), verdicts = List<Verdict>()
+  for _ in 0..200 { verdicts.push(check(random_case(edit rng, :risky_quotient))) }
+
+  expect verdicts.count(verdict => verdict is :accepted(_)) >= 50
+  expect verdicts.count(verdict => verdict is :divisor_rounds_to_zero) >= 50
+}
+
+test "an error that's said to run away really does" {
+  formula = each("x^28000", "x^14000 * x^14001", "x^21000 / 1e-26")
+  text = "word 8 input x in [1, 1.008] output y = {formula} within 1"
+  expect check(Case { text, inputs: [], outputs: [] }) is :error_runs_away
 }

@@ -64,6 +64,40 @@ test "a divisor that only includes zero after rounding is refused" {
   expect listing("word 24 {formulas}").has("divide i48/28")
 }
 
+// The high end fills the word at a step of 1, so the low end may round to zero if it's 1/2 or less.
+test "a divisor is refused just when it comes within half a step of zero" {
+  (word, eighths) = (each(2, 3, 8, 16, 63), each(1..=8))
+  (low, high) = ("{eighths}/8", "{(1 << (word - 1)) - 1}")
+  range = each("[{low}, {high}]", "[-{high}, -{low}]")
+  machine = "word {word} accumulator {each(word, 64)}"
+  formulas = "{machine} input x in {range} output y = 1 / {each("x", "-x", "abs(x)")} within 1"
+
+  if eighths <= 4 {
+    expect listing(formulas) fails Refusal.divisor_rounds_to_zero(_, _, 0)
+  } else {
+    expect listing(formulas) succeeds
+  }
+}
+
+// In each of these, the divisor ends up with a step of 1.
+test "a divisor may reach zero by any rounding on the way to it" {
+  (divisor, refused, accepted) = each(
+    // It's narrowed to a word, from a wide input, a sum or a product.
+    ("input d in [LOW, 100] bits 16", "0.49", "0.5"),
+    ("input x in [0, 50] let d = x + x + LOW bits 16", "0.49", "0.5"),
+    ("input x in [LOW, 10] let d = x * x bits 16", "0.68", "0.69"),  // x is 5/8 or 6/8.
+    // It's stored in a few bits.
+    ("input x in [LOW, 7] let d = x bits 4", "0.46", "0.47"),        // x is 7/16 or 8/16.
+    // Two values round to the same integer.
+    ("input x in [LOW, 100] input z in [0, 70] let d = x - z", "70.5", "70.51"),
+    // A tie in a shift goes up, which is toward zero here.
+    ("input x in [LOW, 100] bits 16 let d = -x bits 16", "0.5", "0.51"),
+  )
+  formulas = "word 8 {divisor} output y = 1 / d within 1"
+  expect listing(formulas.replace("LOW", refused)) fails Refusal.divisor_rounds_to_zero(_, _, 0)
+  expect listing(formulas.replace("LOW", accepted)) succeeds
+}
+
 // The input rounds up to 65/64, whose power is about 1e188 where the real one is 1e97.
 test "an error that feeds on itself is refused" {
   expect listing(
