@@ -362,3 +362,17 @@ test "an error that's said to run away really does" {
   text = "word 8 input x in [1, 1.008] output y = {formula} within 1"
   expect check(Case { text, inputs: [], outputs: [] }) is :error_runs_away
 }
+
+// Each product adds its factors' scales, which once passed the coarsest with nothing to hold.
+test "a value that's always zero doesn't run away" {
+  (big_number, one) = (Number { digits: 3, exponent: 40 }, Number { digits: 1, exponent: 0 })
+  x = Expression { ..combined(:add, constant(big_number), constant(one)), text: "x" }
+  var y = each(
+    combined(:multiply, constant(Number { digits: 0, exponent: 0 }), x),
+    combined(:subtract, x, constant(big_number)),  // This is zero only on the controller.
+  )
+  for _ in 0..4 { y = combined(:square, y, y) }
+
+  text = "word 16 input x in [3e40, 3e40 + 1] output y = {y.text} within 1"
+  expect check(Case { text, inputs: [x], outputs: [y] }) is :accepted(_)
+}

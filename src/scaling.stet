@@ -8,6 +8,10 @@ import ./range { Range }
 import ./real
 import ./source { Bits, Machine, Source }
 
+// Products add their factors' scales, so a value that's always zero could pass the coarsest scale
+// with no error to blame. From this one, it can still be multiplied by 1e100.
+const min_zero_scale = program.min_scale / 4
+
 // `values` has the result of each node that isn't constant.
 pub data Scaled { program: Program, values: Map<NodeId, ValueId> }
 
@@ -164,7 +168,11 @@ fn Chooser.room(self, node: NodeId, bits: Bits) -> Scale {
 // The same, but without low bits that would always be zero.
 fn Chooser.narrowed(self, node: NodeId, bits: Bits) -> Scale {
   scale = @room(node, bits)
-  if @values.get(node) is some(id) { return min(scale, @program.values[id].scale) }
+  if @values.get(node) is some(id) {
+    value = @program.values[id]
+    if value.range.magnitude().is_zero() { return max(value.scale, min_zero_scale) }
+    return min(scale, value.scale)
+  }
 
   // Zero is exact at every scale, but a constant that only rounds to zero has no bits to spare.
   if @program.formula.nodes[node].range.magnitude().is_zero() { return 0 }

@@ -58,6 +58,11 @@ test "a term that's too small to matter becomes zero" {
     .has("0 i8/-15")
 }
 
+test "a term whose gain is zero costs the others no shift" {
+  expect listing("word 16 input x in [0, 8e6] output y = 0 * x + x within 1")
+    == ["input i16/-8", "0 i16/0", "multiply i16/-8", "add i16/-8", "keep i16/-8"]
+}
+
 test "a divisor that only includes zero after rounding is refused" {
   formulas = "input x in [0.0001, 25] output y = 1 / x within 1"
   expect listing("word 16 {formulas}") fails Refusal.divisor_rounds_to_zero(_, _, 10)
