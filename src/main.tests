@@ -153,6 +153,19 @@ test "the example compiles" {
   expect translate(example.utf8_lossy(), "control").contains("pitch: error at most 0.06614, within")
 }
 
+// model.tests works these shares out in another way.
+test "the example's report names the five largest roundings, and each kind in its own words" {
+  expect translate(example.utf8_lossy(), "control").contains("""
+    // pitch: error at most 0.06614, within the accepted 0.1
+    //    27.9%  rounding the input blade to a step of 2^-8, at 11:7
+    //    22.0%  truncating the division blade / 6.3 to a step of 2^-12, at 15:27
+    //    22.0%  rounding 1 + blade / 6.3 to a step of 2^-11, at 15:19
+    //    10.0%  rounding the constant 6.3 to a step of 2^-12, at 15:29
+    //     4.8%  rounding the input speed to a step of 2^-14, at 10:7
+    //    13.3%  10 other roundings
+    """)
+}
+
 // Changes one byte of the example, or cuts it off there.
 test "a damaged file is compiled or refused, and never crashes" (position: u16, new_byte: u8?) {
   var bytes = copy example

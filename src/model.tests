@@ -3,7 +3,9 @@
 // graph.
 import big { Integer }
 import random { Rng }
+import ./blame { Blame }
 import ./compiled
+import ./fixed
 import ./formula { Formula, NodeId }
 import ./parser
 import ./program { Value }
@@ -234,6 +236,97 @@ fn check_words(declared: Source, values: [Value]) {
   }
 }
 
+fn held(integer: Integer, scale: Int) -> Fraction {
+  Fraction { top: integer, bottom: whole(1) }.multiply(power(2, -scale))
+}
+
+// How far an instruction's own rounding may move its result, in grains.
+fn own_rounding(declared: Source, values: [Value], value: Value) -> Integer {
+  step = fixed.step(value.scale)
+  match value.instruction {
+    :input(_) | :shift_right(_, _) => step.shr(1)
+    :constant(number, _) => {
+      reals = declared.formula.nodes[value.node].range
+      real.greater(number.mul(step).sub(reals.low), reals.high.sub(number.mul(step)))
+    }
+    :binary(:divide, _, b) if values[b].range.magnitude() != whole(1) => step
+    :shift_left(_, _) | :unary(_, _) | :binary(_, _, _) => whole(0)
+  }
+}
+
+// How much an instruction may amplify each of its operands' errors.
+fn gains(declared: Source, values: [Value], value: Value) -> List<(Size, Fraction)> {
+  same = power(2, 0)
+  match value.instruction {
+    :input(_) | :constant(_, _) => []
+    :shift_left(a, _) | :shift_right(a, _) | :unary(_, a) => [(a, same)]
+    :binary(:add | :subtract | :min | :max, a, b) => [(a, same), (b, same)]
+    :binary(:multiply, a, b) => [
+      (a, largest_real(declared, values[b])),
+      (b, held(values[a].range.magnitude(), values[a].scale)),
+    ]
+    :binary(:divide, a, b) => {
+      inverse = held(values[b].range.least_magnitude(), values[b].scale).invert()
+      [(a, inverse), (b, largest_real(declared, value).multiply(inverse))]
+    }
+  }
+}
+
+fn largest_real(declared: Source, value: Value) -> Fraction {
+  Fraction { top: declared.formula.nodes[value.node].range.magnitude(), bottom: real.one }
+}
+
+// A value's bound in grains, and the share of it that each rounding has.
+data Account { bound: Integer, shares: Map<Size, F64> }
+
+// The compiler passes shares backward from an output. This carries each rounding forward, and
+// reads none of the compiler's bounds.
+fn forward_accounts(declared: Source, values: [Value]) -> List<Account> {
+  var accounts = List<Account>()
+  for id, value in values {
+    var parts = gains(declared, values, value).map(((operand, gain)) => {
+      (operand, real.divide(accounts[operand].bound.mul(gain.top), gain.bottom, :ceiling))
+    })
+
+    if value.instruction is :binary(:min | :max, _, _) {
+      parts.remove(if real.is_at_most(parts[1].1, parts[0].1) { 1 } else { 0 })
+    }
+
+    own = own_rounding(declared, values, value)
+    var bound = own, shares = Map<Size, F64>()
+    for (_, part) in parts { bound = bound.add(part) }
+
+    if not own.is_zero() { shares[id] = ratio(own, bound) }
+    for (operand, part) in parts {
+      if part.is_zero() { continue }
+      for cause, share in accounts[operand].shares {
+        shares.get_or_insert(cause, 0.0) += share * ratio(part, bound)
+      }
+    }
+
+    accounts.push(Account { bound, shares })
+  }
+
+  accounts
+}
+
+fn ratio(part: Integer, total: Integer) -> F64 {
+  part.divide_to_float(total) else panic("a part is no larger than its total")
+}
+
+// For each value, every rounding is named once, with its share, and the largest come first.
+fn check_ranking(declared: Source, result: compiled.Compiled) {
+  blamed = Blame(result.program)
+  for id, account in forward_accounts(declared, result.program.values) {
+    expect account.bound == result.program.values[id].bound.total()
+
+    culprits = blamed.culprits(id)
+    expect culprits.map(culprit => culprit.value).sorted() == account.shares.keys().sorted()
+    expect culprits.all(culprit => (culprit.share - account.shares[culprit.value]).abs() < 1e-12)
+    expect every i in 1..culprits.size { culprits[i - 1].share >= culprits[i].share }
+  }
+}
+
 // Compiles what comes before a refused node, and then stores one of its operands in a word.
 fn stored_operand(declared: Source, refused: NodeId, operand: NodeId) -> Value {
   var formula = Formula(), origins = copy declared.origins[..refused]
@@ -261,10 +354,6 @@ fn check_rounds_to_zero(declared: Source, division: NodeId, divisor: NodeId, sca
   expect not reals.includes_zero() and stored.range.includes_zero()
   expect stored.scale == scale
   expect real.is_at_most(reals.least_magnitude(), stored.bound.total())
-}
-
-fn held(integer: Integer, scale: Int) -> Fraction {
-  Fraction { top: integer, bottom: whole(1) }.multiply(power(2, -scale))
 }
 
 // The operands, as the controller holds them, really may give more than 1e100.
@@ -311,6 +400,7 @@ fn check(case: Case) -> Verdict {
 
   values = result.program.values
   check_words(declared, values)
+  check_ranking(declared, result)
 
   var worst = List.filled(case.outputs.size, 0.0)
   for sample in 0..sample_count {
@@ -375,4 +465,12 @@ test "a value that's always zero doesn't run away" {
 
   text = "word 16 input x in [3e40, 3e40 + 1] output y = {y.text} within 1"
   expect check(Case { text, inputs: [x], outputs: [y] }) is :accepted(_)
+}
+
+const example: [u8] = embed "../examples/pitch.ctl"
+
+test "the shares are right in the example, and in a bound of a single grain" {
+  tiny = "word 8 input x in [0, 1e-60] output y = x^8 within 1"
+  declared = parser.parse(each(example.utf8_lossy(), tiny))
+  check_ranking(declared, compiled.compile(declared))
 }
