@@ -14,6 +14,7 @@ pub fn Outcome.is_acceptable(self) -> Bool { real.is_at_most(@bound, @output.tol
 
 pub type Compiled { pub readonly program: Program, pub readonly outcomes: List<Outcome> }
   claim every outcome in @outcomes { never_understates(@program, outcome) }
+  claim every outcome in @outcomes { outcome.output.node < @program.formula.nodes.size }
 
 // For any inputs in their ranges, the controller's output is within the reported bound of the real
 // formula's value.

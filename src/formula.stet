@@ -18,8 +18,17 @@ pub type Operation =
 
 pub data Node { operation: Operation, range: Range }
 
-// Operands come before the nodes that use them.
+pub spec fn Operation.reads_before(self, id: Int) -> Bool {
+  match self {
+    :input(_) | :number(_) => true
+    :unary(_, operand) => operand < id
+    :binary(_, left, right) => left < id and right < id
+  }
+}
+
 pub type Formula { pub readonly nodes: List<Node> = [] }
+  // Operands come before the nodes that use them.
+  claim every id, node in @nodes { node.operation.reads_before(id) }
   // For any inputs in their ranges, every real value is in its range, and no divisor is zero.
   claim every exact: Exact {
     if exact.solves(@nodes) {

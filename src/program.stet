@@ -30,6 +30,14 @@ pub fn Instruction.operands(self) -> List<ValueId> {
   }
 }
 
+pub spec fn Instruction.reads_before(self, id: Int) -> Bool {
+  match self {
+    :input(_) | :constant(_, _) => true
+    :shift_left(operand, _) | :shift_right(operand, _) | :unary(_, operand) => operand < id
+    :binary(_, left, right) => left < id and right < id
+  }
+}
+
 // How far a value may be from the real one, in grains, and where that comes from. An instruction
 // with one operand has only a left one.
 pub data Bound { own: Integer = zero, from_left: Integer = zero, from_right: Integer = zero }
@@ -68,6 +76,7 @@ pub type Program { pub readonly formula: Formula, pub readonly values: List<Valu
     }
   }
   claim every value in @values { value.node < @formula.nodes.size }
+  claim every id, value in @values { value.instruction.reads_before(id) }
 
 // The real values of the formulas, and the controller's integers, for the same inputs. The integers
 // have no size limit here, so that the claim has to show that they fit.

@@ -1,0 +1,152 @@
+// The guarantees, for values that are simply worked out from the inputs. None of this is built.
+//
+// The claims on Formula, Program and Compiled are about every Run that follows the program, so
+// they'd say nothing if there were none. These don't mention a Run. They're proved by making one
+// for any inputs, which fails if `Exact.obeys` or `Run.executes` turns down what's computed here.
+// So this mustn't use those two, or the functions by which they describe an operator.
+import big
+import ./compiled { Compiled, Outcome }
+import ./fixed
+import ./formula { Binary, Exact, Formula, Unary }
+import ./program { Program, Reading, Run }
+import ./range { Fraction, Range, size, whole }
+import ./real
+
+part proofs/evaluation
+
+// The true value of each input, and the integer that the caller passes for it. Both are at the
+// position of the input's node, and the other positions aren't read.
+pub spec data Inputs { reals: List<Fraction>, integers: List<Int> }
+
+// Each input is inside its declared range, and is passed as a nearest integer at its scale.
+pub spec fn Inputs.suit(self, program: Program) -> Bool {
+  (every id, node in program.formula.nodes {
+    if node.operation is :input(range) { range.has(in_grains(@real_value(program.formula, id))) }
+  })
+    and (every id, value in program.values {
+      if value.instruction is :input(scale) {
+        fixed.is_nearest(
+          @integer(program, id),
+          scale,
+          in_grains(@real_value(program.formula, value.node)),
+        )
+      }
+    })
+}
+
+pub spec fn in_grains(x: Fraction) -> Fraction { x.with_top(x.top * real.one.value()) }
+
+// A node's value in ordinary fractions.
+pub spec fn Inputs.real_value(self, formula: Formula, id: Int) -> Fraction {
+  decreases id
+
+  node = formula.nodes.get(id) else return whole(0)
+  match node.operation {
+    :input(_) => @reals.get(id) else whole(0)
+    :number(grains) => Fraction { top: grains.value(), bottom: real.one.value() }
+    :unary(operator, operand) => {
+      a = @real_value(formula, operand)
+      a.with_top(unary_result(operator, a.top))
+    }
+    :binary(operator, left, right) =>
+      real_result(operator, @real_value(formula, left), @real_value(formula, right))
+  }
+}
+
+// What the controller computes for a value, if its words had no limit.
+pub spec fn Inputs.integer(self, program: Program, id: Int) -> Int {
+  decreases id
+
+  value = program.values.get(id) else return 0
+  match value.instruction {
+    :input(_) => @integers.get(value.node) else 0
+    :constant(number, _) => number.value()
+    :shift_left(operand, count) => @integer(program, operand) * big.power(2, count)
+    :shift_right(operand, count) => fixed.rounding_shift(@integer(program, operand), count)
+    :unary(operator, operand) => unary_result(operator, @integer(program, operand))
+    :binary(operator, left, right) =>
+      integer_result(operator, @integer(program, left), @integer(program, right))
+  }
+}
+
+pub spec fn unary_result(operator: Unary, a: Int) -> Int {
+  match operator {
+    :keep => a
+    :negate => -a
+    :abs => if a < 0 { -a } else { a }
+  }
+}
+
+// A division by zero gives 0 here and below, and is then proved not to happen.
+pub spec fn integer_result(operator: Binary, a: Int, b: Int) -> Int {
+  match operator {
+    :add => a + b
+    :subtract => a - b
+    :multiply => a * b
+    :divide => if b == 0 { 0 } else { a / b }
+    :min => if a < b { a } else { b }
+    :max => if a > b { a } else { b }
+  }
+}
+
+pub spec fn real_result(operator: Binary, a: Fraction, b: Fraction) -> Fraction {
+  (p, q, bottom) = (a.top * b.bottom, b.top * a.bottom, a.bottom * b.bottom)
+  match operator {
+    :add => Fraction { top: p + q, bottom }
+    :subtract => Fraction { top: p - q, bottom }
+    :multiply => Fraction { top: a.top * b.top, bottom }
+    :divide => if q == 0 {
+      whole(0)
+    } else {
+      Fraction { top: if q < 0 { -p } else { p }, bottom: size(q) }
+    }
+    :min => if p < q { a } else { b }
+    :max => if p > q { a } else { b }
+  }
+}
+
+pub proof fn no_integer_overflows(program: Program, inputs: Inputs) {
+  require inputs.suit(program)
+  claim every id, value in program.values {
+    n = inputs.integer(program, id)
+    size(n) < big.power(2, value.bits - 1) and value.range.has(whole(n))
+  }
+
+  run_follows(program, inputs)
+}
+
+pub proof fn no_divisor_is_zero(program: Program, inputs: Inputs) {
+  require inputs.suit(program)
+  claim every value in program.values {
+    if value.instruction is :binary(:divide, _, divisor) { inputs.integer(program, divisor) != 0 }
+  }
+
+  claim every node in program.formula.nodes {
+    if node.operation is :binary(:divide, _, divisor) {
+      inputs.real_value(program.formula, divisor).top != 0
+    }
+  }
+
+  run_follows(program, inputs)
+}
+
+// An output's integer, and its formula's value.
+pub spec fn Inputs.reading(self, program: Program, outcome: Outcome) -> Reading {
+  Reading {
+    n: @integer(program, outcome.value),
+    exact: in_grains(@real_value(program.formula, outcome.output.node)),
+  }
+}
+
+pub proof fn no_bound_understates(finished: Compiled, inputs: Inputs) {
+  spec program = finished.program
+
+  require inputs.suit(program)
+
+  claim every outcome in finished.outcomes {
+    inputs.reading(program, outcome)
+      .is_within(program.values[outcome.value].scale, outcome.bound.value())
+  } by {
+    outcome_is_within(program, inputs, outcome)
+  }
+}
