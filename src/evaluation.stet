@@ -14,8 +14,8 @@ import ./real
 
 part proofs/evaluation
 
-// The true value of each input, and the integer that the caller passes for it. Both are at the
-// position of the input's node, and the other positions aren't read.
+// The true value of each input, at the position of its node, and the integer that the caller passes
+// for it, at the position of its instruction. The other positions aren't read.
 pub spec data Inputs { reals: List<Fraction>, integers: List<Int> }
 
 // Each input is inside its declared range, and is passed as a nearest integer at its scale.
@@ -59,7 +59,7 @@ pub spec fn Inputs.integer(self, program: Program, id: Int) -> Int {
 
   value = program.values.get(id) else return 0
   match value.instruction {
-    :input(_) => @integers.get(value.node) else 0
+    :input(_) => @integers.get(id) else 0
     :constant(number, _) => number.value()
     :shift_left(operand, count) => @integer(program, operand) * big.power(2, count)
     :shift_right(operand, count) => fixed.rounding_shift(@integer(program, operand), count)
@@ -102,6 +102,52 @@ pub spec fn real_result(operator: Binary, a: Fraction, b: Fraction) -> Fraction 
     }
     :min => if p < q { a } else { b }
     :max => if p > q { a } else { b }
+  }
+}
+
+// What a caller passes for a true value of x grains.
+pub spec fn rounded(x: Fraction, scale: Int, ties_go_up: Bool) -> Int {
+  step = fixed.step_size(scale) * x.bottom
+  if step == 0 { return 0 }
+  (2 * x.top + step - if ties_go_up { 0 } else { 1 }).floor_div(2 * step)
+}
+
+pub spec fn rounded_inputs(program: Program, reals: [Fraction], ties_go_up: Bool) -> Inputs {
+  integers = program.values.map(value => match value.instruction {
+    :input(scale) => rounded(in_grains(reals.get(value.node) else whole(0)), scale, ties_go_up)
+    else => 0
+  })
+
+  Inputs { reals, integers }
+}
+
+// The guarantees below require inputs that suit the program, and that leaves none out.
+pub proof fn all_inputs_in_range_suit(program: Program, reals: [Fraction], ties_go_up: Bool) {
+  require every id, node in program.formula.nodes {
+    if node.operation is :input(range) {
+      reals.get(id) is some(x)
+        and x.bottom > 0
+        and range.low.value() * x.bottom
+          <= x.top * real.one.value()
+          <= range.high.value() * x.bottom
+    }
+  }
+
+  claim rounded_inputs(program, reals, ties_go_up).suit(program)
+
+  inputs = rounded_inputs(program, reals, ties_go_up)
+  prove every id, value in program.values {
+    if value.instruction is :input(scale) {
+      fixed.is_nearest(
+        inputs.integer(program, id),
+        scale,
+        in_grains(inputs.real_value(program.formula, value.node)),
+      )
+    }
+  } by {
+    if value.instruction is :input(scale) {
+      rounded_is_nearest(in_grains(reals[value.node]), scale, ties_go_up)
+    }
   }
 }
 

@@ -91,6 +91,14 @@ pub fn nearest_integers(reals: Range, scale: Scale) -> Range {
     )
   }
 
+  // It has no others, so a caller may pass any integer in it.
+  claim every n: Fraction {
+    if reals.low.value() <= reals.high.value() and n.bottom == 1 and result.has(n) {
+      closest = min(max(n.top * step_size(scale), reals.low.value()), reals.high.value())
+      is_nearest(n.top, scale, whole(closest))
+    }
+  }
+
   half = half_step(scale)
   Range { low: reals.low.sub(half), high: reals.high.add(half) }.over(step(scale), :ceiling, :floor)
 }

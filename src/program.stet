@@ -77,6 +77,9 @@ pub type Program { pub readonly formula: Formula, pub readonly values: List<Valu
   }
   claim every value in @values { value.node < @formula.nodes.size }
   claim every id, value in @values { value.instruction.reads_before(id) }
+  claim every value in @values {
+    if value.instruction is :input(_) { @formula.nodes[value.node].operation is :input(_) }
+  }
 
 // The real values of the formulas, and the controller's integers, for the same inputs. The integers
 // have no size limit here, so that the claim has to show that they fit.

@@ -237,3 +237,8 @@ proof fn same_is_within(x: Reading, y: Reading, scale: Int, bound: Int) {
 
   same_is_as_near(x.exact, y.exact, x.n * fixed.step_size(scale), bound)
 }
+
+proof fn rounded_is_nearest(x: Fraction, scale: Int, ties_go_up: Bool) {
+  require x.bottom > 0
+  claim fixed.is_nearest(rounded(x, scale, ties_go_up), scale, x)
+}
