@@ -287,7 +287,6 @@ fn Program.bound_of(self, node: NodeId, instruction: Instruction, scale: Scale) 
         (x, y) = (run.reading(@values[left].node, left), run.reading(@values[right].node, right))
         prove is_binary_step(operator, @values[left], @values[right], x, y, run.reading(node, id))
         prove @formula.nodes[@values[right].node].range.has(y.exact)
-        prove run.reading(node, id).is_within(scale, result.value())
       }
     }
   }

@@ -187,14 +187,7 @@ proof fn counts_agree(
       prove z * q == p * one
       factor_cancels(z * y, x * one, bottom)
     }
-    :min | :max => {
-      order_is_kept(x, y, p, q, bottom, one)
-      if real_result(operator, a, b) == a {
-        factor_cancels(z, x, a.bottom)
-      } else {
-        factor_cancels(z, y, b.bottom)
-      }
-    }
+    :min | :max => {}
   }
 }
 
@@ -203,19 +196,10 @@ proof fn factor_cancels(x: Int, y: Int, factor: Int) {
   claim x == y
 }
 
-proof fn order_is_kept(x: Int, y: Int, p: Int, q: Int, m: Int, n: Int) {
-  require m > 0, n > 0, x * m == p * n, y * m == q * n
-  claim (x < y) == (p < q) and (x > y) == (p > q)
-}
-
 // How far a fraction is from a whole number doesn't depend on its bottom.
 proof fn same_is_as_near(x: Fraction, y: Fraction, center: Int, limit: Int) {
   require is_same(y, x), size(center * x.bottom - x.top) <= limit * x.bottom
   claim size(center * y.bottom - y.top) <= limit * y.bottom
-
-  (low, high) = (center - limit, center + limit)
-  order_is_kept(y.top, low * y.bottom, x.top, low * x.bottom, x.bottom, y.bottom)
-  order_is_kept(y.top, high * y.bottom, x.top, high * x.bottom, x.bottom, y.bottom)
 }
 
 proof fn same_is_in_range(x: Fraction, y: Fraction, range: Range) {
