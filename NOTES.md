@@ -41,6 +41,7 @@
   written. Positions are line:column.
 - A bound is rounded up to four digits, unless that alone would take it past the accepted error.
   Five operations are named for each output.
+- A min or a max takes its bound from its worse operand, so only that one's roundings are named.
 - An input's range is printed to twelve digits, rounded inward, or in full if that would leave it
   empty. Any other real range is printed to six digits, rounded outward.
 - To keep memory and stack in check, a number may have 200 decimal places, no value may pass 1e100,

@@ -37,6 +37,10 @@ The caller rounds each input to the nearest integer at its scale, and keeps it i
 C code doesn't check that. Scales change when the formulas do, so use the constants that the file
 defines, such as `gain_x_scale`.
 
+It's safe to limit an input by either the table's range or its integers. An output's range is that
+of the real formula, which the controller may pass by as much as the bound. It never leaves the
+output's integers.
+
 The exit code is 1 if the formulas are refused, and then only standard error is written. It's 2 for a
 wrong option, or if reading or writing fails.
 
@@ -70,12 +74,23 @@ These are proved of the integer program as the compiler holds it, for all inputs
   range includes zero is refused.
 - **No C is generated unless every output's bound is within the accepted error.**
 
-The proofs take the real inputs to be fractions, of any size and precision.
+The first three leave out no input. src/evaluation.stet works out the formulas in ordinary fractions,
+and the program in ordinary integers, and proves them of those values, whichever way the caller
+rounds a tie. The real inputs are taken to be fractions, of any size and precision.
 
-These are only tested:
+The proofs start from the formulas as they were parsed, and stop before any text is written. These
+are only tested:
 
-- Reading the formulas, and writing the C and the numbers in the report. The tests compile the C,
-  and run it against exact fractions with overflow checks on.
-- That reasonable formulas are accepted, that the words chosen are the ones declared, that the scales
-  are good ones, and that most bounds are close to errors that really occur.
-- The ranking of the operations, and their percentages.
+- **Reading the formulas, and writing the C.** The printed C is run against exact fractions on a model
+  of a controller whose `int` has 16 bits, where any overflow fails. The local C compiler, if there is
+  one, has to give the same integers with overflow checks on. No real 16-bit compiler is tried.
+- **The printed table and bounds.** The ranges, bits, scales and integers are held to what was declared
+  and to the values that occur in those runs. That shortening a range or a bound rounds it in the safe
+  direction is proved, but writing its digits isn't.
+- **That refusals are deserved.** Random formulas include divisors that miss zero by about one step.
+  Each divisor that's said to round to zero is checked, and most random formulas have to compile.
+- **The choice of words and scales.** The words are the ones declared, the scales are good ones, and
+  most bounds are close to errors that really occur.
+- **The ranking of the operations, and their percentages.** They're compared with cases worked by
+  hand, and with a second calculation on the example and on random formulas. They're shares of the
+  bound, and not of the error in any one cycle.
