@@ -147,6 +147,13 @@ test "an input's printed range has nothing that wasn't declared" {
   expect translate(formulas, "control").contains("input   x     {printed} ")
 }
 
+test "a comment ends at a lone CR" with scenarios {
+  with_tool(() => {
+    formulas = "word 8 input x in [0, 3] output y = x # gain\r+ 5\nwithin 1"
+    expect run_command("", input: formulas).stdout.contains("output  y     [5, 8]")
+  })
+}
+
 const example: [u8] = embed "../examples/pitch.ctl"
 
 test "the example compiles" {
