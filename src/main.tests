@@ -173,6 +173,24 @@ test "the example's report names the five largest roundings, and each kind in it
     """)
 }
 
+table LineEnd | text: Str {
+  lf          | "\n"
+  cr_lf       | "\r\n"
+  cr          | "\r"
+}
+
+// Each line gets a comment, and the next of the ends.
+test "how lines end changes no program, bound, refusal or position" (ends: [LineEnd; 7])
+    with scenarios {
+  formulas = example.utf8_lossy() + each("", "output late = 1 / blade within 1")
+  var text = ""
+  for i, line in formulas.lines() { text.add("{line} # note{ends[i % ends.size].text}") }
+
+  with_tool(() => {
+    expect run_command("", input: text) == run_command("", input: formulas)
+  })
+}
+
 // Changes one byte of the example, or cuts it off there.
 test "a damaged file is compiled or refused, and never crashes" (position: u16, new_byte: u8?) {
   var bytes = copy example
