@@ -32,6 +32,7 @@
   `bits` is stored, so it isn't a constant. Nothing is reordered: `2 * x * 3` is two products.
 - A range's ends and an accepted error may be constant expressions. A name is declared once, before
   it's used, and has only the letters a to z in either case, digits and `_`.
+- A line, and so a comment, ends at LF, CR LF or CR.
 - An output gets the finest scale that its word allows, as an input does. So state that's clamped to
   its input's range usually keeps that scale, but the caller should compare the two constants.
 - A clamp's limits are rounded too, so an output can pass a limit such as 0.1, by no more than its

@@ -51,7 +51,9 @@ fn main() -> u8 {
   }
 
   contents = bytes.utf8() else return complain(2, "fixpoint: {file_name} isn't UTF-8 text")
-  text = contents.trim_prefix("\u{feff}")
+
+  // Comments and positions only know LF as the end of a line.
+  text = contents.trim_prefix("\u{feff}").replace("\r\n", "\n").replace("\r", "\n")
 
   output = translate(text, options.name) catch refused {
     at = scan.position(text, refused.offset)
