@@ -83,6 +83,16 @@ test "an accepted bound is never printed above the accepted error" {
     .contains("y: error at most 0.015625000000001, within the accepted 0.015625000000001\n")
 }
 
+// The clamp can't be off by more than 2, however steep its operand is.
+test "an error that a clamp cuts off isn't counted" {
+  formulas = """
+    word 16 input speed in [-100, 100] input demand in [0, 10]
+    let direction = clamp(10000 * speed, -1, 1)
+    output torque = demand + 0.001 * direction within 0.005
+    """
+  expect translate(formulas, "control").contains("torque: error at most 0.002489, within")
+}
+
 test "five causes are named, and the rest are summed" with scenarios {
   with_tool(() => {
     names = ["a", "b", "c", "d", "e", "f", "g", "h"]

@@ -13,6 +13,14 @@ awk 'BEGIN {
 "$PROGRAM" stages.ctl > stages.c
 test "$(grep -c 'error at most' stages.c)" = 200
 
+# 20,000 stages that each amplify the error. A bound that kept growing would fill the memory.
+awk 'BEGIN {
+  print "word 16 input s0 in [-1, 1]"
+  for (i = 1; i <= 20000; i++) print "let s" i " = clamp(1000 * s" (i - 1) ", -1, 1)"
+  print "output y = s20000 within 2"
+}' | "$PROGRAM" > gains.c
+grep -q 'y: error at most 2,' gains.c
+
 # One line with 100,000 terms.
 awk 'BEGIN {
   printf "word 32 input x in [0, 1] output y = x"
