@@ -60,6 +60,13 @@ pub data Value {
   bound: Bound,
 }
 
+// The furthest apart that an end of the value's integers and the other end of `reals` are, in
+// grains.
+pub spec fn Value.furthest_from(self, reals: Range) -> Int {
+  (low, high) = (@range.low.value() * step_size(@scale), @range.high.value() * step_size(@scale))
+  max(size(reals.high.value() - low), size(high - reals.low.value()))
+}
+
 pub type Program { pub readonly formula: Formula, pub readonly values: List<Value> }
   // For any inputs in their ranges, no integer overflows its word, and no divisor is zero.
   claim every run: Run {
@@ -76,6 +83,11 @@ pub type Program { pub readonly formula: Formula, pub readonly values: List<Valu
     }
   }
   claim every value in @values { value.node < @formula.nodes.size }
+  // No bound is more than its value could be off by, given just the two ranges. So the limits on
+  // real values and on scales also limit the memory that a bound takes.
+  claim every value in @values {
+    value.bound.value() <= value.furthest_from(@formula.nodes[value.node].range)
+  }
   claim every id, value in @values { value.instruction.reads_before(id) }
   claim every value in @values {
     if value.instruction is :input(_) { @formula.nodes[value.node].operation is :input(_) }
