@@ -42,6 +42,8 @@
   written. Positions are line:column.
 - A bound is rounded up to four digits, unless that alone would take it past the accepted error.
   Five operations are named for each output.
+- No value's bound is more than the widest gap between its real range and its integers. Where that
+  cuts a bound down, the roundings before it share what's left, in the same proportions.
 - A min or a max takes its bound from its worse operand, so only that one's roundings are named.
 - An input's range is printed to twelve digits, rounded inward, or in full if that would leave it
   empty. Any other real range is printed to six digits, rounded outward.

@@ -1,8 +1,9 @@
 // Finds the instructions whose rounding adds most to a value's bound.
 //
 // A bound is the instruction's own rounding plus a part from each operand. So passing the whole
-// bound back through the operands, in those proportions, divides it among the roundings. The shares
-// only rank them, and no bound depends on these floats.
+// bound back through the operands, in those proportions, divides it among the roundings. Where the
+// ranges cut a bound down, all its parts shrink alike. The shares only rank the roundings, and no
+// bound depends on these floats.
 import big { Integer }
 import ./program { Program, ValueId }
 
@@ -16,14 +17,15 @@ pub type Blame { splits: List<Split> }
 
 pub fn Blame.new(program: Program) -> Blame {
   splits = program.values.map(value => {
-    total = value.bound.total()
-    parts = [value.bound.from_left, value.bound.from_right]
+    if value.bound.is_zero() { return Split { own: 0.0, operands: [] } }
+    total = value.carried.total()
+    parts = [value.carried.from_left, value.carried.from_right]
     var operands = List<(ValueId, F64)>()
     for side, operand in value.instruction.operands() {
       operands.push((operand, fraction(parts[side], total)))
     }
 
-    Split { own: fraction(value.bound.own, total), operands }
+    Split { own: fraction(value.carried.own, total), operands }
   })
 
   Blame { splits }

@@ -37,6 +37,12 @@ test "what doesn't add to the bound isn't named" {
   expect ranking("0 * a").is_empty() and ranking("0.5").is_empty()
 }
 
+test "roundings share what's left of a bound that the ranges cut down" {
+  // a and b bring 4 and 12 to the min, which can't be off by more than 1. c adds 0.5.
+  expect ranking("min(8 * a + 24 * b, 1) + c") == ["b: 0.500", "c: 0.333", "a: 0.167"]
+  expect ranking("min(a, 0)").is_empty()
+}
+
 test "a factor's rounding counts by the size of the other factor" {
   // a is off by 1/2, times 3. b is off by 1/64, times 120. That's 1.5 and 1.875.
   expect file_ranking("""

@@ -48,7 +48,7 @@ fn outcome(program: Program, output: Output, value: ValueId) -> Outcome {
   claim result.output == output and never_understates(program, result)
 
   // The bound is rounded up for printing, but that alone mustn't take it past the tolerance.
-  exact = program.values[value].bound.total()
+  exact = program.values[value].bound
   rounded = real.round_up(exact, bound_digits)
   is_within = real.is_at_most(exact, output.tolerance)
   Outcome {

@@ -240,15 +240,18 @@ fn held(integer: Integer, scale: Int) -> Fraction {
   Fraction { top: integer, bottom: whole(1) }.multiply(power(2, -scale))
 }
 
+// How far any of a value's integers is from any of its real values, in grains.
+fn furthest_apart(declared: Source, value: Value) -> Integer {
+  (reals, step) = (declared.formula.nodes[value.node].range, fixed.step(value.scale))
+  real.greater(value.range.high.mul(step).sub(reals.low), reals.high.sub(value.range.low.mul(step)))
+}
+
 // How far an instruction's own rounding may move its result, in grains.
 fn own_rounding(declared: Source, values: [Value], value: Value) -> Integer {
   step = fixed.step(value.scale)
   match value.instruction {
     :input(_) | :shift_right(_, _) => step.shr(1)
-    :constant(number, _) => {
-      reals = declared.formula.nodes[value.node].range
-      real.greater(number.mul(step).sub(reals.low), reals.high.sub(number.mul(step)))
-    }
+    :constant(_, _) => furthest_apart(declared, value)
     :binary(:divide, _, b) if values[b].range.magnitude() != whole(1) => step
     :shift_left(_, _) | :unary(_, _) | :binary(_, _, _) => whole(0)
   }
@@ -304,7 +307,8 @@ fn forward_accounts(declared: Source, values: [Value]) -> List<Account> {
       }
     }
 
-    accounts.push(Account { bound, shares })
+    bound = real.lesser(bound, furthest_apart(declared, value))
+    accounts.push(Account { bound, shares: if bound.is_zero() { Map() } else { shares } })
   }
 
   accounts
@@ -318,7 +322,7 @@ fn ratio(part: Integer, total: Integer) -> F64 {
 fn check_ranking(declared: Source, result: compiled.Compiled) {
   blamed = Blame(result.program)
   for id, account in forward_accounts(declared, result.program.values) {
-    expect account.bound == result.program.values[id].bound.total()
+    expect account.bound == result.program.values[id].bound
 
     culprits = blamed.culprits(id)
     expect culprits.map(culprit => culprit.value).sorted() == account.shares.keys().sorted()
@@ -353,7 +357,7 @@ fn check_rounds_to_zero(declared: Source, division: NodeId, divisor: NodeId, sca
   stored = stored_operand(declared, division, divisor)
   expect not reals.includes_zero() and stored.range.includes_zero()
   expect stored.scale == scale
-  expect real.is_at_most(reals.least_magnitude(), stored.bound.total())
+  expect real.is_at_most(reals.least_magnitude(), stored.bound)
 }
 
 // The operands, as the controller holds them, really may give more than 1e100.

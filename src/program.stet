@@ -50,14 +50,16 @@ pub fn Bound.total(self) -> Integer {
   @own.add(@from_left).add(@from_right)
 }
 
-// An integer that the controller computes. It approximates the real value of `node`.
+// An integer that the controller computes. It's within `bound` grains of the real value of `node`.
+// That's the total of `carried`, unless the two values' ranges keep them closer.
 pub data Value {
   node: NodeId,
   instruction: Instruction,
   scale: Scale,
   bits: Bits,
   range: Range,
-  bound: Bound,
+  carried: Bound,
+  bound: Integer,
 }
 
 // The furthest apart that an end of the value's integers and the other end of `reals` are, in
@@ -161,9 +163,10 @@ pub fn Program.add(edit self, node: NodeId, take instruction: Instruction, bits:
   range = @range_of(node, instruction)
   if not fixed.fits(range, bits) or not @shift_fits(instruction, bits) { fail Rejection.overflow }
 
-  bound = @bound_of(node, instruction, scale)
+  carried = @bound_of(node, instruction, scale)
+  bound = real.lesser(carried.total(), range_bound(range, scale, @formula.nodes[node].range))
   spec before = @values
-  @values.push(Value { node, instruction, scale, bits, range, bound })
+  @values.push(Value { node, instruction, scale, bits, range, carried, bound })
   prove every run: Run {
     if run.follows(@formula, @values) {
       run.follows(@formula, before) and run.executes(node, old instruction, before.size)
@@ -271,8 +274,7 @@ fn Program.bound_of(self, node: NodeId, instruction: Instruction, scale: Scale) 
       and run.exact.is_covered(@formula.nodes[node], node)
     match instruction {
       :input(_) => prove run.reading(node, id).is_within(scale, result.value())
-      :constant(_, _) =>
-        constant_is_within(run.reading(node, id), @formula.nodes[node].range, scale, result.value())
+      :constant(_, _) => prove run.reading(node, id).is_within(scale, result.value())
       :shift_left(operand, count) => left_shift_is_exact(
         run.reading(node, operand),
         run.reading(node, id),
@@ -306,15 +308,11 @@ fn Program.bound_of(self, node: NodeId, instruction: Instruction, scale: Scale) 
   reals = @formula.nodes[node].range
   match instruction {
     :input(_) => Bound { own: fixed.half_step(scale) }
-    :constant(number, _) => Bound {
-      own: reals.subtract(Range.point(number.mul(fixed.step(scale)))).magnitude(),
-    }
-    :shift_left(operand, _) | :unary(_, operand) => Bound {
-      from_left: @values[operand].bound.total(),
-    }
+    :constant(number, _) => Bound { own: range_bound(Range.point(number), scale, reals) }
+    :shift_left(operand, _) | :unary(_, operand) => Bound { from_left: @values[operand].bound }
     :shift_right(operand, _) => Bound {
       own: fixed.half_step(scale),
-      from_left: @values[operand].bound.total(),
+      from_left: @values[operand].bound,
     }
     :binary(operator, left, right) => {
       (a, b) = (@values[left], @values[right])
@@ -328,6 +326,17 @@ fn Program.bound_of(self, node: NodeId, instruction: Instruction, scale: Scale) 
   }
 }
 
+// How far any of the integers is from any of the reals, whatever came before.
+fn range_bound(integers: Range, scale: Scale, reals: Range) -> Integer {
+  claim every z: Reading {
+    if integers.has(whole(z.n)) and reals.has(z.exact) { z.is_within(scale, result.value()) }
+  } by {
+    ranges_keep_within(z, integers, reals, scale, result.value())
+  }
+
+  reals.subtract(integers.times(fixed.step(scale))).magnitude()
+}
+
 fn sum_bound(a: Value, b: Value) -> Bound {
   claim every x: Reading, y: Reading, z: Reading {
     if (is_binary_step(:add, a, b, x, y, z) or is_binary_step(:subtract, a, b, x, y, z))
@@ -336,7 +345,7 @@ fn sum_bound(a: Value, b: Value) -> Bound {
     }
   }
 
-  Bound { from_left: a.bound.total(), from_right: b.bound.total() }
+  Bound { from_left: a.bound, from_right: b.bound }
 }
 
 // If A and B stand in for a and b, then AB - ab = (A - a)b + A(B - b).
@@ -406,14 +415,17 @@ fn choice_bound(a: Value, b: Value) -> Bound {
     choice_is_within(a, b, x, y, z, result.value())
   }
 
-  (left, right) = (a.bound.total(), b.bound.total())
-  if real.is_at_most(right, left) { Bound { from_left: left } } else { Bound { from_right: right } }
+  if real.is_at_most(b.bound, a.bound) {
+    Bound { from_left: a.bound }
+  } else {
+    Bound { from_right: b.bound }
+  }
 }
 
-fn amplified(bound: Bound, numerator: Integer, denominator: Integer) -> Integer {
+fn amplified(bound: Integer, numerator: Integer, denominator: Integer) -> Integer {
   claim if denominator.value() > 0 {
     result.value() * denominator.value() >= bound.value() * numerator.value()
   }
 
-  real.divide(bound.total().mul(numerator), denominator, :ceiling)
+  real.divide(bound.mul(numerator), denominator, :ceiling)
 }

@@ -62,7 +62,7 @@ test "an instruction that doesn't compute its node is turned down" {
 }
 
 fn Program.bound_text(self, value: ValueId) -> Text {
-  bound = @values[value].bound
+  bound = @values[value].carried
   [bound.own, bound.from_left, bound.from_right].map(part => real.text(part)).join(" + ")
 }
 

@@ -47,11 +47,10 @@ spec fn is_binary_step(
     and operator.gives(z.exact.top, x.exact.top, y.exact.top, real.one.value() * bottom)
 }
 
-proof fn constant_is_within(z: Reading, reals: Range, scale: Int, bound: Int) {
-  spec held = z.n * step_size(scale)
-
-  require reals.has(z.exact), held - bound <= reals.low.value(), reals.high.value() <= held + bound
-
+proof fn ranges_keep_within(z: Reading, integers: Range, reals: Range, scale: Int, bound: Int) {
+  require integers.has(whole(z.n)), reals.has(z.exact)
+  require integers.high.value() * step_size(scale) - bound <= reals.low.value()
+  require reals.high.value() <= integers.low.value() * step_size(scale) + bound
   claim z.is_within(scale, bound)
 }
 
