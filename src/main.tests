@@ -120,6 +120,14 @@ test "each kind of refusal says where and why" with scenarios {
   })
 }
 
+// The divisor is at least 0.03 and has a step of 2^-13. It's storing x in 4 bits that loses it.
+test "a divisor that rounds to zero isn't blamed on its last step" with scenarios {
+  with_tool(() => {
+    formulas = "word 16 input x in [0.1, 7] let d = x bits 4 output y = 1 / (d * 0.3) within 1"
+    expect run_command("", input: formulas).stderr.contains("a step of 2^0")
+  })
+}
+
 test "input that can't be read, and a wrong option, exit with 2" with scenarios {
   with_tool(() => {
     expect run_command("x")
