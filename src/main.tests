@@ -128,6 +128,38 @@ test "a divisor that rounds to zero isn't blamed on its last step" with scenario
   })
 }
 
+// Each of these keeps a value away from zero, and rounds far less than a step of 1 does.
+table Harmless | form: Str {
+  same         | "D"
+  scaled       | "(0.3 * D)"
+  divided      | "(D / 3)"
+  multiplied   | "(D * z)"
+  negated      | "(-D)"
+  absolute     | "abs(D)"
+  squared      | "(D^2)"
+  limited      | "min(D, 5)"
+}
+
+test "the first rounding that a refused division names is the one that lost its divisor" (
+  later: [Harmless; 4],
+) with scenarios {
+  (declaration, cause) = each(
+    ("input d in [0.25, 7] bits 4", "the input d"),
+    ("input x in [0.25, 7] let d = x bits 4", "x"),
+    ("input x in [7.25, 14] bits 5 let d = x - 7", "the input x"),
+  )
+  var divisor = "d"
+  for step in later { divisor = step.form.replace("D", divisor) }
+
+  with_tool(() => {
+    formulas = "word 16 input z in [1, 2]\n{declaration}\noutput y = 1 / {divisor} within 1"
+    message = run_command("", input: formulas).stderr
+    expect message.contains("includes zero after rounding")
+    expect message.lines().first_where(line => line.contains("a step of")) is some(line)
+      and line.ends_with("rounding {cause} to a step of 2^0, at 2:7")
+  })
+}
+
 test "input that can't be read, and a wrong option, exit with 2" with scenarios {
   with_tool(() => {
     expect run_command("x")
