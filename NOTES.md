@@ -38,6 +38,8 @@
 - A clamp's limits are rounded too, so an output can pass a limit such as 0.1, by no more than its
   bound. If the limits cross, the high one wins, and if they always do, the clamp is refused.
 - A division is checked even if no output uses it, but unused values are left out of the C.
+- If a divisor includes zero only after rounding, the refusal ranks the roundings in the divisor's
+  bound, as the report does for an output.
 - An operation or a number that's written twice is computed once, and reported where it's first
   written. Positions are line:column.
 - A bound is rounded up to four digits, unless that alone would take it past the accepted error.

@@ -5,7 +5,7 @@ import ./real
 import ./scaling
 import ./source { Output, Source }
 
-const bound_digits = 4
+pub const bound_digits = 4
 
 // `value` is the integer that the controller gives for `output`, and `bound` is in grains.
 pub data Outcome { output: Output, value: ValueId, bound: Integer }

@@ -9,7 +9,7 @@ import system
 import ./c_code
 import ./compiled
 import ./parser
-import ./report
+import ./report { Refused }
 
 // Compiles control formulas in real numbers to fixed-point integer code, and bounds its error.
 data Options {
@@ -19,17 +19,12 @@ data Options {
 
 Options is cli.Cli { file as "FILE", name as "--name NAME" }
 
-// `report` has the bounds, if the compiler got that far.
-data Refused { offset: Size, message: Text, report: Text = "" }
-
 fn translate(text: Str, prefix: c_code.Prefix) -> Text fails Refused {
   declared = parser.parse(text) catch e { fail Refused { offset: e.offset, message: e.message } }
-  result = compiled.compile(declared) catch reason {
-    (offset, message) = report.refusal(declared, reason)
-    fail Refused { offset, message }
-  }
+  lines = LineIndex(text)
+  result = compiled.compile(declared) catch reason { fail report.refusal(declared, reason, lines) }
 
-  bounds = report.bounds(declared, result, LineIndex(text))
+  bounds = report.bounds(declared, result, lines)
   if result.outcomes.first_where(outcome => not outcome.is_acceptable()) is some(outcome) {
     origin = declared.origins[outcome.output.node]
     message = "{origin.text} may be off by more than is accepted"

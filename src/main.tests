@@ -111,9 +111,12 @@ test "each kind of refusal says where and why" with scenarios {
         "<stdin>:3:14: the division 1 / v is refused: its divisor's range [0, 25] includes zero"
       )
     expect run_command("", input: "word 8\ninput v in [0.1, 25]\noutput y = 1 / v within 1")
-      == refused(
-        "<stdin>:3:14: the division 1 / v is refused: its divisor's range [0.1, 25] includes zero after rounding to a step of 2^-2"
-      )
+      == refused("""
+        <stdin>:3:14: the division 1 / v is refused: its divisor's range [0.1, 25] includes zero after rounding
+
+        the divisor: error at most 0.125
+          100.0%  rounding the input v to a step of 2^-2, at 2:7
+        """)
     expect run_command("", input: "word 8\ninput x in [1, 1.008]\noutput y = x^28000 within 1")
       == refused("<stdin>:3:13: rounding errors may make x^28000 larger than 1e100")
     expect run_command("", input: "word 8\nlet x = (1") == refused("<stdin>:2:11: expected `)`")

@@ -8,7 +8,7 @@ import ./compiled
 import ./fixed
 import ./formula { Formula, NodeId }
 import ./parser
-import ./program { Value }
+import ./program { Program, Value }
 import ./real
 import ./scaling
 import ./source { Origin, Source }
@@ -319,10 +319,10 @@ fn ratio(part: Integer, total: Integer) -> F64 {
 }
 
 // For each value, every rounding is named once, with its share, and the largest come first.
-fn check_ranking(declared: Source, result: compiled.Compiled) {
-  blamed = Blame(result.program)
-  for id, account in forward_accounts(declared, result.program.values) {
-    expect account.bound == result.program.values[id].bound
+fn check_ranking(declared: Source, program: Program) {
+  blamed = Blame(program)
+  for id, account in forward_accounts(declared, program.values) {
+    expect account.bound == program.values[id].bound
 
     culprits = blamed.culprits(id)
     expect culprits.map(culprit => culprit.value).sorted() == account.shares.keys().sorted()
@@ -349,14 +349,15 @@ fn stored_operand(declared: Source, refused: NodeId, operand: NodeId) -> Value {
 
 // The real divisor is never zero, but in a word it may be, and its rounding error accounts for
 // that.
-fn check_rounds_to_zero(declared: Source, division: NodeId, divisor: NodeId, scale: Int) {
+fn check_rounds_to_zero(declared: Source, division: NodeId, refused: Value) {
+  divisor = refused.node
   expect declared.formula.nodes[division].operation is :binary(:divide, _, right)
     and right == divisor
 
   reals = declared.formula.nodes[divisor].range
   stored = stored_operand(declared, division, divisor)
   expect not reals.includes_zero() and stored.range.includes_zero()
-  expect stored.scale == scale
+  expect (stored.scale, stored.range, stored.bound) == (refused.scale, refused.range, refused.bound)
   expect real.is_at_most(reals.least_magnitude(), stored.bound)
 }
 
@@ -391,8 +392,9 @@ fn check(case: Case) -> Verdict {
 
   result = compiled.compile(declared) catch refusal {
     match refusal {
-      :divisor_rounds_to_zero(division, divisor, scale) => {
-        check_rounds_to_zero(declared, division, divisor, scale)
+      :divisor_rounds_to_zero(division, divisor, so_far) => {
+        check_rounds_to_zero(declared, division, so_far.values[divisor])
+        check_ranking(declared, so_far)
         return :divisor_rounds_to_zero
       }
       :error_runs_away(node) => {
@@ -404,7 +406,7 @@ fn check(case: Case) -> Verdict {
 
   values = result.program.values
   check_words(declared, values)
-  check_ranking(declared, result)
+  check_ranking(declared, result.program)
 
   var worst = List.filled(case.outputs.size, 0.0)
   for sample in 0..sample_count {
@@ -476,5 +478,5 @@ const example: [u8] = embed "../examples/pitch.ctl"
 test "the shares are right in the example, and in a bound of a single grain" {
   tiny = "word 8 input x in [0, 1e-60] output y = x^8 within 1"
   declared = parser.parse(each(example.utf8_lossy(), tiny))
-  check_ranking(declared, compiled.compile(declared))
+  check_ranking(declared, compiled.compile(declared).program)
 }

@@ -2,13 +2,16 @@
 import big { Integer }
 import scan { LineIndex }
 import ./blame { Blame, Culprit }
-import ./compiled { Compiled, Outcome }
-import ./program { Value }
+import ./compiled { Compiled, Outcome, bound_digits }
+import ./program { Program, Value }
 import ./real
 import ./scaling { Refusal }
 import ./source { Origin, Source }
 
 const culprits_named = 5
+
+// `report` has the bounds behind the refusal, if there are any.
+pub data Refused { offset: Size, message: Text, report: Text = "" }
 
 // Gives each output's bound, and the roundings that add most to it.
 pub fn bounds(declared: Source, result: Compiled, lines: LineIndex) -> Text {
@@ -17,24 +20,34 @@ pub fn bounds(declared: Source, result: Compiled, lines: LineIndex) -> Text {
   for outcome in result.outcomes {
     if not report.is_empty() { report.push("") }
     report.push(headline(declared.origins[outcome.output.node].text, outcome))
-
-    culprits = shares.culprits(outcome.value)
-    named = culprits.first_items(culprits_named)
-    for culprit in named {
-      value = result.program.values[culprit.value]
-      origin = declared.origins[value.node]
-      at = lines.position(origin.offset)
-      report.push("{percent(culprit.share)}  {cause(value, origin)}, at {at.line}:{at.column}")
-    }
-
-    others = culprits[named.size..]
-    if not others.is_empty() {
-      share = others.sum(culprit => culprit.share)
-      report.push("{percent(share)}  {others.size.with_noun("other rounding", "other roundings")}")
-    }
+    report.append(ranking(declared, result.program, shares.culprits(outcome.value), lines))
   }
 
   report.join("\n")
+}
+
+// Gives a line to each of the first culprits, and one to all the rest.
+fn ranking(
+  declared: Source,
+  program: Program,
+  culprits: [Culprit],
+  lines: LineIndex,
+) -> List<Text> {
+  named = culprits.first_items(culprits_named)
+  var rows = named.map(culprit => {
+    value = program.values[culprit.value]
+    origin = declared.origins[value.node]
+    at = lines.position(origin.offset)
+    "{percent(culprit.share)}  {cause(value, origin)}, at {at.line}:{at.column}"
+  })
+
+  others = culprits[named.size..]
+  if not others.is_empty() {
+    share = others.sum(culprit => culprit.share)
+    rows.push("{percent(share)}  {others.size.with_noun("other rounding", "other roundings")}")
+  }
+
+  rows
 }
 
 fn headline(name: Str, outcome: Outcome) -> Text {
@@ -66,18 +79,23 @@ fn cause(value: Value, origin: Origin) -> Text {
   }
 }
 
-// Returns the offset that a refusal is about, and its message.
-pub fn refusal(declared: Source, reason: Refusal) -> (Size, Text) {
+pub fn refusal(declared: Source, reason: Refusal, lines: LineIndex) -> Refused {
   match reason {
-    :divisor_rounds_to_zero(division, divisor, scale) => {
-      origin = declared.origins[division]
-      range = declared.formula.nodes[divisor].range.text()
-      why = "its divisor's range {range} includes zero after rounding to a step of 2^{-scale}"
-      (origin.offset, "the division {origin.text} is refused: {why}")
+    :divisor_rounds_to_zero(division, divisor, program) => {
+      (origin, value) = (declared.origins[division], program.values[divisor])
+      why = "its divisor's range {declared.formula.nodes[value.node].range.text()} includes zero"
+      error = real.text(real.round_up(value.bound, bound_digits))
+      causes = ranking(declared, program, Blame(program).culprits(divisor), lines)
+      Refused {
+        offset: origin.offset,
+        message: "the division {origin.text} is refused: {why} after rounding",
+        report: "the divisor: error at most {error}\n{causes.join("\n")}",
+      }
     }
     :error_runs_away(node) => {
       origin = declared.origins[node]
-      (origin.offset, "rounding errors may make {origin.text} larger than 1e{real.max_exponent}")
+      message = "rounding errors may make {origin.text} larger than 1e{real.max_exponent}"
+      Refused { offset: origin.offset, message }
     }
   }
 }

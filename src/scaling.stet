@@ -15,8 +15,9 @@ const min_zero_scale = program.min_scale / 4
 // `values` has the result of each node that isn't constant.
 pub data Scaled { program: Program, values: Map<NodeId, ValueId> }
 
+// The program so far has the divisor, so that the roundings that led to it can be named.
 pub type Refusal =
-  | divisor_rounds_to_zero(division: NodeId, divisor: NodeId, scale: Scale)
+  | divisor_rounds_to_zero(division: NodeId, divisor: ValueId, so_far: Program)
   | error_runs_away(NodeId)
 
 type Chooser {
@@ -119,7 +120,10 @@ fn Chooser.quotient(edit self, node: NodeId, left: NodeId, right: NodeId) -> Val
   while length(@range_at(right, b).least_magnitude()) > wide / 2 { b -= 1 }
 
   divisor = @range_at(right, b)
-  if divisor.includes_zero() { fail Refusal.divisor_rounds_to_zero(node, right, b) }
+  if divisor.includes_zero() {
+    value = @value_at(right, b)
+    fail Refusal.divisor_rounds_to_zero(node, value, @program)
+  }
 
   // Dividing by a power of two only moves the binary point, so extra bits would gain nothing.
   is_exact = length(divisor.magnitude()) == 1

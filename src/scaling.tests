@@ -16,6 +16,15 @@ fn listing(text: Str) -> List<Text> {
   })
 }
 
+// This is none if no division is refused.
+fn refused_divisor_scale(text: Str) -> Int? {
+  _ = listing(text) catch Refusal.divisor_rounds_to_zero(_, divisor, so_far) {
+    return so_far.values[divisor].scale
+  }
+
+  none
+}
+
 test "an input gets the finest scale that its word allows" {
   (range, expected) = each(
     ("[0, 25]", "input i16/10"),
@@ -65,7 +74,7 @@ test "a term whose gain is zero costs the others no shift" {
 
 test "a divisor that only includes zero after rounding is refused" {
   formulas = "input x in [0.0001, 25] output y = 1 / x within 1"
-  expect listing("word 16 {formulas}") fails Refusal.divisor_rounds_to_zero(_, _, 10)
+  expect refused_divisor_scale("word 16 {formulas}") == 10
   expect listing("word 24 {formulas}").has("divide i48/28")
 }
 
@@ -78,7 +87,7 @@ test "a divisor is refused just when it comes within half a step of zero" {
   formulas = "{machine} input x in {range} output y = 1 / {each("x", "-x", "abs(x)")} within 1"
 
   if eighths <= 4 {
-    expect listing(formulas) fails Refusal.divisor_rounds_to_zero(_, _, 0)
+    expect refused_divisor_scale(formulas) == 0
   } else {
     expect listing(formulas) succeeds
   }
@@ -99,7 +108,7 @@ test "a divisor may reach zero by any rounding on the way to it" {
     ("input x in [LOW, 100] bits 16 let d = -x bits 16", "0.5", "0.51"),
   )
   formulas = "word 8 {divisor} output y = 1 / d within 1"
-  expect listing(formulas.replace("LOW", refused)) fails Refusal.divisor_rounds_to_zero(_, _, 0)
+  expect refused_divisor_scale(formulas.replace("LOW", refused)) == 0
   expect listing(formulas.replace("LOW", accepted)) succeeds
 }
 
@@ -121,7 +130,5 @@ test "an output gets the scale of an input with the same range and word" {
 }
 
 test "a constant divisor that's too small for any scale is refused at the finest one" {
-  expect listing(
-    "word 16 input x in [0, 1] output y = x / 1e-80 within 1"
-  ) fails Refusal.divisor_rounds_to_zero(_, _, 199)
+  expect refused_divisor_scale("word 16 input x in [0, 1] output y = x / 1e-80 within 1") == 199
 }
