@@ -24,9 +24,14 @@ fn refusal(text: Str) -> Text {
 test "operators bind as they do in mathematics" {
   expect range("1 + 2 * 3") == "[7, 7]" and range("(1 + 2) * 3") == "[9, 9]"
   expect range("8 - 2 - 1") == "[5, 5]" and range("8 / 4 / 2") == "[1, 1]"
+  expect range("8/(2)*4") == "[16, 16]" and range("8-(2)+4") == "[10, 10]"
   expect range("-2^2") == "[-4, -4]" and range("2 * -3") == "[-6, -6]"
   expect range("2^7") == "[128, 128]" and range("1e-1-1E+1") == "[-9.9, -9.9]"
   expect range("clamp(5 * x, -2, 3)") == "[-2, 3]" and range("abs(x - 2)") == "[1, 3]"
+}
+
+test "the high limit wins where a clamp's limits cross" {
+  expect range(each("clamp(0, x, 0)", "clamp(1, x, 0)")) == "[0, 0]"
 }
 
 test "a square is never negative, however it's written" {

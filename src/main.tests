@@ -127,7 +127,8 @@ test "each kind of refusal says where and why" with scenarios {
 test "a divisor that rounds to zero isn't blamed on its last step" with scenarios {
   with_tool(() => {
     formulas = "word 16 input x in [0.1, 7] let d = x bits 4 output y = 1 / (d * 0.3) within 1"
-    expect run_command("", input: formulas).stderr.contains("a step of 2^0")
+    expect run_command("", input: formulas).stderr
+      .contains("error at most 0.1502\n   99.9%  rounding x to a step of 2^0, at 1:15\n")
   })
 }
 

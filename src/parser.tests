@@ -27,6 +27,21 @@ test "the accumulator is two words, up to 64 bits, unless it's given" {
   expect parse("word 24 accumulator 56 output y = 1 within 0").machine.accumulator == 56
 }
 
+// The proofs only cover the inputs that are in the range as it was parsed.
+test "an inexact range is widened, and an inexact accepted error is narrowed" {
+  parsed = parse("word 8 input x in [1/3, 2/3] output y = x within 1/3")
+  [output] = parsed.outputs else panic("there's one output")
+  range = parsed.formula.nodes[output.node].range
+  third = real.parse("0.{"3".repeat(real.places)}")
+  expect range.low == third and range.high == real.one.sub(third)
+  expect output.tolerance == third
+}
+
+test "a constant that's given bits is stored in them" {
+  parsed = parse("word 16 let k = 0.1 bits 4 output y = k within 1")
+  expect parsed.origins.any(k => k.text == "k" and k.bits == 4 and not k.is_constant)
+}
+
 test "a wrong declaration is reported where it is" {
   expect refusal("") == "1:1: expected the controller's word size first, as in: word 16"
   expect refusal(each("word 1", "word 65", "word x")) == "1:6: a word has to have 2 to 64 bits"
