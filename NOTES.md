@@ -1,6 +1,15 @@
 # Notes
 
 ## Open questions about the spec
+- **Must a clamp's result stay inside its limits, or should state be declared?** We round a limit to
+  the nearest step, so `clamp(g + c, 0.002, 100)` can give 0 if `c` is wide. Passed back in as `g` in
+  [0.002, 100], that makes `1 / g` divide by zero, though the two scales agree. We leave it to the
+  caller to limit `g`. We could round limits inward, for a larger bound, or let a file name its state
+  and refuse it unless the output fits the input.
+- **Are ranges and bounds tight enough?** We take each operation by itself, which is safe but can
+  refuse good formulas. `x^3` is `x^2 * x`, so [-1, 2] gives [-4, 8], and `1 / (x^3 + 2)` is refused.
+  `min(x, w)` counts `w`'s error even if `w` never wins. Reading a wide output again counts a rounding
+  even if only zero bits are dropped. Each could be tightened, with more cases to prove.
 - **What do the sensors deliver?** The spec gives an input only a range. We choose its scale, take
   it that the caller rounds the true value to the nearest step, and count that half step in the
   bound. A sensor's own error isn't counted.
@@ -34,7 +43,7 @@
   it's used, and has only the letters a to z in either case, digits and `_`.
 - A line, and so a comment, ends at LF, CR LF or CR.
 - An output gets the finest scale that its word allows, as an input does. So state that's clamped to
-  its input's range usually keeps that scale, but the caller should compare the two constants.
+  its input's range usually keeps that scale, but nothing checks that it's in the input's range.
 - A clamp's limits are rounded too, so an output can pass a limit such as 0.1, by no more than its
   bound. If the limits cross, the high one wins, and if they always do, the clamp is refused.
 - A division is checked even if no output uses it, but unused values are left out of the C.

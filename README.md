@@ -41,6 +41,10 @@ It's safe to limit an input by either the table's range or its integers. An outp
 of the real formula, which the controller may pass by as much as the bound. It never leaves the
 output's integers.
 
+So limit state that you pass back in, even if the formula clamps it. A clamp's limits are rounded, and
+an output may have another scale than its input, or integers that the input doesn't allow. The
+guarantees don't cover those.
+
 The exit code is 1 if the formulas are refused, and then only standard error is written. It's 2 for a
 wrong option, or if reading or writing fails.
 
@@ -88,7 +92,8 @@ are only tested:
   and to the values that occur in those runs. That shortening a range or a bound rounds it in the safe
   direction is proved, but writing its digits isn't.
 - **That refusals are deserved.** Random formulas include divisors that miss zero by about one step.
-  Each divisor that's said to round to zero is checked, and most random formulas have to compile.
+  Each divisor that's said to round to zero is checked, along with the roundings that the refusal
+  names, and most random formulas have to compile.
 - **The choice of words and scales.** The words are the ones declared, the scales are good ones, and
   most bounds are close to errors that really occur.
 - **The ranking of the operations, and their percentages.** They're compared with cases worked by
