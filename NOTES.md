@@ -1,28 +1,7 @@
 # Notes
 
 ## Open questions about the spec
-- **Must a clamp's result stay inside its limits, or should state be declared?** We round a limit to
-  the nearest step, so `clamp(g + c, 0.002, 100)` can give 0 if `c` is wide. Passed back in as `g` in
-  [0.002, 100], that makes `1 / g` divide by zero, though the two scales agree. We leave it to the
-  caller to limit `g`. We could round limits inward, for a larger bound, or let a file name its state
-  and refuse it unless the output fits the input.
-- **Are ranges and bounds tight enough?** We take each operation by itself, which is safe but can
-  refuse good formulas. `x^3` is `x^2 * x`, so [-1, 2] gives [-4, 8], and `1 / (x^3 + 2)` is refused.
-  `min(x, w)` counts `w`'s error even if `w` never wins. Reading a wide output again counts a rounding
-  even if only zero bits are dropped. Each could be tightened, with more cases to prove.
-- **What do the sensors deliver?** The spec gives an input only a range. We choose its scale, take
-  it that the caller rounds the true value to the nearest step, and count that half step in the
-  bound. A sensor's own error isn't counted.
-- **What can the controller do?** We take it to have signed words, a wider accumulator for sums and
-  products, a right shift that keeps the sign, and a division that truncates. The program is printed
-  as C.
-- **Is the accepted error absolute or relative?** We take it as absolute, in the output's own unit,
-  and for one evaluation. An integrator's state is an input and an output, so error that builds up
-  over many control cycles isn't covered.
-- **Do the formulas need more operations?** The spec names only division. We have arithmetic, whole
-  powers, abs, min, max and clamp, and no roots, trigonometry, tables or conditions.
-- **What if the bound is above the accepted error?** We print the report but no program, so that a
-  build can't pick up code that the team wouldn't accept.
+None.
 
 ## Rules that must always hold
 1. No integer in the program overflows its word while the inputs are inside their declared ranges.
@@ -35,6 +14,19 @@
    gets outputs that are inside the table's integers.
 
 ## Other rules
+The owner has settled these:
+- Without `feeds`, a clamp's limits round to the nearest. So an output can pass a limit such as 0.1, by
+  no more than its bound.
+- Each operation's range is taken by itself, odd powers included: `x^3` is `x^2 * x`, so [-1, 2] gives
+  [-4, 8]. Narrowing a wide value counts a rounding, even if only zero bits are dropped.
+- The controller has signed words, a wider accumulator for sums and products, a right shift that keeps
+  the sign, and a division that truncates. The program is printed as C.
+- The accepted error is absolute, and for one cycle. Above it, the report is printed but no program.
+- The caller rounds each input's true value to the nearest step, and the bound counts that half step.
+  A sensor's own error isn't counted.
+- There are no roots, trigonometry, tables or conditions.
+
+These are our own choices:
 - A word's most negative number is never used, so 16 bits hold -32767 to 32767.
 - A right shift rounds to the nearest, with a tie going up. A division truncates toward zero.
 - Constant expressions are worked out by the compiler, and rounded afresh for each use. A `let` with
@@ -44,8 +36,7 @@
 - A line, and so a comment, ends at LF, CR LF or CR.
 - An output gets the finest scale that its word allows, as an input does. So state that's clamped to
   its input's range usually keeps that scale, but nothing checks that it's in the input's range.
-- A clamp's limits are rounded too, so an output can pass a limit such as 0.1, by no more than its
-  bound. If the limits cross, the high one wins, and if they always do, the clamp is refused.
+- If a clamp's limits cross, the high one wins, and if they always do, the clamp is refused.
 - A division is checked even if no output uses it, but unused values are left out of the C.
 - If a divisor includes zero only after rounding, the refusal ranks the roundings in the divisor's
   bound, as the report does for an output.
