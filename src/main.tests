@@ -93,6 +93,16 @@ test "an error that a clamp cuts off isn't counted" {
   expect translate(formulas, "control").contains("torque: error at most 0.002489, within")
 }
 
+test "a constant isn't reported in an unrelated input's range" {
+  formulas = "word 8\ninput x in [0, 0.3]\ninput z in [0, 3]\noutput y = 0.3 * z within 1\n"
+  expect translate(formulas, "control").contains("""
+    // y: error at most 0.01095, within the accepted 1
+    //    42.9%  rounding the input z to a step of 2^-5, at 3:7
+    //    35.7%  rounding 0.3 * z to a step of 2^-7, at 4:16
+    //    21.4%  rounding the constant 0.3 to a step of 2^-8, at 4:12
+    """)
+}
+
 test "five causes are named, and the rest are summed" with scenarios {
   with_tool(() => {
     names = ["a", "b", "c", "d", "e", "f", "g", "h"]
