@@ -103,6 +103,45 @@ test "a constant isn't reported in an unrelated input's range" {
     """)
 }
 
+// K is a constant, which starts a line, and N is a new name.
+table Place      | form: Str                       | is_formula: Bool {
+  low_end        | "input N in [\nK, 9]"           | false
+  high_end       | "input N in [-9,\nK]"           | false
+  part_of_an_end | "input N in [-9, 1 + (\nK)]"    | false
+  accepted_error | "output N = z within 9 + (\nK)" | false
+  named_constant | "let N =\nK"                    | true
+  named_value    | "let N = z + (\nK)"             | true
+  output         | "output N = z - (\nK) within 9" | true
+}
+
+// An operation is reported at its operator's column.
+table Spelling   | text: Str   | meaning: Str | column: Int {
+  number         | "0.3"       | "0.3"        | 1
+  other_number   | "3e-1"      | "0.3"        | 1
+  negative       | "-0.7"      | "-0.7"       | 1
+  other_negative | "-0.70"     | "-0.7"       | 1
+  quotient       | "1 / 3"     | "1 / 3"      | 3
+  other_quotient | "1.0 / 3.0" | "1 / 3"      | 5
+}
+
+test "a constant is reported where and as a formula first writes it" (
+  earlier: [(Place, Spelling); 5],
+  last: Spelling,
+) {
+  var formulas = "word 8 input z in [0, 3]", uses = List<(Int, Spelling)>()
+  for i, (place, spelling) in earlier {
+    formulas.add(" {place.form.replace("N", "n{i}").replace("K", spelling.text)}")
+    if place.is_formula and spelling.meaning == last.meaning { uses.push((i + 2, spelling)) }
+  }
+
+  formulas.add(" output y = z * (\n{last.text}) within 9")
+  (line, first) = uses.first() else (earlier.size + 2, last)
+  (_, report) = translate(formulas, "control").cut_text("y: error")
+  expect report?.lines().first_where(row => row.contains("the constant")) is some(row)
+    and row.contains("constant {first.text} to")
+    and row.ends_with("at {line}:{first.column}")
+}
+
 test "five causes are named, and the rest are summed" with scenarios {
   with_tool(() => {
     names = ["a", "b", "c", "d", "e", "f", "g", "h"]
