@@ -40,8 +40,9 @@ These are our own choices:
 - A division is checked even if no output uses it, but unused values are left out of the C.
 - If a divisor includes zero only after rounding, the refusal ranks the roundings in the divisor's
   bound, as the report does for an output.
-- An operation or a number that's written twice is computed once, and reported where it's first
-  written. Positions are line:column.
+- An operation or a number that's written twice is computed once. It's reported where, and as, the
+  expression of a `let` or an `output` first writes it, so ranges and accepted errors don't count.
+  Positions are line:column.
 - A bound is rounded up to four digits, unless that alone would take it past the accepted error.
   Five operations are named for each output.
 - No value's bound is more than the widest gap between its real range and its integers. Where that

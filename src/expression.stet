@@ -102,6 +102,15 @@ pub fn Graph.parse_sum(edit self, edit input: Scanner) -> Term {
   }
 }
 
+// Parses an expression that's no part of a formula, such as the end of a range. Later formulas
+// don't share its nodes, so nothing of theirs is reported here.
+pub fn Graph.parse_aside(edit self, edit input: Scanner) -> NodeId {
+  first = @formula.nodes.size
+  node = @parse_sum(edit input).node
+  for added in @formula.nodes[first..] { _ = @known.swap_remove(added.operation) }
+  node
+}
+
 fn Graph.parse_product(edit self, edit input: Scanner) -> Term {
   var product = @parse_factor(edit input)
   loop {

@@ -117,7 +117,7 @@ fn parse_new_name(edit input: Scanner, graph: Graph) -> (Text, Size) {
 // The result is a range, since a constant such as 1/3 isn't a whole number of grains.
 fn parse_constant(edit input: Scanner, edit graph: Graph) -> Range {
   offset = token_start(edit input)
-  node = graph.parse_sum(edit input).node
+  node = graph.parse_aside(edit input)
   if not graph.origins[node].is_constant { fail input.error_at(offset, "expected a constant") }
   graph.formula.nodes[node].range
 }
