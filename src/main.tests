@@ -93,6 +93,24 @@ test "an error that a clamp cuts off isn't counted" {
   expect translate(formulas, "control").contains("torque: error at most 0.002489, within")
 }
 
+test "an operand that can't win is neither counted nor named" {
+  formulas =
+    "word 16\ninput x in [0, 1]\ninput w in [1000, 30000]\noutput y = min(x, w) within 0.001"
+  expect translate(formulas, "control").contains("""
+    // y: error at most 0.00003052, within the accepted 0.001
+    //   100.0%  rounding the input x to a step of 2^-14, at 2:7
+
+    #include
+    """)
+}
+
+// w has a step of 8, so 1.5 rounds to 0.
+test "an operand that can win only after rounding still counts" {
+  formulas = "word 8\ninput x in [0, 1]\ninput w in [1.5, 1000]\noutput y = min(x, w) within 0.1"
+  expect translate(formulas, "control") fails Refused { report, .. }
+    and report.contains("100.0%  rounding the input w")
+}
+
 test "a constant isn't reported in an unrelated input's range" {
   formulas = "word 8\ninput x in [0, 0.3]\ninput z in [0, 3]\noutput y = 0.3 * z within 1\n"
   expect translate(formulas, "control").contains("""
