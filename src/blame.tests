@@ -37,6 +37,33 @@ test "what doesn't add to the bound isn't named" {
   expect ranking("0 * a").is_empty() and ranking("0.5").is_empty()
 }
 
+// w has a step of 8, so it's the worse operand, and its low end rounds to 0, 8 or 16.
+test "the worse operand is left out just when it loses both as a real and as an integer" {
+  (x_high, w_low) = (each(6..=10), each(3, 7, 8, 9, 13))
+  choice = each(
+    "min(x, w)",
+    "min(w, x)",
+    "max(-x, -w)",
+    "max(-w, -x)",
+    "clamp(x, 0, w)",
+    "clamp(-x, -w, 0)",
+    "clamp(w, 0, x)",
+    "clamp(-w, -x, 0)",
+  )
+  loses = x_high <= w_low and x_high <= (w_low + 4) / 8 * 8
+  expect file_ranking("""
+    word 8 input x in [0, {x_high}] input w in [{w_low}, 1000]
+    output y = {choice} within 0 bits 16
+    """)
+    == [if loses { "x: 1.000" } else { "w: 1.000" }]
+}
+
+test "of two operands that are always equal, one still counts" {
+  expect file_ranking(
+    "word 8 input x in [0.3, 0.3] output y = {each("min", "max")}(x, 0.3) within 0"
+  ) == ["x: 1.000"]
+}
+
 test "roundings share what's left of a bound that the ranges cut down" {
   // a and b bring 4 and 12 to the min, which can't be off by more than 1. c adds 0.5.
   expect ranking("min(8 * a + 24 * b, 1) + c") == ["b: 0.500", "c: 0.333", "a: 0.167"]

@@ -6,7 +6,7 @@ import random { Rng }
 import ./blame { Blame }
 import ./compiled
 import ./fixed
-import ./formula { Formula, NodeId }
+import ./formula { Binary, Formula, NodeId }
 import ./parser
 import ./program { Program, Value }
 import ./real
@@ -279,6 +279,15 @@ fn largest_real(declared: Source, value: Value) -> Fraction {
   Fraction { top: declared.formula.nodes[value.node].range.magnitude(), bottom: real.one }
 }
 
+// At no ends of their ranges does `operand` beat `other`, in real numbers or as integers.
+fn cannot_win(declared: Source, operator: Binary, operand: Value, other: Value) -> Bool {
+  nodes = declared.formula.nodes
+  winning_sign = if operator == :min { -1 } else { 1 }
+  [(nodes[operand.node].range, nodes[other.node].range), (operand.range, other.range)].all(
+    ((a, b)) => [a.low, a.high].all(x => [b.low, b.high].all(y => x.sub(y).sign() != winning_sign))
+  )
+}
+
 // A value's bound in grains, and the share of it that each rounding has.
 data Account { bound: Integer, shares: Map<Size, F64> }
 
@@ -291,8 +300,18 @@ fn forward_accounts(declared: Source, values: [Value]) -> List<Account> {
       (operand, real.divide(accounts[operand].bound.mul(gain.top), gain.bottom, :ceiling))
     })
 
-    if value.instruction is :binary(:min | :max, _, _) {
-      parts.remove(if real.is_at_most(parts[1].1, parts[0].1) { 1 } else { 0 })
+    if value.instruction is :binary(operator, a, b) and operator is :min | :max {
+      parts.remove(
+        if cannot_win(declared, operator, values[b], values[a]) {
+          1
+        } else if cannot_win(declared, operator, values[a], values[b]) {
+          0
+        } else if real.is_at_most(parts[1].1, parts[0].1) {
+          1
+        } else {
+          0
+        }
+      )
     }
 
     own = own_rounding(declared, values, value)
