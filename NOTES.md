@@ -47,7 +47,10 @@ These are our own choices:
   Five operations are named for each output.
 - No value's bound is more than the widest gap between its real range and its integers. Where that
   cuts a bound down, the roundings before it share what's left, in the same proportions.
-- A min or a max takes its bound from its worse operand, so only that one's roundings are named.
+- A min or a max takes its bound from its worse operand, so only that one's roundings are named. But an
+  operand doesn't count if both its real range and its compared integers lie on the losing side of the
+  other's, or only touch them. A clamp is a max and then a min. An end such as 1/3 is rounded outward,
+  so two ranges that meet there overlap.
 - An input's range is printed to twelve digits, rounded inward, or in full if that would leave it
   empty. Any other real range is printed to six digits, rounded outward.
 - To keep memory and stack in check, a number may have 200 decimal places, no value may pass 1e100,

@@ -320,7 +320,8 @@ fn Program.bound_of(self, node: NodeId, instruction: Instruction, scale: Scale) 
         :add | :subtract => sum_bound(a, b)
         :multiply => product_bound(a, b, @formula.nodes[b.node].range)
         :divide => quotient_bound(a, b, reals, scale)
-        :min | :max => choice_bound(a, b)
+        :min | :max =>
+          choice_bound(operator, a, b, @formula.nodes[a.node].range, @formula.nodes[b.node].range)
       }
     }
   }
@@ -405,20 +406,34 @@ fn quotient_bound(a: Value, b: Value, real_quotient: Range, scale: Scale) -> Bou
 }
 
 // A min or a max is no further off than its worse operand, even if rounding changes the choice.
-fn choice_bound(a: Value, b: Value) -> Bound {
+// If one operand always wins, both as a real and as an integer, the other's error doesn't matter.
+fn choice_bound(operator: Binary, a: Value, b: Value, real_a: Range, real_b: Range) -> Bound {
+  proved require operator is :min | :max
   claim every x: Reading, y: Reading, z: Reading {
-    if (is_binary_step(:min, a, b, x, y, z) or is_binary_step(:max, a, b, x, y, z))
+    if is_binary_step(operator, a, b, x, y, z)
+        and are_in(x.exact, y.exact, real_a, real_b)
         and a.scale == b.scale {
       z.is_within(a.scale, result.value())
     }
   } by {
-    choice_is_within(a, b, x, y, z, result.value())
+    choice_is_within(a, b, x, y, z, max(a.bound.value(), b.bound.value()))
   }
 
-  if real.is_at_most(b.bound, a.bound) {
+  a_wins = always_wins(operator, real_a, real_b) and always_wins(operator, a.range, b.range)
+  b_wins = always_wins(operator, real_b, real_a) and always_wins(operator, b.range, a.range)
+  if a_wins or (not b_wins and real.is_at_most(b.bound, a.bound)) {
     Bound { from_left: a.bound }
   } else {
     Bound { from_right: b.bound }
+  }
+}
+
+// A tie counts as a win, since it gives the same result.
+fn always_wins(operator: Binary, operand: Range, other: Range) -> Bool {
+  if operator == :min {
+    real.is_at_most(operand.high, other.low)
+  } else {
+    real.is_at_most(other.high, operand.low)
   }
 }
 
