@@ -3,7 +3,7 @@
 //     word N [accumulator N]
 //     input NAME in [LOW, HIGH] [bits N]
 //     let NAME = EXPRESSION [bits N]
-//     output NAME = EXPRESSION within ERROR [bits N]
+//     output NAME = EXPRESSION within ERROR [bits N] [feeds INPUT]
 import scan { Scanner }
 import ./expression { Graph, name_bytes, token_start }
 import ./formula { NodeId }
@@ -24,13 +24,13 @@ pub fn parse(text: Str) -> Source fails scan.ParseError {
 
 fn parse_source(edit input: Scanner) -> Source {
   machine = parse_machine(edit input)
-  var graph = Graph {}, outputs = List<Output>()
+  var graph = Graph {}, outputs = List<Output>(), fed = Set<NodeId>()
   while input.skip_to_token() is not none {
     offset = input.offset()
     match input.eat_while(name_bytes) {
       "input" => parse_input(edit input, edit graph, machine)
       "let" => parse_let(edit input, edit graph, machine)
-      "output" => outputs.push(parse_output(edit input, edit graph, machine))
+      "output" => outputs.push(parse_output(edit input, edit graph, edit fed, machine))
       else => fail input.error_at(offset, "expected input, let or output")
     }
   }
@@ -79,7 +79,13 @@ fn parse_let(edit input: Scanner, edit graph: Graph, machine: Machine) {
   _ = define(input, edit graph, value, Origin { text: name, offset, is_constant, bits })
 }
 
-fn parse_output(edit input: Scanner, edit graph: Graph, machine: Machine) -> Output {
+// `fed` has the inputs that an output feeds so far.
+fn parse_output(
+  edit input: Scanner,
+  edit graph: Graph,
+  edit fed: Set<NodeId>,
+  machine: Machine,
+) -> Output {
   (name, offset) = parse_new_name(edit input, graph)
   input.expect_token("=")
   value = graph.parse_sum(edit input).node
@@ -90,9 +96,58 @@ fn parse_output(edit input: Scanner, edit graph: Graph, machine: Machine) -> Out
     fail input.error_at(tolerance_offset, "an error can't be negative")
   }
 
-  bits = parse_own_bits(edit input, machine) else machine.word
-  node = define(input, edit graph, value, Origin { text: name, offset, is_constant: false, bits })
-  Output { node, tolerance }
+  bits_offset = token_start(edit input)
+  own_bits = parse_own_bits(edit input, machine)
+  feeds = parse_feeds(edit input, graph, edit fed)
+  var origin = Origin { text: name, offset, is_constant: false, bits: own_bits else machine.word }
+  if feeds is some(state) {
+    state_name = graph.origins[state].text
+    bits = graph.origins[state].bits else panic("an input has a word")
+    if own_bits is some(own) and own != bits {
+      fail input.error_at(
+        bits_offset,
+        "{name} has bits {own}, but feeds {state_name}, which has bits {bits}",
+      )
+    }
+
+    check_state_range(input, graph, origin, value, state)
+    origin.bits = bits
+  }
+
+  Output { node: define(input, edit graph, value, origin), tolerance, feeds }
+}
+
+// No name can stand here, so `feeds` needn't be a keyword.
+fn parse_feeds(edit input: Scanner, graph: Graph, edit fed: Set<NodeId>) -> NodeId? {
+  if not input.eat_keyword("feeds", name_bytes) { return none }
+  offset = token_start(edit input)
+  name = input.eat_while(name_bytes)
+  if name.is_empty() { fail input.error("expected an input's name after feeds") }
+
+  not_an_input = "{name} isn't an input that's declared above this"
+  node = graph.names.get(name) else fail input.error_at(offset, not_an_input)
+  if graph.formula.nodes[node].operation is not :input(_) {
+    fail input.error_at(offset, not_an_input)
+  }
+
+  if fed.has(node) {
+    fail input.error_at(offset, "{name} is already fed by another output")
+  }
+
+  fed.add(node)
+  node
+}
+
+fn check_state_range(input: Scanner, graph: Graph, output: Origin, value: NodeId, state: NodeId) {
+  (reals, allowed) = (graph.formula.nodes[value].range, graph.formula.nodes[state].range)
+  if reals.is_inside(allowed) { return }
+
+  name = graph.origins[state].text
+  why = "its range {reals.text()} isn't inside {name}'s range {allowed.limits_text()}"
+  fail input.error_at(
+    output.offset,
+    "{output.text} can't feed {name}: {why}, so limit it with a clamp",
+  )
 }
 
 fn define(input: Scanner, edit graph: Graph, value: NodeId, origin: Origin) -> NodeId {

@@ -62,6 +62,55 @@ test "a wrong declaration is reported where it is" {
   expect refusal("word 8\noutput y = 1 within -1") == "2:21: an error can't be negative"
 }
 
+test "an output takes the bits of the input that it feeds" {
+  parsed =
+    parse("word 16 input s in [0, 1] bits 32 output y = s within 1 {each("", "bits 32")} feeds s")
+  [output] = parsed.outputs else panic("there's one output")
+  expect output.feeds is some(state) and parsed.origins[state].text == "s"
+  expect parsed.origins[output.node].bits == 32
+}
+
+test "feeds can still be a name" {
+  declarations = each(
+    "input feeds in [0, 1] output y = feeds within 1 feeds feeds",
+    "input s in [0, 1] let feeds = 1 output y = feeds within feeds feeds s",
+    "input s in [0, 1] output feeds = s within 1 feeds s output y = feeds within 1",
+  )
+  expect refusal("word 8 {declarations}") == "accepted"
+}
+
+test "only an input that's declared above can be fed" {
+  name = each("unknown", "alias", "k", "first", "y", "later", "5")
+  expect refusal("""
+    word 8 input s in [0, 1] let alias = s let k = 1 output first = s within 1
+    output y = s within 1 feeds {name}
+    input later in [0, 1]
+    """)
+    == "2:29: {name} isn't an input that's declared above this"
+}
+
+test "a wrong feeds is reported where it is" {
+  start = "word 16\ninput total in [0, 90] bits 32\noutput next = total / 2 within 1"
+  expect refusal("{start} feeds") == "3:39: expected an input's name after feeds"
+  expect refusal("{start} bits 16 feeds total")
+    == "3:34: next has bits 16, but feeds total, which has bits 32"
+  expect refusal("{start} feeds total\noutput b = total / 4 within 1 feeds total")
+    == "4:37: total is already fed by another output"
+}
+
+test "an output whose real range leaves its input's is refused" {
+  (formula, range) = each(
+    ("s + 0.0156 * (x - s)", "[-2.496, 162.496]"),
+    ("s + 1e-200", "[1e-200, 160.001]"),
+    ("s - 1e-200", "[-1e-200, 160]"),
+  )
+  expect refusal("""
+    word 16 input x in [0, 160] input s in [0, 160] bits 32
+    output next = {formula} within 1 feeds s
+    """)
+    == "2:8: next can't feed s: its range {range} isn't inside s's range [0, 160], so limit it with a clamp"
+}
+
 test "deep nesting is refused, and doesn't crash" {
   expect refusal("word 8 let x = {each("(", "-", "abs(").repeat(100_000)}")
     .ends_with("this is nested more than 200 deep")

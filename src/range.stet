@@ -37,6 +37,12 @@ pub fn Range.includes_zero(self) -> Bool {
   is_at_most(@low, zero) and is_at_most(zero, @high)
 }
 
+pub fn Range.is_inside(self, outer: Range) -> Bool {
+  claim result == (outer.low.value() <= @low.value() and @high.value() <= outer.high.value())
+
+  is_at_most(outer.low, @low) and is_at_most(@high, outer.high)
+}
+
 // The furthest that a member is from zero.
 pub fn Range.magnitude(self) -> Integer {
   claim every x: Fraction {

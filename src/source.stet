@@ -16,8 +16,9 @@ pub data Origin {
   bits: Bits?,        // The word that it's stored in, if it has a declared name.
 }
 
-// `tolerance` is the error that the team accepts, in grains.
-pub data Output { node: NodeId, tolerance: Integer }
+// `tolerance` is the error that the team accepts, in grains. `feeds` is the input that the caller
+// passes this output to in the next cycle.
+pub data Output { node: NodeId, tolerance: Integer, feeds: NodeId? }
 
 // There's an Origin for each node.
 pub data Source { machine: Machine, formula: Formula, origins: List<Origin>, outputs: List<Output> }
