@@ -268,6 +268,38 @@ test "an input's printed range has nothing that wasn't declared" {
   expect translate(formulas, "control").contains("input   x     {printed} ")
 }
 
+// The bits, the scale and the integers that the table gives for an input or an output.
+fn table_row(code: Str, start: Str) -> Text {
+  row = code.lines().first_where(line => line.starts_with("// {start} ")) else panic("no such row")
+  (_, some(columns)) = row.cut(']') else panic("a row has a range")
+  columns.words().list().join(" ")
+}
+
+test "state comes back at its input's scale, and inside its integers" {
+  (inputs, formula, row) = each(
+    ("s in [0.002, 100] input c in [-1e7, 1e7]", "clamp(s + c, 0.002, 100)", "16 8 [1, 25600]"),
+    (
+      "s in [0, 160] bits 32 input x in [0, 160]",
+      "0.9844 * s + 0.0156 * x",
+      "32 23 [0, 1342177280]",
+    ),
+    ("s in [0, 0.9999] input c in [-1e7, 1e7]", "clamp(s + c, 0, 0.9999)", "16 15 [0, 32765]"),
+  )
+  code = translate("word 16 input {inputs} output next = {formula} within 1000 feeds s", "control")
+  expect table_row(code, "input   s") == row
+  expect table_row(code, "output  next") == row
+}
+
+test "a later formula reads state as it's returned" {
+  formulas = """
+    word 16 input g in [0.002, 100] input c in [-1e7, 1e7]
+    output next = clamp(g + c, 0.002, 100) within 1000 feeds g
+    output y = 1 / next within 0
+    """
+  expect translate(formulas, "control") fails Refused { message, .. }
+    and message == "y may be off by more than is accepted"
+}
+
 test "a comment ends at a lone CR" with scenarios {
   with_tool(() => {
     formulas = "word 8 input x in [0, 3] output y = x # gain\r+ 5\nwithin 1"
