@@ -7,14 +7,16 @@ import ./source { Output, Source }
 
 pub const bound_digits = 4
 
-// `value` is the integer that the controller gives for `output`, and `bound` is in grains.
-pub data Outcome { output: Output, value: ValueId, bound: Integer }
+// `value` is the integer that the controller gives for `output`, and `bound` is in grains. `feeds`
+// is the integer that it's copied to for the next cycle.
+pub data Outcome { output: Output, value: ValueId, bound: Integer, feeds: ValueId? }
 
 pub fn Outcome.is_acceptable(self) -> Bool { real.is_at_most(@bound, @output.tolerance) }
 
 pub type Compiled { pub readonly program: Program, pub readonly outcomes: List<Outcome> }
   claim every outcome in @outcomes { never_understates(@program, outcome) }
   claim every outcome in @outcomes { outcome.output.node < @program.formula.nodes.size }
+  claim every outcome in @outcomes { is_safe_to_feed(@program, outcome) }
 
 // For any inputs in their ranges, the controller's output is within the reported bound of the real
 // formula's value.
@@ -25,6 +27,19 @@ pub spec fn never_understates(program: Program, outcome: Outcome) -> Bool {
       run.reading(outcome.output.node, outcome.value).is_within(value.scale, outcome.bound.value())
     }
   }
+}
+
+// An output that feeds an input has its bits and its scale, and no integer that it lacks.
+pub spec fn is_safe_to_feed(program: Program, outcome: Outcome) -> Bool {
+  id = outcome.feeds else return outcome.output.feeds is none
+  (some(output), some(input)) =
+    (program.values.get(outcome.value), program.values.get(id)) else return false
+  outcome.output.feeds == input.node
+    and input.instruction is :input(_)
+    and output.bits == input.bits
+    and output.scale == input.scale
+    and input.range.low.value() <= output.range.low.value()
+    and output.range.high.value() <= input.range.high.value()
 }
 
 pub spec fn Compiled.is_acceptable(self) -> Bool {
@@ -38,12 +53,15 @@ pub fn compile(declared: Source) -> Compiled {
   }
 
   scaled = scaling.choose(declared)
-  outcomes =
-    declared.outputs.map(output => outcome(scaled.program, output, scaled.values[output.node]))
+  outcomes = declared.outputs.map(output => {
+    feeds = output.feeds.map(input => scaled.values[input])
+    outcome(scaled.program, output, scaled.values[output.node], feeds)
+  })
+
   Compiled { program: scaled.program, outcomes }
 }
 
-fn outcome(program: Program, output: Output, value: ValueId) -> Outcome {
+fn outcome(program: Program, output: Output, value: ValueId, feeds: ValueId?) -> Outcome {
   require value < program.values.size and program.values[value].node == output.node
   claim result.output == output and never_understates(program, result)
 
@@ -55,5 +73,6 @@ fn outcome(program: Program, output: Output, value: ValueId) -> Outcome {
     output,
     value,
     bound: if is_within { real.lesser(rounded, output.tolerance) } else { rounded },
+    feeds,
   }
 }

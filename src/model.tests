@@ -98,11 +98,15 @@ fn random_literal(edit rng: Rng) -> Number {
   }
 }
 
-// Each sample is an end of the range, or lies between them.
-fn random_input(edit rng: Rng, name: Str) -> (Text, Expression) {
+fn random_range(edit rng: Rng) -> (Number, Number) {
   a = random_literal(edit rng)
   b = random_literal(edit rng)
-  (low, high) = if a.exact().is_at_most(b.exact()) { (a, b) } else { (b, a) }
+  if a.exact().is_at_most(b.exact()) { (a, b) } else { (b, a) }
+}
+
+// Each sample is an end of the range, or lies between them.
+fn random_input(edit rng: Rng, name: Str, range: (Number, Number)) -> (Text, Expression) {
+  (low, high) = range
   width = high.exact().add(low.exact().negate())
   var samples = List<Fraction?>()
   for _ in 0..sample_count {
@@ -156,8 +160,26 @@ fn risky_quotient(edit rng: Rng, named: [Expression], word: Int) -> Expression {
   combined(:divide, pick(edit rng, named), divisor)
 }
 
-// What a case's last output is.
-type Shape = anything | risky_quotient
+// A formula whose real value stays in `range`, which is the first input's.
+fn next_state(edit rng: Rng, inputs: [Expression], range: (Number, Number)) -> Expression {
+  (low, high) = (constant(range.0), constant(range.1))
+  sum = combined(:add, inputs[0], random_expression(edit rng, inputs, 2))
+  clamped = combined(:min, combined(:max, sum, low), high)
+
+  weight = rng.below(10_000)
+  filtered = combined(
+    :add,
+    combined(:multiply, constant(Number { digits: weight, exponent: -4 }), inputs[0]),
+    combined(:multiply, constant(Number { digits: 10_000 - weight, exponent: -4 }), clamped),
+  )
+
+  offset = constant(random_literal(edit rng))
+  coarsened = combined(:subtract, combined(:add, inputs[0], offset), offset)
+  pick(edit rng, [clamped, clamped, filtered, filtered, coarsened, low, high])
+}
+
+// A risky quotient is a case's last output. State is its first, and feeds the first input.
+type Shape = anything | risky_quotient | state
 
 data Case { text: Text, inputs: List<Expression>, outputs: List<Expression> }
 
@@ -165,14 +187,19 @@ fn random_case(edit rng: Rng, shape: Shape) -> Case {
   word = pick(edit rng, [2, 3, 4, 8, 8, 12, 16, 16, 24, 32, 64])
   accumulator = min(pick(edit rng, [word, word + 1, 2 * word, 2 * word, 2 * word + 8]), 64)
   var case = Case { text: "word {word} accumulator {accumulator}", inputs: [], outputs: [] }
+  var ranges = List<(Number, Number)>()
   for i in 0..5 {
+    is_state = i == 3 and shape == :state
     if i < 3 {
-      (declaration, input) = random_input(edit rng, "x{i}")
+      ranges.push(random_range(edit rng))
+      (declaration, input) = random_input(edit rng, "x{i}", ranges[i])
       case.text.add("\n{declaration}")
       case.inputs.push(input)
     } else {
       expression = if i == 4 and shape == :risky_quotient {
         risky_quotient(edit rng, case.inputs, word)
+      } else if is_state {
+        next_state(edit rng, case.inputs, ranges[0])
       } else {
         random_expression(edit rng, case.inputs + case.outputs, 3)
       }
@@ -181,7 +208,11 @@ fn random_case(edit rng: Rng, shape: Shape) -> Case {
       case.outputs.push(Expression { ..expression, text: "y{i}" })
     }
 
-    if rng.below(4) == 0 { case.text.add(" bits {2 + rng.below(accumulator - 1)}") }
+    if is_state {
+      case.text.add(" feeds x0")
+    } else if rng.below(4) == 0 {
+      case.text.add(" bits {2 + rng.below(accumulator - 1)}")
+    }
   }
 
   case
@@ -400,6 +431,17 @@ fn check_runs_away(declared: Source, node: NodeId) {
   expect not most.is_at_most(power(10, 100))
 }
 
+// Copies the state back unchanged for a few cycles, which `run` checks as it does the first.
+fn check_cycles(values: [Value], output: Size, input: Size, take inputs: List<Fraction>) {
+  (next, state) = (values[output], values[input])
+  expect (next.bits, next.scale) == (state.bits, state.scale)
+  for _ in 0..3 {
+    integer = Integer.from_i128(run(values, inputs, :half_up)[output])
+    expect real.is_at_most(state.range.low, integer) and real.is_at_most(integer, state.range.high)
+    inputs[input] = held(integer, state.scale)
+  }
+}
+
 // `worst` has each output's worst error, as a part of its bound.
 type Verdict = accepted(worst: List<F64>) | bad_range | divisor_rounds_to_zero | error_runs_away
 
@@ -437,6 +479,7 @@ fn check(case: Case) -> Verdict {
       error = output.add(exact.negate()).abs()
       bound = Fraction { top: outcome.bound, bottom: real.one }
       expect error.is_at_most(bound)
+      if outcome.feeds is some(input) { check_cycles(values, outcome.value, input, inputs) }
 
       part = error.top.mul(bound.bottom).divide_to_float(error.bottom.mul(bound.top))
       worst[i] = max(worst[i], part else 1.0)  // A bound of zero is exact.
