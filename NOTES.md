@@ -12,6 +12,8 @@ None.
 5. The operations that are named as the largest sources of error are those that add most to the bound.
 6. A caller that keeps its inputs inside the printed table's ranges is covered by rules 1 to 3, and
    gets outputs that are inside the table's integers.
+7. An output that feeds an input is always an integer that the input allows, at the input's scale. So
+   rules 1 and 3 hold however many cycles run, if the first state and the other inputs are in range.
 
 ## Other rules
 The owner has settled these:
@@ -34,8 +36,10 @@ These are our own choices:
 - A range's ends and an accepted error may be constant expressions. A name is declared once, before
   it's used, and has only the letters a to z in either case, digits and `_`.
 - A line, and so a comment, ends at LF, CR LF or CR.
-- An output gets the finest scale that its word allows, as an input does. So state that's clamped to
-  its input's range usually keeps that scale, but nothing checks that it's in the input's range.
+- An output without `feeds` gets the finest scale that its word allows, as an input does.
+- State that rounding may take outside its input is limited at the input's scale. If the accumulator
+  has no room for that, it's limited at the finest scale that fits, and may stop just short of an end.
+  If that leaves only one integer, the output is a constant.
 - If a clamp's limits cross, the high one wins, and if they always do, the clamp is refused.
 - A division is checked even if no output uses it, but unused values are left out of the C.
 - If a divisor includes zero only after rounding, the refusal ranks the roundings in the divisor's

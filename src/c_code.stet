@@ -4,6 +4,7 @@ import ./compiled { Compiled }
 import ./expression { name_bytes }
 import ./formula { Binary, Unary }
 import ./program { Value, ValueId }
+import ./range { Range }
 import ./source { Bits, Source }
 
 // The start of each name that the C file exports. With a suffix, it can't be one of C's keywords.
@@ -155,6 +156,7 @@ fn c_expression(value: Value, values: [Value], variables: [Text]) -> Text {
     :shift_left(id, count) => "{variables[id]} * (({c_type(value.bits)})1 << {count})"
     :shift_right(id, count) =>
       "({variables[id]} >> {count}) + (({variables[id]} >> {count - 1}) & 1)"
+    :limit(id, limits) => c_limit(variables[id], values[id].range, limits)
     :unary(operator, id) => c_unary(operator, variables[id])
     :binary(operator, left, right) => {
       // C computes in the operands' type, so one of them has to be as wide as the result.
@@ -163,6 +165,14 @@ fn c_expression(value: Value, values: [Value], variables: [Text]) -> Text {
       c_binary(operator, "{cast}{variables[left]}", variables[right])
     }
   }
+}
+
+// A limit that can't be passed is left out, since a C compiler may warn of the comparison.
+fn c_limit(a: Str, integers: Range, limits: Range) -> Text {
+  var code = ""
+  if integers.low.compare(limits.low) < 0 { code.add("{a} < {limits.low} ? {limits.low} : ") }
+  if integers.high.compare(limits.high) > 0 { code.add("{a} > {limits.high} ? {limits.high} : ") }
+  code + a
 }
 
 fn c_unary(operator: Unary, a: Str) -> Text {

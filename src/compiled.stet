@@ -1,6 +1,6 @@
 // A finished program, with the bound that's reported for each output.
 import big { Integer }
-import ./program { Program, Run, ValueId }
+import ./program { Program, Run, Value, ValueId }
 import ./real
 import ./scaling
 import ./source { Output, Source }
@@ -63,7 +63,10 @@ pub fn compile(declared: Source) -> Compiled {
 
 fn outcome(program: Program, output: Output, value: ValueId, feeds: ValueId?) -> Outcome {
   require value < program.values.size and program.values[value].node == output.node
+  require output.feeds == feeds.map(input => program.values[input].node)
+  require if feeds is some(input) { fits_input(program.values[value], program.values[input]) }
   claim result.output == output and never_understates(program, result)
+  claim is_safe_to_feed(program, result)
 
   // The bound is rounded up for printing, but that alone mustn't take it past the tolerance.
   exact = program.values[value].bound
@@ -75,4 +78,10 @@ fn outcome(program: Program, output: Output, value: ValueId, feeds: ValueId?) ->
     bound: if is_within { real.lesser(rounded, output.tolerance) } else { rounded },
     feeds,
   }
+}
+
+fn fits_input(output: Value, input: Value) -> Bool {
+  input.instruction is :input(_)
+    and (output.bits, output.scale) == (input.bits, input.scale)
+    and output.range.is_inside(input.range)
 }

@@ -63,6 +63,8 @@ pub spec fn Inputs.integer(self, program: Program, id: Int) -> Int {
     :constant(number, _) => number.value()
     :shift_left(operand, count) => @integer(program, operand) * big.power(2, count)
     :shift_right(operand, count) => fixed.rounding_shift(@integer(program, operand), count)
+    :limit(operand, limits) =>
+      min(max(@integer(program, operand), limits.low.value()), limits.high.value())
     :unary(operator, operand) => unary_result(operator, @integer(program, operand))
     :binary(operator, left, right) =>
       integer_result(operator, @integer(program, left), @integer(program, right))

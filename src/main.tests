@@ -290,6 +290,19 @@ test "state comes back at its input's scale, and inside its integers" {
   expect table_row(code, "output  next") == row
 }
 
+test "feeds changes no text if the output already fits" {
+  formulas = """
+    word 16
+    input total in [0, 90]
+    input change in [-1, 1]
+    output next = clamp(total + change, 0, 90) within 0.01
+    """
+  code = translate("{formulas} feeds total", "control")
+  expect code == translate(formulas, "control")
+  expect table_row(code, "output  next") == "16 8 [0, 23040]"
+    and code.contains("next: error at most 0.003937,")
+}
+
 test "a later formula reads state as it's returned" {
   formulas = """
     word 16 input g in [0.002, 100] input c in [-1e7, 1e7]

@@ -160,6 +160,13 @@ fn risky_quotient(edit rng: Rng, named: [Expression], word: Int) -> Expression {
   combined(:divide, pick(edit rng, named), divisor)
 }
 
+// Most of these ends fall between two steps, so that rounding can pass them.
+fn state_range(edit rng: Rng) -> (Number, Number) {
+  if rng.below(4) == 0 { return random_range(edit rng) }
+  low = Number { digits: rng.below(2000) - 1000, exponent: -2 - rng.below(4) }
+  (low, Number { ..low, digits: low.digits + rng.below(2000) })
+}
+
 // A formula whose real value stays in `range`, which is the first input's.
 fn next_state(edit rng: Rng, inputs: [Expression], range: (Number, Number)) -> Expression {
   (low, high) = (constant(range.0), constant(range.1))
@@ -191,7 +198,9 @@ fn random_case(edit rng: Rng, shape: Shape) -> Case {
   for i in 0..5 {
     is_state = i == 3 and shape == :state
     if i < 3 {
-      ranges.push(random_range(edit rng))
+      ranges.push(
+        if i == 0 and shape == :state { state_range(edit rng) } else { random_range(edit rng) }
+      )
       (declaration, input) = random_input(edit rng, "x{i}", ranges[i])
       case.text.add("\n{declaration}")
       case.inputs.push(input)
@@ -210,6 +219,8 @@ fn random_case(edit rng: Rng, shape: Shape) -> Case {
 
     if is_state {
       case.text.add(" feeds x0")
+    } else if i == 0 and shape == :state and rng.below(2) == 0 {
+      case.text.add(" bits {accumulator}")  // This leaves a shift no room to spare.
     } else if rng.below(4) == 0 {
       case.text.add(" bits {2 + rng.below(accumulator - 1)}")
     }
@@ -230,6 +241,11 @@ fn run(values: [Value], inputs: [Fraction], ties: Round) -> List<i128> {
       :constant(number, _) => number.to_i128() else panic("a constant is too wide")
       :shift_left(a, count) => integers[a] * (i128(1) << count)
       :shift_right(a, count) => (integers[a] >> count) + ((integers[a] >> (count - 1)) & 1)
+      :limit(a, limits) => {
+        (some(low), some(high)) =
+          (limits.low.to_i128(), limits.high.to_i128()) else panic("a limit is too wide")
+        integers[a].clamp(low, high)
+      }
       :unary(:keep, a) => integers[a]
       :unary(:negate, a) => -integers[a]
       :unary(:abs, a) => integers[a].abs()
@@ -278,11 +294,17 @@ fn furthest_apart(declared: Source, value: Value) -> Integer {
 }
 
 // How far an instruction's own rounding may move its result, in grains.
-fn own_rounding(declared: Source, values: [Value], value: Value) -> Integer {
+fn own_rounding(declared: Source, values: [Value], accounts: [Account], value: Value) -> Integer {
   step = fixed.step(value.scale)
   match value.instruction {
     :input(_) | :shift_right(_, _) => step.shr(1)
     :constant(_, _) => furthest_apart(declared, value)
+    :limit(a, limits) => {
+      reals = declared.formula.nodes[value.node].range
+      covered_low = limits.low.mul(step).sub(accounts[a].bound)
+      covered_high = limits.high.mul(step).add(accounts[a].bound)
+      real.greater(whole(0), real.greater(covered_low.sub(reals.low), reals.high.sub(covered_high)))
+    }
     :binary(:divide, _, b) if values[b].range.magnitude() != whole(1) => step
     :shift_left(_, _) | :unary(_, _) | :binary(_, _, _) => whole(0)
   }
@@ -293,7 +315,7 @@ fn gains(declared: Source, values: [Value], value: Value) -> List<(Size, Fractio
   same = power(2, 0)
   match value.instruction {
     :input(_) | :constant(_, _) => []
-    :shift_left(a, _) | :shift_right(a, _) | :unary(_, a) => [(a, same)]
+    :shift_left(a, _) | :shift_right(a, _) | :limit(a, _) | :unary(_, a) => [(a, same)]
     :binary(:add | :subtract | :min | :max, a, b) => [(a, same), (b, same)]
     :binary(:multiply, a, b) => [
       (a, largest_real(declared, values[b])),
@@ -345,7 +367,7 @@ fn forward_accounts(declared: Source, values: [Value]) -> List<Account> {
       )
     }
 
-    own = own_rounding(declared, values, value)
+    own = own_rounding(declared, values, accounts, value)
     var bound = own, shares = Map<Size, F64>()
     for (_, part) in parts { bound = bound.add(part) }
 
@@ -513,6 +535,19 @@ test "risky divisors fall on both sides of being refused" {
 
   expect verdicts.count(verdict => verdict is :accepted(_)) >= 50
   expect verdicts.count(verdict => verdict is :divisor_rounds_to_zero) >= 50
+}
+
+test "most random state compiles, and some of it has to be limited" {
+  var rng = random.new(1), accepted = 0, limited = 0
+  for _ in 0..200 {
+    case = random_case(edit rng, :state)
+    if check(case) is not :accepted(_) { continue }
+    accepted += 1
+    values = scaling.choose(parser.parse(case.text)).program.values
+    limited += values.count(value => value.instruction is :limit(_, _))
+  }
+
+  expect accepted >= 100 and limited >= 20
 }
 
 test "an error that's said to run away really does" {

@@ -19,13 +19,17 @@ pub type Instruction =
   | constant(Integer, Scale)
   | shift_left(ValueId, Shift)
   | shift_right(ValueId, Shift)
+  | limit(ValueId, Range)  // Keeps an integer in this range. The real value stays as it is.
   | unary(Unary, ValueId)
   | binary(Binary, ValueId, ValueId)
 
 pub fn Instruction.operands(self) -> List<ValueId> {
   match self {
     :input(_) | :constant(_, _) => []
-    :shift_left(operand, _) | :shift_right(operand, _) | :unary(_, operand) => [operand]
+    :shift_left(operand, _)
+      | :shift_right(operand, _)
+      | :limit(operand, _)
+      | :unary(_, operand) => [operand]
     :binary(_, left, right) => [left, right]
   }
 }
@@ -33,7 +37,8 @@ pub fn Instruction.operands(self) -> List<ValueId> {
 pub spec fn Instruction.reads_before(self, id: Int) -> Bool {
   match self {
     :input(_) | :constant(_, _) => true
-    :shift_left(operand, _) | :shift_right(operand, _) | :unary(_, operand) => operand < id
+    :shift_left(operand, _) | :shift_right(operand, _) | :limit(operand, _) | :unary(_, operand) =>
+      operand < id
     :binary(_, left, right) => left < id and right < id
   }
 }
@@ -114,9 +119,14 @@ pub spec fn Run.executes(self, node: NodeId, instruction: Instruction, id: Int) 
     :constant(number, _) => n == number.value()
     :shift_left(operand, count) => n == @at(operand) * big.power(2, count)
     :shift_right(operand, count) => n == fixed.rounding_shift(@at(operand), count)
+    :limit(operand, limits) => n == limited(@at(operand), limits)
     :unary(operator, operand) => n == operator.apply(@at(operand))
     :binary(operator, left, right) => gives_integer(operator, n, @at(left), @at(right))
   }
+}
+
+pub spec fn limited(n: Int, limits: Range) -> Int {
+  min(max(n, limits.low.value()), limits.high.value())
 }
 
 pub spec fn gives_integer(operator: Binary, n: Int, a: Int, b: Int) -> Bool {
@@ -182,7 +192,8 @@ fn Program.computes(self, node: NodeId, instruction: Instruction) -> Bool {
   match instruction {
     :input(_) => operation is :input(_)
     :constant(_, _) => true
-    :shift_left(operand, _) | :shift_right(operand, _) => @values[operand].node == node
+    :shift_left(operand, _) | :shift_right(operand, _) | :limit(operand, _) =>
+      @values[operand].node == node
     :unary(operator, operand) => operation == :unary(operator, @values[operand].node)
     :binary(operator, left, right) => operation
         == :binary(operator, @values[left].node, @values[right].node)
@@ -197,7 +208,7 @@ fn Program.scale_of(self, instruction: Instruction) -> Int {
     :shift_right(operand, count) => @values[operand].scale - count
     :binary(:multiply, left, right) => @values[left].scale + @values[right].scale
     :binary(:divide, left, right) => @values[left].scale - @values[right].scale
-    :unary(_, operand) | :binary(_, operand, _) => @values[operand].scale
+    :limit(operand, _) | :unary(_, operand) | :binary(_, operand, _) => @values[operand].scale
   }
 }
 
@@ -229,6 +240,7 @@ pub fn Program.range_of(self, node: NodeId, instruction: Instruction) -> Range {
     :constant(number, _) => Range.point(number)
     :shift_left(operand, count) => fixed.shifted_left(@values[operand].range, count)
     :shift_right(operand, count) => fixed.shifted_right(@values[operand].range, count)
+    :limit(operand, limits) => @values[operand].range.clamp(limits)
     :unary(operator, operand) => formula.unary_range(operator, @values[operand].range)
     :binary(:multiply, left, right) if left == right => @values[left].range.square()
     :binary(operator, left, right) =>
@@ -290,6 +302,7 @@ fn Program.bound_of(self, node: NodeId, instruction: Instruction, scale: Scale) 
         @values[operand].bound.value(),
         result.value(),
       )
+      :limit(operand, _) => prove run.reading(node, operand).is_within(scale, @values[operand].bound.value())
       :unary(operator, operand) => unary_keeps_bound(
         operator,
         run.reading(@values[operand].node, operand),
@@ -314,6 +327,7 @@ fn Program.bound_of(self, node: NodeId, instruction: Instruction, scale: Scale) 
       own: fixed.half_step(scale),
       from_left: @values[operand].bound,
     }
+    :limit(operand, limits) => limit_bound(@values[operand], limits, reals)
     :binary(operator, left, right) => {
       (a, b) = (@values[left], @values[right])
       match operator {
@@ -336,6 +350,25 @@ fn range_bound(integers: Range, scale: Scale, reals: Range) -> Integer {
   }
 
   reals.subtract(integers.times(fixed.step(scale))).magnitude()
+}
+
+// A limit only moves an integer toward a real value that's inside it. A real value that's beyond it
+// is missed by as much as it's beyond, if that's more than the operand's bound.
+fn limit_bound(a: Value, limits: Range, reals: Range) -> Bound {
+  claim every x: Reading, z: Reading {
+    if x.is_within(a.scale, a.bound.value())
+        and reals.has(x.exact)
+        and z.exact == x.exact
+        and z.n == limited(x.n, limits) {
+      z.is_within(a.scale, result.value())
+    }
+  } by {
+    limit_is_within(x, z, limits, reals, a.scale, a.bound.value(), result.value())
+  }
+
+  held = limits.times(fixed.step(a.scale))
+  beyond = real.greater(reals.high.sub(held.high), held.low.sub(reals.low))
+  Bound { own: real.greater(beyond.sub(a.bound), zero), from_left: a.bound }
 }
 
 fn sum_bound(a: Value, b: Value) -> Bound {

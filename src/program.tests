@@ -92,6 +92,20 @@ test "a sum has both operands' errors, and a choice has the larger" {
   expect program.bound_text(value) == expected
 }
 
+// x is from 1 to 24 at scale 3, and is off by 1/16 at most.
+test "a limit adds just the error that its operand's bound doesn't cover" {
+  (low, high, expected) = each(
+    (1, 24, "0 + 0.0625 + 0"),
+    (1, 22, "0.1875 + 0.0625 + 0"),  // 3 comes out as 22/8.
+    (4, 24, "0.3375 + 0.0625 + 0"),  // 0.1 comes out as 4/8.
+  )
+  var program = program_for(:unary(:keep, x_node))
+  x = program.add(x_node, :input(3), 8)
+  limits = Range { low: Integer.from_int(low), high: Integer.from_int(high) }
+  value = program.add(x_node, :limit(x, limits), 8)
+  expect program.last_range() == "{low}..{high} at 3" and program.bound_text(value) == expected
+}
+
 test "a constant's error is its distance from all that it stands for" {
   var program = program_for(:number(real.parse("0.3")))
   quarter = program.add(result_node, :constant(Integer.from_int(1), 2), 8)

@@ -109,6 +109,10 @@ pub fn Range.max(self, other: Range) -> Range {
   Range { low: greater(@low, other.low), high: greater(@high, other.high) }
 }
 
+pub fn Range.clamp(self, limits: Range) -> Range {
+  @max(Range.point(limits.low)).min(Range.point(limits.high))
+}
+
 pub fn Range.multiply(self, other: Range) -> Range {
   claim every x: Fraction, y: Fraction {
     if are_in(x, y, self, other) { result.has(product(x, y)) }

@@ -72,8 +72,10 @@ fn cause(value: Value, origin: Origin) -> Text {
   match value.instruction {
     :input(_) => "rounding the input {origin.text} to {step}"
     :constant(number, _) if number.is_zero() => "rounding {origin.text} to zero"
+    :constant(_, _) if not origin.is_constant => "limiting {origin.text} to a single integer"
     :constant(_, _) => "rounding the constant {origin.text} to {step}"
     :shift_right(_, _) => "rounding {origin.text} to {step}"
+    :limit(_, _) => "limiting {origin.text} at {step}"
     :binary(:divide, _, _) => "truncating the division {origin.text} to {step}"
     :shift_left(_, _) | :unary(_, _) | :binary(_, _, _) => panic("this instruction doesn't round")
   }

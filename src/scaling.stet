@@ -31,13 +31,15 @@ pub fn choose(declared: Source) -> Scaled {
   claim if succeeds { result.program.formula == declared.formula }
 
   var chooser = Chooser { machine: declared.machine, program: Program(declared.formula) }
-  outputs = Set.of(declared.outputs.map(output => output.node))
+  outputs = Map.of(declared.outputs, output => (output.node, output))
   for node, origin in declared.origins {
     if origin.is_constant { continue }
     bits = origin.bits else declared.machine.word
     value = match declared.formula.nodes[node].operation {
       :input(_) => chooser.input(node, bits)
       :number(_) => panic("a number is constant")
+      :unary(:keep, operand) if outputs.get(node)?.feeds is some(input) =>
+        chooser.feed(node, operand, input)
       :unary(:keep, operand) => chooser.store(node, operand, bits, outputs.has(node))
       :unary(operator, operand) => chooser.unary(node, operator, operand)
       :binary(:multiply, left, right) => chooser.product(node, left, right)
@@ -57,11 +59,18 @@ fn Chooser.input(edit self, node: NodeId, bits: Bits) -> ValueId {
   @emit(node, :input(scale), bits)
 }
 
-// An output fills its word as an input does, so that an integrator's state can be passed back in.
+// An output fills its word, as an input does.
 fn Chooser.store(edit self, node: NodeId, operand: NodeId, bits: Bits, is_output: Bool) -> ValueId {
   scale = if is_output { @room(operand, bits) } else { @narrowed(operand, bits) }
   value = @value_at(operand, scale)
   @emit(node, :unary(:keep, value), bits)
+}
+
+// State is returned as its input takes it, so that the caller can copy it back.
+fn Chooser.feed(edit self, node: NodeId, operand: NodeId, input: NodeId) -> ValueId {
+  state = @program.values[@values[input]]
+  value = @value_inside(operand, state.scale, state.range)
+  @emit(node, :unary(:keep, value), state.bits)
 }
 
 fn Chooser.unary(edit self, node: NodeId, operator: Unary, operand: NodeId) -> ValueId {
@@ -226,6 +235,28 @@ fn Chooser.value_at(edit self, node: NodeId, scale: Scale) -> ValueId {
   value = @emit(node, instruction)
   @rescaled[(node, scale)] = value
   value
+}
+
+// The same, but limited to the `allowed` integers, if rounding may take it outside them.
+fn Chooser.value_inside(edit self, node: NodeId, scale: Scale, allowed: Range) -> ValueId {
+  integers = @range_at(node, scale)
+  if integers.is_inside(allowed) { return @value_at(node, scale) }
+
+  // The part of a left shift that would overflow the accumulator has to come after the limit.
+  limit_scale = min(scale, @room(node, @machine.accumulator))
+  rest = scale - limit_scale
+  limits = allowed.over(fixed.power_of_two(rest), :ceiling, :floor)
+
+  // If the limits leave one integer or none, there's nothing to compute.
+  kept = @range_at(node, limit_scale).clamp(limits)
+  if kept.low == kept.high {
+    nearest = integers.clamp(allowed)
+    return @emit(node, :constant(nearest.low.add(nearest.high).shr(1), scale))
+  }
+
+  unlimited = @value_at(node, limit_scale)
+  limited = @emit(node, :limit(unlimited, limits))
+  if rest == 0 { limited } else { @emit(node, :shift_left(limited, rest)) }
 }
 
 // Without `bits`, the value gets a word if that's enough, and otherwise the accumulator.

@@ -8,6 +8,7 @@ fn listing(text: Str) -> List<Text> {
       :constant(number, _) => "{number}"
       :shift_left(_, count) => "<< {count}"
       :shift_right(_, count) => ">> {count}"
+      :limit(_, limits) => "limit {limits.low}..{limits.high}"
       :unary(operator, _) => "{operator.name}"
       :binary(operator, _, _) => "{operator.name}"
     }
@@ -127,6 +128,31 @@ test "an output gets the scale of an input with the same range and word" {
     output next = clamp(state + change, 0, 90) within 1 bits 32
     """)
   expect instructions[0] == "input i32/24" and instructions.last() == "keep i32/24"
+}
+
+// The last instructions for state that's clamped to its range, after a change of up to `change`.
+fn state_listing(machine: Str, range: Str, change: Str, count: Size) -> List<Text> {
+  listing("""
+    {machine} input s in [{range}] input c in [-{change}, {change}]
+    output next = clamp(s + c, {range}) within 1 feeds s
+    """)
+    .last_items(count)
+}
+
+test "state is limited at its input's scale" {
+  expect state_listing("word 16", "0.002, 100", "1e7", 3)
+    == ["<< 1 i16/8", "limit 1..25600 i16/8", "keep i16/8"]
+}
+
+// The clamp's limit rounds to 1, which is 32768 at the input's scale.
+test "state is limited before the part of a shift that would overflow" {
+  expect state_listing("word 16 accumulator 16", "0, 0.9999", "100", 4)
+    == ["<< 6 i16/14", "limit 0..16382 i16/14", "<< 1 i16/15", "keep i16/15"]
+}
+
+// The sum has a step of 512, so both of the clamp's limits round to zero.
+test "state that always rounds to outside its input gets the nearest integer inside" {
+  expect state_listing("word 16", "2, 3", "1e12", 2) == ["16384 i16/13", "keep i16/13"]
 }
 
 test "a constant divisor that's too small for any scale is refused at the finest one" {

@@ -10,6 +10,7 @@ spec fn Program.is_well_formed(self, node: NodeId, instruction: Instruction, sca
       @values.get(operand) is some(a) and a.node == node and scale == a.scale + count
     :shift_right(operand, count) =>
       @values.get(operand) is some(a) and a.node == node and scale == a.scale - count
+    :limit(operand, _) => @values.get(operand) is some(a) and a.node == node and scale == a.scale
     :unary(operator, operand) => @values.get(operand) is some(a)
       and found.operation == :unary(operator, a.node)
       and scale == a.scale
@@ -79,6 +80,28 @@ proof fn right_shift_adds_half_a_step(
   fixed.shift_rounds_to_nearest(x.n, count)
   unit = step_size(scale + count) * x.exact.bottom
   sizes_multiply(2 * (z.n * big.power(2, count) - x.n), unit, big.power(2, count), unit)
+}
+
+proof fn limit_is_within(
+  x: Reading,
+  z: Reading,
+  limits: Range,
+  reals: Range,
+  scale: Int,
+  before: Int,
+  after: Int,
+) {
+  require x.is_within(scale, before), reals.has(x.exact), before <= after
+  require z.exact == x.exact, z.n == limited(x.n, limits)
+  require limits.low.value() * step_size(scale) - after <= reals.low.value()
+  require reals.high.value() <= limits.high.value() * step_size(scale) + after
+  claim z.is_within(scale, after)
+
+  (bottom, step) = (x.exact.bottom, step_size(scale))
+  mul_monotonic(before, after, bottom)
+  mul_monotonic(min(x.n, z.n), max(x.n, z.n), step * bottom)
+  mul_monotonic(limits.low.value() * step - after, reals.low.value(), bottom)
+  mul_monotonic(reals.high.value(), limits.high.value() * step + after, bottom)
 }
 
 proof fn unary_keeps_bound(operator: Unary, x: Reading, z: Reading, scale: Int, bound: Int) {
