@@ -14,6 +14,6 @@ input integral in [0, 90] bits 32     # degrees, from the last cycle
 let excess = speed - rated_speed
 let gain = 1 / (1 + blade / 6.3)
 
-output next_integral = clamp(integral + ki * period * excess * gain, 0, 90) within 0.0005 bits 32
+output next_integral = clamp(integral + ki * period * excess * gain, 0, 90) within 0.0005 feeds integral
 output pitch = clamp(kp * excess * gain + next_integral, 0, 90) within 0.1
 output torque = min(2330 * speed^2, 5296 / speed) within 1  # kN m

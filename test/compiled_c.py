@@ -20,6 +20,7 @@ import c_machine
 
 EXAMPLE = Path(__file__).parent / "../examples/pitch.ctl"
 FILES = 300
+STATE_FILES = 100
 SAMPLES = 40
 FUNCTIONS = {"abs": abs, "min": min, "max": max, "F": Fraction,
              "clamp": lambda x, low, high: min(max(x, low), high)}
@@ -67,6 +68,21 @@ def random_file():
     return text
 
 
+def state_file():
+    """State whose range has ends between two steps, and often leaves its word no room."""
+    word = rng.choice([4, 8, 12, 16, 16, 32])
+    accumulator = rng.choice([word, 2 * word])
+    low, high = rng.choice([("2e-3", "100"), ("0", "0.9999"), ("-127.9", "127.9"), ("-2.7", "-0.3"),
+                            ("0", "160")])
+    clamped = f"clamp(s + c, {low}, {high})"
+    formula = rng.choice([clamped, f"0.9844 * s + 0.0156 * {clamped}", "s + 1000.3 - 1000.3"])
+    return f"""word {word} accumulator {accumulator}
+input s in [{low}, {high}] bits {rng.choice([word, accumulator, rng.randint(2, accumulator)])}
+input c in [-{number()}, {number()}]
+output next = {formula} within 1e90 feeds s
+output y = {rng.choice(["next * c", "next - s", "1 / next + 1 / s"])} within 1e90"""
+
+
 def full_words(word):
     """Each operation on inputs that fill their words, so that its result needs a wider type."""
     forms = ["a + b", "a - b", "a * b", "a * a", "a / b", "-a", "abs(a)", "min(a, b / 64)",
@@ -84,11 +100,16 @@ class Formulas:
     """What a file declares, if it has one declaration on each line."""
 
     def __init__(self, text):
-        self.ranges, self.definitions, self.parameters = {}, {}, []
+        self.ranges, self.definitions, self.parameters, self.feeds = {}, {}, [], {}
         word = re.search(r"^word (\d+)", text, re.M)[1]
+        bits = {}
         for line in re.sub(" *#.*", "", text).splitlines():
-            if found := re.fullmatch(r"(input|output) (\w+) .*?(?: bits (\d+))?", line):
-                self.parameters.append((found[1], found[2], int(found[3] or word)))
+            if found := re.fullmatch(r"(input|output) (\w+) .*?(?: bits (\d+))?(?: feeds (\w+))?", line):
+                kind, name, own_bits, fed = found.groups()
+                bits[name] = bits[fed] if fed else int(own_bits or word)
+                self.parameters.append((kind, name, bits[name]))
+                if fed:
+                    self.feeds[name] = fed
             if found := re.match(r"input (\w+) in (\[.*\])", line):
                 self.ranges[found[1]] = exactly(found[2], {})
             elif found := re.match(r"(?:let|output) (\w+) = (.*?)( within | bits |$)", line):
@@ -144,6 +165,10 @@ def check_table(formulas, table, prefix, code):
         assert row.low - low <= abs(low) / 10**11 and high - row.high <= abs(high) / 10**11, row
         assert (row.least, row.most) == (nearest(low, row.step)[0], nearest(high, row.step)[1]), row
 
+    for name, fed in formulas.feeds.items():
+        row, state = table[name], table[fed]
+        assert row.step == state.step and state.least <= row.least <= row.most <= state.most, code
+
 
 def run_on_model(text, prefix, code):
     """Holds the table and the bounds to what occurs. Returns the integers that went in and out."""
@@ -162,7 +187,19 @@ def run_on_model(text, prefix, code):
             assert abs(integer * row.step - values[name]) <= Fraction(bounds[name]), context
             assert row.low <= values[name] <= row.high and row.least <= integer <= row.most, context
         calls.append((inputs, outputs))
-    return calls
+    return calls + run_cycles(formulas, function, table, calls) if formulas.feeds else calls
+
+
+def run_cycles(formulas, function, table, calls):
+    """Makes the calls again, but each with the state that the one before it returned."""
+    cycles, state = [], {}
+    for sampled, _ in calls:
+        inputs = sampled | state
+        outputs = function.call(inputs, int_bits=16)
+        state = {fed: outputs[name] for name, fed in formulas.feeds.items()}
+        assert all(table[name].least <= n <= table[name].most for name, n in state.items()), inputs
+        cycles.append((inputs, outputs))
+    return cycles
 
 
 def check_example_ends():
@@ -210,7 +247,8 @@ printed, callers, expectations = [], [], []
 
 check_example_ends()
 reasonable = [EXAMPLE.read_text(), AWKWARD_ENDS, *map(full_words, [8, 9, 16, 17, 32])]
-for index, text in enumerate([*reasonable, *(random_file() for _ in range(FILES))]):
+drawn = [random_file() for _ in range(FILES)] + [state_file() for _ in range(STATE_FILES)]
+for index, text in enumerate(reasonable + drawn):
     prefix = f"f{index}"
     code = translate(text, prefix)
     if code is None:
@@ -223,7 +261,9 @@ for index, text in enumerate([*reasonable, *(random_file() for _ in range(FILES)
     callers.append(caller(prefix, code, calls))
     expectations += [(text, inputs, outputs) for inputs, outputs in calls]
 
-assert len(printed) - len(reasonable) > FILES / 3, f"only {len(printed)} files were accepted"
+with_state = sum("*out_next," in code for code in printed)
+assert with_state > STATE_FILES / 2, f"only {with_state} files with state were accepted"
+assert len(printed) - with_state - len(reasonable) > FILES / 3, f"only {len(printed)} files were accepted"
 if not shutil.which("cc"):
     with open(os.environ["SKIP_FILE"], "w") as file:
         file.write("there's no C compiler")
