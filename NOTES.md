@@ -37,6 +37,8 @@ These are our own choices:
   it's used, and has only the letters a to z in either case, digits and `_`.
 - A line, and so a comment, ends at LF, CR LF or CR.
 - An output without `feeds` gets the finest scale that its word allows, as an input does.
+- State isn't refused for what the compiler itself rounds at the 200th place, so `s / 3 + 2 * x / 3`
+  can feed `s`. The table still rounds its range outward.
 - State that rounding may take outside its input is limited at the input's scale. If the accumulator
   has no room for that, it's limited at the finest scale that fits, and may stop just short of an end.
   If that leaves only one integer, the output is a constant.

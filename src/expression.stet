@@ -1,5 +1,6 @@
 // Parses expressions into the graph.
 import scan { Scanner }
+import ./ends { EndFinder }
 import ./formula { Binary, Formula, NodeId, Operation, RangeError }
 import ./real
 import ./source { Origin }
@@ -19,6 +20,7 @@ pub data Graph {
   names: Map<Text, NodeId> = Map(),
   // An operation that's written twice gets one node. That's also how a square is recognized.
   known: Map<Operation, NodeId> = Map(),
+  ends: EndFinder = EndFinder(),
 }
 
 // A parsed expression, and how to write it as an operand.

@@ -133,7 +133,7 @@ pub fn unary_range(operator: Unary, operand: Range) -> Range {
   }
 }
 
-fn binary_range(operator: Binary, left: Range, right: Range) -> Range {
+pub fn binary_range(operator: Binary, left: Range, right: Range) -> Range {
   claim fails == (operator == :divide and right.low.value() <= 0 <= right.high.value())
   claim if succeeds {
     every a: Fraction, b: Fraction, x: Fraction {

@@ -5,6 +5,7 @@
 //     let NAME = EXPRESSION [bits N]
 //     output NAME = EXPRESSION within ERROR [bits N] [feeds INPUT]
 import scan { Scanner }
+import ./ends { Ends }
 import ./expression { Graph, name_bytes, token_start }
 import ./formula { NodeId }
 import ./range { Range }
@@ -53,17 +54,19 @@ fn parse_input(edit input: Scanner, edit graph: Graph, machine: Machine) {
   (name, offset) = parse_new_name(edit input, graph)
   expect_keyword(edit input, "in", "{name}'s range, as in: in [0, 25]")
   input.expect_token("[")
-  low = parse_constant(edit input, edit graph).low
+  low = parse_constant(edit input, edit graph)
   input.expect_token(",")
-  high = parse_constant(edit input, edit graph).high
+  high = parse_constant(edit input, edit graph)
   input.expect_token("]")
-  if not real.is_at_most(low, high) {
+  range = Range { low: low.low, high: high.high }
+  if not real.is_at_most(range.low, range.high) {
     fail input.error_at(offset, "{name}'s range has to give its low end first")
   }
 
   bits = parse_own_bits(edit input, machine) else machine.word
   origin = Origin { text: name, offset, is_constant: false, bits }
-  node = graph.add(input, :input(Range { low, high }), origin)
+  node = graph.add(input, :input(range), origin)
+  graph.ends.declare(node, Ends { low, high })
   graph.names[name] = node
 }
 
@@ -110,7 +113,7 @@ fn parse_output(
       )
     }
 
-    check_state_range(input, graph, origin, value, state)
+    check_state_range(input, edit graph, origin, value, state)
     origin.bits = bits
   }
 
@@ -138,9 +141,16 @@ fn parse_feeds(edit input: Scanner, graph: Graph, edit fed: Set<NodeId>) -> Node
   node
 }
 
-fn check_state_range(input: Scanner, graph: Graph, output: Origin, value: NodeId, state: NodeId) {
+fn check_state_range(
+  input: Scanner,
+  edit graph: Graph,
+  output: Origin,
+  value: NodeId,
+  state: NodeId,
+) {
   (reals, allowed) = (graph.formula.nodes[value].range, graph.formula.nodes[state].range)
   if reals.is_inside(allowed) { return }
+  if not graph.ends.find(graph.formula, value).surely_leave(allowed) { return }
 
   name = graph.origins[state].text
   why = "its range {reals.text()} isn't inside {name}'s range {allowed.limits_text()}"

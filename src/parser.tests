@@ -111,6 +111,22 @@ test "an output whose real range leaves its input's is refused" {
     == "2:8: next can't feed s: its range {range} isn't inside s's range [0, 160], so limit it with a clamp"
 }
 
+// Each formula's range is exactly [0, 1], but comes out a few grains wider.
+test "state isn't refused for the compiler's own rounding" {
+  formula = each(
+    "s / 3 + 2 * x / 3",
+    "(1 - 0.01 / 0.3) * s + 0.01 / 0.3 * x",
+    "3 * third",
+    "9 * (2 * third - 1/3)^2",
+    "3 * abs(2 * third - 1/3)",
+    "1 + -3 * third",
+    "(2/3) / (third + 1/3) - 1",
+  )
+  start = "word 16 input s in [0, 1] input x in [0, 1] input third in [0, 1/3] output y = {formula}"
+  expect refusal("{start} within 1 feeds s") == "accepted"
+  expect refusal("{start} {each("+", "-")} 1e-195 within 1 feeds s").ends_with("with a clamp")
+}
+
 test "deep nesting is refused, and doesn't crash" {
   expect refusal("word 8 let x = {each("(", "-", "abs(").repeat(100_000)}")
     .ends_with("this is nested more than 200 deep")

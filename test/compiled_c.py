@@ -73,9 +73,10 @@ def state_file():
     word = rng.choice([4, 8, 12, 16, 16, 32])
     accumulator = rng.choice([word, 2 * word])
     low, high = rng.choice([("2e-3", "100"), ("0", "0.9999"), ("-127.9", "127.9"), ("-2.7", "-0.3"),
-                            ("0", "160")])
+                            ("0", "160"), ("1/3", "2/3")])
     clamped = f"clamp(s + c, {low}, {high})"
-    formula = rng.choice([clamped, f"0.9844 * s + 0.0156 * {clamped}", "s + 1000.3 - 1000.3"])
+    formula = rng.choice([clamped, f"0.9844 * s + 0.0156 * {clamped}", f"s / 3 + 2 * {clamped} / 3",
+                          "s + 1000.3 - 1000.3"])
     return f"""word {word} accumulator {accumulator}
 input s in [{low}, {high}] bits {rng.choice([word, accumulator, rng.randint(2, accumulator)])}
 input c in [-{number()}, {number()}]

@@ -1,0 +1,61 @@
+// Tells a range that really passes a limit from one that was only rounded past it.
+//
+// A node's range is rounded outward to grains, so with s and x in [0, 1], s / 3 + 2 * x / 3 seems
+// to pass 1 by a grain. This works out how far in each of its ends may really be. That only decides
+// a refusal, and no guarantee depends on it.
+import ./formula { Formula, NodeId, Operation }
+import ./range { Range }
+import ./real { is_at_most }
+
+// Where each end of a real range may be, in grains.
+pub data Ends { low: Range, high: Range }
+
+pub fn Ends.surely_leave(self, allowed: Range) -> Bool {
+  not is_at_most(allowed.low, @low.high) or not is_at_most(@high.low, allowed.high)
+}
+
+// The ends of each input, as they were declared, and of the first nodes. Few files need the nodes',
+// so those wait until they're asked for.
+pub type EndFinder { inputs: Map<NodeId, Ends> = Map(), nodes: List<Ends> = [] }
+
+pub fn EndFinder.new() -> EndFinder { EndFinder {} }
+
+pub fn EndFinder.declare(edit self, input: NodeId, take ends: Ends) { @inputs[input] = ends }
+
+pub fn EndFinder.find(edit self, graph: Formula, node: NodeId) -> Ends {
+  for id in @nodes.size..=node {
+    candidates = @candidates(id, graph.nodes[id].operation)
+    var ends = Ends { low: candidates[0], high: candidates[0] }
+    for x in candidates { ends = Ends { low: ends.low.min(x), high: ends.high.max(x) } }
+    @nodes.push(ends)
+  }
+
+  @nodes[node]
+}
+
+// Some of the operation's results, which include its least and its greatest.
+fn EndFinder.candidates(self, node: NodeId, operation: Operation) -> List<Range> {
+  match operation {
+    :input(_) => @inputs[node].both()
+    :number(grains) => [Range.point(grains)]
+    :unary(operator, operand) =>
+      @nodes[operand].turning_points().map(x => formula.unary_range(operator, x))
+    :binary(:multiply, left, right) if left == right =>
+      @nodes[left].turning_points().map(x => apply(:multiply, x, x))
+    :binary(operator, left, right) =>
+      @nodes[left].both().flat_map(x => @nodes[right].both().map(y => apply(operator, x, y)))
+  }
+}
+
+fn Ends.both(self) -> List<Range> { [@low, @high] }
+
+// A square or an absolute value is least at the member that's nearest to zero.
+fn Ends.turning_points(self) -> List<Range> {
+  [@low, @high, Range.point(real.zero).max(@low).min(@high)]
+}
+
+fn apply(operator: formula.Binary, x: Range, y: Range) -> Range {
+  formula.binary_range(operator, x, y) catch _ {
+    panic("a divisor's ends are inside its range, which has no zero")
+  }
+}
