@@ -198,3 +198,32 @@ pub proof fn no_bound_understates(finished: Compiled, inputs: Inputs) {
     outcome_is_within(program, inputs, outcome)
   }
 }
+
+// State comes back as an integer that the caller might have passed for a true value in the input's
+// range. So the next cycle's inputs suit the program too, and the guarantees above hold again.
+pub proof fn state_suits_its_input(finished: Compiled, inputs: Inputs, outcome: Outcome) {
+  spec program = finished.program
+  spec n = inputs.integer(program, outcome.value)
+
+  require inputs.suit(program), finished.outcomes.has(outcome)
+
+  claim if outcome.output.feeds is some(node) {
+    outcome.feeds is some(input)
+      and program.values[input].node == node
+      and program.values[input].instruction is :input(scale)
+      and program.formula.nodes[node].operation is :input(range)
+      and range.has(fixed.closest(n, scale, range))
+      and fixed.is_nearest(n, scale, fixed.closest(n, scale, range))
+  }
+
+  no_integer_overflows(program, inputs)
+  prove compiled.is_safe_to_feed(program, outcome)
+  if outcome.feeds is some(input) {
+    state = program.values[input]
+    reals = program.formula.nodes[state.node].range
+    prove state.range.has(whole(n))
+    prove reals.has(in_grains(inputs.real_value(program.formula, state.node)))
+    prove reals.low.value() <= reals.high.value()
+    prove fixed.are_all_rounded_from(state.range, state.scale, reals)
+  }
+}

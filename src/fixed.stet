@@ -68,6 +68,19 @@ pub spec fn is_nearest(n: Int, scale: Int, x: Fraction) -> Bool {
   2 * size(n * step_size(scale) * x.bottom - x.top) <= step_size(scale) * x.bottom
 }
 
+// The member of a real range that's closest to what the integer n stands for.
+pub spec fn closest(n: Int, scale: Int, reals: Range) -> Fraction {
+  whole(min(max(n * step_size(scale), reals.low.value()), reals.high.value()))
+}
+
+pub spec fn are_all_rounded_from(integers: Range, scale: Int, reals: Range) -> Bool {
+  every n: Fraction {
+    if reals.low.value() <= reals.high.value() and n.bottom == 1 and integers.has(n) {
+      is_nearest(n.top, scale, closest(n.top, scale, reals))
+    }
+  }
+}
+
 // The integers that the members of a real range round to, whichever way a tie goes.
 pub fn nearest_integers(reals: Range, scale: Scale) -> Range {
   claim every x: Fraction, n: Fraction {
@@ -92,12 +105,7 @@ pub fn nearest_integers(reals: Range, scale: Scale) -> Range {
   }
 
   // It has no others, so a caller may pass any integer in it.
-  claim every n: Fraction {
-    if reals.low.value() <= reals.high.value() and n.bottom == 1 and result.has(n) {
-      closest = min(max(n.top * step_size(scale), reals.low.value()), reals.high.value())
-      is_nearest(n.top, scale, whole(closest))
-    }
-  }
+  claim are_all_rounded_from(result, scale, reals)
 
   half = half_step(scale)
   Range { low: reals.low.sub(half), high: reals.high.add(half) }.over(step(scale), :ceiling, :floor)

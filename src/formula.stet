@@ -29,6 +29,9 @@ pub spec fn Operation.reads_before(self, id: Int) -> Bool {
 pub type Formula { pub readonly nodes: List<Node> = [] }
   // Operands come before the nodes that use them.
   claim every id, node in @nodes { node.operation.reads_before(id) }
+  claim every node in @nodes {
+    if node.operation is :input(declared) { node.range == declared }
+  }
   // For any inputs in their ranges, every real value is in its range, and no divisor is zero.
   claim every exact: Exact {
     if exact.solves(@nodes) {
@@ -103,6 +106,7 @@ pub fn Formula.add(edit self, take operation: Operation) -> NodeId {
 }
 
 fn Formula.range_of(self, operation: Operation) -> Range {
+  claim if succeeds and operation is :input(declared) { result == declared }
   claim if succeeds {
     every exact: Exact {
       if exact.solves(@nodes) and exact.obeys(operation, @nodes.size) {

@@ -99,6 +99,13 @@ pub type Program { pub readonly formula: Formula, pub readonly values: List<Valu
   claim every value in @values {
     if value.instruction is :input(_) { @formula.nodes[value.node].operation is :input(_) }
   }
+  // An input has no integer that a caller couldn't pass.
+  claim every value in @values {
+    if value.instruction is :input(scale) {
+      value.scale == scale
+        and fixed.are_all_rounded_from(value.range, scale, @formula.nodes[value.node].range)
+    }
+  }
 
 // The real values of the formulas, and the controller's integers, for the same inputs. The integers
 // have no size limit here, so that the claim has to show that they fit.
@@ -223,6 +230,10 @@ fn Program.shift_fits(self, instruction: Instruction, bits: Bits) -> Bool {
 
 // The integers that the instruction may give.
 pub fn Program.range_of(self, node: NodeId, instruction: Instruction) -> Range {
+  claim if succeeds and instruction is :input(scale) {
+    fixed.are_all_rounded_from(result, scale, @formula.nodes[node].range)
+  }
+
   claim if succeeds and instruction is :binary(:divide, _, divisor) {
     not @values[divisor].range.includes_zero()
   }
