@@ -21,6 +21,16 @@ awk 'BEGIN {
 }' | "$PROGRAM" > gains.c
 grep -q 'y: error at most 2,' gains.c
 
+# 5,000 filters with state. Each has a weight that isn't an exact decimal, and needs a limit.
+awk 'BEGIN {
+  print "word 16 input x in [0, 160] let weight = 1 / 7"
+  for (i = 1; i <= 5000; i++) {
+    print "input s" i " in [0, 160] bits 32"
+    print "output n" i " = (1 - weight) * s" i " + weight * x within 0.02 feeds s" i
+  }
+}' | "$PROGRAM" > filters.c
+test "$(grep -c '^// output .* 32  *23  \[0, 1342177280\]$' filters.c)" = 5000
+
 # One line with 100,000 terms.
 awk 'BEGIN {
   printf "word 32 input x in [0, 1] output y = x"
