@@ -41,10 +41,6 @@ It's safe to limit an input by either the table's range or its integers. An outp
 of the real formula, which the controller may pass by as much as the bound. It never leaves the
 output's integers.
 
-So limit state that you pass back in, even if the formula clamps it. A clamp's limits are rounded, and
-an output may have another scale than its input, or integers that the input doesn't allow. The
-guarantees don't cover those.
-
 The exit code is 1 if the formulas are refused, and then only standard error is written. It's 2 for a
 wrong option, or if reading or writing fails.
 
@@ -57,6 +53,7 @@ wrong option, or if reading or writing fails.
 | `input speed in [0.7, 1.6]` | An input and its range. |
 | `let excess = speed - 1.267` | A named value or a constant. |
 | `output torque = 2330 * speed^2 within 1` | An output, and the absolute error that you accept. |
+| `output next = 0.9 * s within 0.01 feeds s` | An output that's passed back in as the input `s`. |
 
 End an `input`, a `let` or an `output` with `bits 32` to give it a size of its own, up to the
 accumulator's. Expressions have `+ - * /`, `^` with a positive whole number, `abs(x)`, `min(x, y)`,
@@ -65,6 +62,28 @@ accumulator's. Expressions have `+ - * /`, `^` with a positive whole number, `ab
 Each operand's range is taken by itself, so a range or a bound can be wider than what really occurs.
 With `x` in [0, 1], `1 / (1 + x - x^2)` is refused. Rewrite such a divisor as `1 + x * (1 - x)`, or
 state its limit with `max`. A square is known not to be negative.
+
+## State
+
+An integrator or a filter returns a value that's an input in the next cycle. Declare that with
+`feeds`, which comes last, after any `bits`:
+
+    word 16
+    input total in [0, 90] bits 32
+    input change in [-1, 1]
+    output next = clamp(total + change, 0, 90) within 0.01 feeds total
+
+`next` then has the bits and the scale of `total`, and only integers that `total` allows, so copy it
+back unchanged. If rounding could take it outside, the program limits it. The bound counts any error
+that this adds, and later formulas read the limited value. The bound is still for one cycle, so it
+doesn't cover error that builds up in the state.
+
+The file is refused if the output's real range isn't inside the input's. Clamp it, or write a filter
+as `0.9 * s + 0.1 * x`, whose range is narrower than that of `s + 0.1 * (x - s)`. The input has to be
+declared above, and only one output may feed it.
+
+Without `feeds`, even a clamped output may have another scale than the input, or integers that the
+input doesn't allow. The guarantees don't cover passing those back in.
 
 ## What's proved, and what isn't
 
@@ -76,6 +95,10 @@ These are proved of the integer program as the compiler holds it, for all inputs
   instruction computes its part of the formula is checked on every compile.
 - **No divisor is ever zero,** in the real formula or after rounding. A division whose divisor's
   range includes zero is refused.
+- **State is safe to pass back in.** An output that feeds an input is always an integer that the caller
+  could have passed for a value in that input's range. So the three rules above hold in every cycle,
+  if the first state and the other inputs are in range. That the output has the input's bits and
+  scale, and that its range of integers is inside the input's, is checked on every compile.
 - **No C is generated unless every output's bound is within the accepted error.**
 
 The first three leave out no input. src/evaluation.stet works out the formulas in ordinary fractions,
@@ -93,9 +116,11 @@ are only tested:
   direction is proved, but writing its digits isn't.
 - **That refusals are deserved.** Random formulas include divisors that miss zero by about one step.
   Each divisor that's said to round to zero is checked, along with the roundings that the refusal
-  names, and most random formulas have to compile.
+  names, and most random formulas have to compile. Random state whose real range is inside its input's
+  is never refused for its range, and chosen cases that pass it by as little as 1e-200 are.
 - **The choice of words and scales.** The words are the ones declared, the scales are good ones, and
-  most bounds are close to errors that really occur.
+  most bounds are close to errors that really occur. An operand of a min, a max or a clamp that can't
+  win adds nothing to a bound.
 - **The ranking of the operations, and their percentages.** They're compared with cases worked by
   hand, and with a second calculation on the example and on random formulas. They're shares of the
   bound, and not of the error in any one cycle.
