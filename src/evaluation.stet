@@ -219,11 +219,8 @@ pub proof fn state_suits_its_input(finished: Compiled, inputs: Inputs, outcome: 
   no_integer_overflows(program, inputs)
   prove compiled.is_safe_to_feed(program, outcome)
   if outcome.feeds is some(input) {
-    state = program.values[input]
-    reals = program.formula.nodes[state.node].range
-    prove state.range.has(whole(n))
-    prove reals.has(in_grains(inputs.real_value(program.formula, state.node)))
-    prove reals.low.value() <= reals.high.value()
-    prove fixed.are_all_rounded_from(state.range, state.scale, reals)
+    // The input's range isn't empty, since it had a member in this cycle.
+    node = program.values[input].node
+    prove program.formula.nodes[node].range.has(in_grains(inputs.real_value(program.formula, node)))
   }
 }

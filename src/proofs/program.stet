@@ -99,7 +99,6 @@ proof fn limit_is_within(
 
   (bottom, step) = (x.exact.bottom, step_size(scale))
   mul_monotonic(before, after, bottom)
-  mul_monotonic(min(x.n, z.n), max(x.n, z.n), step * bottom)
   mul_monotonic(limits.low.value() * step - after, reals.low.value(), bottom)
   mul_monotonic(reals.high.value(), limits.high.value() * step + after, bottom)
 }
