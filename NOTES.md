@@ -14,6 +14,10 @@ None.
    gets outputs that are inside the table's integers.
 7. An output that feeds an input is always an integer that the input allows, at the input's scale. So
    rules 1 and 3 hold however many cycles run, if the first state and the other inputs are in range.
+8. A lookup reads nothing outside its curve's points, and rules 1 to 3 hold inside it too. Its error is
+   measured against the exact curve.
+9. If a curve never falls, a larger integer for a lookup's argument never gives a smaller result. If it
+   never rises, it never gives a larger one.
 
 ## Other rules
 The owner has settled these:
@@ -26,7 +30,13 @@ The owner has settled these:
 - The accepted error is absolute, and for one cycle. Above it, the report is printed but no program.
 - The caller rounds each input's true value to the nearest step, and the bound counts that half step.
   A sensor's own error isn't counted.
-- There are no roots, trigonometry, tables or conditions.
+- There are no roots, trigonometry or conditions, and a curve has one argument.
+- A lookup's real range is just what the curve takes over its argument's range. The argument's error is
+  multiplied by no more than the steepest slope that it can reach.
+- Points that round together are accepted, and the bound counts the jump. A small word or accumulator
+  makes a lookup's bound larger, and isn't a reason to refuse it.
+- A lookup of a constant is a constant. An unused curve adds nothing to the printed text.
+- `curve` can be a name. A curve can't be named `abs`, `min`, `max` or `clamp`.
 
 These are our own choices:
 - A word's most negative number is never used, so 16 bits hold -32767 to 32767.
@@ -59,5 +69,15 @@ These are our own choices:
   so two ranges that meet there overlap.
 - An input's range is printed to twelve digits, rounded inward, or in full if that would leave it
   empty. Any other real range is printed to six digits, rounded outward.
+- A lookup uses the points from the last one at or below its argument's real range to the first one at
+  or above it. Only those set its scales, its slope and its bound, so a far point at either end of them
+  costs precision. An argument that rounds to beyond them gets the Y at that end.
+- Points are held in words, rounded to the nearest with a tie going up. The distance between neighbours
+  has to fit a word too, and its X times its Y the accumulator. The interpolation truncates.
+- Lookups of one curve at the same scales share their arrays. A position in an array is an address and
+  not a value, so it's a C `int`, or a `long` past 32,767 points, whatever the word is.
+- A curve's points are one cause in a report, however many lookups read them. What the curve can move by
+  is shared between the argument's error and the rounding of the Xs, in proportion to those two.
+- An X has to be above the one before it even when both are rounded outward at the 200th place.
 - To keep memory and stack in check, a number may have 200 decimal places, no value may pass 1e100,
   no step is finer than 2^-199, and expressions nest 200 deep.
