@@ -109,6 +109,11 @@ pub fn Range.max(self, other: Range) -> Range {
   Range { low: greater(@low, other.low), high: greater(@high, other.high) }
 }
 
+// The least range that has all of both.
+pub fn Range.hull(self, other: Range) -> Range {
+  Range { low: lesser(@low, other.low), high: greater(@high, other.high) }
+}
+
 pub fn Range.clamp(self, limits: Range) -> Range {
   @max(Range.point(limits.low)).min(Range.point(limits.high))
 }
