@@ -1,6 +1,6 @@
 // A curve in real numbers: straight lines between its points, and flat beyond the first and last.
 import big { Integer }
-import ./range { Range }
+import ./range { Fraction, Range }
 import ./real { is_at_most }
 
 // In grains. These are ranges, since a constant such as 1/3 isn't a whole number of grains.
@@ -15,6 +15,52 @@ pub fn Curve.new(take points: List<Point>) -> Curve {
   require every i in 1..points.size { points[i - 1].is_before(points[i]) }
 
   Curve { points }
+}
+
+// A curve as it really is. Each X and Y is a number of grains over the same `bottom`.
+pub spec data Polyline { spots: List<Spot>, bottom: Int }
+
+pub spec data Spot { x: Int, y: Int }
+
+pub spec fn Polyline.is_in(self, points: [Point]) -> Bool {
+  @bottom > 0 and are_in(@spots, @bottom, points)
+}
+
+pub spec fn are_in(spots: [Spot], bottom: Int, points: [Point]) -> Bool {
+  spots.size == points.size and every i, point in points { spots[i].is_in(bottom, point) }
+}
+
+pub spec fn Spot.is_in(self, bottom: Int, point: Point) -> Bool {
+  point.x.has(Fraction { top: @x, bottom }) and point.y.has(Fraction { top: @y, bottom })
+}
+
+// True if the curve's value at x is y. These have the same bottom.
+pub spec fn Polyline.passes(self, x: Fraction, y: Fraction) -> Bool {
+  is_on(magnified(@spots, x.bottom), Spot { x: x.top, y: y.top }.times(@bottom))
+}
+
+pub spec fn Spot.times(self, factor: Int) -> Spot { Spot { x: @x * factor, y: @y * factor } }
+
+pub spec fn magnified(spots: [Spot], factor: Int) -> [Spot] {
+  spots.map(spot => spot.times(factor))
+}
+
+pub spec fn is_on(spots: [Spot], z: Spot) -> Bool {
+  any i in 0..=spots.size { is_on_piece(spots, i, z) }
+}
+
+// Piece i ends at spot i. The first and the last pieces are the flat ones.
+pub spec fn is_on_piece(spots: [Spot], i: Int, z: Spot) -> Bool {
+  match (spots.get(i - 1), spots.get(i)) {
+    (some(p), some(q)) => is_between(p, q, z)
+    (none, some(first)) => z.x <= first.x and z.y == first.y
+    (some(last), none) => z.x >= last.x and z.y == last.y
+    (none, none) => false
+  }
+}
+
+pub spec fn is_between(p: Spot, q: Spot, z: Spot) -> Bool {
+  p.x <= z.x <= q.x and (z.y - p.y) * (q.x - p.x) == (q.y - p.y) * (z.x - p.x)
 }
 
 // The positions of some neighbouring points, including both ends.

@@ -3,7 +3,7 @@
 // A node's range is rounded outward to grains, so with s and x in [0, 1], s / 3 + 2 * x / 3 seems
 // to pass 1 by a grain. This works out how far in each of its ends may really be. That only decides
 // a refusal, and no guarantee depends on it.
-import ./formula { Formula, NodeId, Operation }
+import ./formula { Formula, NodeId }
 import ./range { Range }
 import ./real { is_at_most }
 
@@ -24,7 +24,7 @@ pub fn EndFinder.declare(edit self, input: NodeId, take ends: Ends) { @inputs[in
 
 pub fn EndFinder.find(edit self, graph: Formula, node: NodeId) -> Ends {
   for id in @nodes.size..=node {
-    candidates = @candidates(id, graph.nodes[id].operation)
+    candidates = @candidates(graph, id)
     var ends = Ends { low: candidates[0], high: candidates[0] }
     for x in candidates { ends = Ends { low: ends.low.min(x), high: ends.high.max(x) } }
     @nodes.push(ends)
@@ -34,8 +34,8 @@ pub fn EndFinder.find(edit self, graph: Formula, node: NodeId) -> Ends {
 }
 
 // Some of the operation's results, which include its least and its greatest.
-fn EndFinder.candidates(self, node: NodeId, operation: Operation) -> List<Range> {
-  match operation {
+fn EndFinder.candidates(self, graph: Formula, node: NodeId) -> List<Range> {
+  match graph.nodes[node].operation {
     :input(_) => @inputs[node].both()
     :number(grains) => [Range.point(grains)]
     :unary(operator, operand) =>
@@ -44,15 +44,20 @@ fn EndFinder.candidates(self, node: NodeId, operation: Operation) -> List<Range>
       @nodes[left].turning_points().map(x => apply(:multiply, x, x))
     :binary(operator, left, right) =>
       @nodes[left].both().flat_map(x => @nodes[right].both().map(y => apply(operator, x, y)))
+    :lookup(id, argument) => {
+      points = graph.curves[id].points_for(graph.nodes[argument].range)
+      corners = points.map(point => @nodes[argument].nearest_to(point.x))
+      (@nodes[argument].both() + corners).map(x => graph.curves[id].range_over(x))
+    }
   }
 }
 
 fn Ends.both(self) -> List<Range> { [@low, @high] }
 
 // A square or an absolute value is least at the member that's nearest to zero.
-fn Ends.turning_points(self) -> List<Range> {
-  [@low, @high, Range.point(real.zero).max(@low).min(@high)]
-}
+fn Ends.turning_points(self) -> List<Range> { [@low, @high, @nearest_to(Range.point(real.zero))] }
+
+fn Ends.nearest_to(self, x: Range) -> Range { x.max(@low).min(@high) }
 
 fn apply(operator: formula.Binary, x: Range, y: Range) -> Range {
   formula.binary_range(operator, x, y) catch _ {

@@ -6,6 +6,7 @@
 // So this mustn't use those two, or the functions by which they describe an operator.
 import big
 import ./compiled { Compiled, Outcome }
+import ./curve { Polyline, Spot }
 import ./fixed
 import ./formula { Binary, Exact, Formula, Unary }
 import ./program { Program, Reading, Run }
@@ -15,14 +16,21 @@ import ./real
 part proofs/evaluation
 
 // The true value of each input, at the position of its node, and the integer that the caller passes
-// for it, at the position of its instruction. The other positions aren't read.
-pub spec data Inputs { reals: List<Fraction>, integers: List<Int> }
+// for it, at the position of its instruction. The other positions aren't read. `curves` has the
+// true points of each curve.
+pub spec data Inputs { reals: List<Fraction>, integers: List<Int>, curves: List<Polyline> }
+
+pub spec fn are_declared(curves: [Polyline], formula: Formula) -> Bool {
+  curves.size == formula.curves.size
+    and every id, declared in formula.curves { curves[id].is_in(declared.points) }
+}
 
 // Each input is inside its declared range, and is passed as a nearest integer at its scale.
 pub spec fn Inputs.suit(self, program: Program) -> Bool {
   (every id, node in program.formula.nodes {
     if node.operation is :input(range) { range.has(in_grains(@real_value(program.formula, id))) }
   })
+    and are_declared(@curves, program.formula)
     and (every id, value in program.values {
       if value.instruction is :input(scale) {
         fixed.is_nearest(
@@ -50,7 +58,24 @@ pub spec fn Inputs.real_value(self, formula: Formula, id: Int) -> Fraction {
     }
     :binary(operator, left, right) =>
       real_result(operator, @real_value(formula, left), @real_value(formula, right))
+    :lookup(curve_id, argument) => {
+      line = @curves.get(curve_id) else return whole(0)
+      grains = curve_result(line.spots, line.bottom, in_grains(@real_value(formula, argument)))
+      Fraction { ..grains, bottom: grains.bottom * real.one.value() }
+    }
   }
+}
+
+// A curve's value at x. Both are in grains.
+pub spec fn curve_result(spots: [Spot], bottom: Int, x: Fraction) -> Fraction {
+  decreases spots.size
+
+  q = spots.last() else return whole(0)
+  if spots.size == 1 or x.top * bottom >= q.x * x.bottom { return Fraction { top: q.y, bottom } }
+  p = spots[spots.size - 2]
+  (along, width) = (x.top * bottom - p.x * x.bottom, (q.x - p.x) * x.bottom)
+  if along <= 0 { return curve_result(spots[..spots.size - 1], bottom, x) }
+  Fraction { top: p.y * width + (q.y - p.y) * along, bottom: bottom * width }
 }
 
 // What the controller computes for a value, if its words had no limit.
@@ -114,17 +139,28 @@ pub spec fn rounded(x: Fraction, scale: Int, ties_go_up: Bool) -> Int {
   (2 * x.top + step - if ties_go_up { 0 } else { 1 }).floor_div(2 * step)
 }
 
-pub spec fn rounded_inputs(program: Program, reals: [Fraction], ties_go_up: Bool) -> Inputs {
+pub spec fn rounded_inputs(
+  program: Program,
+  reals: [Fraction],
+  curves: [Polyline],
+  ties_go_up: Bool,
+) -> Inputs {
   integers = program.values.map(value => match value.instruction {
     :input(scale) => rounded(in_grains(reals.get(value.node) else whole(0)), scale, ties_go_up)
     else => 0
   })
 
-  Inputs { reals, integers }
+  Inputs { reals, integers, curves }
 }
 
 // The guarantees below require inputs that suit the program, and that leaves none out.
-pub proof fn all_inputs_in_range_suit(program: Program, reals: [Fraction], ties_go_up: Bool) {
+pub proof fn all_inputs_in_range_suit(
+  program: Program,
+  reals: [Fraction],
+  curves: [Polyline],
+  ties_go_up: Bool,
+) {
+  require are_declared(curves, program.formula)
   require every id, node in program.formula.nodes {
     if node.operation is :input(range) {
       reals.get(id) is some(x)
@@ -135,9 +171,9 @@ pub proof fn all_inputs_in_range_suit(program: Program, reals: [Fraction], ties_
     }
   }
 
-  claim rounded_inputs(program, reals, ties_go_up).suit(program)
+  claim rounded_inputs(program, reals, curves, ties_go_up).suit(program)
 
-  inputs = rounded_inputs(program, reals, ties_go_up)
+  inputs = rounded_inputs(program, reals, curves, ties_go_up)
   prove every id, value in program.values {
     if value.instruction is :input(scale) {
       fixed.is_nearest(

@@ -1,9 +1,9 @@
 // Parses expressions into the graph.
 import scan { Scanner }
 import ./ends { EndFinder }
-import ./formula { Binary, Formula, NodeId, Operation, RangeError }
+import ./formula { Binary, CurveId, Formula, NodeId, Operation, RangeError }
 import ./real
-import ./source { Origin }
+import ./source { CurveOrigin, Origin }
 
 pub const name_bytes = ascii_set_where(byte => byte.is_letter() or byte.is_digit() or byte == '_')
 const number_bytes = ascii_set_where(byte => name_bytes.has(byte) or byte == '.')
@@ -18,6 +18,8 @@ pub data Graph {
   formula: Formula = Formula(),
   origins: List<Origin> = [],
   names: Map<Text, NodeId> = Map(),
+  curve_origins: List<CurveOrigin> = [],
+  curve_names: Map<Text, CurveId> = Map(),
   // An operation that's written twice gets one node. That's also how a square is recognized.
   known: Map<Operation, NodeId> = Map(),
   ends: EndFinder = EndFinder(),
@@ -53,7 +55,7 @@ fn Graph.term(edit self, input: Scanner, offset: Size, text: Str, operation: Ope
   is_constant = match operation {
     :input(_) => false
     :number(_) => true
-    :unary(_, operand) => @origins[operand].is_constant
+    :unary(_, operand) | :lookup(_, operand) => @origins[operand].is_constant
     :binary(_, left, right) => @origins[left].is_constant and @origins[right].is_constant
   }
 
@@ -175,6 +177,7 @@ fn Graph.parse_atom(edit self, edit input: Scanner) -> Term {
     fail input.error("expected a number, a name or a parenthesis")
   }
 
+  if @curve_names.get(name) is some(id) { return @parse_lookup(edit input, offset, name, id) }
   if input.eat_token("(") { return @parse_call(edit input, offset, name) }
   node = @names.get(name) else fail input.error_at(offset, "{name} isn't declared above this")
   Term { node, text: name }
@@ -192,16 +195,35 @@ fn Graph.parse_number(edit self, edit input: Scanner) -> Term {
   @term(input, offset, text, :number(grains))
 }
 
-table Function | usage: Str {
-  abs          | "abs(x)"
-  min          | "min(x, y)"
-  max          | "max(x, y)"
-  clamp        | "clamp(x, low, high)"
+fn Graph.parse_lookup(
+  edit self,
+  edit input: Scanner,
+  offset: Size,
+  name: Str,
+  id: CurveId,
+) -> Term {
+  usage = "{name} is a curve, so it takes one argument, as in: {name}(x)"
+  if not input.eat_token("(") or input.eat_token(")") { fail input.error_at(offset, usage) }
+  x = @parse_sum(edit input)
+  if input.eat_token(",") { fail input.error_at(offset, usage) }
+  input.expect_token(")")
+  if not @origins[x.node].is_constant { fail input.error_at(offset, "expected a constant") }
+
+  @term(input, offset, "{name}({x.text})", :lookup(id, x.node))
+}
+
+pub table Function | usage: Str {
+  abs              | "abs(x)"
+  min              | "min(x, y)"
+  max              | "max(x, y)"
+  clamp            | "clamp(x, low, high)"
 }
 
 fn Graph.parse_call(edit self, edit input: Scanner, offset: Size, name: Str) -> Term {
-  function = Function.from_name(name)
-    else fail input.error_at(offset, "{name} isn't a function: there are abs, min, max and clamp")
+  function = Function.from_name(name) else {
+    known = "there are abs, min, max and clamp, and the curves above this"
+    fail input.error_at(offset, "{name} isn't a function: {known}")
+  }
 
   var arguments: List<Term> = [@parse_sum(edit input)]
   while input.eat_token(",") { arguments.push(@parse_sum(edit input)) }

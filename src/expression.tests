@@ -50,7 +50,8 @@ test "a mistake is reported where it is" {
   expect refusal("1 +") == "4: expected a number, a name or a parenthesis"
   expect refusal("2 * y") == "5: y isn't declared above this"
   expect refusal("2x") == "1: 2x isn't a number"
-  expect refusal("sin(x)") == "1: sin isn't a function: there are abs, min, max and clamp"
+  expect refusal("sin(x)")
+    == "1: sin isn't a function: there are abs, min, max and clamp, and the curves above this"
   expect refusal("max(x, 0,5)") == "1: expected max(x, y)"
   expect refusal("clamp(x, 1, 0)") == "1: this clamp's low limit is always above its high one"
   expect refusal(each("x^0", "x^-1", "x^0.5")) == "2: expected a whole number of 1 or more after ^"

@@ -1,10 +1,14 @@
 // The formulas as a graph of operations on real numbers, with the range of each one's result.
 import big { Integer }
+import ./curve { Curve, Polyline }
 import ./range { Fraction, Range, are_in, size }
 import ./real
 
 // A node's position in its Formula.
 pub type NodeId = Size
+
+// A curve's position in its Formula.
+pub type CurveId = Size
 
 // `keep` gives its operand unchanged. It stands where a value is given a name and a word.
 pub type Unary = keep | negate | abs
@@ -15,18 +19,19 @@ pub type Operation =
   | number(Integer)
   | unary(Unary, NodeId)
   | binary(Binary, NodeId, NodeId)
+  | lookup(CurveId, NodeId)
 
 pub data Node { operation: Operation, range: Range }
 
 pub spec fn Operation.reads_before(self, id: Int) -> Bool {
   match self {
     :input(_) | :number(_) => true
-    :unary(_, operand) => operand < id
+    :unary(_, operand) | :lookup(_, operand) => operand < id
     :binary(_, left, right) => left < id and right < id
   }
 }
 
-pub type Formula { pub readonly nodes: List<Node> = [] }
+pub type Formula { pub readonly nodes: List<Node> = [], pub readonly curves: List<Curve> = [] }
   // Operands come before the nodes that use them.
   claim every id, node in @nodes { node.operation.reads_before(id) }
   claim every node in @nodes {
@@ -34,21 +39,28 @@ pub type Formula { pub readonly nodes: List<Node> = [] }
   }
   // For any inputs in their ranges, every real value is in its range, and no divisor is zero.
   claim every exact: Exact {
-    if exact.solves(@nodes) {
+    if exact.solves(@nodes, @curves) {
       every id, node in @nodes { exact.is_covered(node, id) }
     }
   }
 
 // A real value for each node, as a fraction of grains. The bottom can be any size, so this takes in
-// all rational inputs, and everything that the formulas make of them.
-pub spec data Exact { tops: List<Int>, bottom: Int }
+// all rational inputs, and everything that the formulas make of them. A curve's points may be
+// anywhere in their ranges.
+pub spec data Exact { tops: List<Int>, bottom: Int, curves: List<Polyline> }
 
 pub spec fn Exact.at(self, id: Int) -> Fraction {
   Fraction { top: @tops.get(id) else 0, bottom: @bottom }
 }
 
-pub spec fn Exact.solves(self, nodes: [Node]) -> Bool {
-  @bottom > 0 and every id, node in nodes { @obeys(node.operation, id) }
+pub spec fn Exact.curve(self, id: Int) -> Polyline {
+  @curves.get(id) else Polyline { spots: [], bottom: 1 }
+}
+
+pub spec fn Exact.solves(self, nodes: [Node], curves: [Curve]) -> Bool {
+  @bottom > 0
+    and (every id, node in nodes { @obeys(node.operation, id) })
+    and (every id, declared in curves { @curve(id).is_in(declared.points) })
 }
 
 // What each operation means in real numbers.
@@ -59,6 +71,7 @@ pub spec fn Exact.obeys(self, operation: Operation, id: Int) -> Bool {
     :number(grains) => x == grains.value() * @bottom
     :unary(operator, operand) => x == operator.apply(@at(operand).top)
     :binary(operator, left, right) => operator.gives(x, @at(left).top, @at(right).top, one)
+    :lookup(curve_id, argument) => @curve(curve_id).passes(@at(argument), @at(id))
   }
 }
 
@@ -91,6 +104,11 @@ pub type RangeError = divisor_includes_zero(Range) | too_large
 
 pub fn Formula.new() -> Formula { Formula {} }
 
+pub fn Formula.add_curve(edit self, take declared: Curve) -> CurveId {
+  @curves.push(declared)
+  @curves.size - 1
+}
+
 pub fn Formula.add(edit self, take operation: Operation) -> NodeId {
   claim if succeeds { @nodes[result].operation == old operation }
   claim if succeeds and old operation is :binary(:divide, _, divisor) {
@@ -109,7 +127,7 @@ fn Formula.range_of(self, operation: Operation) -> Range {
   claim if succeeds and operation is :input(declared) { result == declared }
   claim if succeeds {
     every exact: Exact {
-      if exact.solves(@nodes) and exact.obeys(operation, @nodes.size) {
+      if exact.solves(@nodes, @curves) and exact.obeys(operation, @nodes.size) {
         exact.is_covered(Node { operation, range: result }, @nodes.size)
       }
     }
@@ -122,6 +140,7 @@ fn Formula.range_of(self, operation: Operation) -> Range {
     :binary(:multiply, left, right) if left == right => in_grains(@nodes[left].range.square())
     :binary(operator, left, right) =>
       binary_range(operator, @nodes[left].range, @nodes[right].range)
+    :lookup(curve_id, argument) => @curves[curve_id].range_over(@nodes[argument].range)
   }
 }
 

@@ -313,6 +313,29 @@ test "a later formula reads state as it's returned" {
     and message == "y may be off by more than is accepted"
 }
 
+const cp = "curve cp = (2, 0.02), (5, 0.35), (8, 0.485), (13, 0.22)"
+
+test "a lookup of a constant is a constant" {
+  formulas = """
+    word 16
+    curve gains = (0, 1), (5, 0.56), (10, 0.39)
+    input x in [gains(99), gains(-1)]
+    output y = gains(7.5) * x within 0.001
+    """
+  code = translate(formulas, "control")
+  expect code.contains("// input   x     [0.39, 1]           16     14  [6390, 16384]\n")
+  expect code.contains("21.6%  rounding the constant gains(7.5) to a step of 2^-15, at 4:12\n")
+  expect code.replace("gains(7.5)", "abs(0.475)")
+    == translate(formulas.replace("gains(7.5)", "abs(0.475)"), "control")
+}
+
+// The curve writes 0.35 first, but the constant is still reported where the formula has it.
+test "an unused curve adds nothing to the printed text" {
+  formula = each("curve + 1", "0.35 * curve")
+  formulas = "word 16\ninput curve in [0, 3]\n{cp}\noutput y = {formula} within 0.001"
+  expect translate(formulas, "control") == translate(formulas.replace(cp, ""), "control")
+}
+
 test "a comment ends at a lone CR" with scenarios {
   with_tool(() => {
     formulas = "word 8 input x in [0, 3] output y = x # gain\r+ 5\nwithin 1"

@@ -439,6 +439,7 @@ fn check_runs_away(declared: Source, node: NodeId) {
   (left, right) = match operation {
     :binary(_, left, right) => (left, right)
     :unary(_, operand) => (operand, operand)
+    :lookup(_, _) => panic("a lookup stays between its Ys")
     :input(_) | :number(_) => panic("this has no operand to take an error from")
   }
 

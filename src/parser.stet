@@ -2,15 +2,17 @@
 //
 //     word N [accumulator N]
 //     input NAME in [LOW, HIGH] [bits N]
+//     curve NAME = (X, Y), (X, Y), ...
 //     let NAME = EXPRESSION [bits N]
 //     output NAME = EXPRESSION within ERROR [bits N] [feeds INPUT]
 import scan { Scanner }
+import ./curve { Curve, Point }
 import ./ends { Ends }
-import ./expression { Graph, name_bytes, token_start }
+import ./expression { Function, Graph, name_bytes, token_start }
 import ./formula { NodeId }
 import ./range { Range }
 import ./real
-import ./source { Bits, Machine, Origin, Output, Source }
+import ./source { Bits, CurveOrigin, Machine, Origin, Output, Source }
 
 const keywords: List<Text> = [
   "word", "accumulator", "input", "in", "let", "output", "within", "bits",
@@ -30,14 +32,22 @@ fn parse_source(edit input: Scanner) -> Source {
     offset = input.offset()
     match input.eat_while(name_bytes) {
       "input" => parse_input(edit input, edit graph, machine)
+      // No name can start a declaration, so `curve` needn't be a keyword.
+      "curve" => parse_curve(edit input, edit graph)
       "let" => parse_let(edit input, edit graph, machine)
       "output" => outputs.push(parse_output(edit input, edit graph, edit fed, machine))
-      else => fail input.error_at(offset, "expected input, let or output")
+      else => fail input.error_at(offset, "expected input, let or output, or a curve")
     }
   }
 
   if outputs.is_empty() { fail input.error("expected an output") }
-  Source { machine, formula: graph.formula, origins: graph.origins, outputs }
+  Source {
+    machine,
+    formula: graph.formula,
+    origins: graph.origins,
+    curves: graph.curve_origins,
+    outputs,
+  }
 }
 
 fn parse_machine(edit input: Scanner) -> Machine {
@@ -68,6 +78,44 @@ fn parse_input(edit input: Scanner, edit graph: Graph, machine: Machine) {
   node = graph.add(input, :input(range), origin)
   graph.ends.declare(node, Ends { low, high })
   graph.names[name] = node
+}
+
+fn parse_curve(edit input: Scanner, edit graph: Graph) {
+  (name, offset) = parse_new_name(edit input, graph)
+  if Function.from_name(name) is not none { fail input.error_at(offset, "{name} is a function") }
+  input.expect_token("=")
+
+  var points = List<Point>()
+  if input.eat_token("(") {
+    points.push(parse_point(edit input, edit graph, name, none))
+    while input.eat_token(",") {
+      input.expect_token("(")
+      points.push(parse_point(edit input, edit graph, name, points.last()))
+    }
+  }
+
+  if points.size < 2 {
+    fail input.error_at(offset, "{name} needs two or more points, as in: (0, 1), (5, 0.56)")
+  }
+
+  graph.curve_names[name] = graph.formula.add_curve(Curve(points))
+  graph.curve_origins.push(CurveOrigin { name, offset })
+}
+
+// Parses what follows the point's opening parenthesis.
+fn parse_point(edit input: Scanner, edit graph: Graph, name: Str, previous: Point?) -> Point {
+  offset = token_start(edit input)
+  x = parse_constant(edit input, edit graph, "a constant for this X of {name}")
+  input.expect_token(",")
+  y = parse_constant(edit input, edit graph, "a constant for this Y of {name}")
+  input.expect_token(")")
+
+  point = Point { x, y }
+  if previous is some(before) and not before.is_before(point) {
+    fail input.error_at(offset, "this X of {name} has to be above the one before it")
+  }
+
+  point
 }
 
 fn parse_let(edit input: Scanner, edit graph: Graph, machine: Machine) {
@@ -175,15 +223,18 @@ fn parse_new_name(edit input: Scanner, graph: Graph) -> (Text, Size) {
   }
 
   if keywords.has(name) { fail input.error_at(offset, "{name} is a keyword") }
-  if graph.names.has(name) { fail input.error_at(offset, "{name} is already declared") }
+  if graph.names.has(name) or graph.curve_names.has(name) {
+    fail input.error_at(offset, "{name} is already declared")
+  }
+
   (name, offset)
 }
 
 // The result is a range, since a constant such as 1/3 isn't a whole number of grains.
-fn parse_constant(edit input: Scanner, edit graph: Graph) -> Range {
+fn parse_constant(edit input: Scanner, edit graph: Graph, wanted: Str = "a constant") -> Range {
   offset = token_start(edit input)
   node = graph.parse_aside(edit input)
-  if not graph.origins[node].is_constant { fail input.error_at(offset, "expected a constant") }
+  if not graph.origins[node].is_constant { fail input.error_at(offset, "expected {wanted}") }
   graph.formula.nodes[node].range
 }
 

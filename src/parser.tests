@@ -47,7 +47,7 @@ test "a wrong declaration is reported where it is" {
   expect refusal(each("word 1", "word 65", "word x")) == "1:6: a word has to have 2 to 64 bits"
   expect refusal("word 16 accumulator 8") == "1:21: the accumulator has to have 16 to 64 bits"
   expect refusal("word 8\nlet x = 1") == "2:10: expected an output"
-  expect refusal("word 8\nx = 1") == "2:1: expected input, let or output"
+  expect refusal("word 8\nx = 1") == "2:1: expected input, let or output, or a curve"
   expect refusal("word 8\nlet x = 1 bits 17") == "2:16: a value has to have 2 to 16 bits"
   expect refusal("word 8\nlet x = 1 let x = 2") == "2:15: x is already declared"
   expect refusal("word 8\nlet x = x") == "2:9: x isn't declared above this"
@@ -130,4 +130,49 @@ test "state isn't refused for the compiler's own rounding" {
 test "deep nesting is refused, and doesn't crash" {
   expect refusal("word 8 let x = {each("(", "-", "abs(").repeat(100_000)}")
     .ends_with("this is nested more than 200 deep")
+}
+
+test "a wrong curve is refused with its name, where the mistake is" {
+  too_few = "2:7: cp needs two or more points, as in: (0, 1), (5, 0.56)"
+  not_above = "2:21: this X of cp has to be above the one before it"
+  (declaration, expected) = each(
+    ("curve cp =", too_few),
+    ("curve cp = (0, 1)", too_few),
+    ("curve cp = (0, 1), (x, 2)", "2:21: expected a constant for this X of cp"),
+    ("curve cp = (0, 1), (1, 0 * x)", "2:24: expected a constant for this Y of cp"),
+    ("curve cp = (0, 1), (1, stored)", "2:24: expected a constant for this Y of cp"),
+    ("curve cp = (0, 1), (0, 2)", not_above),
+    ("curve cp = (0, 1), (-1, 2)", not_above),
+    ("curve cp =(1/3,1), (2/6, 2)", not_above),
+    ("curve cp = (0, 1), (1, 2),", "3:1: expected `(`"),
+  )
+  start = "word 8 input x in [0, 1] let stored = 1 bits 8"
+  expect refusal("{start}\n{declaration}\noutput y = x within 1") == expected
+}
+
+test "a curve's name has to be new" {
+  (name, why) = each(
+    ("x", "already declared"),
+    ("cp", "already declared"),
+    ("within", "a keyword"),
+    (each("abs", "min", "max", "clamp"), "a function"),
+  )
+  start = "word 8 input x in [0, 1] curve cp = (0, 1), (1, 2)"
+  expect refusal("{start}\ncurve {name} = (0, 1), (1, 2)") == "2:7: {name} is {why}"
+  expect refusal("{start}\nlet cp = 1") == "2:5: cp is already declared"
+}
+
+test "a curve takes exactly one argument" {
+  lookup = each("cp", "cp + 1", "cp()", "cp( )", "cp(1, 2)", "cp(1,)")
+  expect refusal("word 8 curve cp = (0, 1), (1, 2)\noutput y = {lookup} within 1")
+    == "2:12: cp is a curve, so it takes one argument, as in: cp(x)"
+}
+
+test "curve can still be a name" {
+  declarations = each(
+    "input curve in [0, 1] curve c = (0, 1), (1, 2) output y = curve within 1",
+    "let curve = 1 let k = curve curve c = (0, curve), (curve, k) output y = c(curve) within curve",
+    "curve curve = (0, 1), (1, 2) output y = curve(curve(0)) within 1",
+  )
+  expect refusal("word 8 {declarations}") == "accepted"
 }

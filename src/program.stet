@@ -114,7 +114,7 @@ pub spec data Run { exact: Exact, integers: List<Int> }
 pub spec fn Run.at(self, id: Int) -> Int { @integers.get(id) else 0 }
 
 pub spec fn Run.follows(self, formula: Formula, values: [Value]) -> Bool {
-  @exact.solves(formula.nodes)
+  @exact.solves(formula.nodes, formula.curves)
     and every id, value in values { @executes(value.node, value.instruction, id) }
 }
 

@@ -38,6 +38,7 @@ pub fn choose(declared: Source) -> Scaled {
     value = match declared.formula.nodes[node].operation {
       :input(_) => chooser.input(node, bits)
       :number(_) => panic("a number is constant")
+      :lookup(_, _) => panic("only a constant can be looked up")
       :unary(:keep, operand) if outputs.get(node)?.feeds is some(input) =>
         chooser.feed(node, operand, input)
       :unary(:keep, operand) => chooser.store(node, operand, bits, outputs.has(node))

@@ -20,5 +20,14 @@ pub data Origin {
 // passes this output to in the next cycle.
 pub data Output { node: NodeId, tolerance: Integer, feeds: NodeId? }
 
-// There's an Origin for each node.
-pub data Source { machine: Machine, formula: Formula, origins: List<Origin>, outputs: List<Output> }
+// A curve's name, and where its declaration has it.
+pub data CurveOrigin { name: Text, offset: Size }
+
+// There's an Origin for each node, and a CurveOrigin for each curve.
+pub data Source {
+  machine: Machine,
+  formula: Formula,
+  origins: List<Origin>,
+  curves: List<CurveOrigin>,
+  outputs: List<Output>,
+}

@@ -9,11 +9,12 @@ spec fn is_same(x: Fraction, y: Fraction) -> Bool {
 spec fn over_one_bottom(xs: [Fraction]) -> Exact {
   claim result.tops.size == xs.size
 
-  last = xs.last() else return Exact { tops: [], bottom: 1 }
+  last = xs.last() else return Exact { tops: [], bottom: 1, curves: [] }
   before = over_one_bottom(xs[..xs.size - 1])
   Exact {
     tops: before.tops.map(top => top * last.bottom) + [last.top * before.bottom],
     bottom: before.bottom * last.bottom,
+    curves: [],
   }
 }
 
@@ -31,7 +32,7 @@ spec fn Inputs.grains(self, formula: Formula) -> [Fraction] {
 
 spec fn Inputs.run(self, program: Program) -> Run {
   Run {
-    exact: over_one_bottom(@grains(program.formula)),
+    exact: Exact { ..over_one_bottom(@grains(program.formula)), curves: @curves },
     integers: range_list(0, program.values.size).map(id => @integer(program, id)),
   }
 }
@@ -91,7 +92,7 @@ proof fn bottom_is_positive(program: Program, inputs: Inputs, id: Int) {
 
   match program.formula.nodes[id].operation {
     :input(_) | :number(_) => {}
-    :unary(_, operand) => bottom_is_positive(program, inputs, operand)
+    :unary(_, operand) | :lookup(_, operand) => bottom_is_positive(program, inputs, operand)
     :binary(_, left, right) => {
       bottom_is_positive(program, inputs, left)
       bottom_is_positive(program, inputs, right)
@@ -107,7 +108,7 @@ proof fn node_is_obeyed(program: Program, inputs: Inputs, run: Run, id: Int) {
   match formula.nodes[id].operation {
     :input(range) =>
       same_is_in_range(in_grains(inputs.real_value(formula, id)), exact.at(id), range)
-    :number(_) => {}
+    :number(_) | :lookup(_, _) => {}
     :unary(operator, operand) =>
       unary_agrees(operator, inputs.real_value(formula, operand), exact.at(operand), exact.at(id))
     :binary(operator, left, right) => binary_agrees(
