@@ -8,13 +8,28 @@ pub data Point { x: Range, y: Range }
 
 pub fn Point.is_before(self, next: Point) -> Bool { not is_at_most(next.x.low, @x.high) }
 
-pub type Curve { pub readonly points: List<Point> }
+// `heights` has one number from each point's Y, which is the one that gets rounded.
+pub type Curve { pub readonly points: List<Point>, pub readonly heights: List<Integer> }
 
 pub fn Curve.new(take points: List<Point>) -> Curve {
   require points.size >= 2
   require every i in 1..points.size { points[i - 1].is_before(points[i]) }
 
-  Curve { points }
+  Curve { heights: steady_heights(points), points }
+}
+
+// The ranges of equal Ys may differ, as those of 0.5 and 1 / 3 * 1.5 do. Rounding their ends could
+// then make a flat curve dip. So a height only changes when the next range leaves it no choice, and
+// going backward first finds one to start from.
+fn steady_heights(points: [Point]) -> List<Integer> {
+  var height = real.zero, heights = List<Integer>()
+  for point in reverse points { height = point.y.nearest_to(height) }
+  for point in points {
+    height = point.y.nearest_to(height)
+    heights.push(height)
+  }
+
+  heights
 }
 
 // A curve as it really is. Each X and Y is a number of grains over the same `bottom`.

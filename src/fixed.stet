@@ -63,6 +63,11 @@ pub fn fits(range: Range, bits: Bits) -> Bool {
   range.magnitude().compare(power_of_two(bits - 1)) < 0
 }
 
+// The integer that stands for the nearest multiple of a step. A tie goes up.
+pub fn nearest(grains: Integer, scale: Scale) -> Integer {
+  real.divide(grains.add(half_step(scale)), step(scale), :floor)
+}
+
 // True if the integer n is within half a step of x grains.
 pub spec fn is_nearest(n: Int, scale: Int, x: Fraction) -> Bool {
   2 * size(n * step_size(scale) * x.bottom - x.top) <= step_size(scale) * x.bottom

@@ -1,0 +1,69 @@
+// A curve's points as the controller holds them, and the integer that it looks up in them.
+import big { Integer }
+import ./curve { Curve, Span }
+import ./fixed { Scale }
+import ./range { Range }
+import ./real { is_at_most }
+import ./source { Bits, Machine }
+
+pub data Entry { x: Integer, y: Integer }
+
+pub data Scales { x: Scale, y: Scale }
+
+// Points that round together stay as entries with the same X.
+pub type Table {
+  pub readonly entries: List<Entry>,
+  pub readonly scales: Scales,
+  pub readonly machine: Machine,
+}
+
+// The scales have to leave room for the entries, and for interpolating between them.
+pub fn Table.new(exact: Curve, span: Span, scales: Scales, machine: Machine) -> Table {
+  entries = List.filled_by(span.last - span.first + 1, i => Entry {
+    x: fixed.nearest(exact.points[span.first + i].x.low, scales.x),
+    y: fixed.nearest(exact.heights[span.first + i], scales.y),
+  })
+
+  if not are_usable(entries, machine) { panic("the chosen scales leave a lookup no room") }
+  Table { entries, scales, machine }
+}
+
+fn are_usable(entries: [Entry], machine: Machine) -> Bool {
+  not entries.is_empty()
+    and entries.all(entry => fits(entry.x, machine.word) and fits(entry.y, machine.word))
+    and every i in 1..entries.size {
+      (p, q) = (entries[i - 1], entries[i])
+      is_at_most(p.x, q.x) and can_interpolate(q.x.sub(p.x), q.y.sub(p.y), machine)
+    }
+}
+
+// A segment's width and rise are a divisor and a factor, so each is a word.
+pub fn can_interpolate(width: Integer, rise: Integer, machine: Machine) -> Bool {
+  fits(width, machine.word)
+    and fits(rise, machine.word)
+    and fits(width.mul(rise), machine.accumulator)
+}
+
+fn fits(number: Integer, bits: Bits) -> Bool { fixed.fits(Range.point(number), bits) }
+
+// The controller's result for the argument n.
+pub fn Table.at(self, n: Integer) -> Integer {
+  (first, last) = (@entries[0], @entries[@entries.size - 1])
+  if is_at_most(n, first.x) { return first.y }
+  if is_at_most(last.x, n) { return last.y }
+
+  next = @entries.partition_point(entry => is_at_most(entry.x, n))
+  (p, q) = (@entries[next - 1], @entries[next])
+  p.y.add(real.divide(q.y.sub(p.y).mul(n.sub(p.x)), q.x.sub(p.x), :down))
+}
+
+pub fn Table.range_over(self, arguments: Range) -> Range {
+  var results = Range.point(@at(arguments.low)).hull(Range.point(@at(arguments.high)))
+  for entry in @entries {
+    if is_at_most(arguments.low, entry.x) and is_at_most(entry.x, arguments.high) {
+      results = results.hull(Range.point(entry.y))
+    }
+  }
+
+  results
+}
