@@ -120,3 +120,32 @@ fn blend(from: Range, to: Range, along: Integer, width: Integer) -> Range {
   if is_at_most(width, along) { return to }
   from.times(width.sub(along)).add(to.times(along)).over(width, :floor, :ceiling)
 }
+
+// The most that the curve through these points can change, when its argument moves by `distance`.
+// The steepest slope overstates that for a segment that's narrower than the move, so those are also
+// tried as jumps.
+pub fn change_over(points: [Point], distance: Integer) -> Integer {
+  real.lesser(
+    change_with_jumps(points, distance, real.zero),
+    change_with_jumps(points, distance, distance),
+  )
+}
+
+// A segment that's no wider than `jump_width` counts by its rise, and not by its slope. A move
+// can't cross any other, so it meets only one run of such jumps.
+fn change_with_jumps(points: [Point], distance: Integer, jump_width: Integer) -> Integer {
+  var by_slope = real.zero, by_jumps = real.zero, run = real.zero
+  for i in 1..points.size {
+    (p, q) = (points[i - 1], points[i])
+    (width, rise) = (q.x.low.sub(p.x.high), q.y.subtract(p.y).magnitude())
+    if is_at_most(width, jump_width) {
+      run = run.add(rise)
+      by_jumps = real.greater(by_jumps, run)
+    } else {
+      run = real.zero
+      by_slope = real.greater(by_slope, real.divide(rise.mul(distance), width, :ceiling))
+    }
+  }
+
+  by_slope.add(by_jumps)
+}

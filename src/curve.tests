@@ -1,4 +1,4 @@
-import ./curves { cp, curve_of, reals }
+import ./curves { cp, curve_of, points_of, reals }
 
 test "a curve is straight between its points, and flat beyond them" {
   (x, y) = each(("-7", "0.02"), ("2", "0.02"), ("3.5", "0.185"), ("8", "0.485"), ("99", "0.22"))
@@ -31,4 +31,17 @@ test "an inexact value is rounded outward" {
 // At 3, the segment is from a quarter to three quarters done.
 test "a range covers wherever inexact points may be" {
   expect curve_of("0..2 0..4, 4..6 8..12").range_over(reals("3")) == reals("2..10")
+}
+
+test "a move changes the curve by the steepest slope, or by the jumps that it can cross" {
+  (points, distance, expected) = each(
+    (cp, "0.1", "0.011"),
+    (cp, "0", "0"),
+    ("5 1", "9", "0"),
+    ("0 0, 1 0.5, 1.001 -20, 9 -20", "0.1", "20.55"),   // A jump, and the slope before it.
+    ("0 0, 0.01 3, 0.02 7, 5 7, 5.01 12", "0.1", "7"),  // Two jumps, but not the third.
+    ("0 0, 0.5 1, 1 2, 1.5 3, 2 4, 2.5 5", "1", "2"),   // These are less as a slope.
+    ("0..1 0..1, 3..4 5..6", "1", "3"),                 // The steepest that it may be.
+  )
+  expect Range.point(change_over(points_of(points), reals(distance).low)) == reals(expected)
 }

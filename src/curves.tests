@@ -16,9 +16,11 @@ fn signed(text: Str) -> Integer {
   if text.strip_prefix("-") is some(digits) { real.parse(digits).neg() } else { real.parse(text) }
 }
 
-pub fn curve_of(text: Str) -> Curve {
-  Curve(text.split(',').map(point => {
+pub fn curve_of(text: Str) -> Curve { Curve(points_of(text)) }
+
+pub fn points_of(text: Str) -> List<Point> {
+  text.split(',').map(point => {
     (x, some(y)) = point.trim().cut(' ') else panic("a point has an X and a Y")
     Point { x: reals(x), y: reals(y) }
-  }))
+  })
 }

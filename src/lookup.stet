@@ -1,9 +1,9 @@
 // A curve's points as the controller holds them, and the integer that it looks up in them.
 import big { Integer }
-import ./curve { Curve, Span }
+import ./curve { Curve, Point, Span }
 import ./fixed { Scale }
 import ./range { Range }
-import ./real { is_at_most }
+import ./real { is_at_most, zero }
 import ./source { Bits, Machine }
 
 pub data Entry { x: Integer, y: Integer }
@@ -66,4 +66,49 @@ pub fn Table.range_over(self, arguments: Range) -> Range {
   }
 
   results
+}
+
+// How far a lookup may be from the exact curve's value, in grains, and where that comes from.
+pub data Errors { interpolation: Integer, points: Integer, argument: Integer }
+
+// Before it's truncated, a result lies part of the way between two entries. The place that's as far
+// between their exact points is on the curve, and is off by no more than the entries are. So its X
+// is within `distance` of the real argument.
+pub fn Table.errors(self, points: [Point], argument_bound: Integer) -> Errors {
+  require points.size == @entries.size
+
+  x_error = largest_error(points.map(point => point.x), @entries.map(entry => entry.x), @scales.x)
+  y_error = largest_error(points.map(point => point.y), @entries.map(entry => entry.y), @scales.y)
+  distance = argument_bound.add(x_error)
+  change = curve.change_over(points, distance)
+  argument = if distance.is_zero() {
+    zero
+  } else {
+    real.divide(change.mul(argument_bound), distance, :floor)
+  }
+
+  Errors {
+    interpolation: if @divides_evenly() { zero } else { fixed.step(@scales.y) },
+    points: y_error.add(change).sub(argument),
+    argument,
+  }
+}
+
+fn largest_error(reals: [Range], integers: [Integer], scale: Scale) -> Integer {
+  step = fixed.step(scale)
+  var largest = zero
+  for i, exact in reals {
+    largest = real.greater(largest, exact.subtract(Range.point(integers[i].mul(step))).magnitude())
+  }
+
+  largest
+}
+
+// True if no interpolation has anything to truncate.
+fn Table.divides_evenly(self) -> Bool {
+  every i in 1..@entries.size {
+    (p, q) = (@entries[i - 1], @entries[i])
+    (width, rise) = (q.x.sub(p.x), q.y.sub(p.y))
+    width.is_zero() or real.divide(rise, width, :down).mul(width) == rise
+  }
 }

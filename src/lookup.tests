@@ -1,4 +1,4 @@
-import ./curves { cp, curve_of }
+import ./curves { cp, curve_of, points_of }
 
 const machine = Machine { word: 8, accumulator: 16 }
 
@@ -41,4 +41,17 @@ test "a flat stretch stays flat, even if one of its Ys is inexact" {
   (points, expected) =
     each(("0 0.5, 1 0.49..0.51, 2 9", [1, 1, 9]), ("0 0.49..0.51, 1 0.5, 2 -9", [1, 1, -9]))
   expect table_of(points).results(0, 2) == expected
+}
+
+// The argument is off by 0.5 at most. The parts are the interpolation, the points and the argument.
+test "a lookup's errors are what working them out by hand gives" {
+  (points, expected) = each(
+    ("0 0, 4 10, 8 11", "1 + 0 + 1.25"),
+    ("0 0, 4 8, 8 4", "0 + 0 + 1"),
+    ("0 0.25, 4 10.25, 8.1 11", "1 + 0.5 + 1.25"),  // A Y is off by 0.25, and an X by 0.1.
+    ("0 0, 1 0, 1.125 50, 100 50", "0 + 10 + 40"),  // The jump is shared as 0.125 is to 0.5.
+  )
+  errors = table_of(points).errors(points_of(points), real.parse("0.5"))
+  parts = [errors.interpolation, errors.points, errors.argument]
+  expect parts.map(part => real.text(part)).join(" + ") == expected
 }
