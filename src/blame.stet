@@ -5,13 +5,15 @@
 // ranges cut a bound down, all its parts shrink alike. The shares only rank the roundings, and no
 // bound depends on these floats.
 import big { Integer }
+import ./formula { CurveId }
 import ./program { Program, ValueId }
 
-// `share` is this instruction's fraction of the bound, from 0 to 1.
-pub data Culprit { value: ValueId, share: F64 }
+// `share` is this instruction's fraction of the bound, from 0 to 1. With `points_of`, it's the
+// share of that curve's points in all its lookups, and `value` is one of those.
+pub data Culprit { value: ValueId, share: F64, points_of: CurveId? = none }
 
 // The fractions of one value's bound.
-data Split { own: F64, operands: List<(ValueId, F64)> }
+data Split { own: F64, operands: List<(ValueId, F64)>, points: (CurveId, F64)? = none }
 
 pub type Blame { splits: List<Split> }
 
@@ -25,7 +27,13 @@ pub fn Blame.new(program: Program) -> Blame {
       operands.push((operand, fraction(parts[side], total)))
     }
 
-    Split { own: fraction(value.carried.own, total), operands }
+    var split = Split { own: fraction(value.carried.own, total), operands }
+    if not value.carried.from_points.is_zero() {
+      (curve, _) = program.formula.span_of(value.node)
+      split.points = (curve, fraction(value.carried.from_points, total))
+    }
+
+    split
   })
 
   Blame { splits }
@@ -39,6 +47,7 @@ fn fraction(part: Integer, total: Integer) -> F64 {
 // Returns every rounding that reaches `target`, with the largest share first.
 pub fn Blame.culprits(self, target: ValueId) -> List<Culprit> {
   var shares = List.filled(target + 1, 0.0), culprits = List<Culprit>()
+  var curves = Map<CurveId, Culprit>()
   shares[target] = 1.0
   for value in reverse 0..=target {
     share = shares[value]
@@ -46,8 +55,13 @@ pub fn Blame.culprits(self, target: ValueId) -> List<Culprit> {
     split = @splits[value]
     if split.own > 0.0 { culprits.push(Culprit { value, share: share * split.own }) }
     for (operand, part) in split.operands { shares[operand] += share * part }
+    if split.points is some((curve, part)) {
+      curves.get_or_insert(curve, Culprit { value, share: 0.0, points_of: curve }).share += share
+        * part
+    }
   }
 
+  culprits.append(curves.values())
   culprits.sort_by(culprit => (-culprit.share, culprit.value))
   culprits
 }

@@ -151,6 +151,7 @@ fn needed_values(values: [Value], parameters: [Parameter]) -> List<Bool> {
 fn c_expression(value: Value, values: [Value], variables: [Text]) -> Text {
   match value.instruction {
     :input(_) => panic("an input is a parameter")
+    :lookup(_, _) => panic("only a constant can be looked up")
     :constant(number, _) => "{number}"
     // C leaves the left shift of a negative number undefined.
     :shift_left(id, count) => "{variables[id]} * (({c_type(value.bits)})1 << {count})"

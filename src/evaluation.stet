@@ -93,6 +93,7 @@ pub spec fn Inputs.integer(self, program: Program, id: Int) -> Int {
     :unary(operator, operand) => unary_result(operator, @integer(program, operand))
     :binary(operator, left, right) =>
       integer_result(operator, @integer(program, left), @integer(program, right))
+    :lookup(rounded, argument) => rounded.result_for(@integer(program, argument))
   }
 }
 

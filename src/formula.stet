@@ -1,6 +1,6 @@
 // The formulas as a graph of operations on real numbers, with the range of each one's result.
 import big { Integer }
-import ./curve { Curve, Polyline }
+import ./curve { Curve, Point, Polyline, Span }
 import ./range { Fraction, Range, are_in, size }
 import ./real
 
@@ -142,6 +142,17 @@ fn Formula.range_of(self, operation: Operation) -> Range {
       binary_range(operator, @nodes[left].range, @nodes[right].range)
     :lookup(curve_id, argument) => @curves[curve_id].range_over(@nodes[argument].range)
   }
+}
+
+// The curve that a lookup reads, and the points of it that its argument needs.
+pub fn Formula.span_of(self, lookup: NodeId) -> (CurveId, Span) {
+  :lookup(id, argument) = @nodes[lookup].operation else panic("only a lookup has points")
+  (id, @curves[id].span(@nodes[argument].range))
+}
+
+pub fn Formula.points_of(self, lookup: NodeId) -> [Point] {
+  (id, span) = @span_of(lookup)
+  @curves[id].points[span.first..span.last + 1]
 }
 
 pub fn unary_range(operator: Unary, operand: Range) -> Range {

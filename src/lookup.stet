@@ -46,8 +46,35 @@ pub fn can_interpolate(width: Integer, rise: Integer, machine: Machine) -> Bool 
 
 fn fits(number: Integer, bits: Bits) -> Bool { fixed.fits(Range.point(number), bits) }
 
-// The controller's result for the argument n.
-pub fn Table.at(self, n: Integer) -> Integer {
+// What the controller computes for the argument n.
+pub spec fn Table.result_for(self, n: Int) -> Int {
+  (first, last) = (0, @entries.size - 1)
+  if n <= @x(first) { return @y(first) }
+  if n >= @x(last) { return @y(last) }
+
+  low = @search(first, last, n)
+  (along, width, rise) = (n - @x(low), @x(low + 1) - @x(low), @y(low + 1) - @y(low))
+  if width == 0 { @y(low) } else { @y(low) + rise * along / width }
+}
+
+// Halves the entries from `low` to `high` until two are left, and gives the first one's position.
+pub spec fn Table.search(self, low: Int, high: Int, n: Int) -> Int {
+  decreases high - low
+
+  if high - low <= 1 { return low }
+  middle = low + (high - low) / 2
+  if n < @x(middle) { @search(low, middle, n) } else { @search(middle, high, n) }
+}
+
+pub spec fn Table.x(self, i: Int) -> Int {
+  if @entries.get(i) is some(entry) { entry.x.value() } else { 0 }
+}
+
+pub spec fn Table.y(self, i: Int) -> Int {
+  if @entries.get(i) is some(entry) { entry.y.value() } else { 0 }
+}
+
+fn Table.at(self, n: Integer) -> Integer {
   (first, last) = (@entries[0], @entries[@entries.size - 1])
   if is_at_most(n, first.x) { return first.y }
   if is_at_most(last.x, n) { return last.y }

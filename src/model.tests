@@ -255,6 +255,7 @@ fn run(values: [Value], inputs: [Fraction], ties: Round) -> List<i128> {
       :binary(:divide, a, b) => integers[a] / integers[b]
       :binary(:min, a, b) => min(integers[a], integers[b])
       :binary(:max, a, b) => max(integers[a], integers[b])
+      :lookup(_, _) => panic("no case has a curve")
     }
 
     expect integer.abs() < i128(1) << (value.bits - 1)
@@ -307,6 +308,7 @@ fn own_rounding(declared: Source, values: [Value], accounts: [Account], value: V
     }
     :binary(:divide, _, b) if values[b].range.magnitude() != whole(1) => step
     :shift_left(_, _) | :unary(_, _) | :binary(_, _, _) => whole(0)
+    :lookup(_, _) => panic("no case has a curve")
   }
 }
 
@@ -315,6 +317,7 @@ fn gains(declared: Source, values: [Value], value: Value) -> List<(Size, Fractio
   same = power(2, 0)
   match value.instruction {
     :input(_) | :constant(_, _) => []
+    :lookup(_, _) => panic("no case has a curve")
     :shift_left(a, _) | :shift_right(a, _) | :limit(a, _) | :unary(_, a) => [(a, same)]
     :binary(:add | :subtract | :min | :max, a, b) => [(a, same), (b, same)]
     :binary(:multiply, a, b) => [

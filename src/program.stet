@@ -3,6 +3,7 @@
 import big { Integer }
 import ./fixed { Scale, step_size }
 import ./formula { Binary, Exact, Formula, NodeId, Unary }
+import ./lookup { Table }
 import ./range { Fraction, Range, are_in, size, whole }
 import ./real { zero }
 import ./source { Bits }
@@ -22,6 +23,7 @@ pub type Instruction =
   | limit(ValueId, Range)  // Keeps an integer in this range. The real value stays as it is.
   | unary(Unary, ValueId)
   | binary(Binary, ValueId, ValueId)
+  | lookup(Table, ValueId)
 
 pub fn Instruction.operands(self) -> List<ValueId> {
   match self {
@@ -29,7 +31,8 @@ pub fn Instruction.operands(self) -> List<ValueId> {
     :shift_left(operand, _)
       | :shift_right(operand, _)
       | :limit(operand, _)
-      | :unary(_, operand) => [operand]
+      | :unary(_, operand)
+      | :lookup(_, operand) => [operand]
     :binary(_, left, right) => [left, right]
   }
 }
@@ -37,22 +40,32 @@ pub fn Instruction.operands(self) -> List<ValueId> {
 pub spec fn Instruction.reads_before(self, id: Int) -> Bool {
   match self {
     :input(_) | :constant(_, _) => true
-    :shift_left(operand, _) | :shift_right(operand, _) | :limit(operand, _) | :unary(_, operand) =>
-      operand < id
+    :shift_left(operand, _)
+      | :shift_right(operand, _)
+      | :limit(operand, _)
+      | :unary(_, operand)
+      | :lookup(_, operand) => operand < id
     :binary(_, left, right) => left < id and right < id
   }
 }
 
 // How far a value may be from the real one, in grains, and where that comes from. An instruction
-// with one operand has only a left one.
-pub data Bound { own: Integer = zero, from_left: Integer = zero, from_right: Integer = zero }
+// with one operand has only a left one, and only a lookup has points.
+pub data Bound {
+  own: Integer = zero,
+  from_left: Integer = zero,
+  from_right: Integer = zero,
+  from_points: Integer = zero,
+}
 
-pub spec fn Bound.value(self) -> Int { @own.value() + @from_left.value() + @from_right.value() }
+pub spec fn Bound.value(self) -> Int {
+  @own.value() + @from_left.value() + @from_right.value() + @from_points.value()
+}
 
 pub fn Bound.total(self) -> Integer {
   claim result.value() == @value()
 
-  @own.add(@from_left).add(@from_right)
+  @own.add(@from_left).add(@from_right).add(@from_points)
 }
 
 // An integer that the controller computes. It's within `bound` grains of the real value of `node`.
@@ -129,6 +142,7 @@ pub spec fn Run.executes(self, node: NodeId, instruction: Instruction, id: Int) 
     :limit(operand, limits) => n == limited(@at(operand), limits)
     :unary(operator, operand) => n == operator.apply(@at(operand))
     :binary(operator, left, right) => gives_integer(operator, n, @at(left), @at(right))
+    :lookup(rounded, argument) => n == rounded.result_for(@at(argument))
   }
 }
 
@@ -205,6 +219,10 @@ fn Program.computes(self, node: NodeId, instruction: Instruction) -> Bool {
     :binary(operator, left, right) => operation
         == :binary(operator, @values[left].node, @values[right].node)
       and (operator is :multiply | :divide or @values[left].scale == @values[right].scale)
+    :lookup(rounded, argument) => operation is :lookup(_, node_argument)
+      and node_argument == @values[argument].node
+      and rounded.scales.x == @values[argument].scale
+      and rounded.entries.size == @formula.points_of(node).size
   }
 }
 
@@ -216,6 +234,7 @@ fn Program.scale_of(self, instruction: Instruction) -> Int {
     :binary(:multiply, left, right) => @values[left].scale + @values[right].scale
     :binary(:divide, left, right) => @values[left].scale - @values[right].scale
     :limit(operand, _) | :unary(_, operand) | :binary(_, operand, _) => @values[operand].scale
+    :lookup(rounded, _) => rounded.scales.y
   }
 }
 
@@ -256,6 +275,7 @@ pub fn Program.range_of(self, node: NodeId, instruction: Instruction) -> Range {
     :binary(:multiply, left, right) if left == right => @values[left].range.square()
     :binary(operator, left, right) =>
       binary_range(operator, @values[left].range, @values[right].range)
+    :lookup(rounded, argument) => rounded.range_over(@values[argument].range)
   }
 }
 
@@ -326,6 +346,7 @@ fn Program.bound_of(self, node: NodeId, instruction: Instruction, scale: Scale) 
         prove is_binary_step(operator, @values[left], @values[right], x, y, run.reading(node, id))
         prove @formula.nodes[@values[right].node].range.has(y.exact)
       }
+      :lookup(_, _) => {}
     }
   }
 
@@ -348,6 +369,10 @@ fn Program.bound_of(self, node: NodeId, instruction: Instruction, scale: Scale) 
         :min | :max =>
           choice_bound(operator, a, b, @formula.nodes[a.node].range, @formula.nodes[b.node].range)
       }
+    }
+    :lookup(rounded, argument) => {
+      errors = rounded.errors(@formula.points_of(node), @values[argument].bound)
+      Bound { own: errors.interpolation, from_left: errors.argument, from_points: errors.points }
     }
   }
 }

@@ -1,4 +1,8 @@
+import ./curve { Span }
+import ./curves { curve_of }
+import ./lookup { Scales }
 import ./real
+import ./source { Machine }
 
 const x_node = 0
 const y_node = 1
@@ -7,6 +11,7 @@ const result_node = 2
 // An empty program for one operation on x, from 0.1 to 3, and y, from 1 to 2.
 fn program_for(take operation: formula.Operation) -> Program {
   var graph = Formula()
+  _ = graph.add_curve(curve_of("0 0, 2 5.1, 3 4, 4 90"))
   _ = graph.add(:input(Range { low: real.parse("0.1"), high: real.parse("3") }))
   _ = graph.add(:input(Range { low: real.parse("1"), high: real.parse("2") }))
   _ = graph.add(operation)
@@ -113,4 +118,27 @@ test "a constant's error is its distance from all that it stands for" {
 
   wiped_out = program.add(x_node, :constant(zero, 2), 8)
   expect program.bound_text(wiped_out) == "3 + 0 + 0"
+}
+
+fn Program.table_of(self, last: Size, x_scale: Scale) -> Table {
+  scales = Scales { x: x_scale, y: 0 }
+  Table(@formula.curves[0], Span { first: 0, last }, scales, Machine { word: 8, accumulator: 16 })
+}
+
+// x is off by 1/16 at most, and doesn't reach the steep last segment. 5.1 rounds to 5.
+test "a lookup has the errors of its interpolation, its argument and its points" {
+  var program = program_for(:lookup(0, x_node))
+  x = program.add(x_node, :input(3), 8)
+  value = program.add(result_node, :lookup(program.table_of(2, 3), x), 8)
+  expect program.last_range() == "0..5 at 0" and program.bound_text(value) == "1 + 0.159375 + 0"
+  expect real.text(program.values[value].carried.from_points) == "0.1"
+}
+
+test "a lookup with the wrong argument, scale or number of points is turned down" {
+  var program = program_for(:lookup(0, x_node))
+  x = program.add(x_node, :input(3), 8)
+  y = program.add(y_node, :input(3), 8)
+  (rounded, argument) =
+    each((program.table_of(2, 3), y), (program.table_of(2, 4), x), (program.table_of(1, 3), x))
+  expect program.add(result_node, :lookup(rounded, argument), 8) fails :mismatch
 }

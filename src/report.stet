@@ -35,10 +35,9 @@ fn ranking(
 ) -> List<Text> {
   named = culprits.first_items(culprits_named)
   var rows = named.map(culprit => {
-    value = program.values[culprit.value]
-    origin = declared.origins[value.node]
-    at = lines.position(origin.offset)
-    "{percent(culprit.share)}  {cause(value, origin)}, at {at.line}:{at.column}"
+    (what, offset) = described(declared, program, culprit)
+    at = lines.position(offset)
+    "{percent(culprit.share)}  {what}, at {at.line}:{at.column}"
   })
 
   others = culprits[named.size..]
@@ -67,6 +66,17 @@ fn shown_tolerance(outcome: Outcome) -> Integer {
 
 fn percent(share: F64) -> Text { "{(100.0 * share).to_fixed(1)}%".pad_start(8) }
 
+// What was rounded, and where that's written.
+fn described(declared: Source, program: Program, culprit: Culprit) -> (Text, Size) {
+  if culprit.points_of is some(id) {
+    return ("rounding the points of {declared.curves[id].name}", declared.curves[id].offset)
+  }
+
+  value = program.values[culprit.value]
+  origin = declared.origins[value.node]
+  (cause(value, origin), origin.offset)
+}
+
 fn cause(value: Value, origin: Origin) -> Text {
   step = "a step of 2^{-value.scale}"
   match value.instruction {
@@ -77,6 +87,7 @@ fn cause(value: Value, origin: Origin) -> Text {
     :shift_right(_, _) => "rounding {origin.text} to {step}"
     :limit(_, _) => "limiting {origin.text} at {step}"
     :binary(:divide, _, _) => "truncating the division {origin.text} to {step}"
+    :lookup(_, _) => "interpolating {origin.text} to {step}"
     :shift_left(_, _) | :unary(_, _) | :binary(_, _, _) => panic("this instruction doesn't round")
   }
 }

@@ -11,6 +11,7 @@ fn listing(text: Str) -> List<Text> {
       :limit(_, limits) => "limit {limits.low}..{limits.high}"
       :unary(operator, _) => "{operator.name}"
       :binary(operator, _, _) => "{operator.name}"
+      :lookup(rounded, _) => rounded.entries.map(entry => "({entry.x}, {entry.y})").join(" ")
     }
 
     "{what} i{value.bits}/{value.scale}"

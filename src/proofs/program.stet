@@ -23,6 +23,11 @@ spec fn Program.is_well_formed(self, node: NodeId, instruction: Instruction, sca
         :add | :subtract | :min | :max => scale == a.scale and scale == b.scale
       }
     }
+    :lookup(rounded, argument) => @values.get(argument) is some(a)
+      and found.operation is :lookup(_, node_argument)
+      and node_argument == a.node
+      and a.scale == rounded.scales.x
+      and scale == rounded.scales.y
   }
 }
 
