@@ -1,5 +1,6 @@
 // Writes the integer program as a C function, with one line for each instruction.
 import unicode
+import ./c_lookup
 import ./compiled { Compiled }
 import ./expression { name_bytes }
 import ./formula { Binary, Unary }
@@ -36,6 +37,9 @@ pub fn write(declared: Source, result: Compiled, prefix: Prefix, report: Str) ->
 
   values = result.program.values
   parameters = parameters_of(declared, result)
+  is_needed = needed_values(values, parameters)
+  variables = variables_of(declared, values)
+  lookups = c_lookup.write(declared, result.program, is_needed, prefix, variables)
   summary = "{interface(declared, values, parameters)}\n{report}"
   comment = summary.lines().map(line => if line.is_empty() { "//" } else { "// {line}" })
   scales = parameters.map(
@@ -56,10 +60,10 @@ pub fn write(declared: Source, result: Compiled, prefix: Prefix, report: Str) ->
     {scales.join("\n")}
     };
 
-    void {prefix}_step(
+    {lookups.function}void {prefix}_step(
     {declarations.join(",\n")}
     ) \{
-    {body(declared, values, parameters)}}
+    {lookups.arrays}{body(declared, values, parameters, is_needed, variables, lookups.calls)}}
 
     """
 }
@@ -101,27 +105,36 @@ fn interface(declared: Source, values: [Value], parameters: [Parameter]) -> Text
   unicode.format_table(rows, [:left, :left, :left, :right, :right])
 }
 
-fn body(declared: Source, values: [Value], parameters: [Parameter]) -> Text {
-  is_needed = needed_values(values, parameters)
-  var variables = List<Text>(), rows = List<List<Text>>()
-  for id, value in values {
-    origin = declared.origins[value.node].text
-    variable = match value.instruction {
+fn variables_of(declared: Source, values: [Value]) -> List<Text> {
+  List.filled_by(values.size, id => {
+    origin = declared.origins[values[id].node].text
+    match values[id].instruction {
       :input(_) => "in_{origin}"
       :unary(:keep, _) => "v_{origin}"
       else => "t{id}"
     }
+  })
+}
 
+fn body(
+  declared: Source,
+  values: [Value],
+  parameters: [Parameter],
+  is_needed: [Bool],
+  variables: [Text],
+  calls: Map<ValueId, Text>,
+) -> Text {
+  var rows = List<List<Text>>()
+  for id, value in values {
+    (origin, variable) = (declared.origins[value.node].text, variables[id])
     if value.instruction is :input(_) {
       if not is_needed[id] { rows.push(["  (void){variable};"]) }
     } else if is_needed[id] {
       rows.push([
-        "  const {c_type(value.bits)} {variable} = {c_expression(value, values, variables)};",
+        "  const {c_type(value.bits)} {variable} = {c_expression(id, values, variables, calls)};",
         "// {value.bits} bits, scale {value.scale}: {origin}",
       ])
     }
-
-    variables.push(variable)
   }
 
   for output in parameters {
@@ -148,10 +161,15 @@ fn needed_values(values: [Value], parameters: [Parameter]) -> List<Bool> {
   is_needed
 }
 
-fn c_expression(value: Value, values: [Value], variables: [Text]) -> Text {
+fn c_expression(
+  at: ValueId,
+  values: [Value],
+  variables: [Text],
+  calls: Map<ValueId, Text>,
+) -> Text {
+  value = values[at]
   match value.instruction {
     :input(_) => panic("an input is a parameter")
-    :lookup(_, _) => panic("only a constant can be looked up")
     :constant(number, _) => "{number}"
     // C leaves the left shift of a negative number undefined.
     :shift_left(id, count) => "{variables[id]} * (({c_type(value.bits)})1 << {count})"
@@ -165,6 +183,7 @@ fn c_expression(value: Value, values: [Value], variables: [Text]) -> Text {
       cast = if is_narrow { "({c_type(value.bits)})" } else { "" }
       c_binary(operator, "{cast}{variables[left]}", variables[right])
     }
+    :lookup(_, _) => calls[at]
   }
 }
 
@@ -195,7 +214,7 @@ fn c_binary(operator: Binary, a: Str, b: Str) -> Text {
   }
 }
 
-fn c_type(bits: Bits) -> Text { "int{c_width(bits)}_t" }
+pub fn c_type(bits: Bits) -> Text { "int{c_width(bits)}_t" }
 
 table c_width(bits: Bits) -> Int {
   2..=8   => 8

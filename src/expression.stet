@@ -207,7 +207,6 @@ fn Graph.parse_lookup(
   x = @parse_sum(edit input)
   if input.eat_token(",") { fail input.error_at(offset, usage) }
   input.expect_token(")")
-  if not @origins[x.node].is_constant { fail input.error_at(offset, "expected a constant") }
 
   @term(input, offset, "{name}({x.text})", :lookup(id, x.node))
 }

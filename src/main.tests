@@ -336,6 +336,66 @@ test "an unused curve adds nothing to the printed text" {
   expect translate(formulas, "control") == translate(formulas.replace(cp, ""), "control")
 }
 
+// ratio is off by 2^-12 at most, times a slope of 0.11. 0.35 is rounded by 0.4 of a step.
+test "a lookup is printed as its points, one search and one interpolation" {
+  formulas = "word 16\n{cp}\ninput ratio in [2, 13]\noutput power = cp(ratio) within 0.0001"
+  code = translate(formulas, "control")
+  expect code.contains("""
+    // power: error at most 0.00004822, within the accepted 0.0001
+    //    55.7%  rounding the input ratio to a step of 2^-11, at 3:7
+    //    31.6%  interpolating cp(ratio) to a step of 2^-16, at 4:16
+    //    12.7%  rounding the points of cp, at 2:7
+    """)
+  expect code.ends_with("""
+    // Looks n up in the points from low to high, by one search and one interpolation.
+    static int16_t curve_control_lookup(
+      const int16_t x[], const int16_t y[], int low, int high, int32_t n
+    ) \{
+      if (n <= x[low]) return y[low];
+      if (n >= x[high]) return y[high];
+      while (high - low > 1) \{
+        const int middle = low + ((high - low) >> 1);
+        if (n < x[middle]) high = middle; else low = middle;
+      }
+      const int16_t along = n - x[low];               // 16 bits
+      const int16_t width = x[high] - x[low];         // 16 bits
+      const int16_t rise = y[high] - y[low];          // 16 bits
+      const int32_t product = (int32_t)rise * along;  // 32 bits
+      return y[low] + product / width;
+    }
+
+    void control_step(
+      int16_t in_ratio,
+      int16_t *out_power
+    ) \{
+      // The points of cp, with X at scale 11 and Y at scale 16.
+      static const int16_t x1_cp[4] = \{
+        4096, 10240, 16384, 26624,
+      };
+      static const int16_t y1_cp[4] = \{
+        1311, 22938, 31785, 14418,
+      };
+
+      const int16_t t1 = curve_control_lookup(x1_cp, y1_cp, 0, 3, in_ratio);  // 16 bits, scale 16: cp(ratio)
+      const int16_t v_power = t1;                                             // 16 bits, scale 16: power
+      *out_power = v_power;
+    }
+
+    """)
+}
+
+test "lookups at the same scales share the points that they need, and an unused one has none" {
+  formulas = """
+    word 8 curve c = (-99, 90), (-70, 80), (0, 5), (70, 70), (99, 100), (120, 0)
+    input a in [-99, -70] input b in [70, 99]
+    let unused = c(a + b)
+    output y = c(a) - c(b) within 9
+    """
+  code = translate(formulas, "control")
+  expect code.count("static const") == 2 and code.contains("\n    -99, -70, 70, 99,\n")
+  expect code.contains("(x1_c, y1_c, 0, 1, in_a)") and code.contains("(x1_c, y1_c, 2, 3, in_b)")
+}
+
 test "a comment ends at a lone CR" with scenarios {
   with_tool(() => {
     formulas = "word 8 input x in [0, 3] output y = x # gain\r+ 5\nwithin 1"

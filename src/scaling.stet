@@ -3,6 +3,7 @@
 import big { Integer }
 import ./fixed { Scale, max_scale }
 import ./formula { Binary, NodeId, Unary }
+import ./lookup { Scales, Table }
 import ./program { Instruction, Program, Rejection, ValueId }
 import ./range { Range }
 import ./real
@@ -38,7 +39,6 @@ pub fn choose(declared: Source) -> Scaled {
     value = match declared.formula.nodes[node].operation {
       :input(_) => chooser.input(node, bits)
       :number(_) => panic("a number is constant")
-      :lookup(_, _) => panic("only a constant can be looked up")
       :unary(:keep, operand) if outputs.get(node)?.feeds is some(input) =>
         chooser.feed(node, operand, input)
       :unary(:keep, operand) => chooser.store(node, operand, bits, outputs.has(node))
@@ -46,6 +46,7 @@ pub fn choose(declared: Source) -> Scaled {
       :binary(:multiply, left, right) => chooser.product(node, left, right)
       :binary(:divide, left, right) => chooser.quotient(node, left, right)
       :binary(operator, left, right) => chooser.aligned(node, operator, left, right)
+      :lookup(_, argument) => chooser.look_up(node, argument)
     }
 
     chooser.values[node] = value
@@ -139,6 +140,45 @@ fn Chooser.quotient(edit self, node: NodeId, left: NodeId, right: NodeId) -> Val
   is_exact = length(divisor.magnitude()) == 1
   a = if is_exact { @narrowed(left, wide) } else { @room(left, wide) }
   @binary(node, :divide, left, min(a, max_scale + b), right, b)
+}
+
+// The points that the argument needs fill their words. The argument is only compared until it's
+// between two of them, so it may fill the accumulator.
+fn Chooser.look_up(edit self, node: NodeId, argument: NodeId) -> ValueId {
+  (id, span) = @program.formula.span_of(node)
+  exact = @program.formula.curves[id]
+  xs = @program.formula.points_of(node).map(point => point.x.low)
+  ys = exact.heights[span.first..span.last + 1]
+
+  x_scale = min(scale_to_hold(xs, @machine.word), @room(argument, @machine.accumulator))
+  var scales = Scales { x: x_scale, y: scale_to_hold(ys, @machine.word) }
+  for i in 1..xs.size {
+    make_room(edit scales, xs[i].sub(xs[i - 1]), ys[i].sub(ys[i - 1]).abs(), @machine)
+  }
+
+  rounded = Table(exact, span, scales, @machine)
+  value = @value_at(argument, scales.x)
+  @emit(node, :lookup(rounded, value))
+}
+
+fn scale_to_hold(numbers: [Integer], bits: Bits) -> Scale {
+  var all = Range.point(numbers[0])
+  for number in numbers { all = all.hull(Range.point(number)) }
+  finest_scale(all.magnitude(), bits, scale => {
+    Range { low: fixed.nearest(all.low, scale), high: fixed.nearest(all.high, scale) }
+  })
+}
+
+// Coarsens the scales until a segment can be interpolated, wherever rounding puts its ends. So it
+// still can be after a later segment has coarsened them more. The longer factor gives up bits
+// first.
+fn make_room(edit scales: Scales, real_width: Integer, real_rise: Integer, machine: Machine) {
+  loop {
+    width = real.divide(real_width, fixed.step(scales.x), :ceiling)
+    rise = real.divide(real_rise, fixed.step(scales.y), :ceiling)
+    if lookup.can_interpolate(width, rise, machine) { return }
+    if length(width) > length(rise) { scales.x -= 1 } else { scales.y -= 1 }
+  }
 }
 
 fn Chooser.result_range(

@@ -159,3 +159,25 @@ test "state that always rounds to outside its input gets the nearest integer ins
 test "a constant divisor that's too small for any scale is refused at the finest one" {
   expect refused_divisor_scale("word 16 input x in [0, 1] output y = x / 1e-80 within 1") == 199
 }
+
+fn lookup_listing(machine: Str, points: Str, range: Str) -> List<Text> {
+  listing("{machine} curve c = {points} input x in [{range}] output y = c(x) within 1")
+}
+
+test "only the points that the argument needs set a lookup's scales" {
+  expect lookup_listing("word 8", "(-1e9, 1e9), (0, 0), (3, 1), (1e9, 1e9)", "0, 3")
+    == ["input i8/5", "(0, 0) (96, 64) i8/6", "keep i8/6"]
+  expect lookup_listing("word 8", "(0, 1e9), (1, 3)", "1, 3")[2] == "(64, 96) i8/5"
+}
+
+test "a coarse argument is shifted to its points' scale, if the accumulator has room" {
+  expect lookup_listing("word 8", "(0, 0), (2.3, 1)", "-100, 100")
+    == ["input i8/0", "<< 5 i16/5", "(0, 0) (74, 64) i8/6", "keep i8/6"]
+  expect lookup_listing("word 8 accumulator 10", "(0, 0), (2.3, 1)", "-100, 100")[1] == "<< 2 i10/2"
+}
+
+test "a segment's width and rise each fit a word, and their product the accumulator" {
+  expect lookup_listing("word 8", "(-3, -3), (3, 3)", "-3, 3")[2] == "(-48, -48) (48, 48) i8/4"
+  expect lookup_listing("word 8 accumulator 8", "(0, 0), (3, 3)", "0, 3")[2]
+    == "(0, 0) (12, 6) i8/1"
+}
