@@ -396,6 +396,67 @@ test "lookups at the same scales share the points that they need, and an unused 
   expect code.contains("(x1_c, y1_c, 0, 1, in_a)") and code.contains("(x1_c, y1_c, 2, 3, in_b)")
 }
 
+test "a lookup can be a divisor, unless its own range includes zero" {
+  start = "word 16\n{cp}\ninput ratio in [2, 13]\ninput part in [3.5, 10.5]\noutput y = 1 /"
+  expect translate("{start} cp(ratio) within 0.5", "control").contains("y      [2.06185, 50] ")
+  expect translate("{start} (cp(part) - 0.18) within 9", "control") succeeds
+  expect translate("{start} (cp(part) - 0.2) within 1", "control") fails Refused { message, .. }
+    and message.ends_with("range [-0.015, 0.285] includes zero")
+}
+
+test "a lookup that only rounds to zero isn't a divisor either" {
+  formulas =
+    "word 8\ncurve k = (0, 0.001), (1, 100)\ninput x in [0, 1]\noutput y = 1 / k(x) within 1000"
+  expect translate(formulas, "control") fails Refused { message, report, .. }
+    and message.ends_with("includes zero after rounding")
+    and report.contains("rounding the points of k, at 2:7")
+}
+
+test "a curve's points are one cause, however many lookups read them" {
+  formulas =
+    "word 16\n{cp}\ninput ratio in [2, 13]\noutput y = 1 / cp(ratio) + cp(ratio / 4) within 0"
+  expect translate(formulas, "control") fails Refused { report, .. }
+    and report.count("rounding the points of cp, at 2:7") == 1
+}
+
+// The largest error that the report gives for y.
+fn bound_of(formulas: Str) -> F64 {
+  (_, rest) = translate(formulas, "control").cut_text("y: error at most ")
+  rest?.cut(',').0.to_float() else panic("y has a bound")
+}
+
+test "points that round together are accepted, and the bound counts the jump" {
+  start = "input x in [0, 100] output y = jump(x) within"
+  cliff = "word 8 curve jump = (0, 0), (1, 0), (1.001, 50), (100, 50) {start}"
+  expect translate("{cliff} 20", "control") fails Refused { message, .. }
+    and message == "y may be off by more than is accepted"
+  expect bound_of("{cliff} 50") == 50.0
+
+  ledge = "word 16 curve jump = (0, 0), (1, 0), (1.000001, 0.5), (100, 50) {start}"
+  expect 0.5 <= bound_of("{ledge} 1") <= 0.51
+}
+
+test "a steep segment that the argument only touches changes nothing" {
+  (below, above) = (each("", "(-1e-9, 9000), "), each("", ", (1.000000001, -9000)"))
+  rest = "input x in [0, 1] output y = c(x) within 1"
+  expect bound_of("word 16 curve c = {below}(0, 0), (0.3, 0.1), (1, 0.2){above} {rest}")
+    == bound_of("word 16 curve c = (0, 0), (0.3, 0.1), (1, 0.2) {rest}")
+}
+
+fn sine(count: Size) -> Text {
+  points = List.filled_by(count, i => {
+    y = (6.283185 * F64(i) / F64(count - 1)).sin()
+    "({i} * 6.283185 / {count - 1}, {y.to_fixed(9)})"
+  })
+
+  "word 16 curve sine = {points.join(", ")} input x in [0, 6.283185] output y = sine(x) within 0.0005"
+}
+
+test "a sine is within 0.0005, and more points add only data" {
+  statements = [33, 1000].map(count => translate(sine(count), "control").count(";"))
+  expect statements[0] == statements[1]
+}
+
 test "a comment ends at a lone CR" with scenarios {
   with_tool(() => {
     formulas = "word 8 input x in [0, 3] output y = x # gain\r+ 5\nwithin 1"

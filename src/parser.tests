@@ -127,9 +127,22 @@ test "state isn't refused for the compiler's own rounding" {
   expect refusal("{start} {each("+", "-")} 1e-195 within 1 feeds s").ends_with("with a clamp")
 }
 
+test "a lookup feeds an input just if its range is inside the input's" {
+  start = "word 16 curve c = (0, 0), (3, 1), (4, 0) input x in [0, 1] input s in [0, 1] output y ="
+  expect refusal("{start} c(100 * x - 50) * 1.5 within 1 feeds s")
+    .contains("range [0, 1.5] isn't inside")
+
+  // Each range is exactly [0, 1], but comes out a few grains wider.
+  formula = each("3 * c(x)", "c(4 * x) / 3 + 2 * s / 3", "1 - c(x / 3 * 9)")
+  expect refusal("{start} {formula} within 1 feeds s") == "accepted"
+  expect refusal("{start} {formula} {each("+", "-")} 1e-195 within 1 feeds s")
+    .ends_with("with a clamp")
+}
+
 test "deep nesting is refused, and doesn't crash" {
-  expect refusal("word 8 let x = {each("(", "-", "abs(").repeat(100_000)}")
-    .ends_with("this is nested more than 200 deep")
+  expect refusal(
+    "word 8 curve c = (0, 0), (1, 1) let x = {each("(", "-", "abs(", "c(").repeat(100_000)}"
+  ).ends_with("this is nested more than 200 deep")
 }
 
 test "a wrong curve is refused with its name, where the mistake is" {
