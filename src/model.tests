@@ -7,8 +7,10 @@ import ./blame { Blame }
 import ./compiled
 import ./fixed
 import ./formula { Binary, Formula, NodeId }
+import ./lookup { Table }
 import ./parser
 import ./program { Program, Value }
+import ./range { Range }
 import ./real
 import ./scaling
 import ./source { Origin, Source }
@@ -26,6 +28,8 @@ fn Fraction.add(self, other: Fraction) -> Fraction {
 }
 
 fn Fraction.negate(self) -> Fraction { Fraction { ..self, top: @top.neg() } }
+
+fn Fraction.subtract(self, other: Fraction) -> Fraction { @add(other.negate()) }
 
 fn Fraction.abs(self) -> Fraction { Fraction { ..self, top: @top.abs() } }
 
@@ -185,8 +189,64 @@ fn next_state(edit rng: Rng, inputs: [Expression], range: (Number, Number)) -> E
   pick(edit rng, [clamped, clamped, filtered, filtered, coarsened, low, high])
 }
 
+type Trend = never_falls | never_rises | wanders
+
+data Curve { text: Text, points: List<(Fraction, Fraction)> }
+
+// The Xs are spread around `start`. Some points are inexact, and some are far closer than a step.
+fn random_curve(edit rng: Rng, name: Str, start: Number, trend: Trend) -> Curve {
+  three = constant(Number { digits: 3, exponent: 0 })
+  var x = constant(Number { ..start, digits: start.digits + rng.below(600) - 400 })
+  var y = constant(Number { digits: rng.below(41) - 20, exponent: -1 })
+  var points = List<(Expression, Expression)>()
+  for _ in 0..2 + rng.below(7) {
+    blurred = combined(:multiply, combined(:divide, y, three), three)
+    points.push((x, pick(edit rng, [y, blurred])))
+
+    exponent = start.exponent + pick(edit rng, [0, 0, 0, 0, -2, -9, 3])
+    gap = constant(Number { digits: 1 + rng.below(500), exponent })
+    x = combined(:add, x, pick(edit rng, [gap, combined(:divide, gap, three)]))
+
+    change =
+      pick(edit rng, [random_literal(edit rng), Number { digits: rng.below(9), exponent: -1 }])
+    rises = trend == :never_falls or (trend == :wanders and rng.below(2) == 0)
+    y = combined(if rises { :add } else { :subtract }, y, constant(Number {
+      ..change,
+      digits: change.digits.abs(),
+    }))
+  }
+
+  Curve {
+    text: "curve {name} = {points.map(((a, b)) => "({a.text}, {b.text})").join(", ")}",
+    points: points.filter_map(((a, b)) => (try a.samples[0], try b.samples[0])),
+  }
+}
+
+fn Curve.at(self, x: Fraction) -> Fraction {
+  next = @points.find_where(point => x.is_at_most(point.0)) else return @points[@points.size - 1].1
+  if next == 0 { return @points[0].1 }
+  ((x0, y0), (x1, y1)) = (@points[next - 1], @points[next])
+  y0.add(y1.subtract(y0).multiply(x.subtract(x0)).multiply(x1.subtract(x0).invert()))
+}
+
+fn looked_up(curve: Curve, name: Str, x: Expression) -> Expression {
+  Expression { text: "{name}({x.text})", samples: x.samples.map(sample => curve.at(try sample)) }
+}
+
+// Mixes lookups of the first input, of any expression and of another lookup.
+fn with_lookups(edit rng: Rng, curves: [Curve], named: [Expression]) -> Expression {
+  plain = looked_up(curves[0], "c0", named[0])
+  lookups = [
+    plain,
+    looked_up(curves[0], "c0", random_expression(edit rng, named, 1)),
+    looked_up(curves[1], "c1", plain),
+  ]
+
+  random_expression(edit rng, lookups, rng.below(3))
+}
+
 // A risky quotient is a case's last output. State is its first, and feeds the first input.
-type Shape = anything | risky_quotient | state
+type Shape = anything | risky_quotient | state | lookups
 
 data Case { text: Text, inputs: List<Expression>, outputs: List<Expression> }
 
@@ -194,12 +254,16 @@ fn random_case(edit rng: Rng, shape: Shape) -> Case {
   word = pick(edit rng, [2, 3, 4, 8, 8, 12, 16, 16, 24, 32, 64])
   accumulator = min(pick(edit rng, [word, word + 1, 2 * word, 2 * word, 2 * word + 8]), 64)
   var case = Case { text: "word {word} accumulator {accumulator}", inputs: [], outputs: [] }
-  var ranges = List<(Number, Number)>()
+  var ranges = List<(Number, Number)>(), curves = List<Curve>()
   for i in 0..5 {
     is_state = i == 3 and shape == :state
     if i < 3 {
       ranges.push(
-        if i == 0 and shape == :state { state_range(edit rng) } else { random_range(edit rng) }
+        if i == 0 and shape is :state | :lookups {
+          state_range(edit rng)
+        } else {
+          random_range(edit rng)
+        }
       )
       (declaration, input) = random_input(edit rng, "x{i}", ranges[i])
       case.text.add("\n{declaration}")
@@ -209,6 +273,13 @@ fn random_case(edit rng: Rng, shape: Shape) -> Case {
         risky_quotient(edit rng, case.inputs, word)
       } else if is_state {
         next_state(edit rng, case.inputs, ranges[0])
+      } else if shape == :lookups {
+        for start in [ranges[0].0, Number { digits: 0, exponent: -2 }][curves.size..] {
+          curves.push(random_curve(edit rng, "c{curves.size}", start, :wanders))
+          case.text.add("\n{curves[curves.size - 1].text}")
+        }
+
+        with_lookups(edit rng, curves, case.inputs + case.outputs)
       } else {
         random_expression(edit rng, case.inputs + case.outputs, 3)
       }
@@ -255,7 +326,7 @@ fn run(values: [Value], inputs: [Fraction], ties: Round) -> List<i128> {
       :binary(:divide, a, b) => integers[a] / integers[b]
       :binary(:min, a, b) => min(integers[a], integers[b])
       :binary(:max, a, b) => max(integers[a], integers[b])
-      :lookup(_, _) => panic("no case has a curve")
+      :lookup(rounded, a) => run_lookup(rounded, integers[a])
     }
 
     expect integer.abs() < i128(1) << (value.bits - 1)
@@ -263,6 +334,28 @@ fn run(values: [Value], inputs: [Fraction], ties: Round) -> List<i128> {
   }
 
   integers
+}
+
+// Tries each segment in turn, where the controller would search.
+fn run_lookup(rounded: Table, n: i128) -> i128 {
+  points = rounded.entries.map(entry => (in_word(entry.x, rounded), in_word(entry.y, rounded)))
+  if n <= points[0].0 { return points[0].1 }
+  for i in 1..points.size {
+    ((x0, y0), (x1, y1)) = (points[i - 1], points[i])
+    if n >= x1 { continue }
+
+    product = (y1 - y0) * (n - x0)
+    expect max(x1 - x0, (y1 - y0).abs()) < i128(1) << (rounded.machine.word - 1)
+    expect product.abs() < i128(1) << (rounded.machine.accumulator - 1)
+    return y0 + product / (x1 - x0)
+  }
+
+  points[points.size - 1].1
+}
+
+fn in_word(number: Integer, rounded: Table) -> i128 {
+  expect number.magnitude.bit_length() < rounded.machine.word
+  number.to_i128() else panic("a word has 64 bits at most")
 }
 
 // The program keeps to the word sizes that were declared.
@@ -278,6 +371,7 @@ fn check_words(declared: Source, values: [Value]) {
 
     expect word_operands.all(id => values[id].range.magnitude().compare(word_limit) < 0)
 
+    if value.instruction is :lookup(rounded, _) { expect rounded.machine == declared.machine }
     if value.instruction is :input(_) | :unary(:keep, _) {
       expect value.bits == declared.origins[value.node].bits
     }
@@ -308,7 +402,7 @@ fn own_rounding(declared: Source, values: [Value], accounts: [Account], value: V
     }
     :binary(:divide, _, b) if values[b].range.magnitude() != whole(1) => step
     :shift_left(_, _) | :unary(_, _) | :binary(_, _, _) => whole(0)
-    :lookup(_, _) => panic("no case has a curve")
+    :lookup(rounded, a) => lookup_errors(declared, value, rounded, accounts[a]).interpolation
   }
 }
 
@@ -316,8 +410,7 @@ fn own_rounding(declared: Source, values: [Value], accounts: [Account], value: V
 fn gains(declared: Source, values: [Value], value: Value) -> List<(Size, Fraction)> {
   same = power(2, 0)
   match value.instruction {
-    :input(_) | :constant(_, _) => []
-    :lookup(_, _) => panic("no case has a curve")
+    :input(_) | :constant(_, _) | :lookup(_, _) => []
     :shift_left(a, _) | :shift_right(a, _) | :limit(a, _) | :unary(_, a) => [(a, same)]
     :binary(:add | :subtract | :min | :max, a, b) => [(a, same), (b, same)]
     :binary(:multiply, a, b) => [
@@ -344,7 +437,31 @@ fn cannot_win(declared: Source, operator: Binary, operand: Value, other: Value) 
   )
 }
 
-// A value's bound in grains, and the share of it that each rounding has.
+// These are the compiler's own parts, with the argument's held to the steepest slope that it
+// reaches.
+fn lookup_errors(
+  declared: Source,
+  value: Value,
+  rounded: Table,
+  argument: Account,
+) -> lookup.Errors {
+  :lookup(id, node) = declared.formula.nodes[value.node].operation else panic("this is a lookup")
+  (points, reals) = (declared.formula.curves[id].points, declared.formula.nodes[node].range)
+  var most = whole(0)
+  for i in 1..points.size {
+    (p, q) = (points[i - 1], points[i])
+    if real.is_at_most(q.x.high, reals.low) or real.is_at_most(reals.high, p.x.low) { continue }
+    (rise, width) = (q.y.subtract(p.y).magnitude(), q.x.subtract(p.x).least_magnitude())
+    most = real.greater(most, real.divide(argument.bound.mul(rise), width, :ceiling))
+  }
+
+  errors = rounded.errors(declared.formula.points_of(value.node), argument.bound)
+  expect real.is_at_most(errors.argument, most)
+  errors
+}
+
+// A value's bound in grains, and the share of it that each rounding has. The curves' points are
+// numbered after the values.
 data Account { bound: Integer, shares: Map<Size, F64> }
 
 // The compiler passes shares backward from an output. This carries each rounding forward, and
@@ -370,11 +487,20 @@ fn forward_accounts(declared: Source, values: [Value]) -> List<Account> {
       )
     }
 
-    own = own_rounding(declared, values, accounts, value)
-    var bound = own, shares = Map<Size, F64>()
-    for (_, part) in parts { bound = bound.add(part) }
+    var roundings: List<(Size, Integer)> = [(id, own_rounding(declared, values, accounts, value))]
+    if value.instruction is :lookup(rounded, a) {
+      errors = lookup_errors(declared, value, rounded, accounts[a])
+      parts.push((a, errors.argument))
+      roundings.push((values.size + declared.formula.span_of(value.node).0, errors.points))
+    }
 
-    if not own.is_zero() { shares[id] = ratio(own, bound) }
+    var bound = whole(0), shares = Map<Size, F64>()
+    for (_, part) in roundings + parts { bound = bound.add(part) }
+
+    for (cause, own) in roundings {
+      if not own.is_zero() { shares[cause] = ratio(own, bound) }
+    }
+
     for (operand, part) in parts {
       if part.is_zero() { continue }
       for cause, share in accounts[operand].shares {
@@ -400,8 +526,18 @@ fn check_ranking(declared: Source, program: Program) {
     expect account.bound == program.values[id].bound
 
     culprits = blamed.culprits(id)
-    expect culprits.map(culprit => culprit.value).sorted() == account.shares.keys().sorted()
-    expect culprits.all(culprit => (culprit.share - account.shares[culprit.value]).abs() < 1e-12)
+    causes = culprits.map(
+      culprit => culprit.points_of.map(curve => program.values.size + curve) else culprit.value
+    )
+
+    // Two shares of about a grain can multiply to less than any float, and then needn't be named.
+    expected =
+      account.shares.keys().filter(cause => account.shares[cause] > 0.0 or causes.has(cause))
+    expect causes.sorted() == expected.sorted()
+    expect every i, culprit in culprits {
+      (culprit.share - account.shares[causes[i]]).abs() < 1e-12
+    }
+
     expect every i in 1..culprits.size { culprits[i - 1].share >= culprits[i].share }
   }
 }
@@ -409,6 +545,7 @@ fn check_ranking(declared: Source, program: Program) {
 // Compiles what comes before a refused node, and then stores one of its operands in a word.
 fn stored_operand(declared: Source, refused: NodeId, operand: NodeId) -> Value {
   var formula = Formula(), origins = copy declared.origins[..refused]
+  for curve in declared.formula.curves { _ = formula.add_curve(curve) }
   for node in declared.formula.nodes[..refused] { _ = formula.add(node.operation) }
   stored = formula.add(:unary(:keep, operand))
   origins.push(Origin {
@@ -552,6 +689,75 @@ test "most random state compiles, and some of it has to be limited" {
   }
 
   expect accepted >= 100 and limited >= 20
+}
+
+test "most lookups compile, and most of their bounds are close to an error that really occurs" {
+  var rng = random.new(1), accepted = 0, parts = List<F64>()
+  for _ in 0..200 {
+    :accepted(worst) = check(random_case(edit rng, :lookups)) else continue
+    accepted += 1
+    parts.extend(worst)
+  }
+
+  expect accepted >= 150
+  expect 2 * parts.count(part => part >= 0.25) > parts.size
+}
+
+fn in_reals(grains: Integer) -> Fraction { Fraction { top: grains, bottom: real.one } }
+
+// The ends of a range, and the curve's Xs between them. The curve's extremes are among these.
+fn Curve.corners(self, low: Fraction, high: Fraction) -> List<Fraction> {
+  @points.map(point => point.0).filter(x => low.is_at_most(x) and x.is_at_most(high)) + [low, high]
+}
+
+// The range has all the values, and passes them only by the compiler's own rounding.
+fn check_is_tight(range: Range, values: [Fraction]) {
+  (low, high) = (in_reals(range.low), in_reals(range.high))
+  expect values.all(y => low.is_at_most(y) and y.is_at_most(high))
+  expect [low, high].all(end => values.any(y => y.subtract(end).abs().is_at_most(power(10, -100))))
+}
+
+// Random samples would miss a jump. Here the argument has few enough integers to try them all, each
+// at its worst real values.
+test "a lookup is never refused, keeps its curve's direction, and is within its bound everywhere" (
+  seed: u64,
+  trend: Trend,
+) {
+  var rng = random.new(seed)
+  word = pick(edit rng, [2, 3, 5, 7, 16, 64])
+  accumulator = min(pick(edit rng, [word, word + 1, 2 * word]), 64)
+  (low, high) = state_range(edit rng)
+  curve = random_curve(edit rng, "c", low, trend)
+  result = compiled.compile(parser.parse("""
+    word {word} accumulator {accumulator} {curve.text}
+    input x in [{low.text()}, {high.text()}] bits {min(accumulator, 6)}
+    output y = c(x) within 1
+    """))
+  (values, outcome) = (result.program.values, result.outcomes[0])
+  (input, output) = (values[0], values[outcome.value])
+  check_is_tight(
+    result.program.formula.nodes[output.node].range,
+    curve.corners(low.exact(), high.exact()).map(x => curve.at(x)),
+  )
+
+  (some(first), some(last)) =
+    (input.range.low.to_int(), input.range.high.to_int()) else panic("these have 6 bits")
+  var results = List<i128>()
+  for n in first..=last {
+    integer = run(values, [held(whole(n), input.scale)], :half_up)[outcome.value]
+    results.push(integer)
+    for x in curve.corners(
+      held(whole(2 * n - 1), input.scale + 1),
+      held(whole(2 * n + 1), input.scale + 1),
+    ) {
+      if not low.exact().is_at_most(x) or not x.is_at_most(high.exact()) { continue }
+      error = held(Integer.from_i128(integer), output.scale).subtract(curve.at(x)).abs()
+      expect error.is_at_most(in_reals(outcome.bound))
+    }
+  }
+
+  if trend == :never_falls { expect results.is_sorted() }
+  if trend == :never_rises { expect results.reversed().is_sorted() }
 }
 
 test "an error that's said to run away really does" {
