@@ -12,7 +12,8 @@ from collections import namedtuple
 Number = namedtuple("Number", "value bits")
 
 # C's binary operators, from the loosest to the tightest.
-LEVELS = [["&"], ["<", ">"], ["<<", ">>"], ["+", "-"], ["*", "/"]]
+LEVELS = [["&"], ["<", ">", "<=", ">="], ["<<", ">>"], ["+", "-"], ["*", "/"]]
+COMPARISONS = {"<": operator.lt, ">": operator.gt, "<=": operator.le, ">=": operator.ge}
 ARITHMETIC = {"&": operator.and_, "+": operator.add, "-": operator.sub, "*": operator.mul,
               "/": lambda a, b: abs(a) // abs(b) * (1 if (a < 0) == (b < 0) else -1)}
 
@@ -30,7 +31,7 @@ def held(value, bits):
 @functools.cache
 def parse(text):
     """Returns a name, a literal, or a tuple of an operator and its operands."""
-    tokens = re.findall(r"\(int\d+_t\)|\w+|<<|>>|--|\+\+|\S", text) + [";"]
+    tokens = re.findall(r"\(int\d+_t\)|\w+|<<|>>|<=|>=|--|\+\+|\S", text) + [";"]
 
     def followed_by(token):
         tree = conditional()
@@ -55,7 +56,9 @@ def parse(text):
             return ("cast", int(cast[1]), unary())
         if token == "-":
             return ("-", "0", unary())
-        return followed_by(")") if token == "(" else token
+        if token == "(":
+            return followed_by(")")
+        return (tokens.pop(0), token, followed_by("]")) if tokens[0] == "[" else token
 
     return followed_by(";")
 
@@ -73,13 +76,18 @@ def evaluate(tree, variables, int_bits):
             return variables[tree]
         case ("cast", bits, operand):
             return held(promoted(operand).value, bits)
+        case ("[", array, index):
+            position = promoted(index).value
+            if not 0 <= position < len(variables[array]):
+                raise Overflow(f"{array}[{position}] is outside the array")
+            return variables[array][position]
         case ("?", condition, yes, no):
             a, b = promoted(yes), promoted(no)
             return Number((a if promoted(condition).value else b).value, max(a.bits, b.bits))
 
     symbol, a, b = tree[0], promoted(tree[1]), promoted(tree[2])
-    if symbol in ["<", ">"]:
-        return Number(int(a.value < b.value if symbol == "<" else a.value > b.value), int_bits)
+    if symbol in COMPARISONS:
+        return Number(int(COMPARISONS[symbol](a.value, b.value)), int_bits)
     if symbol in ["<<", ">>"]:
         if not 0 <= b.value < a.bits or (symbol == "<<" and a.value < 0):
             raise Overflow(f"{a.value} {symbol} {b.value} is undefined in {a.bits} bits")
@@ -89,19 +97,80 @@ def evaluate(tree, variables, int_bits):
     return held(ARITHMETIC[symbol](a.value, b.value), max(a.bits, b.bits))
 
 
+ARRAY = re.compile(r"static const int(\d+)_t (\w+)\[(\d+)\] = \{(.*?)\};", re.S)
+
+
+def converted(number, c_type, int_bits):
+    return held(number.value, {"int": int_bits, "long": 32}.get(c_type) or int(c_type[3:-2]))
+
+
+class Lookup:
+    """The function that searches a curve. `steps` is how often its loop ran in the last call."""
+
+    def __init__(self, code, name):
+        self.type, head, body = re.search(rf"^static (\w+) {name}\((.*?)\) \{{\n(.*?)^\}}", code,
+                                          re.M | re.S).groups()
+        self.parameters = re.findall(r"(\w+) (\w+)(\[\])?(?=,|\n)", head)
+        self.statements = re.findall(r"while [^}]*\}|\S.*", body)
+
+    def call(self, arguments, int_bits):
+        self.variables, self.int_bits, self.steps = {}, int_bits, 0
+        for (c_type, name, is_array), argument in zip(self.parameters, arguments, strict=True):
+            assert not is_array or c_type == f"int{argument[0].bits}_t", name
+            self.variables[name] = argument if is_array else converted(argument, c_type, int_bits)
+        return converted(self.run(self.statements), self.type, int_bits)
+
+    def value(self, text):
+        return evaluate(parse(text), self.variables, self.int_bits)
+
+    def run(self, statements):
+        """Returns what the function does, or None if it goes on."""
+        return next(filter(None, map(self.execute, statements)), None)
+
+    def execute(self, statement):
+        if found := re.fullmatch(r"while \((.*)\) \{([^}]*)\}", statement):
+            while self.value(found[1]).value:
+                self.steps += 1
+                assert self.run(re.findall(r"\S.*", found[2])) is None and self.steps < 64, statement
+        elif found := re.fullmatch(r"if \((.*?)\) ([^;]*;)(?: else (.*))?", statement):
+            branch = found[2] if self.value(found[1]).value else found[3]
+            return branch and self.execute(branch)
+        elif found := re.fullmatch(r"return (.*);", statement):
+            return self.value(found[1])
+        elif found := re.fullmatch(r"const (\w+) (\w+) = (.*);(?: +// (\d+) bits)?", statement):
+            c_type, name, text, word = found.groups()
+            self.variables[name] = converted(self.value(text), c_type, self.int_bits)
+            if c_type not in ["int", "long"]:  # Only a position in an array has no word.
+                held(abs(self.variables[name].value), int(word))
+        else:
+            name, text = re.fullmatch(r"(\w+) = (.*);", statement).groups()
+            self.variables[name] = held(self.value(text).value, self.variables[name].bits)
+
+
 class Function:
     def __init__(self, code):
         head, body = re.search(r"^void \w+\((.*?)\) \{\n(.*)\}\n\Z", code, re.M | re.S).groups()
         self.parameters = {name: int(bits) for bits, name in re.findall(r"int(\d+)_t ([*\w]+)", head)}
-        self.lines = [line.strip() for line in body.splitlines()]
+        self.lookups = {name: Lookup(code, name) for name in re.findall(r"^static \w+ (\w+)", code, re.M)}
+        self.arrays = {}
+        for bits, name, size, numbers in ARRAY.findall(body):
+            self.arrays[name] = [held(int(n), int(bits)) for n in numbers.replace(",", "").split()]
+            assert len(self.arrays[name]) == int(size), name
+        self.lines = re.findall(r"^ *(?!//)(\S.*)", ARRAY.sub("", body), re.M)
 
     def call(self, inputs, int_bits):
         """Takes and returns integers, by the names that they have in the formulas."""
         variables = {f"in_{name}": held(value, self.parameters[f"in_{name}"])
-                     for name, value in inputs.items()}
+                     for name, value in inputs.items()} | self.arrays
         outputs = {}
 
         def assigned(text, bits):
+            if found := re.fullmatch(r"(\w+)\((.*)\)", text):
+                lookup = self.lookups[found[1]]
+                arguments = [evaluate(parse(each), variables, int_bits) for each in found[2].split(",")]
+                result = lookup.call(arguments, int_bits)
+                assert lookup.steps <= len(arguments[0]).bit_length(), "the search isn't logarithmic"
+                return held(result.value, bits)
             return held(evaluate(parse(text), variables, int_bits).value, bits)
 
         for line in self.lines:

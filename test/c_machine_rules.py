@@ -2,7 +2,8 @@
 """A model of C that let everything through would pass compiled_c.py, so this tries its rules."""
 from c_machine import Number, Overflow, evaluate, parse
 
-VARIABLES = {"byte": Number(100, 8), "word": Number(30000, 16), "wide": Number(-70001, 32)}
+VARIABLES = {"byte": Number(100, 8), "word": Number(30000, 16), "wide": Number(-70001, 32),
+             "pair": [Number(-30000, 16), Number(30000, 16)]}
 
 # The results where an int has 16 bits and where it has 32. None is an overflow.
 CASES = {
@@ -26,6 +27,11 @@ CASES = {
     "wide / 0": (None, None),
     "wide < 0 ? -wide : wide": (70001, 70001),
     "byte > word ? byte : word": (30000, 30000),
+    "word <= pair[1]": (1, 1),
+    "pair[0] >= word": (0, 0),
+    "pair[1] - pair[0]": (None, 60000),
+    "pair[2]": (None, None),
+    "pair[-1]": (None, None),
 }
 
 

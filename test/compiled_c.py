@@ -5,6 +5,8 @@ It runs on a model of a controller whose int has 16 bits, and then through this 
 which has to give the same integers.
 This reads only the printed text, so it also checks the casts, the scales and the written bounds.
 """
+import bisect
+import functools
 import math
 import os
 import random
@@ -21,6 +23,7 @@ import c_machine
 EXAMPLE = Path(__file__).parent / "../examples/pitch.ctl"
 FILES = 300
 STATE_FILES = 100
+CURVE_FILES = 60
 SAMPLES = 40
 FUNCTIONS = {"abs": abs, "min": min, "max": max, "F": Fraction,
              "clamp": lambda x, low, high: min(max(x, low), high)}
@@ -84,6 +87,29 @@ output next = {formula} within 1e90 feeds s
 output y = {rng.choice(["next * c", "next - s", "1 / next + 1 / s"])} within 1e90"""
 
 
+def curve_file():
+    """Every such file names its curves alike, and all of them are built together. None is refused."""
+    word = rng.choice([2, 4, 8, 12, 16, 16, 17, 32, 64])
+    accumulator = min(rng.choice([word, word + 3, 2 * word, 2 * word]), 64)
+    text = f"word {word} accumulator {accumulator}"
+    for name in ["x", "step"]:
+        xs = sorted(rng.sample(range(-1999, 2000), rng.choice([2, 3, 7, 200])))
+        points = (f"({x}e-3, {rng.randint(-1999, 1999)} / 999)" for x in xs)
+        text += f"\ncurve {name} = {', '.join(points)}"
+    return f"""{text}
+input n in [-1.99, 1.99] bits {rng.choice([word, accumulator])}
+input low in [0, {number()}]
+output looked_up = x(n) within 1e90
+output nested = step(x(low)) + x(n * low) within 1e90
+output parts = step(n / 9 - 1) - step(n / 9 + 1) * x(n + 4) within 1e90"""
+
+
+def long_curve():
+    """Its positions don't fit a 16-bit int."""
+    points = ", ".join(f"({i}, {i % 7})" for i in range(33_000))
+    return f"word 32\ncurve c = {points}\ninput x in [0, 33000]\noutput y = c(x) within 0.001"
+
+
 def full_words(word):
     """Each operation on inputs that fill their words, so that its result needs a wider type."""
     forms = ["a + b", "a - b", "a * b", "a * a", "a / b", "-a", "abs(a)", "min(a, b / 64)",
@@ -97,11 +123,20 @@ def exactly(text, values):
     return eval(python, dict(FUNCTIONS), values)
 
 
+def on_curve(points, x):
+    after = bisect.bisect(points, x, key=lambda point: point[0])
+    if after in [0, len(points)]:
+        return points[max(after - 1, 0)][1]
+    (x0, y0), (x1, y1) = points[after - 1], points[after]
+    return y0 + (y1 - y0) * (x - x0) / (x1 - x0)
+
+
 class Formulas:
     """What a file declares, if it has one declaration on each line."""
 
     def __init__(self, text):
         self.ranges, self.definitions, self.parameters, self.feeds = {}, {}, [], {}
+        self.curves = {}
         word = re.search(r"^word (\d+)", text, re.M)[1]
         bits = {}
         for line in re.sub(" *#.*", "", text).splitlines():
@@ -113,6 +148,8 @@ class Formulas:
                     self.feeds[name] = fed
             if found := re.match(r"input (\w+) in (\[.*\])", line):
                 self.ranges[found[1]] = exactly(found[2], {})
+            elif found := re.match(r"curve (\w+) = (.*)", line):
+                self.curves[found[1]] = functools.partial(on_curve, exactly(found[2], {}))
             elif found := re.match(r"(?:let|output) (\w+) = (.*?)( within | bits |$)", line):
                 self.definitions[found[1]] = found[2]
 
@@ -121,7 +158,7 @@ class Formulas:
         values = {name: low + (high - low) * Fraction(rng.choice([0, 999, rng.randrange(999)]), 999)
                   for name, (low, high) in self.ranges.items()}
         for name, definition in self.definitions.items():
-            values[name] = exactly(definition, values)
+            values[name] = exactly(definition, values | self.curves)
         return values
 
 
@@ -249,6 +286,7 @@ printed, callers, expectations = [], [], []
 check_example_ends()
 reasonable = [EXAMPLE.read_text(), AWKWARD_ENDS, *map(full_words, [8, 9, 16, 17, 32])]
 drawn = [random_file() for _ in range(FILES)] + [state_file() for _ in range(STATE_FILES)]
+reasonable += [long_curve(), *(curve_file() for _ in range(CURVE_FILES))]
 for index, text in enumerate(reasonable + drawn):
     prefix = f"f{index}"
     code = translate(text, prefix)

@@ -31,6 +31,15 @@ awk 'BEGIN {
 }' | "$PROGRAM" > filters.c
 test "$(grep -c '^// output .* 32  *23  \[0, 1342177280\]$' filters.c)" = 5000
 
+# 100 lookups that each reach all of a curve's 1,000 points, which aren't exact decimals.
+awk 'BEGIN {
+  printf "word 16 input x in [-40, 150] curve c = (0, 0)"
+  for (i = 1; i < 1000; i++) printf ", (%d / 7, %.6f / 3)", i, sin(i / 50)
+  for (i = 1; i <= 100; i++) print "\noutput y" i " = c(x + " i " / 3) within 0.001"
+}' | "$PROGRAM" > curve.c
+test "$(grep -c '(x1_c, y1_c, 0, 999, ' curve.c)" = 100
+test "$(grep -c 'static const' curve.c)" = 2
+
 # One line with 100,000 terms.
 awk 'BEGIN {
   printf "word 32 input x in [0, 1] output y = x"
