@@ -52,6 +52,7 @@ wrong option, or if reading or writing fails.
 | `accumulator 32` | The size of sums, products and dividends. This may come next, and is otherwise two words, up to 64 bits. |
 | `input speed in [0.7, 1.6]` | An input and its range. |
 | `let excess = speed - 1.267` | A named value or a constant. |
+| `curve gain = (0, 1), (5, 0.56), (10, 0.39)` | A curve to look values up in, as in `gain(blade)`. |
 | `output torque = 2330 * speed^2 within 1` | An output, and the absolute error that you accept. |
 | `output next = 0.9 * s within 0.01 feeds s` | An output that's passed back in as the input `s`. |
 
@@ -84,6 +85,28 @@ declared above, and only one output may feed it.
 
 Without `feeds`, even a clamped output may have another scale than the input, or integers that the
 input doesn't allow. The guarantees don't cover passing those back in.
+
+## Curves
+
+Declare a gain schedule, a power curve or a sine by its points, as examples/schedule.ctl does:
+
+    word 16
+    curve cp = (2, 0.02), (5, 0.35), (8, 0.485), (13, 0.22)
+    input ratio in [2, 13]
+    output power = cp(ratio) within 0.0001
+    output inverse = 1 / cp(ratio) within 0.5
+
+A curve has two or more points (X, Y). Both are constant expressions, and the Xs rise strictly. It's
+straight between its points, and flat beyond the first and the last. Errors are measured against
+that, so they don't count how well the points follow a true sine.
+
+A lookup may stand in any expression below its curve. Its range runs from the least to the greatest
+value that the curve takes over its argument's range. Its bound counts the argument's error times the
+steepest slope that it reaches, `rounding the points of cp` and `interpolating cp(ratio)`.
+
+The C holds the points as constant arrays, and a lookup is one binary search, one multiplication and
+one division. The points that a lookup needs share one scale for X and one for Y, so a very distant
+one costs precision. Points that round together make a jump, which the bound counts.
 
 ## What's proved, and what isn't
 

@@ -21,6 +21,7 @@ from pathlib import Path
 import c_machine
 
 EXAMPLE = Path(__file__).parent / "../examples/pitch.ctl"
+SCHEDULE = EXAMPLE.with_name("schedule.ctl")
 FILES = 300
 STATE_FILES = 100
 CURVE_FILES = 60
@@ -286,7 +287,7 @@ printed, callers, expectations = [], [], []
 check_example_ends()
 reasonable = [EXAMPLE.read_text(), AWKWARD_ENDS, *map(full_words, [8, 9, 16, 17, 32])]
 drawn = [random_file() for _ in range(FILES)] + [state_file() for _ in range(STATE_FILES)]
-reasonable += [long_curve(), *(curve_file() for _ in range(CURVE_FILES))]
+reasonable += [SCHEDULE.read_text(), long_curve(), *(curve_file() for _ in range(CURVE_FILES))]
 for index, text in enumerate(reasonable + drawn):
     prefix = f"f{index}"
     code = translate(text, prefix)
