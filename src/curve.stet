@@ -3,6 +3,8 @@ import big { Integer }
 import ./range { Fraction, Range }
 import ./real { is_at_most }
 
+part proofs/curve
+
 // In grains. These are ranges, since a constant such as 1/3 isn't a whole number of grains.
 pub data Point { x: Range, y: Range }
 
@@ -10,6 +12,11 @@ pub fn Point.is_before(self, next: Point) -> Bool { not is_at_most(next.x.low, @
 
 // `heights` has one number from each point's Y, which is the one that gets rounded.
 pub type Curve { pub readonly points: List<Point>, pub readonly heights: List<Integer> }
+  claim @points.size >= 2 and are_in_order(@points)
+
+pub spec fn are_in_order(points: [Point]) -> Bool {
+  every i in 1..points.size { points[i - 1].x.high.value() < points[i].x.low.value() }
+}
 
 pub fn Curve.new(take points: List<Point>) -> Curve {
   require points.size >= 2
@@ -38,11 +45,9 @@ pub spec data Polyline { spots: List<Spot>, bottom: Int }
 pub spec data Spot { x: Int, y: Int }
 
 pub spec fn Polyline.is_in(self, points: [Point]) -> Bool {
-  @bottom > 0 and are_in(@spots, @bottom, points)
-}
-
-pub spec fn are_in(spots: [Spot], bottom: Int, points: [Point]) -> Bool {
-  spots.size == points.size and every i, point in points { spots[i].is_in(bottom, point) }
+  @bottom > 0
+    and @spots.size == points.size
+    and every i, point in points { @spots[i].is_in(@bottom, point) }
 }
 
 pub spec fn Spot.is_in(self, bottom: Int, point: Point) -> Bool {
@@ -51,13 +56,14 @@ pub spec fn Spot.is_in(self, bottom: Int, point: Point) -> Bool {
 
 // True if the curve's value at x is y. These have the same bottom.
 pub spec fn Polyline.passes(self, x: Fraction, y: Fraction) -> Bool {
-  is_on(magnified(@spots, x.bottom), Spot { x: x.top, y: y.top }.times(@bottom))
+  is_on(@magnified(x.bottom).spots, Spot { x: x.top, y: y.top }.times(@bottom))
 }
 
 pub spec fn Spot.times(self, factor: Int) -> Spot { Spot { x: @x * factor, y: @y * factor } }
 
-pub spec fn magnified(spots: [Spot], factor: Int) -> [Spot] {
-  spots.map(spot => spot.times(factor))
+// The same curve, over a larger bottom.
+pub spec fn Polyline.magnified(self, factor: Int) -> Polyline {
+  Polyline { spots: @spots.map(spot => spot.times(factor)), bottom: @bottom * factor }
 }
 
 pub spec fn is_on(spots: [Spot], z: Spot) -> Bool {
@@ -83,6 +89,8 @@ pub data Span { first: Size, last: Size }
 
 // The points that decide the curve's value for this argument. That may be just one.
 pub fn Curve.span(self, argument: Range) -> Span {
+  claim result.surrounds(@points, argument)
+
   at_or_below = @points.partition_point(point => is_at_most(point.x.high, argument.low))
   below_high = @points.partition_point(point => not is_at_most(argument.high, point.x.low))
   Span { first: max(at_or_below - 1, 0), last: min(below_high, @points.size - 1) }
@@ -95,12 +103,51 @@ pub fn Curve.points_for(self, argument: Range) -> [Point] {
 
 // From the least to the greatest value that the curve takes over the argument's range.
 pub fn Curve.range_over(self, argument: Range) -> Range {
-  points = @points_for(argument)
+  claim every line: Polyline, x: Fraction, y: Fraction {
+    if line.is_in(@points) and line.passes(x, y) and argument.has(x) and y.bottom == x.bottom {
+      result.has(y)
+    }
+  }
+
+  span = @span(argument)
+  points = @points[span.first..span.last + 1]
+  values = range_through(points, argument)
+  prove every line: Polyline, x: Fraction, y: Fraction {
+    if line.is_in(@points) and line.passes(x, y) and argument.has(x) and y.bottom == x.bottom {
+      values.has(y)
+    }
+  } by {
+    z = Spot { x: x.top, y: y.top }.times(line.bottom)
+    span_is_enough(self, span, argument, line, x, y)
+    line_is_covered(values, points, argument, line.magnified(x.bottom).cut_to(span), z)
+    magnifying_keeps_member(values, y.top, y.bottom, line.bottom)
+  }
+
+  values
+}
+
+fn range_through(points: [Point], argument: Range) -> Range {
+  claim covers_segments(result, points, points.size, argument)
+  claim if points.size == 1 { result == points[0].y }
+
   if points.size == 1 { return points[0].y }
 
   var values = segment_range(points[0], points[1], argument)
   for i in 2..points.size {
-    values = values.hull(segment_range(points[i - 1], points[i], argument))
+    invariant covers_segments(values, points, i, argument)
+
+    spec before = values
+    segment = segment_range(points[i - 1], points[i], argument)
+    values = values.hull(segment)
+    prove every j in 1..i + 1 { covers_segment(values, points[j - 1], points[j], argument) } by {
+      wider_covers_segment(
+        if j < i { before } else { segment },
+        values,
+        points[j - 1],
+        points[j],
+        argument,
+      )
+    }
   }
 
   values
@@ -109,13 +156,21 @@ pub fn Curve.range_over(self, argument: Range) -> Range {
 // The argument is least far along the segment if the Xs are at their highest, and furthest if
 // they're at their lowest.
 fn segment_range(p: Point, q: Point, argument: Range) -> Range {
+  claim covers_segment(result, p, q, argument)
+
   earliest = blend(p.y, q.y, argument.low.sub(p.x.high), q.x.high.sub(p.x.high))
   latest = blend(p.y, q.y, argument.high.sub(p.x.low), q.x.low.sub(p.x.low))
-  earliest.hull(latest)
+  values = earliest.hull(latest)
+  spec (low, high) = (argument.low.value(), argument.high.value())
+  proof wider_has_blend(earliest, values, p.y, q.y, low - p.x.high.value(), q.x.high.value() - low)
+  proof wider_has_blend(latest, values, p.y, q.y, high - p.x.low.value(), q.x.low.value() - high)
+  values
 }
 
 // Goes `along` parts in `width` of the way from one value to another, and stops at either.
 fn blend(from: Range, to: Range, along: Integer, width: Integer) -> Range {
+  claim has_blend(result, from, to, along.value(), width.value() - along.value())
+
   if is_at_most(along, real.zero) { return from }
   if is_at_most(width, along) { return to }
   from.times(width.sub(along)).add(to.times(along)).over(width, :floor, :ceiling)

@@ -37,6 +37,9 @@ pub type Formula { pub readonly nodes: List<Node> = [], pub readonly curves: Lis
   claim every node in @nodes {
     if node.operation is :input(declared) { node.range == declared }
   }
+  claim every node in @nodes {
+    if node.operation is :lookup(curve_id, _) { curve_id < @curves.size }
+  }
   // For any inputs in their ranges, every real value is in its range, and no divisor is zero.
   claim every exact: Exact {
     if exact.solves(@nodes, @curves) {

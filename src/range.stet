@@ -111,6 +111,9 @@ pub fn Range.max(self, other: Range) -> Range {
 
 // The least range that has all of both.
 pub fn Range.hull(self, other: Range) -> Range {
+  claim result.low.value() == min(@low.value(), other.low.value())
+  claim result.high.value() == max(@high.value(), other.high.value())
+
   Range { low: lesser(@low, other.low), high: greater(@high, other.high) }
 }
 

@@ -40,6 +40,7 @@ spec fn Inputs.run(self, program: Program) -> Run {
 // The run has the values that are worked out from the inputs.
 spec fn Inputs.lead_to(self, program: Program, run: Run) -> Bool {
   run.exact.bottom > 0
+    and run.exact.curves == @curves
     and (every id in 0..program.formula.nodes.size {
       is_same(run.exact.at(id), in_grains(@real_value(program.formula, id)))
     })
@@ -92,7 +93,16 @@ proof fn bottom_is_positive(program: Program, inputs: Inputs, id: Int) {
 
   match program.formula.nodes[id].operation {
     :input(_) | :number(_) => {}
-    :unary(_, operand) | :lookup(_, operand) => bottom_is_positive(program, inputs, operand)
+    :unary(_, operand) => bottom_is_positive(program, inputs, operand)
+    :lookup(curve_id, argument) => {
+      line = inputs.curves[curve_id]
+      bottom_is_positive(program, inputs, argument)
+      curve_result_has_a_bottom(
+        line.spots,
+        line.bottom,
+        in_grains(inputs.real_value(program.formula, argument)),
+      )
+    }
     :binary(_, left, right) => {
       bottom_is_positive(program, inputs, left)
       bottom_is_positive(program, inputs, right)
@@ -108,7 +118,13 @@ proof fn node_is_obeyed(program: Program, inputs: Inputs, run: Run, id: Int) {
   match formula.nodes[id].operation {
     :input(range) =>
       same_is_in_range(in_grains(inputs.real_value(formula, id)), exact.at(id), range)
-    :number(_) | :lookup(_, _) => {}
+    :number(_) => {}
+    :lookup(curve_id, argument) => {
+      (line, a) = (inputs.curves[curve_id], in_grains(inputs.real_value(formula, argument)))
+      grains_come_back(curve_result(line.spots, line.bottom, a), exact.at(id))
+      curve.spots_go_right(line, formula.curves[curve_id].points)
+      lookup_agrees(line, a, exact.at(argument), exact.at(id))
+    }
     :unary(operator, operand) =>
       unary_agrees(operator, inputs.real_value(formula, operand), exact.at(operand), exact.at(id))
     :binary(operator, left, right) => binary_agrees(
@@ -157,6 +173,79 @@ proof fn binary_agrees(
   claim operator.gives(z.top, x.top, y.top, real.one.value() * z.bottom)
 
   counts_agree(operator, a, b, x.top, y.top, z.top, real.one.value() * z.bottom)
+}
+
+proof fn curve_result_has_a_bottom(spots: [Spot], bottom: Int, x: Fraction) {
+  require bottom > 0, x.bottom > 0
+  decreases spots.size
+  claim curve_result(spots, bottom, x).bottom > 0
+
+  if spots.size > 1 {
+    curve_result_has_a_bottom(spots[..spots.size - 1], bottom, x)
+  }
+}
+
+proof fn grains_come_back(grains: Fraction, y: Fraction) {
+  require is_same(y, in_grains(Fraction { ..grains, bottom: grains.bottom * real.one.value() }))
+  claim is_same(y, grains)
+
+  factor_cancels(y.top * grains.bottom, grains.top * y.bottom, real.one.value())
+}
+
+proof fn lookup_agrees(line: Polyline, a: Fraction, x: Fraction, y: Fraction) {
+  require line.bottom > 0, line.spots.size > 0, curve.go_right(line.spots), x.bottom == y.bottom
+  require is_same(x, a), is_same(y, curve_result(line.spots, line.bottom, a))
+  decreases line.spots.size
+  claim line.passes(x, y)
+
+  (last, bottom) = (line.spots.size - 1, line.bottom)
+  (spots, z) = (line.magnified(x.bottom).spots, Spot { x: x.top, y: y.top }.times(bottom))
+  q = line.spots[last]
+  same_is_on_same_side(x, a, q.x, bottom)
+  if last == 0 or a.top * bottom >= q.x * a.bottom {
+    prove is_on_piece(spots, last + 1, z) or is_on_piece(spots, 0, z)
+    return
+  }
+
+  p = line.spots[last - 1]
+  same_is_on_same_side(x, a, p.x, bottom)
+  if a.top * bottom <= p.x * a.bottom {
+    shorter = Polyline { spots: line.spots[..last], bottom }
+    lookup_agrees(shorter, a, x, y)
+    prove shorter.magnified(x.bottom).spots == spots[..last]
+    scaling_keeps_order(p.x, q.x, x.bottom)
+    curve.stays_on_longer(spots, z)
+  } else {
+    segment_agrees(p, q, bottom, a, x, y)
+    prove is_on_piece(spots, last, z)
+  }
+}
+
+proof fn same_is_on_same_side(x: Fraction, a: Fraction, top: Int, bottom: Int) {
+  require is_same(x, a)
+  claim (x.top * bottom < top * x.bottom) == (a.top * bottom < top * a.bottom)
+  claim (x.top * bottom > top * x.bottom) == (a.top * bottom > top * a.bottom)
+
+  multiply_both_sides(x.top * a.bottom, a.top * x.bottom, bottom)
+  scaling_keeps_order(x.top * bottom, top * x.bottom, a.bottom)
+  scaling_keeps_order(a.top * bottom, top * a.bottom, x.bottom)
+}
+
+proof fn segment_agrees(p: Spot, q: Spot, bottom: Int, a: Fraction, x: Fraction, y: Fraction) {
+  spec along = a.top * bottom - p.x * a.bottom
+  spec width = (q.x - p.x) * a.bottom
+
+  require is_same(x, a), x.bottom == y.bottom
+  require is_same(y, Fraction { top: p.y * width + (q.y - p.y) * along, bottom: bottom * width })
+
+  claim (y.top * bottom - p.y * x.bottom) * (q.x * x.bottom - p.x * x.bottom)
+    == (q.y * x.bottom - p.y * x.bottom) * (x.top * bottom - p.x * x.bottom)
+
+  left = (y.top * bottom - p.y * x.bottom) * (q.x - p.x)
+  right = (q.y - p.y) * (x.top * bottom - p.x * x.bottom)
+  multiply_both_sides(x.top * a.bottom, a.top * x.bottom, bottom * (q.y - p.y))
+  factor_cancels(left, right, a.bottom)
+  multiply_both_sides(left, right, x.bottom)
 }
 
 // True if x / one is the fraction a.

@@ -166,6 +166,7 @@ proof fn product_is_within(
   require bound.from_left.value() * real.one.value() >= a.bound.value() * most_b
   require bound.from_right.value() * real.one.value()
     >= b.bound.value() * (most_n * step_size(a.scale))
+  require bound.from_points.value() == 0
   claim z.is_within(a.scale + b.scale, bound.value())
 
   (bottom, one) = (z.exact.bottom, real.one.value())
@@ -214,6 +215,7 @@ proof fn quotient_is_within(
   require bound.own.value() == step_size(scale) or (bound.own.value() == 0 and size(y.n) == 1)
   require bound.from_left.value() * least_b >= a.bound.value() * real.one.value()
   require bound.from_right.value() * least_b >= b.bound.value() * most_z
+  require bound.from_points.value() == 0
 
   claim z.is_within(scale, bound.value())
 
