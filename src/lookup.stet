@@ -2,9 +2,11 @@
 import big { Integer }
 import ./curve { Curve, Point, Span }
 import ./fixed { Scale }
-import ./range { Range }
+import ./range { Fraction, Range, size, whole }
 import ./real { is_at_most, zero }
 import ./source { Bits, Machine }
+
+part proofs/lookup
 
 pub data Entry { x: Integer, y: Integer }
 
@@ -16,6 +18,29 @@ pub type Table {
   pub readonly scales: Scales,
   pub readonly machine: Machine,
 }
+  claim @entries.size > 0
+  claim every i in 1..@entries.size { @entries[i - 1].x.value() <= @entries[i].x.value() }
+  claim have_room(@entries, @machine)
+
+pub spec fn have_room(entries: [Entry], machine: Machine) -> Bool {
+  opaque
+
+  (every entry in entries {
+    is_held(entry.x.value(), machine.word) and is_held(entry.y.value(), machine.word)
+  })
+    and every i in 1..entries.size {
+      (p, q) = (entries[i - 1], entries[i])
+      has_room(q.x.value() - p.x.value(), q.y.value() - p.y.value(), machine)
+    }
+}
+
+pub spec fn has_room(width: Int, rise: Int, machine: Machine) -> Bool {
+  is_held(width, machine.word)
+    and is_held(rise, machine.word)
+    and is_held(width * rise, machine.accumulator)
+}
+
+pub spec fn is_held(n: Int, bits: Bits) -> Bool { size(n) < big.power(2, bits - 1) }
 
 // The scales have to leave room for the entries, and for interpolating between them.
 pub fn Table.new(exact: Curve, span: Span, scales: Scales, machine: Machine) -> Table {
@@ -29,6 +54,11 @@ pub fn Table.new(exact: Curve, span: Span, scales: Scales, machine: Machine) -> 
 }
 
 fn are_usable(entries: [Entry], machine: Machine) -> Bool {
+  claim if result { entries.size > 0 and have_room(entries, machine) }
+  claim if result {
+    every i in 1..entries.size { entries[i - 1].x.value() <= entries[i].x.value() }
+  }
+
   not entries.is_empty()
     and entries.all(entry => fits(entry.x, machine.word) and fits(entry.y, machine.word))
     and every i in 1..entries.size {
@@ -39,54 +69,126 @@ fn are_usable(entries: [Entry], machine: Machine) -> Bool {
 
 // A segment's width and rise are a divisor and a factor, so each is a word.
 pub fn can_interpolate(width: Integer, rise: Integer, machine: Machine) -> Bool {
+  claim result == has_room(width.value(), rise.value(), machine)
+
   fits(width, machine.word)
     and fits(rise, machine.word)
     and fits(width.mul(rise), machine.accumulator)
 }
 
-fn fits(number: Integer, bits: Bits) -> Bool { fixed.fits(Range.point(number), bits) }
+fn fits(number: Integer, bits: Bits) -> Bool {
+  claim result == is_held(number.value(), bits)
 
-// What the controller computes for the argument n.
+  fixed.fits(Range.point(number), bits)
+}
+
+// What the controller computes for the argument n. Each `require` below is proved, so this reads
+// nothing outside the entries, and never divides by zero.
 pub spec fn Table.result_for(self, n: Int) -> Int {
-  (first, last) = (0, @entries.size - 1)
-  if n <= @x(first) { return @y(first) }
-  if n >= @x(last) { return @y(last) }
+  opaque
 
-  low = @search(first, last, n)
-  (along, width, rise) = (n - @x(low), @x(low + 1) - @x(low), @y(low + 1) - @y(low))
-  if width == 0 { @y(low) } else { @y(low) + rise * along / width }
+  if n <= @x(0) { return @y(0) }
+  if n >= @x(@last()) { return @y(@last()) }
+  @interpolated(@search(0, @last(), n), n)
 }
 
 // Halves the entries from `low` to `high` until two are left, and gives the first one's position.
 pub spec fn Table.search(self, low: Int, high: Int, n: Int) -> Int {
+  require 0 <= low < high <= @last(), @x(low) <= n < @x(high)
   decreases high - low
+  claim low <= result < high and @x(result) <= n < @x(result + 1)
 
   if high - low <= 1 { return low }
   middle = low + (high - low) / 2
   if n < @x(middle) { @search(low, middle, n) } else { @search(middle, high, n) }
 }
 
+pub spec fn Table.interpolated(self, i: Int, n: Int) -> Int {
+  require 0 <= i < @last(), @width(i) > 0
+
+  @y(i) + @rise(i) * (n - @x(i)) / @width(i)
+}
+
+pub spec fn Table.last(self) -> Int { @entries.size - 1 }
+
 pub spec fn Table.x(self, i: Int) -> Int {
-  if @entries.get(i) is some(entry) { entry.x.value() } else { 0 }
+  require 0 <= i <= @last()
+
+  @entries[i].x.value()
 }
 
 pub spec fn Table.y(self, i: Int) -> Int {
-  if @entries.get(i) is some(entry) { entry.y.value() } else { 0 }
+  require 0 <= i <= @last()
+
+  @entries[i].y.value()
+}
+
+pub spec fn Table.width(self, i: Int) -> Int {
+  require 0 <= i < @last()
+
+  @x(i + 1) - @x(i)
+}
+
+pub spec fn Table.rise(self, i: Int) -> Int {
+  require 0 <= i < @last()
+
+  @y(i + 1) - @y(i)
+}
+
+// An argument beyond the entries is only compared with them.
+pub proof fn no_interpolation_overflows(rounded: Table, n: Int) {
+  require rounded.x(0) < n < rounded.x(rounded.last())
+  claim {
+    i = rounded.search(0, rounded.last(), n)
+    (along, width, rise) = (n - rounded.x(i), rounded.width(i), rounded.rise(i))
+    is_held(along, rounded.machine.word)
+      and is_held(width, rounded.machine.word)
+      and is_held(rise, rounded.machine.word)
+      and is_held(rise * along, rounded.machine.accumulator)
+      and is_held(rounded.result_for(n), rounded.machine.word)
+  }
+
+  found = rounded.search(0, rounded.last(), n)
+  prove has_room(rounded.width(found), rounded.rise(found), rounded.machine)
+  prove is_held(rounded.y(found), rounded.machine.word)
+    and is_held(rounded.y(found + 1), rounded.machine.word)
+  mul_monotonic(n - rounded.x(found), rounded.width(found), size(rounded.rise(found)))
+  segment_is_found(rounded, found, n)
+  segment_keeps_order(rounded, found, n, n)
 }
 
 fn Table.at(self, n: Integer) -> Integer {
+  claim result.value() == @result_for(n.value())
+
   (first, last) = (@entries[0], @entries[@entries.size - 1])
   if is_at_most(n, first.x) { return first.y }
   if is_at_most(last.x, n) { return last.y }
 
   next = @entries.partition_point(entry => is_at_most(entry.x, n))
   (p, q) = (@entries[next - 1], @entries[next])
-  p.y.add(real.divide(q.y.sub(p.y).mul(n.sub(p.x)), q.x.sub(p.x), :down))
+  gain = real.divide(q.y.sub(p.y).mul(n.sub(p.x)), q.x.sub(p.x), :down)
+  proof segment_is_found(self, next - 1, n.value())
+  proof range.truncates(
+    gain.value(),
+    @rise(next - 1) * (n.value() - @x(next - 1)),
+    @width(next - 1),
+  )
+  p.y.add(gain)
 }
 
 pub fn Table.range_over(self, arguments: Range) -> Range {
+  claim every n: Int {
+    if arguments.has(whole(n)) { result.has(whole(@result_for(n))) }
+  } by {
+    result_is_covered(result, self, arguments, n)
+  }
+
   var results = Range.point(@at(arguments.low)).hull(Range.point(@at(arguments.high)))
-  for entry in @entries {
+  for i, entry in @entries {
+    invariant results.has(whole(@result_for(arguments.low.value())))
+    invariant results.has(whole(@result_for(arguments.high.value())))
+    invariant has_corners(results, @entries, i, arguments)
+
     if is_at_most(arguments.low, entry.x) and is_at_most(entry.x, arguments.high) {
       results = results.hull(Range.point(entry.y))
     }

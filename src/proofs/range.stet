@@ -22,7 +22,7 @@ proof fn corners_cover(a: Range, b: Range, x: Fraction, y: Fraction, products: R
   )
 }
 
-proof fn truncates(q: Int, dividend: Int, divisor: Int) {
+pub proof fn truncates(q: Int, dividend: Int, divisor: Int) {
   require divisor > 0, big.is_rounded_quotient(q, dividend, divisor, :down)
   claim q == dividend / divisor
 }
