@@ -1,6 +1,6 @@
 // A curve in real numbers: straight lines between its points, and flat beyond the first and last.
 import big { Integer }
-import ./range { Fraction, Range }
+import ./range { Fraction, Range, size }
 import ./real { is_at_most }
 
 part proofs/curve
@@ -107,23 +107,20 @@ pub fn Curve.range_over(self, argument: Range) -> Range {
     if line.is_in(@points) and line.passes(x, y) and argument.has(x) and y.bottom == x.bottom {
       result.has(y)
     }
-  }
-
-  span = @span(argument)
-  points = @points[span.first..span.last + 1]
-  values = range_through(points, argument)
-  prove every line: Polyline, x: Fraction, y: Fraction {
-    if line.is_in(@points) and line.passes(x, y) and argument.has(x) and y.bottom == x.bottom {
-      values.has(y)
-    }
   } by {
-    z = Spot { x: x.top, y: y.top }.times(line.bottom)
+    (span, z) = (@span(argument), Spot { x: x.top, y: y.top }.times(line.bottom))
     span_is_enough(self, span, argument, line, x, y)
-    line_is_covered(values, points, argument, line.magnified(x.bottom).cut_to(span), z)
-    magnifying_keeps_member(values, y.top, y.bottom, line.bottom)
+    line_is_covered(
+      result,
+      @points_for(argument),
+      argument,
+      line.magnified(x.bottom).cut_to(span),
+      z,
+    )
+    magnifying_keeps_member(result, y.top, y.bottom, line.bottom)
   }
 
-  values
+  range_through(@points_for(argument), argument)
 }
 
 fn range_through(points: [Point], argument: Range) -> Range {
@@ -176,10 +173,28 @@ fn blend(from: Range, to: Range, along: Integer, width: Integer) -> Range {
   from.times(width.sub(along)).add(to.times(along)).over(width, :floor, :ceiling)
 }
 
+// Wherever the points really are, a move of `distance` changes the curve by no more than `limit`.
+pub spec fn changes_at_most(points: [Point], distance: Int, limit: Int) -> Bool {
+  opaque
+
+  every line: Polyline, z: Spot, w: Spot {
+    if line.is_in(points) and line.has_move(z, w, distance) {
+      size(w.y - z.y) <= limit * line.bottom
+    }
+  }
+}
+
+pub spec fn Polyline.has_move(self, z: Spot, w: Spot, distance: Int) -> Bool {
+  is_on(@spots, z) and is_on(@spots, w) and size(w.x - z.x) <= distance * @bottom
+}
+
 // The most that the curve through these points can change, when its argument moves by `distance`.
 // The steepest slope overstates that for a segment that's narrower than the move, so those are also
 // tried as jumps.
 pub fn change_over(points: [Point], distance: Integer) -> Integer {
+  proved require are_in_order(points)
+  claim changes_at_most(points, distance.value(), result.value())
+
   real.lesser(
     change_with_jumps(points, distance, real.zero),
     change_with_jumps(points, distance, distance),
@@ -189,10 +204,20 @@ pub fn change_over(points: [Point], distance: Integer) -> Integer {
 // A segment that's no wider than `jump_width` counts by its rise, and not by its slope. A move
 // can't cross any other, so it meets only one run of such jumps.
 fn change_with_jumps(points: [Point], distance: Integer, jump_width: Integer) -> Integer {
+  proved require are_in_order(points), jump_width.value() == 0 or jump_width == distance
+  claim changes_at_most(points, distance.value(), result.value())
+
   var by_slope = real.zero, by_jumps = real.zero, run = real.zero
+  spec var runs: List<Int> = [0]
   for i in 1..points.size {
+    invariant runs.size == i and runs[i - 1] == run.value()
+    invariant if jump_width.value() == 0 { run.value() == 0 }
+    invariant by_slope.value() >= 0 and every total in runs { 0 <= total <= by_jumps.value() }
+    invariant slope_of(by_slope, distance).covers(points, runs)
+
     (p, q) = (points[i - 1], points[i])
     (width, rise) = (q.x.low.sub(p.x.high), q.y.subtract(p.y).magnitude())
+    spec before = slope_of(by_slope, distance)
     if is_at_most(width, jump_width) {
       run = run.add(rise)
       by_jumps = real.greater(by_jumps, run)
@@ -200,7 +225,12 @@ fn change_with_jumps(points: [Point], distance: Integer, jump_width: Integer) ->
       run = real.zero
       by_slope = real.greater(by_slope, real.divide(rise.mul(distance), width, :ceiling))
     }
+
+    prove rise.value() == largest_rise(p, q)
+    proof covers_one_more(before, slope_of(by_slope, distance), points, runs, run.value())
+    spec runs += [run.value()]
   }
 
+  proof change_is_limited(slope_of(by_slope, distance), points, runs, by_jumps.value())
   by_slope.add(by_jumps)
 }

@@ -1,7 +1,7 @@
 // A curve's points as the controller holds them, and the integer that it looks up in them.
 import big { Integer }
-import ./curve { Curve, Point, Span }
-import ./fixed { Scale }
+import ./curve { Curve, Point, Polyline, Span, Spot, is_on }
+import ./fixed { Scale, step_size }
 import ./range { Fraction, Range, size, whole }
 import ./real { is_at_most, zero }
 import ./source { Bits, Machine }
@@ -177,10 +177,10 @@ fn Table.at(self, n: Integer) -> Integer {
 }
 
 pub fn Table.range_over(self, arguments: Range) -> Range {
-  claim every n: Int {
-    if arguments.has(whole(n)) { result.has(whole(@result_for(n))) }
+  claim every n: Fraction {
+    if arguments.has(n) and n.bottom == 1 { result.has(whole(@result_for(n.top))) }
   } by {
-    result_is_covered(result, self, arguments, n)
+    result_is_covered(result, self, arguments, n.top)
   }
 
   var results = Range.point(@at(arguments.low)).hull(Range.point(@at(arguments.high)))
@@ -200,11 +200,36 @@ pub fn Table.range_over(self, arguments: Range) -> Range {
 // How far a lookup may be from the exact curve's value, in grains, and where that comes from.
 pub data Errors { interpolation: Integer, points: Integer, argument: Integer }
 
+pub spec fn Errors.value(self) -> Int {
+  @interpolation.value() + @points.value() + @argument.value()
+}
+
+// If an integer is within `before` of an X on the true curve, its result is within `after` of the
+// Y.
+pub spec fn Table.follows(self, points: [Point], before: Int, after: Int) -> Bool {
+  opaque
+
+  every line: Polyline, z: Spot, n: Fraction {
+    if line.is_in(points)
+        and is_on(line.spots, z)
+        and n.bottom == 1
+        and is_near(n.top * step_size(@scales.x), z.x, line.bottom, before) {
+      is_near(@result_for(n.top) * step_size(@scales.y), z.y, line.bottom, after)
+    }
+  }
+}
+
+pub spec fn is_near(grains: Int, top: Int, bottom: Int, bound: Int) -> Bool {
+  size(grains * bottom - top) <= bound * bottom
+}
+
 // Before it's truncated, a result lies part of the way between two entries. The place that's as far
 // between their exact points is on the curve, and is off by no more than the entries are. So its X
 // is within `distance` of the real argument.
 pub fn Table.errors(self, points: [Point], argument_bound: Integer) -> Errors {
   require points.size == @entries.size
+  proved require curve.are_in_order(points)
+  claim @follows(points, argument_bound.value(), result.value())
 
   x_error = largest_error(points.map(point => point.x), @entries.map(entry => entry.x), @scales.x)
   y_error = largest_error(points.map(point => point.y), @entries.map(entry => entry.y), @scales.y)
@@ -216,17 +241,31 @@ pub fn Table.errors(self, points: [Point], argument_bound: Integer) -> Errors {
     real.divide(change.mul(argument_bound), distance, :floor)
   }
 
-  Errors {
-    interpolation: if @divides_evenly() { zero } else { fixed.step(@scales.y) },
-    points: y_error.add(change).sub(argument),
-    argument,
-  }
+  interpolation = if @divides_evenly() { zero } else { fixed.step(@scales.y) }
+  proof errors_add_up(self, points, Margins {
+    argument: argument_bound.value(),
+    x: x_error.value(),
+    y: y_error.value(),
+    change: change.value(),
+    interpolation: interpolation.value(),
+  })
+
+  Errors { interpolation, points: y_error.add(change).sub(argument), argument }
 }
 
 fn largest_error(reals: [Range], integers: [Integer], scale: Scale) -> Integer {
+  proved require reals.size == integers.size
+  claim every i, exact in reals {
+    is_all_near(integers[i].value() * step_size(scale), exact, result.value())
+  }
+
   step = fixed.step(scale)
   var largest = zero
   for i, exact in reals {
+    invariant every j in 0..i {
+      is_all_near(integers[j].value() * step_size(scale), reals[j], largest.value())
+    }
+
     largest = real.greater(largest, exact.subtract(Range.point(integers[i].mul(step))).magnitude())
   }
 
@@ -235,9 +274,17 @@ fn largest_error(reals: [Range], integers: [Integer], scale: Scale) -> Integer {
 
 // True if no interpolation has anything to truncate.
 fn Table.divides_evenly(self) -> Bool {
+  claim if result { @never_truncates() }
+
   every i in 1..@entries.size {
     (p, q) = (@entries[i - 1], @entries[i])
-    (width, rise) = (q.x.sub(p.x), q.y.sub(p.y))
-    width.is_zero() or real.divide(rise, width, :down).mul(width) == rise
+    has_whole_slope(q.x.sub(p.x), q.y.sub(p.y))
   }
+}
+
+// A jump counts, since nothing is interpolated in it.
+fn has_whole_slope(width: Integer, rise: Integer) -> Bool {
+  claim if result and width.value() > 0 { rise.value() % width.value() == 0 }
+
+  width.is_zero() or real.divide(rise, width, :down).mul(width) == rise
 }

@@ -1,6 +1,7 @@
 // The integer program. It grows by one instruction at a time, and turns down any that could
 // overflow or divide by zero, so the code that chooses the scales doesn't have to be trusted.
 import big { Integer }
+import ./curve { Curve, Polyline, Span, Spot }
 import ./fixed { Scale, step_size }
 import ./formula { Binary, Exact, Formula, NodeId, Unary }
 import ./lookup { Table }
@@ -346,7 +347,12 @@ fn Program.bound_of(self, node: NodeId, instruction: Instruction, scale: Scale) 
         prove is_binary_step(operator, @values[left], @values[right], x, y, run.reading(node, id))
         prove @formula.nodes[@values[right].node].range.has(y.exact)
       }
-      :lookup(_, _) => {}
+      :lookup(rounded, argument) => if @formula.nodes[node].operation is :lookup(curve_id, _) {
+        (a, line) = (@values[argument], run.exact.curve(curve_id))
+        prove is_lookup_step(rounded, line, a, run.reading(a.node, argument), run.reading(node, id))
+        prove line.is_in(@formula.curves[curve_id].points)
+        prove @formula.nodes[a.node].range.has(run.exact.at(a.node))
+      }
     }
   }
 
@@ -371,8 +377,8 @@ fn Program.bound_of(self, node: NodeId, instruction: Instruction, scale: Scale) 
       }
     }
     :lookup(rounded, argument) => {
-      errors = rounded.errors(@formula.points_of(node), @values[argument].bound)
-      Bound { own: errors.interpolation, from_left: errors.argument, from_points: errors.points }
+      (curve_id, a) = (@formula.span_of(node).0, @values[argument])
+      lookup_bound(rounded, @formula.curves[curve_id], a, @formula.nodes[a.node].range)
     }
   }
 }
@@ -504,6 +510,19 @@ fn always_wins(operator: Binary, operand: Range, other: Range) -> Bool {
   } else {
     real.is_at_most(other.high, operand.low)
   }
+}
+
+fn lookup_bound(rounded: Table, exact: Curve, a: Value, real_a: Range) -> Bound {
+  claim every line: Polyline, x: Reading, z: Reading {
+    if is_lookup_step(rounded, line, a, x, z) and line.is_in(exact.points) and real_a.has(x.exact) {
+      z.is_within(rounded.scales.y, result.value())
+    }
+  } by {
+    lookup_is_within(rounded, exact, exact.span(real_a), a, real_a, line, x, z, result.value())
+  }
+
+  errors = rounded.errors(exact.points_for(real_a), a.bound)
+  Bound { own: errors.interpolation, from_left: errors.argument, from_points: errors.points }
 }
 
 fn amplified(bound: Integer, numerator: Integer, denominator: Integer) -> Integer {

@@ -1,4 +1,3 @@
-import ./curve { Span }
 import ./curves { curve_of }
 import ./lookup { Scales }
 import ./real

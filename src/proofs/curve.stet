@@ -13,6 +13,27 @@ pub proof fn magnifying_keeps_points(line: Polyline, points: [Point], factor: In
   }
 }
 
+pub proof fn magnifying_keeps_spot_on(line: Polyline, z: Spot, factor: Int) {
+  require is_on(line.spots, z), factor > 0
+  claim is_on(line.magnified(factor).spots, z.times(factor))
+
+  i = piece_of(line.spots, z)
+  if i > 0 { scaling_keeps_order(line.spots[i - 1].x, z.x, factor) }
+  if i < line.spots.size { scaling_keeps_order(z.x, line.spots[i].x, factor) }
+  if 0 < i < line.spots.size {
+    magnifying_keeps_between(line.spots[i - 1], line.spots[i], z, factor)
+  }
+
+  prove is_on_piece(line.magnified(factor).spots, i, z.times(factor))
+}
+
+proof fn magnifying_keeps_between(p: Spot, q: Spot, z: Spot, factor: Int) {
+  require is_between(p, q, z), factor > 0
+  claim is_between(p.times(factor), q.times(factor), z.times(factor))
+
+  multiply_both_sides((z.y - p.y) * (q.x - p.x), (q.y - p.y) * (z.x - p.x), factor * factor)
+}
+
 proof fn magnifying_keeps_member(range: Range, top: Int, bottom: Int, factor: Int) {
   require factor > 0
   claim range.has(Fraction { top, bottom })
@@ -316,4 +337,303 @@ proof fn line_is_covered(values: Range, points: [Point], argument: Range, line: 
     (p, q) = (line.spots[i - 1], line.spots[i])
     segment_is_covered(values, points[i - 1], points[i], argument, p, q, z, line.bottom)
   }
+}
+
+spec data Slope { change: Int, distance: Int }
+
+spec fn slope_of(change: Integer, distance: Integer) -> Slope {
+  Slope { change: change.value(), distance: distance.value() }
+}
+
+spec fn Slope.allows(self, rise: Int, width: Int) -> Bool {
+  opaque
+
+  rise <= 0 or (width > 0 and rise * @distance <= @change * width)
+}
+
+spec fn largest_rise(p: Point, q: Point) -> Int {
+  max(size(q.y.low.value() - p.y.high.value()), size(q.y.high.value() - p.y.low.value()))
+}
+
+// `runs` has, for each of the first points, the total of the run of jumps that ends there.
+spec fn Slope.covers(self, points: [Point], runs: [Int]) -> Bool {
+  every i in 1..min(runs.size, points.size) {
+    @covers_pair(points[i - 1], points[i], runs[i - 1], runs[i])
+  }
+}
+
+// A segment is a jump, or else keeps to the slope. Then it's too wide to cross, if it ends a run.
+spec fn Slope.covers_pair(self, p: Point, q: Point, before: Int, after: Int) -> Bool {
+  width = q.x.low.value() - p.x.high.value()
+  largest_rise(p, q) <= after - before
+    or (@allows(largest_rise(p, q), width) and (before == 0 or width > @distance))
+}
+
+proof fn covers_one_more(before: Slope, slope: Slope, points: [Point], runs: [Int], run: Int) {
+  require before.covers(points, runs), 0 < runs.size < points.size
+  require before.change <= slope.change, before.distance == slope.distance
+  require slope.covers_pair(points[runs.size - 1], points[runs.size], runs[runs.size - 1], run)
+  claim slope.covers(points, runs + [run])
+
+  prove every i in 1..runs.size {
+    slope.covers_pair(points[i - 1], points[i], runs[i - 1], runs[i])
+  } by {
+    (p, q) = (points[i - 1], points[i])
+    steeper_allows(before, slope, largest_rise(p, q), q.x.low.value() - p.x.high.value())
+  }
+}
+
+proof fn steeper_allows(slope: Slope, steeper: Slope, rise: Int, width: Int) {
+  require slope.change <= steeper.change, slope.distance == steeper.distance
+  claim if slope.allows(rise, width) { steeper.allows(rise, width) }
+}
+
+proof fn change_is_limited(slope: Slope, points: [Point], runs: [Int], most: Int) {
+  require are_in_order(points), slope.covers(points, runs), runs.size >= points.size
+  require slope.change >= 0, most >= 0, every run in runs { 0 <= run <= most }
+  claim changes_at_most(points, slope.distance, slope.change + most)
+
+  prove every line: Polyline, z: Spot, w: Spot {
+    if line.is_in(points) and line.has_move(z, w, slope.distance) {
+      size(w.y - z.y) <= (slope.change + most) * line.bottom
+    }
+  } by {
+    terrain = Terrain {
+      spots: line.spots,
+      runs: runs.map(run => run * line.bottom),
+      slope,
+      reach: slope.distance * line.bottom,
+    }
+
+    scaling_keeps_order(slope.distance, 0, line.bottom)
+    terrain_is_even(terrain, line, points, runs, most)
+    (from, to) = if z.x <= w.x { (z, w) } else { (w, z) }
+    move_is_allowed(terrain, most * line.bottom, from, to)
+    allowed_is_at_most(slope, size(to.y - from.y) - most * line.bottom, to.x - from.x, line.bottom)
+  }
+}
+
+proof fn allowed_is_at_most(slope: Slope, rise: Int, width: Int, bottom: Int) {
+  require slope.allows(rise, width), width <= slope.distance * bottom, bottom > 0, slope.change >= 0
+  claim rise <= slope.change * bottom
+
+  if rise > 0 {
+    scaling_keeps_order(slope.distance, 0, bottom)
+    mul_monotonic(width, slope.distance * bottom, slope.change)
+    scaling_keeps_order(rise, slope.change * bottom, slope.distance)
+  }
+}
+
+// A true curve, its runs of jumps and the longest move, all over one bottom.
+spec data Terrain { spots: List<Spot>, runs: List<Int>, slope: Slope, reach: Int }
+
+spec fn Terrain.run(self, i: Int) -> Int { @runs.get(i) else 0 }
+
+spec fn Terrain.is_too_wide(self, piece: Int) -> Bool {
+  not 0 < piece < @spots.size or @spots[piece].x - @spots[piece - 1].x > @reach
+}
+
+spec fn Terrain.allows(self, piece: Int, z: Spot, w: Spot) -> Bool {
+  size(w.y - z.y) <= @run(piece) - @run(piece - 1)
+    or (@slope.allows(size(w.y - z.y), w.x - z.x) and (@run(piece - 1) == 0 or @is_too_wide(piece)))
+}
+
+spec fn Terrain.is_even(self, most: Int) -> Bool {
+  go_right(@spots)
+    and @slope.change >= 0
+    and @slope.distance >= 0
+    and most >= 0
+    and (every run in @runs { 0 <= run <= most })
+    and (every i in 1..@spots.size { @allows(i, @spots[i - 1], @spots[i]) })
+}
+
+proof fn terrain_is_even(
+  terrain: Terrain,
+  line: Polyline,
+  points: [Point],
+  runs: [Int],
+  most: Int,
+) {
+  spec (slope, bottom) = (terrain.slope, line.bottom)
+
+  require line.is_in(points),
+    are_in_order(points),
+    slope.covers(points, runs),
+    runs.size >= points.size
+  require slope.change >= 0, slope.distance >= 0, most >= 0, every run in runs { 0 <= run <= most }
+  require terrain.spots == line.spots, terrain.reach == slope.distance * bottom
+  require terrain.runs == runs.map(run => run * bottom)
+
+  claim terrain.is_even(most * bottom)
+
+  spots_go_right(line, points)
+  prove every i in 0..runs.size { 0 <= terrain.runs[i] <= most * bottom } by {
+    product_grows(runs[i], bottom, most, bottom)
+  }
+
+  prove every i in 1..points.size { terrain.allows(i, line.spots[i - 1], line.spots[i]) } by {
+    prove terrain.run(i - 1) == runs[i - 1] * bottom and terrain.run(i) == runs[i] * bottom
+    true_pair_is_covered(
+      slope,
+      points[i - 1],
+      points[i],
+      line.spots[i - 1],
+      line.spots[i],
+      runs[i - 1],
+      runs[i],
+      bottom,
+    )
+  }
+}
+
+proof fn true_pair_is_covered(
+  slope: Slope,
+  from: Point,
+  to: Point,
+  p: Spot,
+  q: Spot,
+  before: Int,
+  after: Int,
+  bottom: Int,
+) {
+  require slope.covers_pair(from, to, before, after), slope.change >= 0, slope.distance >= 0
+  require p.is_in(bottom, from), q.is_in(bottom, to)
+  claim size(q.y - p.y) <= after * bottom - before * bottom
+    or (slope.allows(size(q.y - p.y), q.x - p.x)
+      and (before * bottom == 0 or q.x - p.x > slope.distance * bottom))
+
+  (rise, width) = (largest_rise(from, to), to.x.low.value() - from.x.high.value())
+  mul_monotonic(to.y.high.value() - from.y.low.value(), rise, bottom)
+  mul_monotonic(from.y.high.value() - to.y.low.value(), rise, bottom)
+  scaling_keeps_order(rise, after - before, bottom)
+  scaling_keeps_order(slope.distance, width, bottom)
+  gentler_is_allowed(slope, rise, width, size(q.y - p.y), q.x - p.x, bottom)
+}
+
+proof fn gentler_is_allowed(
+  slope: Slope,
+  rise: Int,
+  width: Int,
+  lower: Int,
+  wider: Int,
+  factor: Int,
+) {
+  require slope.change >= 0, slope.distance >= 0, factor > 0
+  require lower <= rise * factor, width * factor <= wider
+  claim if slope.allows(rise, width) { slope.allows(lower, wider) }
+
+  scaling_keeps_order(rise, 0, factor)
+  scaling_keeps_order(width, 0, factor)
+  scaling_keeps_order(rise * slope.distance, slope.change * width, factor)
+  mul_monotonic(lower, rise * factor, slope.distance)
+  mul_monotonic(width * factor, wider, slope.change)
+}
+
+proof fn move_is_allowed(terrain: Terrain, most: Int, z: Spot, w: Spot) {
+  require terrain.is_even(most), is_on(terrain.spots, z), is_on(terrain.spots, w)
+  require 0 <= w.x - z.x <= terrain.reach
+  claim terrain.slope.allows(size(w.y - z.y) - most, w.x - z.x)
+
+  // The pieces can be out of order if both ends of the move are at one point.
+  (i, j) = (piece_of(terrain.spots, z), piece_of(terrain.spots, w))
+  if i <= j {
+    move_meets_one_run(terrain, most, i, z, j, w)
+  } else {
+    later_is_further_right(terrain.spots, j, i - 1)
+    prove z.x == w.x
+    move_meets_one_run(terrain, most, j, w, i, z)
+  }
+
+  (rise, last) = (size(w.y - z.y), max(i, j))
+  gentler_is_allowed(terrain.slope, rise - terrain.run(last), w.x - z.x, rise - most, w.x - z.x, 1)
+  gentler_is_allowed(
+    terrain.slope,
+    rise - terrain.run(last - 1),
+    w.x - z.x,
+    rise - most,
+    w.x - z.x,
+    1,
+  )
+}
+
+// A move from piece i to piece j keeps to the slope, apart from the run that ends with piece j or
+// just before it.
+proof fn move_meets_one_run(terrain: Terrain, most: Int, i: Int, z: Spot, j: Int, w: Spot) {
+  spec (spots, slope, rise) = (terrain.spots, terrain.slope, size(w.y - z.y))
+
+  require terrain.is_even(most), is_on_piece(spots, i, z), is_on_piece(spots, j, w)
+  require 0 <= i <= j <= spots.size, 0 <= w.x - z.x <= terrain.reach
+  decreases j
+
+  claim slope.allows(rise - terrain.run(j), w.x - z.x)
+    or (i < j and terrain.is_too_wide(j) and slope.allows(rise - terrain.run(j - 1), w.x - z.x))
+
+  (before, after) = (terrain.run(j - 1), terrain.run(j))
+  prove before >= 0 and after >= 0
+  if i == j {
+    piece_allows_its_parts(terrain, most, j, z, w)
+    gentler_is_allowed(slope, rise, w.x - z.x, rise - after, w.x - z.x, 1)
+    return
+  }
+
+  corner = spots[j - 1]
+  later_is_further_right(spots, i, j - 1)
+  later_is_further_right(spots, i, j - 2)
+  prove z.x <= spots[i].x <= corner.x <= w.x
+  move_meets_one_run(terrain, most, i, z, j - 1, corner)
+  piece_allows_its_parts(terrain, most, j, corner, w)
+
+  first = size(corner.y - z.y) - before
+  prove slope.allows(first, corner.x - z.x)
+  if size(w.y - corner.y) <= after - before {
+    gentler_is_allowed(slope, first, corner.x - z.x, rise - after, w.x - z.x, 1)
+  } else {
+    allowed_moves_add(slope, first, corner.x - z.x, size(w.y - corner.y), w.x - corner.x)
+    gentler_is_allowed(slope, first + size(w.y - corner.y), w.x - z.x, rise - before, w.x - z.x, 1)
+    gentler_is_allowed(slope, rise, w.x - z.x, rise - after, w.x - z.x, 1)
+  }
+}
+
+proof fn allowed_moves_add(slope: Slope, rise: Int, width: Int, more: Int, further: Int) {
+  require slope.allows(rise, width), slope.allows(more, further)
+  require slope.change >= 0, slope.distance >= 0, width >= 0, further >= 0
+  claim slope.allows(rise + more, width + further)
+}
+
+proof fn piece_allows_its_parts(terrain: Terrain, most: Int, i: Int, z: Spot, w: Spot) {
+  require terrain.is_even(most), z.x <= w.x
+  require is_on_piece(terrain.spots, i, z), is_on_piece(terrain.spots, i, w)
+  claim terrain.allows(i, z, w)
+
+  if 0 < i < terrain.spots.size {
+    (p, q) = (terrain.spots[i - 1], terrain.spots[i])
+    prove terrain.allows(i, p, q)
+    part_is_as_steep(terrain.slope, p, q, z, w)
+  }
+}
+
+proof fn part_is_as_steep(slope: Slope, p: Spot, q: Spot, z: Spot, w: Spot) {
+  spec (rise, part) = (size(q.y - p.y), size(w.y - z.y))
+
+  require p.x < q.x, is_between(p, q, z), is_between(p, q, w), z.x <= w.x
+
+  claim part <= rise
+  claim if slope.allows(rise, q.x - p.x) { slope.allows(part, w.x - z.x) }
+
+  (width, along) = (q.x - p.x, w.x - z.x)
+  prove (w.y - z.y) * width == (q.y - p.y) * along
+  prove part * width == rise * along
+  proportion_is_allowed(slope, rise, width, part, along)
+}
+
+proof fn proportion_is_allowed(slope: Slope, rise: Int, width: Int, part: Int, along: Int) {
+  require width > 0, 0 <= along <= width, rise >= 0, part * width == rise * along
+  claim part <= rise
+  claim if slope.allows(rise, width) { slope.allows(part, along) }
+
+  mul_monotonic(along, width, rise)
+  scaling_keeps_order(part, rise, width)
+  multiply_both_sides(part * width, rise * along, slope.distance)
+  scaling_keeps_order(rise * slope.distance, slope.change * width, along)
+  scaling_keeps_order(part * slope.distance, slope.change * along, width)
 }

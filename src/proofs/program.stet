@@ -288,3 +288,73 @@ proof fn parts_add_up(
   require size(p) <= own * size(divisor), size(q) <= left * least, size(r) <= right * least
   claim size(error) <= own + left + right
 }
+
+// The argument x is within its bound, and z is what the table and the true curve make of it.
+spec fn is_lookup_step(rounded: Table, line: Polyline, a: Value, x: Reading, z: Reading) -> Bool {
+  x.is_within(rounded.scales.x, a.bound.value())
+    and z.exact.bottom == x.exact.bottom
+    and z.n == rounded.result_for(x.n)
+    and line.passes(x.exact, z.exact)
+}
+
+proof fn lookup_is_within(
+  rounded: Table,
+  exact: Curve,
+  span: Span,
+  a: Value,
+  real_a: Range,
+  line: Polyline,
+  x: Reading,
+  z: Reading,
+  bound: Int,
+) {
+  require is_lookup_step(rounded, line, a, x, z), line.is_in(exact.points), real_a.has(x.exact)
+  require span.surrounds(exact.points, real_a), span.first <= span.last
+  require rounded.follows(exact.points[span.first..span.last + 1], a.bound.value(), bound)
+  claim z.is_within(rounded.scales.y, bound)
+
+  part = line.magnified(x.exact.bottom).cut_to(span)
+  spot = Spot { x: x.exact.top, y: z.exact.top }.times(line.bottom)
+  curve.span_is_enough(exact, span, real_a, line, x.exact, z.exact)
+  magnifying_keeps_within(x, rounded.scales.x, a.bound.value(), line.bottom)
+  result_is_near(
+    rounded,
+    exact.points[span.first..span.last + 1],
+    a.bound.value(),
+    bound,
+    part,
+    spot,
+    whole(x.n),
+  )
+  magnifying_keeps_within(z, rounded.scales.y, bound, line.bottom)
+}
+
+proof fn result_is_near(
+  rounded: Table,
+  points: [curve.Point],
+  before: Int,
+  after: Int,
+  line: Polyline,
+  z: Spot,
+  n: Fraction,
+) {
+  require rounded.follows(points, before, after), line.is_in(points), curve.is_on(line.spots, z)
+  require n.bottom == 1,
+    lookup.is_near(n.top * step_size(rounded.scales.x), z.x, line.bottom, before)
+  claim lookup.is_near(
+    rounded.result_for(n.top) * step_size(rounded.scales.y),
+    z.y,
+    line.bottom,
+    after,
+  )
+}
+
+proof fn magnifying_keeps_within(x: Reading, scale: Int, bound: Int, factor: Int) {
+  require factor > 0
+  claim x.is_within(scale, bound)
+    == lookup.is_near(x.n * step_size(scale), x.exact.top * factor, x.exact.bottom * factor, bound)
+
+  error = x.n * step_size(scale) * x.exact.bottom - x.exact.top
+  scaling_keeps_order(error, bound * x.exact.bottom, factor)
+  scaling_keeps_order(-error, bound * x.exact.bottom, factor)
+}
