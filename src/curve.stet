@@ -13,6 +13,7 @@ pub fn Point.is_before(self, next: Point) -> Bool { not is_at_most(next.x.low, @
 // `heights` has one number from each point's Y, which is the one that gets rounded.
 pub type Curve { pub readonly points: List<Point>, pub readonly heights: List<Integer> }
   claim @points.size >= 2 and are_in_order(@points)
+  claim @heights.size == @points.size and are_steady(@heights, @points)
 
 pub spec fn are_in_order(points: [Point]) -> Bool {
   every i in 1..points.size { points[i - 1].x.high.value() < points[i].x.low.value() }
@@ -29,9 +30,24 @@ pub fn Curve.new(take points: List<Point>) -> Curve {
 // then make a flat curve dip. So a height only changes when the next range leaves it no choice, and
 // going backward first finds one to start from.
 fn steady_heights(points: [Point]) -> List<Integer> {
+  claim result.size == points.size and are_steady(result, points)
+
   var height = real.zero, heights = List<Integer>()
-  for point in reverse points { height = point.y.nearest_to(height) }
-  for point in points {
+  for i, point in reverse points {
+    invariant leaves_room(height.value(), points, i)
+
+    height = point.y.nearest_to(height)
+  }
+
+  for i, point in points {
+    invariant heights.size == i and leaves_room(height.value(), points, i)
+    invariant every trend: Trend {
+      if trend.may_fit(points) {
+        trend.orders(heights)
+          and every earlier in heights { trend.allows(earlier.value(), height.value()) }
+      }
+    }
+
     height = point.y.nearest_to(height)
     heights.push(height)
   }
@@ -82,6 +98,18 @@ pub spec fn is_on_piece(spots: [Spot], i: Int, z: Spot) -> Bool {
 
 pub spec fn is_between(p: Spot, q: Spot, z: Spot) -> Bool {
   p.x <= z.x <= q.x and (z.y - p.y) * (q.x - p.x) == (q.y - p.y) * (z.x - p.x)
+}
+
+pub type Trend = never_falls | never_rises
+
+pub spec fn Trend.allows(self, earlier: Int, later: Int) -> Bool {
+  if self == :never_falls { earlier <= later } else { earlier >= later }
+}
+
+pub spec fn Polyline.keeps_to(self, trend: Trend) -> Bool {
+  every j in 0..@spots.size {
+    every i in 0..j { trend.allows(@spots[i].y, @spots[j].y) }
+  }
 }
 
 // The positions of some neighbouring points, including both ends.

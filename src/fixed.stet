@@ -65,7 +65,21 @@ pub fn fits(range: Range, bits: Bits) -> Bool {
 
 // The integer that stands for the nearest multiple of a step. A tie goes up.
 pub fn nearest(grains: Integer, scale: Scale) -> Integer {
+  claim rounds_to(grains.value(), scale, result.value())
+
   real.divide(grains.add(half_step(scale)), step(scale), :floor)
+}
+
+pub spec fn rounds_to(grains: Int, scale: Int, n: Int) -> Bool {
+  -step_size(scale) < 2 * (n * step_size(scale) - grains) <= step_size(scale)
+}
+
+pub proof fn rounding_keeps_order(a: Int, b: Int, scale: Int, m: Int, n: Int) {
+  require rounds_to(a, scale, m), rounds_to(b, scale, n)
+  claim if a <= b { m <= n }
+  claim if a >= b { m >= n }
+
+  scaling_keeps_order(m, n, step_size(scale))
 }
 
 // True if the integer n is within half a step of x grains.

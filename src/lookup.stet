@@ -1,6 +1,6 @@
 // A curve's points as the controller holds them, and the integer that it looks up in them.
 import big { Integer }
-import ./curve { Curve, Point, Polyline, Span, Spot, is_on }
+import ./curve { Curve, Point, Polyline, Span, Spot, Trend, is_on }
 import ./fixed { Scale, step_size }
 import ./range { Fraction, Range, size, whole }
 import ./real { is_at_most, zero }
@@ -44,6 +44,13 @@ pub spec fn is_held(n: Int, bits: Bits) -> Bool { size(n) < big.power(2, bits - 
 
 // The scales have to leave room for the entries, and for interpolating between them.
 pub fn Table.new(exact: Curve, span: Span, scales: Scales, machine: Machine) -> Table {
+  // If the true curve never falls, or never rises, then neither do the table's results.
+  claim every line: Polyline, trend: Trend {
+    if line.is_in(exact.points) and line.keeps_to(trend) { result.keeps_to(trend) }
+  } by {
+    rounding_keeps_trend(result, exact, span.first, line, trend)
+  }
+
   entries = List.filled_by(span.last - span.first + 1, i => Entry {
     x: fixed.nearest(exact.points[span.first + i].x.low, scales.x),
     y: fixed.nearest(exact.heights[span.first + i], scales.y),
@@ -133,6 +140,14 @@ pub spec fn Table.rise(self, i: Int) -> Int {
   require 0 <= i < @last()
 
   @y(i + 1) - @y(i)
+}
+
+pub spec fn Table.keeps_to(self, trend: Trend) -> Bool {
+  opaque
+
+  every m: Int, n: Int {
+    if m <= n { trend.allows(@result_for(m), @result_for(n)) }
+  }
 }
 
 // An argument beyond the entries is only compared with them.

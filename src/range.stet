@@ -117,7 +117,11 @@ pub fn Range.hull(self, other: Range) -> Range {
   Range { low: lesser(@low, other.low), high: greater(@high, other.high) }
 }
 
-pub fn Range.nearest_to(self, number: Integer) -> Integer { lesser(greater(number, @low), @high) }
+pub fn Range.nearest_to(self, number: Integer) -> Integer {
+  claim result.value() == min(max(number.value(), @low.value()), @high.value())
+
+  lesser(greater(number, @low), @high)
+}
 
 pub fn Range.clamp(self, limits: Range) -> Range {
   @max(Range.point(limits.low)).min(Range.point(limits.high))

@@ -637,3 +637,67 @@ proof fn proportion_is_allowed(slope: Slope, rise: Int, width: Int, part: Int, a
   scaling_keeps_order(rise * slope.distance, slope.change * width, along)
   scaling_keeps_order(part * slope.distance, slope.change * along, width)
 }
+
+spec fn Trend.can_reach(self, height: Int, y: Range) -> Bool {
+  if self == :never_falls { height <= y.high.value() } else { height >= y.low.value() }
+}
+
+spec fn Trend.start(self, y: Range) -> Int {
+  if self == :never_falls { y.low.value() } else { y.high.value() }
+}
+
+// No two of the Ys' ranges rule the trend out.
+spec fn Trend.may_fit(self, points: [Point]) -> Bool {
+  every j in 0..points.size {
+    every i in 0..=j { @can_reach(@start(points[i].y), points[j].y) }
+  }
+}
+
+// No point from `first` on would take the height against a trend that the curve may have.
+spec fn leaves_room(height: Int, points: [Point], first: Int) -> Bool {
+  every trend: Trend {
+    if trend.may_fit(points) {
+      every j, point in points { j < first or trend.can_reach(height, point.y) }
+    }
+  }
+}
+
+spec fn Trend.orders(self, heights: [Integer]) -> Bool {
+  every j in 0..heights.size {
+    every i in 0..j { @allows(heights[i].value(), heights[j].value()) }
+  }
+}
+
+pub spec fn are_steady(heights: [Integer], points: [Point]) -> Bool {
+  opaque
+
+  every trend: Trend {
+    if trend.may_fit(points) { trend.orders(heights) }
+  }
+}
+
+pub proof fn heights_keep_trend(
+  exact: Curve,
+  line: Polyline,
+  trend: Trend,
+  earlier: Int,
+  later: Int,
+) {
+  require line.is_in(exact.points), line.keeps_to(trend), 0 <= earlier < later < exact.points.size
+  claim trend.allows(exact.heights[earlier].value(), exact.heights[later].value())
+
+  points = exact.points
+  prove every j in 0..points.size {
+    every i in 0..=j { trend.can_reach(trend.start(points[i].y), points[j].y) }
+  } by {
+    ranges_allow_trend(trend, points[i], points[j], line.spots[i], line.spots[j], line.bottom)
+  }
+
+  prove trend.may_fit(points)
+  prove trend.orders(exact.heights)
+}
+
+proof fn ranges_allow_trend(trend: Trend, from: Point, to: Point, p: Spot, q: Spot, bottom: Int) {
+  require p.is_in(bottom, from), q.is_in(bottom, to), trend.allows(p.y, q.y)
+  claim trend.can_reach(trend.start(from.y), to.y)
+}

@@ -358,3 +358,74 @@ proof fn truncation_is_small(gain: Int, rise: Int, along: Int, width: Int, unit:
     mul_monotonic(size(gain * width - rise * along), width, unit)
   }
 }
+
+spec fn Table.ys_keep_to(self, trend: Trend) -> Bool {
+  every j in 0..@entries.size {
+    every i in 0..j { trend.allows(@y(i), @y(j)) }
+  }
+}
+
+proof fn rounding_keeps_trend(
+  rounded: Table,
+  exact: Curve,
+  first: Size,
+  line: Polyline,
+  trend: Trend,
+) {
+  require line.is_in(exact.points),
+    line.keeps_to(trend),
+    first + rounded.last() < exact.heights.size
+  require every i, entry in rounded.entries {
+    fixed.rounds_to(exact.heights[first + i].value(), rounded.scales.y, entry.y.value())
+  }
+
+  claim rounded.keeps_to(trend)
+
+  prove every j in 0..rounded.entries.size {
+    every i in 0..j { trend.allows(rounded.y(i), rounded.y(j)) }
+  } by {
+    (a, b) = (exact.heights[first + i].value(), exact.heights[first + j].value())
+    curve.heights_keep_trend(exact, line, trend, first + i, first + j)
+    fixed.rounding_keeps_order(a, b, rounded.scales.y, rounded.y(i), rounded.y(j))
+  }
+
+  prove every m: Int, n: Int {
+    if m <= n { trend.allows(rounded.result_for(m), rounded.result_for(n)) }
+  } by {
+    results_keep_trend(rounded, trend, m, n)
+  }
+}
+
+// Two results in different segments have an entry's Y between them.
+proof fn results_keep_trend(rounded: Table, trend: Trend, m: Int, n: Int) {
+  require rounded.ys_keep_to(trend), m <= n
+  claim trend.allows(rounded.result_for(m), rounded.result_for(n))
+
+  last = rounded.last()
+  if n <= rounded.x(0) or (m > rounded.x(0) and m >= rounded.x(last)) { return }
+
+  after_m = if m <= rounded.x(0) { 0 } else { rounded.search(0, last, m) + 1 }
+  before_n = if n >= rounded.x(last) { last } else { rounded.search(0, last, n) }
+  if after_m > 0 { segment_keeps_trend(rounded, trend, after_m - 1, m, m) }
+  if before_n < last { segment_keeps_trend(rounded, trend, before_n, n, n) }
+  if before_n < after_m {
+    later_x_is_no_less(rounded, before_n + 1, after_m - 1)
+    segment_keeps_trend(rounded, trend, before_n, m, n)
+  } else {
+    prove trend.allows(rounded.y(after_m), rounded.y(before_n))
+  }
+}
+
+proof fn segment_keeps_trend(rounded: Table, trend: Trend, i: Int, m: Int, n: Int) {
+  require rounded.ys_keep_to(trend), 0 <= i < rounded.last()
+  require rounded.x(i) <= m <= n < rounded.x(i + 1), rounded.x(0) < m
+  claim trend.allows(rounded.y(i), rounded.result_for(m))
+    and trend.allows(rounded.result_for(m), rounded.result_for(n))
+    and trend.allows(rounded.result_for(n), rounded.y(i + 1))
+
+  prove trend.allows(rounded.y(i), rounded.y(i + 1))
+
+  segment_is_found(rounded, i, m)
+  segment_is_found(rounded, i, n)
+  segment_keeps_order(rounded, i, m, n)
+}
