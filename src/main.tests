@@ -412,6 +412,14 @@ test "a lookup that only rounds to zero isn't a divisor either" {
     and report.contains("rounding the points of k, at 2:7")
 }
 
+test "a lookup feeds an input only if its peak is inside the input's range" {
+  start = "word 16\n{cp}\ninput ratio in [-100, 100]\ninput s in"
+  output = "output next = cp(ratio) within 1 feeds s"
+  expect translate("{start} [0.02, 0.485]\n{output}", "control") succeeds
+  expect translate("{start} [0, 0.4]\n{output}", "control") fails Refused { message, .. }
+    and message.contains("its range [0.02, 0.485] isn't inside")
+}
+
 test "a curve's points are one cause, however many lookups read them" {
   formulas =
     "word 16\n{cp}\ninput ratio in [2, 13]\noutput y = 1 / cp(ratio) + cp(ratio / 4) within 0"
@@ -501,9 +509,11 @@ test "how lines end changes no program, bound, refusal or position" (ends: [Line
   })
 }
 
-// Changes one byte of the example, or cuts it off there.
+const schedule: [u8] = embed "../examples/schedule.ctl"
+
+// Changes one byte of an example, or cuts it off there.
 test "a damaged file is compiled or refused, and never crashes" (position: u16, new_byte: u8?) {
-  var bytes = copy example
+  var bytes = copy each(example, schedule)
   at = Int(position) % bytes.size
   if new_byte is some(byte) { bytes[at] = byte } else { bytes.truncate(at) }
 
