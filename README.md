@@ -122,11 +122,17 @@ These are proved of the integer program as the compiler holds it, for all inputs
   could have passed for a value in that input's range. So the three rules above hold in every cycle,
   if the first state and the other inputs are in range. That the output has the input's bits and
   scale, and that its range of integers is inside the input's, is checked on every compile.
+- **A lookup reads nothing outside its points,** and the first three rules hold inside it too. That
+  each segment's width, its rise and their product fit is checked on every compile.
+- **Rounding a curve keeps its direction.** If a curve never falls, a larger integer never gives a
+  smaller result in the points that are made from it, and likewise if it never rises. That a lookup is
+  given those points, and that a shift of its argument keeps the order, is only tested.
 - **No C is generated unless every output's bound is within the accepted error.**
 
 The first three leave out no input. src/evaluation.stet works out the formulas in ordinary fractions,
 and the program in ordinary integers, and proves them of those values, whichever way the caller
-rounds a tie. The real inputs are taken to be fractions, of any size and precision.
+rounds a tie. The real inputs and the curves' points are taken to be fractions, of any size and
+precision.
 
 The proofs start from the formulas as they were parsed, and stop before any text is written. These
 are only tested:
@@ -144,6 +150,9 @@ are only tested:
 - **The choice of words and scales.** The words are the ones declared, the scales are good ones, and
   most bounds are close to errors that really occur. An operand of a min, a max or a clamp that can't
   win adds nothing to a bound.
+- **That a lookup is tight and quick.** Its range is no wider than the curve's values, its argument's
+  error grows by no more than the steepest slope, and its search takes logarithmically many steps.
 - **The ranking of the operations, and their percentages.** They're compared with cases worked by
   hand, and with a second calculation on the example and on random formulas. They're shares of the
-  bound, and not of the error in any one cycle.
+  bound, and not of the error in any one cycle. How a lookup's bound is split among its three causes is
+  only compared with cases worked by hand.
