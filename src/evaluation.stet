@@ -6,7 +6,7 @@
 // So this mustn't use those two, or the functions by which they describe an operator.
 import big
 import ./compiled { Compiled, Outcome }
-import ./curve { Polyline, Spot, is_on_piece }
+import ./curve { Polyline, Spot }
 import ./fixed
 import ./formula { Binary, Exact, Formula, Unary }
 import ./program { Program, Reading, Run }

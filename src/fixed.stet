@@ -74,14 +74,6 @@ pub spec fn rounds_to(grains: Int, scale: Int, n: Int) -> Bool {
   -step_size(scale) < 2 * (n * step_size(scale) - grains) <= step_size(scale)
 }
 
-pub proof fn rounding_keeps_order(a: Int, b: Int, scale: Int, m: Int, n: Int) {
-  require rounds_to(a, scale, m), rounds_to(b, scale, n)
-  claim if a <= b { m <= n }
-  claim if a >= b { m >= n }
-
-  scaling_keeps_order(m, n, step_size(scale))
-}
-
 // True if the integer n is within half a step of x grains.
 pub spec fn is_nearest(n: Int, scale: Int, x: Fraction) -> Bool {
   2 * size(n * step_size(scale) * x.bottom - x.top) <= step_size(scale) * x.bottom

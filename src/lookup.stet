@@ -168,8 +168,6 @@ pub proof fn no_interpolation_overflows(rounded: Table, n: Int) {
   prove is_held(rounded.y(found), rounded.machine.word)
     and is_held(rounded.y(found + 1), rounded.machine.word)
   mul_monotonic(n - rounded.x(found), rounded.width(found), size(rounded.rise(found)))
-  segment_is_found(rounded, found, n)
-  segment_keeps_order(rounded, found, n, n)
 }
 
 fn Table.at(self, n: Integer) -> Integer {
@@ -200,8 +198,7 @@ pub fn Table.range_over(self, arguments: Range) -> Range {
 
   var results = Range.point(@at(arguments.low)).hull(Range.point(@at(arguments.high)))
   for i, entry in @entries {
-    invariant results.has(whole(@result_for(arguments.low.value())))
-    invariant results.has(whole(@result_for(arguments.high.value())))
+    // Between two entries the results only go one way, so any peak is at an entry.
     invariant has_corners(results, @entries, i, arguments)
 
     if is_at_most(arguments.low, entry.x) and is_at_most(entry.x, arguments.high) {

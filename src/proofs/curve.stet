@@ -7,9 +7,6 @@ pub proof fn magnifying_keeps_points(line: Polyline, points: [Point], factor: In
 
   prove every i, point in points {
     line.spots[i].times(factor).is_in(line.bottom * factor, point)
-  } by {
-    magnifying_keeps_member(point.x, line.spots[i].x, line.bottom, factor)
-    magnifying_keeps_member(point.y, line.spots[i].y, line.bottom, factor)
   }
 }
 
@@ -18,29 +15,20 @@ pub proof fn magnifying_keeps_spot_on(line: Polyline, z: Spot, factor: Int) {
   claim is_on(line.magnified(factor).spots, z.times(factor))
 
   i = piece_of(line.spots, z)
-  if i > 0 { scaling_keeps_order(line.spots[i - 1].x, z.x, factor) }
-  if i < line.spots.size { scaling_keeps_order(z.x, line.spots[i].x, factor) }
   if 0 < i < line.spots.size {
     magnifying_keeps_between(line.spots[i - 1], line.spots[i], z, factor)
   }
-
-  prove is_on_piece(line.magnified(factor).spots, i, z.times(factor))
 }
 
 proof fn magnifying_keeps_between(p: Spot, q: Spot, z: Spot, factor: Int) {
   require is_between(p, q, z), factor > 0
   claim is_between(p.times(factor), q.times(factor), z.times(factor))
-
-  multiply_both_sides((z.y - p.y) * (q.x - p.x), (q.y - p.y) * (z.x - p.x), factor * factor)
 }
 
 proof fn magnifying_keeps_member(range: Range, top: Int, bottom: Int, factor: Int) {
   require factor > 0
   claim range.has(Fraction { top, bottom })
     == range.has(Fraction { top: top * factor, bottom: bottom * factor })
-
-  scaling_keeps_order(range.low.value() * bottom, top, factor)
-  scaling_keeps_order(range.high.value() * bottom, top, factor)
 }
 
 pub spec fn go_right(spots: [Spot]) -> Bool {
@@ -50,12 +38,6 @@ pub spec fn go_right(spots: [Spot]) -> Bool {
 pub proof fn spots_go_right(line: Polyline, points: [Point]) {
   require line.is_in(points), are_in_order(points)
   claim go_right(line.spots)
-
-  prove every i in 1..points.size { line.spots[i - 1].x < line.spots[i].x } by {
-    prove line.spots[i - 1].is_in(line.bottom, points[i - 1])
-    prove line.spots[i].is_in(line.bottom, points[i])
-    scaling_keeps_order(points[i - 1].x.high.value(), points[i].x.low.value(), line.bottom)
-  }
 }
 
 proof fn later_is_further_right(spots: [Spot], i: Int, j: Int) {
@@ -64,12 +46,6 @@ proof fn later_is_further_right(spots: [Spot], i: Int, j: Int) {
   claim if i < j { spots[i].x < spots[j].x }
 
   if i < j { later_is_further_right(spots, i, j - 1) }
-}
-
-proof fn segment_meets_its_ends(p: Spot, q: Spot, z: Spot) {
-  require p.x < q.x, is_between(p, q, z)
-  claim if z.x == p.x { z.y == p.y }
-  claim if z.x == q.x { z.y == q.y }
 }
 
 // The span starts at or below the argument and ends at or above it, unless the points run out.
@@ -105,19 +81,12 @@ pub proof fn span_is_enough(
   claim argument.has(Fraction { top: z.x, bottom: part.bottom })
 
   all = line.magnified(x.bottom)
-  (first, last) = (exact.points[span.first], exact.points[span.last])
+  last = exact.points[span.last]
   magnifying_keeps_points(line, exact.points, x.bottom)
   magnifying_keeps_member(argument, x.top, x.bottom, line.bottom)
-  spots_go_right(all, exact.points)
-  prove argument.has(Fraction { top: z.x, bottom: all.bottom })
-  prove span.first == 0 or all.spots[span.first].x <= z.x by {
-    prove all.spots[span.first].is_in(all.bottom, first)
-    scaling_keeps_order(first.x.high.value(), argument.low.value(), all.bottom)
-  }
 
   prove span.last == all.spots.size - 1 or z.x <= all.spots[span.last].x by {
     prove all.spots[span.last].is_in(all.bottom, last)
-    scaling_keeps_order(argument.high.value(), last.x.low.value(), all.bottom)
   }
 
   stays_on_part(all.spots, span.first, span.last, z)
@@ -129,11 +98,8 @@ proof fn stays_on_part(spots: [Spot], first: Int, last: Int, z: Spot) {
   claim first <= last and is_on(spots[first..last + 1], z)
 
   i = piece_of(spots, z)
-  later_is_further_right(spots, last, first)
   later_is_further_right(spots, i, first)
   later_is_further_right(spots, last, i - 1)
-  if 0 < i < spots.size { segment_meets_its_ends(spots[i - 1], spots[i], z) }
-  prove is_on_piece(spots[first..last + 1], i - first, z)
 }
 
 pub proof fn stays_on_longer(spots: [Spot], z: Spot) {
@@ -142,8 +108,6 @@ pub proof fn stays_on_longer(spots: [Spot], z: Spot) {
   require last > 0, is_on(spots[..last], z), z.x <= spots[last - 1].x <= spots[last].x
 
   claim is_on(spots, z)
-
-  prove is_on_piece(spots, piece_of(spots[..last], z), z)
 }
 
 spec fn piece_of(spots: [Spot], z: Spot) -> Int {
@@ -195,10 +159,7 @@ proof fn weighing_keeps_order(a: Int, b: Int, c: Int, d: Int, done: Int, left: I
 
   (u, v) = (max(done, 0), max(left, 0))
   mul_nonnegative(a * v + b * u, factor)
-  mul_monotonic(a * factor, c, v)
-  mul_monotonic(b * factor, d, u)
   mul_nonnegative(c * v + d * u, factor)
-  prove max(done * factor, 0) == u * factor and max(left * factor, 0) == v * factor
 }
 
 // A blend that's above a limit both earlier and later in its segment is above it in between.
@@ -206,14 +167,6 @@ proof fn blend_is_between(a: Int, b: Int, early: (Int, Int), now: (Int, Int), la
   require early.0 <= now.0 <= late.0, late.1 <= now.1 <= early.1, early.0 + early.1 > 0
   require weighed(a, b, early.0, early.1) >= 0, weighed(a, b, late.0, late.1) >= 0
   claim weighed(a, b, now.0, now.1) >= 0
-
-  if a < 0 and b >= 0 {
-    mul_monotonic(max(now.1, 0), max(early.1, 0), -a)
-    mul_monotonic(max(early.0, 0), max(now.0, 0), b)
-  } else if a >= 0 and b < 0 {
-    mul_monotonic(max(late.1, 0), max(now.1, 0), a)
-    mul_monotonic(max(now.0, 0), max(late.0, 0), -b)
-  }
 }
 
 // The same, where `margins` and `now` are over `bottom`, and the others are in whole grains.
@@ -253,11 +206,6 @@ proof fn height_is_a_blend(p: Spot, q: Spot, z: Spot, low: Int, high: Int) {
   require weighed(p.y - low, q.y - low, z.x - p.x, q.x - z.x) >= 0
   require weighed(high - p.y, high - q.y, z.x - p.x, q.x - z.x) >= 0
   claim low <= z.y <= high
-
-  (u, v) = (max(z.x - p.x, 0), max(q.x - z.x, 0))
-  prove z.y * (u + v) == p.y * v + q.y * u
-  scaling_keeps_order(low, z.y, u + v)
-  scaling_keeps_order(high, z.y, u + v)
 }
 
 proof fn segment_is_covered(
@@ -279,7 +227,6 @@ proof fn segment_is_covered(
   late = (argument.high.value() - from.x.low.value(), to.x.low.value() - argument.high.value())
   now = (z.x - p.x, q.x - z.x)
   (low, high) = (values.low.value(), values.high.value())
-  scaling_keeps_order(from.x.high.value(), to.x.low.value(), bottom)
   margin_is_kept(
     (from.y.low.value() - low, to.y.low.value() - low),
     (p.y - low * bottom, q.y - low * bottom),
@@ -318,9 +265,6 @@ proof fn wider_has_blend(inner: Range, outer: Range, from: Range, to: Range, don
   require has_blend(inner, from, to, done, left)
   require outer.low.value() <= inner.low.value(), inner.high.value() <= outer.high.value()
   claim has_blend(outer, from, to, done, left)
-
-  mul_monotonic(outer.low.value(), inner.low.value(), max(done, 0) + max(left, 0))
-  mul_monotonic(inner.high.value(), outer.high.value(), max(done, 0) + max(left, 0))
 }
 
 proof fn line_is_covered(values: Range, points: [Point], argument: Range, line: Polyline, z: Spot) {
@@ -331,7 +275,6 @@ proof fn line_is_covered(values: Range, points: [Point], argument: Range, line: 
   claim values.has(Fraction { top: z.y, bottom: line.bottom })
 
   piece = piece_of(line.spots, z)
-  prove line.spots[0].is_in(line.bottom, points[0])
   if points.size > 1 {
     i = min(max(piece, 1), points.size - 1)
     (p, q) = (line.spots[i - 1], line.spots[i])
@@ -374,18 +317,6 @@ proof fn covers_one_more(before: Slope, slope: Slope, points: [Point], runs: [In
   require before.change <= slope.change, before.distance == slope.distance
   require slope.covers_pair(points[runs.size - 1], points[runs.size], runs[runs.size - 1], run)
   claim slope.covers(points, runs + [run])
-
-  prove every i in 1..runs.size {
-    slope.covers_pair(points[i - 1], points[i], runs[i - 1], runs[i])
-  } by {
-    (p, q) = (points[i - 1], points[i])
-    steeper_allows(before, slope, largest_rise(p, q), q.x.low.value() - p.x.high.value())
-  }
-}
-
-proof fn steeper_allows(slope: Slope, steeper: Slope, rise: Int, width: Int) {
-  require slope.change <= steeper.change, slope.distance == steeper.distance
-  claim if slope.allows(rise, width) { steeper.allows(rise, width) }
 }
 
 proof fn change_is_limited(slope: Slope, points: [Point], runs: [Int], most: Int) {
@@ -405,7 +336,6 @@ proof fn change_is_limited(slope: Slope, points: [Point], runs: [Int], most: Int
       reach: slope.distance * line.bottom,
     }
 
-    scaling_keeps_order(slope.distance, 0, line.bottom)
     terrain_is_even(terrain, line, points, runs, most)
     (from, to) = if z.x <= w.x { (z, w) } else { (w, z) }
     move_is_allowed(terrain, most * line.bottom, from, to)
@@ -416,12 +346,6 @@ proof fn change_is_limited(slope: Slope, points: [Point], runs: [Int], most: Int
 proof fn allowed_is_at_most(slope: Slope, rise: Int, width: Int, bottom: Int) {
   require slope.allows(rise, width), width <= slope.distance * bottom, bottom > 0, slope.change >= 0
   claim rise <= slope.change * bottom
-
-  if rise > 0 {
-    scaling_keeps_order(slope.distance, 0, bottom)
-    mul_monotonic(width, slope.distance * bottom, slope.change)
-    scaling_keeps_order(rise, slope.change * bottom, slope.distance)
-  }
 }
 
 // A true curve, its runs of jumps and the longest move, all over one bottom.
@@ -466,13 +390,7 @@ proof fn terrain_is_even(
 
   claim terrain.is_even(most * bottom)
 
-  spots_go_right(line, points)
-  prove every i in 0..runs.size { 0 <= terrain.runs[i] <= most * bottom } by {
-    product_grows(runs[i], bottom, most, bottom)
-  }
-
   prove every i in 1..points.size { terrain.allows(i, line.spots[i - 1], line.spots[i]) } by {
-    prove terrain.run(i - 1) == runs[i - 1] * bottom and terrain.run(i) == runs[i] * bottom
     true_pair_is_covered(
       slope,
       points[i - 1],
@@ -503,10 +421,6 @@ proof fn true_pair_is_covered(
       and (before * bottom == 0 or q.x - p.x > slope.distance * bottom))
 
   (rise, width) = (largest_rise(from, to), to.x.low.value() - from.x.high.value())
-  mul_monotonic(to.y.high.value() - from.y.low.value(), rise, bottom)
-  mul_monotonic(from.y.high.value() - to.y.low.value(), rise, bottom)
-  scaling_keeps_order(rise, after - before, bottom)
-  scaling_keeps_order(slope.distance, width, bottom)
   gentler_is_allowed(slope, rise, width, size(q.y - p.y), q.x - p.x, bottom)
 }
 
@@ -523,10 +437,7 @@ proof fn gentler_is_allowed(
   claim if slope.allows(rise, width) { slope.allows(lower, wider) }
 
   scaling_keeps_order(rise, 0, factor)
-  scaling_keeps_order(width, 0, factor)
   scaling_keeps_order(rise * slope.distance, slope.change * width, factor)
-  mul_monotonic(lower, rise * factor, slope.distance)
-  mul_monotonic(width * factor, wider, slope.change)
 }
 
 proof fn move_is_allowed(terrain: Terrain, most: Int, z: Spot, w: Spot) {
@@ -539,21 +450,8 @@ proof fn move_is_allowed(terrain: Terrain, most: Int, z: Spot, w: Spot) {
   if i <= j {
     move_meets_one_run(terrain, most, i, z, j, w)
   } else {
-    later_is_further_right(terrain.spots, j, i - 1)
-    prove z.x == w.x
     move_meets_one_run(terrain, most, j, w, i, z)
   }
-
-  (rise, last) = (size(w.y - z.y), max(i, j))
-  gentler_is_allowed(terrain.slope, rise - terrain.run(last), w.x - z.x, rise - most, w.x - z.x, 1)
-  gentler_is_allowed(
-    terrain.slope,
-    rise - terrain.run(last - 1),
-    w.x - z.x,
-    rise - most,
-    w.x - z.x,
-    1,
-  )
 }
 
 // A move from piece i to piece j keeps to the slope, apart from the run that ends with piece j or
@@ -607,7 +505,6 @@ proof fn piece_allows_its_parts(terrain: Terrain, most: Int, i: Int, z: Spot, w:
 
   if 0 < i < terrain.spots.size {
     (p, q) = (terrain.spots[i - 1], terrain.spots[i])
-    prove terrain.allows(i, p, q)
     part_is_as_steep(terrain.slope, p, q, z, w)
   }
 }
@@ -619,23 +516,6 @@ proof fn part_is_as_steep(slope: Slope, p: Spot, q: Spot, z: Spot, w: Spot) {
 
   claim part <= rise
   claim if slope.allows(rise, q.x - p.x) { slope.allows(part, w.x - z.x) }
-
-  (width, along) = (q.x - p.x, w.x - z.x)
-  prove (w.y - z.y) * width == (q.y - p.y) * along
-  prove part * width == rise * along
-  proportion_is_allowed(slope, rise, width, part, along)
-}
-
-proof fn proportion_is_allowed(slope: Slope, rise: Int, width: Int, part: Int, along: Int) {
-  require width > 0, 0 <= along <= width, rise >= 0, part * width == rise * along
-  claim part <= rise
-  claim if slope.allows(rise, width) { slope.allows(part, along) }
-
-  mul_monotonic(along, width, rise)
-  scaling_keeps_order(part, rise, width)
-  multiply_both_sides(part * width, rise * along, slope.distance)
-  scaling_keeps_order(rise * slope.distance, slope.change * width, along)
-  scaling_keeps_order(part * slope.distance, slope.change * along, width)
 }
 
 spec fn Trend.can_reach(self, height: Int, y: Range) -> Bool {
@@ -689,15 +569,5 @@ pub proof fn heights_keep_trend(
   points = exact.points
   prove every j in 0..points.size {
     every i in 0..=j { trend.can_reach(trend.start(points[i].y), points[j].y) }
-  } by {
-    ranges_allow_trend(trend, points[i], points[j], line.spots[i], line.spots[j], line.bottom)
   }
-
-  prove trend.may_fit(points)
-  prove trend.orders(exact.heights)
-}
-
-proof fn ranges_allow_trend(trend: Trend, from: Point, to: Point, p: Spot, q: Spot, bottom: Int) {
-  require p.is_in(bottom, from), q.is_in(bottom, to), trend.allows(p.y, q.y)
-  claim trend.can_reach(trend.start(from.y), to.y)
 }

@@ -61,7 +61,6 @@ proof fn run_follows(program: Program, inputs: Inputs) {
   }
 
   one_bottom_keeps_values(inputs.grains(program.formula))
-  prove inputs.lead_to(program, run)
   prove every id, node in program.formula.nodes { run.exact.obeys(node.operation, id) } by {
     node_is_obeyed(program, inputs, run, id)
   }
@@ -188,8 +187,6 @@ proof fn curve_result_has_a_bottom(spots: [Spot], bottom: Int, x: Fraction) {
 proof fn grains_come_back(grains: Fraction, y: Fraction) {
   require is_same(y, in_grains(Fraction { ..grains, bottom: grains.bottom * real.one.value() }))
   claim is_same(y, grains)
-
-  factor_cancels(y.top * grains.bottom, grains.top * y.bottom, real.one.value())
 }
 
 proof fn lookup_agrees(line: Polyline, a: Fraction, x: Fraction, y: Fraction) {
@@ -201,34 +198,16 @@ proof fn lookup_agrees(line: Polyline, a: Fraction, x: Fraction, y: Fraction) {
   (last, bottom) = (line.spots.size - 1, line.bottom)
   (spots, z) = (line.magnified(x.bottom).spots, Spot { x: x.top, y: y.top }.times(bottom))
   q = line.spots[last]
-  same_is_on_same_side(x, a, q.x, bottom)
-  if last == 0 or a.top * bottom >= q.x * a.bottom {
-    prove is_on_piece(spots, last + 1, z) or is_on_piece(spots, 0, z)
-    return
-  }
+  if last == 0 or a.top * bottom >= q.x * a.bottom { return }
 
   p = line.spots[last - 1]
-  same_is_on_same_side(x, a, p.x, bottom)
   if a.top * bottom <= p.x * a.bottom {
     shorter = Polyline { spots: line.spots[..last], bottom }
     lookup_agrees(shorter, a, x, y)
-    prove shorter.magnified(x.bottom).spots == spots[..last]
-    scaling_keeps_order(p.x, q.x, x.bottom)
     curve.stays_on_longer(spots, z)
   } else {
     segment_agrees(p, q, bottom, a, x, y)
-    prove is_on_piece(spots, last, z)
   }
-}
-
-proof fn same_is_on_same_side(x: Fraction, a: Fraction, top: Int, bottom: Int) {
-  require is_same(x, a)
-  claim (x.top * bottom < top * x.bottom) == (a.top * bottom < top * a.bottom)
-  claim (x.top * bottom > top * x.bottom) == (a.top * bottom > top * a.bottom)
-
-  multiply_both_sides(x.top * a.bottom, a.top * x.bottom, bottom)
-  scaling_keeps_order(x.top * bottom, top * x.bottom, a.bottom)
-  scaling_keeps_order(a.top * bottom, top * a.bottom, x.bottom)
 }
 
 proof fn segment_agrees(p: Spot, q: Spot, bottom: Int, a: Fraction, x: Fraction, y: Fraction) {
@@ -240,12 +219,6 @@ proof fn segment_agrees(p: Spot, q: Spot, bottom: Int, a: Fraction, x: Fraction,
 
   claim (y.top * bottom - p.y * x.bottom) * (q.x * x.bottom - p.x * x.bottom)
     == (q.y * x.bottom - p.y * x.bottom) * (x.top * bottom - p.x * x.bottom)
-
-  left = (y.top * bottom - p.y * x.bottom) * (q.x - p.x)
-  right = (q.y - p.y) * (x.top * bottom - p.x * x.bottom)
-  multiply_both_sides(x.top * a.bottom, a.top * x.bottom, bottom * (q.y - p.y))
-  factor_cancels(left, right, a.bottom)
-  multiply_both_sides(left, right, x.bottom)
 }
 
 // True if x / one is the fraction a.

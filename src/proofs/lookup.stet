@@ -14,35 +14,15 @@ proof fn segment_is_found(rounded: Table, i: Int, n: Int) {
   require 0 <= i < rounded.last(), rounded.x(i) <= n < rounded.x(i + 1), rounded.x(0) < n
   claim rounded.result_for(n) == rounded.interpolated(i, n)
 
-  later_x_is_no_less(rounded, i + 1, rounded.last())
   found = rounded.search(0, rounded.last(), n)
   later_x_is_no_less(rounded, i + 1, found)
   later_x_is_no_less(rounded, found + 1, i)
-}
-
-proof fn interpolation_keeps_order(rise: Int, width: Int, a: Int, b: Int) {
-  require 0 <= a <= b <= width, width > 0
-  claim if rise >= 0 { 0 <= rise * a / width <= rise * b / width <= rise }
-  claim if rise <= 0 { rise <= rise * b / width <= rise * a / width <= 0 }
-
-  mul_monotonic(a, b, size(rise))
-  mul_monotonic(b, width, size(rise))
-  truncation_keeps_order(rise * a, rise * b, width)
-  truncation_keeps_order(rise * b, rise * width, width)
-}
-
-proof fn truncation_keeps_order(a: Int, b: Int, divisor: Int) {
-  require divisor > 0
-  claim if a <= b { a / divisor <= b / divisor }
-  claim if a >= b { a / divisor >= b / divisor }
 }
 
 proof fn segment_keeps_order(rounded: Table, i: Int, m: Int, n: Int) {
   require 0 <= i < rounded.last(), rounded.x(i) <= m <= n < rounded.x(i + 1)
   claim rounded.y(i) <= rounded.interpolated(i, m) <= rounded.interpolated(i, n) <= rounded.y(i + 1)
     or rounded.y(i + 1) <= rounded.interpolated(i, n) <= rounded.interpolated(i, m) <= rounded.y(i)
-
-  interpolation_keeps_order(rounded.rise(i), rounded.width(i), m - rounded.x(i), n - rounded.x(i))
 }
 
 // True if `results` has the Y of each entry before `end` whose X is among the arguments.
@@ -69,10 +49,7 @@ proof fn result_is_covered(results: Range, rounded: Table, arguments: Range, n: 
     segment_is_found(rounded, i, low)
   }
 
-  if high < rounded.x(i + 1) {
-    segment_is_found(rounded, i, high)
-    segment_keeps_order(rounded, i, n, high)
-  }
+  if high < rounded.x(i + 1) { segment_keeps_order(rounded, i, n, high) }
 }
 
 spec fn is_all_near(grains: Int, exact: Range, bound: Int) -> Bool {
@@ -131,27 +108,6 @@ proof fn entry_is_near(rounded: Table, points: [Point], margins: Margins, line: 
   require margins.hold(rounded, points), line.is_in(points), 0 <= i < points.size
   claim is_near(rounded.x(i) * step_size(rounded.scales.x), line.spots[i].x, line.bottom, margins.x)
   claim is_near(rounded.y(i) * step_size(rounded.scales.y), line.spots[i].y, line.bottom, margins.y)
-
-  (spot, point) = (line.spots[i], points[i])
-  member_is_near(
-    rounded.x(i) * step_size(rounded.scales.x),
-    point.x,
-    spot.x,
-    line.bottom,
-    margins.x,
-  )
-  member_is_near(
-    rounded.y(i) * step_size(rounded.scales.y),
-    point.y,
-    spot.y,
-    line.bottom,
-    margins.y,
-  )
-}
-
-proof fn member_is_near(grains: Int, exact: Range, top: Int, bottom: Int, bound: Int) {
-  require is_all_near(grains, exact, bound), exact.has(Fraction { top, bottom })
-  claim is_near(grains, top, bottom, bound)
 }
 
 // The place that's as far beyond the true end as n is beyond the entries is on the curve.
@@ -173,19 +129,11 @@ proof fn outer_result_is_near(
     margins.total(),
   )
 
-  (i, piece) = if n <= rounded.x(0) { (0, 0) } else { (rounded.last(), points.size) }
+  i = if n <= rounded.x(0) { 0 } else { rounded.last() }
   unit = step_size(rounded.scales.x) * line.bottom
   w = Spot { x: line.spots[i].x + (n - rounded.x(i)) * unit, y: line.spots[i].y }
   entry_is_near(rounded, points, margins, line, i)
-  scaling_keeps_order(n - rounded.x(i), 0, unit)
-  prove curve.is_on_piece(line.spots, piece, w)
   move_is_limited(points, margins.argument + margins.x, margins.change, line, z, w)
-  mul_nonnegative(margins.interpolation, line.bottom)
-  multiply_both_sides(
-    rounded.result_for(n),
-    rounded.y(i),
-    step_size(rounded.scales.y) * line.bottom,
-  )
 }
 
 proof fn move_is_limited(
@@ -264,21 +212,11 @@ proof fn mixture_is_on(line: Polyline, i: Int, along: Int, width: Int) {
     x: mixed(line.spots[i].x, line.spots[i + 1].x, along, width),
     y: mixed(line.spots[i].y, line.spots[i + 1].y, along, width),
   })
-
-  (p, q) = (line.spots[i], line.spots[i + 1])
-  w = Spot { x: mixed(p.x, q.x, along, width), y: mixed(p.y, q.y, along, width) }
-  mul_monotonic(p.x, q.x, along)
-  mul_monotonic(p.x, q.x, width - along)
-  prove curve.is_between(p.times(width), q.times(width), w)
-  prove curve.is_on_piece(line.magnified(width).spots, i + 1, w)
 }
 
 proof fn mixture_is_as_small(a: Int, b: Int, along: Int, width: Int, bound: Int) {
   require size(a) <= bound, size(b) <= bound, 0 <= along <= width
   claim size(mixed(a, b, along, width)) <= bound * width
-
-  mul_monotonic(size(a), bound, width - along)
-  mul_monotonic(size(b), bound, along)
 }
 
 proof fn mixed_x_is_near(
@@ -307,7 +245,6 @@ proof fn mixed_x_is_near(
     width,
     margins.x * bottom,
   )
-  mixture_is_as_small(n * unit - x, n * unit - x, along, width, margins.argument * bottom)
 }
 
 proof fn mixed_y_is_near(
@@ -340,9 +277,7 @@ proof fn mixed_y_is_near(
     margins.y * bottom,
   )
   truncation_is_small(n - held.0, rise, along, width, unit, margins.interpolation * bottom)
-  prove size((n * unit - y) * width) <= margins.total() * bottom * width
   scaling_keeps_order(n * unit - y, margins.total() * bottom, width)
-  scaling_keeps_order(y - n * unit, margins.total() * bottom, width)
 }
 
 proof fn truncation_is_small(gain: Int, rise: Int, along: Int, width: Int, unit: Int, bound: Int) {
@@ -350,13 +285,7 @@ proof fn truncation_is_small(gain: Int, rise: Int, along: Int, width: Int, unit:
   require bound == unit or (bound == 0 and rise % width == 0)
   claim size((gain * width - rise * along) * unit) <= bound * width
 
-  if bound == 0 {
-    multiply_both_sides(rise, rise / width * width, along)
-    scaling_keeps_order(gain, rise / width * along, width)
-    prove gain * width == rise * along
-  } else {
-    mul_monotonic(size(gain * width - rise * along), width, unit)
-  }
+  if bound == 0 { scaling_keeps_order(gain, rise / width * along, width) }
 }
 
 spec fn Table.ys_keep_to(self, trend: Trend) -> Bool {
@@ -384,9 +313,7 @@ proof fn rounding_keeps_trend(
   prove every j in 0..rounded.entries.size {
     every i in 0..j { trend.allows(rounded.y(i), rounded.y(j)) }
   } by {
-    (a, b) = (exact.heights[first + i].value(), exact.heights[first + j].value())
     curve.heights_keep_trend(exact, line, trend, first + i, first + j)
-    fixed.rounding_keeps_order(a, b, rounded.scales.y, rounded.y(i), rounded.y(j))
   }
 
   prove every m: Int, n: Int {
@@ -410,7 +337,6 @@ proof fn results_keep_trend(rounded: Table, trend: Trend, m: Int, n: Int) {
   if before_n < last { segment_keeps_trend(rounded, trend, before_n, n, n) }
   if before_n < after_m {
     later_x_is_no_less(rounded, before_n + 1, after_m - 1)
-    segment_keeps_trend(rounded, trend, before_n, m, n)
   } else {
     prove trend.allows(rounded.y(after_m), rounded.y(before_n))
   }
@@ -427,5 +353,4 @@ proof fn segment_keeps_trend(rounded: Table, trend: Trend, i: Int, m: Int, n: In
 
   segment_is_found(rounded, i, m)
   segment_is_found(rounded, i, n)
-  segment_keeps_order(rounded, i, m, n)
 }

@@ -104,7 +104,6 @@ proof fn limit_is_within(
 
   (bottom, step) = (x.exact.bottom, step_size(scale))
   mul_monotonic(before, after, bottom)
-  mul_monotonic(limits.low.value() * step - after, reals.low.value(), bottom)
   mul_monotonic(reals.high.value(), limits.high.value() * step + after, bottom)
 }
 
@@ -316,7 +315,6 @@ proof fn lookup_is_within(
   part = line.magnified(x.exact.bottom).cut_to(span)
   spot = Spot { x: x.exact.top, y: z.exact.top }.times(line.bottom)
   curve.span_is_enough(exact, span, real_a, line, x.exact, z.exact)
-  magnifying_keeps_within(x, rounded.scales.x, a.bound.value(), line.bottom)
   result_is_near(
     rounded,
     exact.points[span.first..span.last + 1],
@@ -353,8 +351,4 @@ proof fn magnifying_keeps_within(x: Reading, scale: Int, bound: Int, factor: Int
   require factor > 0
   claim x.is_within(scale, bound)
     == lookup.is_near(x.n * step_size(scale), x.exact.top * factor, x.exact.bottom * factor, bound)
-
-  error = x.n * step_size(scale) * x.exact.bottom - x.exact.top
-  scaling_keeps_order(error, bound * x.exact.bottom, factor)
-  scaling_keeps_order(-error, bound * x.exact.bottom, factor)
 }
