@@ -1,7 +1,9 @@
 # Notes
 
 ## Open questions about the spec
-None.
+- Should an input that gives no scale take the one that its state gives? The ticket says that the
+  compiler chooses every other scale, so for now it doesn't. If the two differ, the file is refused, and
+  the message says to give the input that scale too.
 
 ## Rules that must always hold
 1. No integer in the program overflows its word while the inputs are inside their declared ranges.
@@ -18,6 +20,8 @@ None.
    measured against the exact curve.
 9. If a curve never falls, a larger integer for a lookup's argument never gives a smaller result. If it
    never rises, it never gives a larger one.
+10. In every printed program, an input or an output that gives a scale has exactly that scale.
+11. Giving the scale that the compiler would have chosen changes none of the integers or bounds.
 
 ## Other rules
 The owner has settled these:
@@ -37,6 +41,7 @@ The owner has settled these:
   makes a lookup's bound larger, and isn't a reason to refuse it.
 - A lookup of a constant is a constant. An unused curve adds nothing to the printed text.
 - `curve` can be a name. A curve can't be named `abs`, `min`, `max` or `clamp`.
+- `scale` can be a name. A `let` can't give a scale.
 
 These are our own choices:
 - A word's most negative number is never used, so 16 bits hold -32767 to 32767.
@@ -46,7 +51,12 @@ These are our own choices:
 - A range's ends and an accepted error may be constant expressions. A name is declared once, before
   it's used, and has only the letters a to z in either case, digits and `_`.
 - A line, and so a comment, ends at LF, CR LF or CR.
-- An output without `feeds` gets the finest scale that its word allows, as an input does.
+- An input that gives no scale gets the finest that its word allows. So does an output without `feeds`.
+- A given scale at which a value's integers don't fit its bits is refused, to keep rule 1, even if only
+  rounding takes them that far. The refusal is at the value's name, and says the finest scale that fits.
+- State that gives another scale than its input has is refused at its name, to keep rule 7.
+- A scale may have leading zeros. `+4`, `- 4`, `-0` and `2 + 2` are refused.
+- A value that's always zero at its scale may be reported as rounded "to zero", with no step.
 - State isn't refused for what the compiler itself rounds at the 200th place, so `s / 3 + 2 * x / 3`
   can feed `s`. The table still rounds its range outward.
 - State that rounding may take outside its input is limited at the input's scale. If the accumulator
