@@ -465,6 +465,42 @@ test "a sine is within 0.0005, and more points add only data" {
   expect statements[0] == statements[1]
 }
 
+test "an input's scale is refused with the usual report if it's too coarse" {
+  formulas = "word 16\ninput speed in [0.7, 1.6] scale 4\noutput torque = 2330 * speed^2 within 1\n"
+  expect translate(formulas, "control") fails Refused { message, report, .. }
+    and message == "torque may be off by more than is accepted"
+    and report.contains("rounding the input speed to a step of 2^-4, at 2:7")
+}
+
+test "a scale that's too fine is refused, with the finest that fits" with scenarios {
+  with_tool(() => {
+    formulas = "word 16\ninput blade in [0, 130] scale 8\noutput y = blade within 1"
+    expect run_command("", input: formulas) == refused(
+      "<stdin>:2:7: blade may overflow its 16 bits at scale 8: the finest scale that fits is 7"
+    )
+  })
+}
+
+test "state that gives no scale takes the one that its input gives" {
+  formulas = """
+    word 16
+    input total in [0, 90] bits 32 scale 16
+    input change in [-1, 1]
+    output next = clamp(total + change, 0, 90) within 0.01 feeds total
+    """
+  code = translate(formulas, "control")
+  expect code.contains("""
+    // input   total   [0, 90]    32     16  [0, 5898240]
+    // input   change  [-1, 1]    16     14  [-16384, 16384]
+    // output  next    [0, 90]    32     16  [0, 5898240]
+    //
+    // next: error at most 0.00003815, within the accepted 0.01
+    //    80.0%  rounding the input change to a step of 2^-14, at 3:7
+    //    20.0%  rounding the input total to a step of 2^-16, at 2:7
+    """)
+  expect code.contains("control_total_scale = 16,") and code.contains("control_next_scale = 16,")
+}
+
 test "a comment ends at a lone CR" with scenarios {
   with_tool(() => {
     formulas = "word 8 input x in [0, 3] output y = x # gain\r+ 5\nwithin 1"

@@ -625,6 +625,7 @@ fn check(case: Case) -> Verdict {
         check_runs_away(declared, node)
         return :error_runs_away
       }
+      :scale_too_fine(_, _, _) => panic("these formulas give no scales")
     }
   }
 

@@ -1,7 +1,7 @@
 // Parses a file of formulas:
 //
 //     word N [accumulator N]
-//     input NAME in [LOW, HIGH] [bits N]
+//     input NAME in [LOW, HIGH] [bits N] [scale N]
 //     curve NAME = (X, Y), (X, Y), ...
 //     let NAME = EXPRESSION [bits N]
 //     output NAME = EXPRESSION within ERROR [bits N] [feeds INPUT]
@@ -12,7 +12,7 @@ import ./expression { Function, Graph, name_bytes, token_start }
 import ./formula { NodeId }
 import ./range { Range }
 import ./real
-import ./source { Bits, CurveOrigin, Machine, Origin, Output, Source }
+import ./source { Bits, CurveOrigin, GivenScale, Machine, Origin, Output, Source }
 
 const keywords: List<Text> = [
   "word", "accumulator", "input", "in", "let", "output", "within", "bits",
@@ -74,7 +74,8 @@ fn parse_input(edit input: Scanner, edit graph: Graph, machine: Machine) {
   }
 
   bits = parse_own_bits(edit input, machine) else machine.word
-  origin = Origin { text: name, offset, is_constant: false, bits }
+  scale = parse_scale(edit input)
+  origin = Origin { text: name, offset, is_constant: false, bits, scale }
   node = graph.add(input, :input(range), origin)
   graph.ends.declare(node, Ends { low, high })
   graph.names[name] = node
@@ -247,6 +248,23 @@ fn parse_bits(edit input: Scanner, what: Str, least: Bits, most: Bits) -> Bits {
   offset = token_start(edit input)
   if input.eat_while(name_bytes).to_int() is some(bits) and least <= bits <= most { return bits }
   fail input.error_at(offset, "{what} has to have {least} to {most} bits")
+}
+
+// No name can stand here, so `scale` needn't be a keyword.
+fn parse_scale(edit input: Scanner) -> GivenScale? {
+  if not input.eat_keyword("scale", name_bytes) { return none }
+  offset = token_start(edit input)
+  is_negative = input.eat("-")
+  digits = input.eat_while(name_bytes).parse_digits(10)
+
+  // Only a word can come next. Anything else makes the digits part of more, such as 1.5 or 2 + 2.
+  is_whole = input.skip_to_token().map(byte => byte.is_letter()) else true
+  if digits is some(n) and n <= 64 and is_whole {
+    if not is_negative { return n }
+    if n > 0 { return -n }
+  }
+
+  fail input.error_at(offset, "a scale has to be a whole number from -64 to 64, in digits")
 }
 
 fn expect_keyword(edit input: Scanner, keyword: Str, wanted: Str) {

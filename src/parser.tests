@@ -189,3 +189,33 @@ test "curve can still be a name" {
   )
   expect refusal("word 8 {declarations}") == "accepted"
 }
+
+test "an input may give a scale, after any bits" {
+  scale = each(-64..=64)
+  parsed =
+    parse("word 8 input x in [0, 1] {each("", "bits 4")} scale {scale} output y = x within 1")
+  expect parsed.origins.filter_map(origin => origin.scale.map(n => "{origin.text} {n}"))
+    == ["x {scale}"]
+}
+
+test "anything else is refused where the scale should begin" {
+  scale = each(
+    each("65", "-65", "99999999999999999999", "-9223372036854775808"),
+    each("1.5", "4.0", "4.", "1,5", ".5", "1e1", "0x4", "1_0", "4x", "4ø"),
+    each("+4", "- 4", "--4", "-0", "-", "", "output y = 1 within 1"),
+    each("k", "(4)", "2 + 2", "4 -1", "2*2", "8 / 2", "2^2", "4 5", "4 # Then:\n+ 1"),
+  )
+  expect refusal("word 16 let k = 4\ninput blade in [0, 90] scale {scale}")
+    == "2:30: a scale has to be a whole number from -64 to 64, in digits"
+}
+
+test "a scale may be followed by a comment, or end the file" {
+  ending = each("04", "4# sixteenths", "-4\n")
+  expect refusal("word 8 output y = 1 within 1 input x in [0, 1] scale {ending}") == "accepted"
+}
+
+test "a scale can't come before bits, twice, or on a let" {
+  expected = "2:1: expected input, let or output, or a curve"
+  expect refusal("word 8 input x in [0, 1] scale 4\n{each("bits 8", "scale 4")}") == expected
+  expect refusal("word 8 input x in [0, 1] let a = x {each("", "bits 8")}\nscale 4") == expected
+}

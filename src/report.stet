@@ -110,5 +110,12 @@ pub fn refusal(declared: Source, reason: Refusal, lines: LineIndex) -> Refused {
       message = "rounding errors may make {origin.text} larger than 1e{real.max_exponent}"
       Refused { offset: origin.offset, message }
     }
+    :scale_too_fine(node, given, finest) => {
+      origin = declared.origins[node]
+      bits = origin.bits else panic("an input or an output has a word")
+      why = "the finest scale that fits is {finest}"
+      message = "{origin.text} may overflow its {bits} bits at scale {given}: {why}"
+      Refused { offset: origin.offset, message }
+    }
   }
 }

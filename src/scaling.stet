@@ -1,5 +1,6 @@
 // Chooses where each value's binary point sits, and inserts the shifts. Each value gets the finest
-// scale that its word allows, and nothing is rounded until a word or the accumulator demands it.
+// scale that its word allows, unless the file gives one, and nothing is rounded until a word or the
+// accumulator demands it.
 import big { Integer }
 import ./fixed { Scale, max_scale }
 import ./formula { Binary, NodeId, Unary }
@@ -7,7 +8,7 @@ import ./lookup { Scales, Table }
 import ./program { Instruction, Program, Rejection, ValueId }
 import ./range { Range }
 import ./real
-import ./source { Bits, Machine, Source }
+import ./source { Bits, GivenScale, Machine, Source }
 
 // Products add their factors' scales, so a value that's always zero could pass the coarsest scale
 // with no error to blame. From this one, it can still be multiplied by 1e100.
@@ -20,6 +21,7 @@ pub data Scaled { program: Program, values: Map<NodeId, ValueId> }
 pub type Refusal =
   | divisor_rounds_to_zero(division: NodeId, divisor: ValueId, so_far: Program)
   | error_runs_away(NodeId)
+  | scale_too_fine(node: NodeId, given: GivenScale, finest: Scale)
 
 type Chooser {
   machine: Machine,
@@ -37,7 +39,7 @@ pub fn choose(declared: Source) -> Scaled {
     if origin.is_constant { continue }
     bits = origin.bits else declared.machine.word
     value = match declared.formula.nodes[node].operation {
-      :input(_) => chooser.input(node, bits)
+      :input(_) => chooser.input(node, bits, origin.scale)
       :number(_) => panic("a number is constant")
       :unary(:keep, operand) if outputs.get(node)?.feeds is some(input) =>
         chooser.feed(node, operand, input)
@@ -55,10 +57,17 @@ pub fn choose(declared: Source) -> Scaled {
   Scaled { program: chooser.program, values: chooser.values }
 }
 
-fn Chooser.input(edit self, node: NodeId, bits: Bits) -> ValueId {
+fn Chooser.input(edit self, node: NodeId, bits: Bits, given: GivenScale?) -> ValueId {
   reals = @program.formula.nodes[node].range
-  scale = finest_scale(reals.magnitude(), bits, scale => fixed.nearest_integers(reals, scale))
-  @emit(node, :input(scale), bits)
+  finest = finest_scale(reals.magnitude(), bits, scale => fixed.nearest_integers(reals, scale))
+  @emit(node, :input(given_or_finest(node, given, finest)), bits)
+}
+
+// Any scale that's finer than `finest` would overflow the node's word.
+fn given_or_finest(node: NodeId, given: GivenScale?, finest: Scale) -> Scale {
+  scale = given else return finest
+  if scale > finest { fail Refusal.scale_too_fine(node, scale, finest) }
+  scale
 }
 
 // An output fills its word, as an input does.

@@ -181,3 +181,30 @@ test "a segment's width and rise each fit a word, and their product the accumula
   expect lookup_listing("word 8 accumulator 8", "(0, 0), (3, 3)", "0, 3")[2]
     == "(0, 0) (12, 6) i8/1"
 }
+
+test "an input keeps the scale that it gives, and the rest are still chosen" {
+  expect listing("word 16 input x in [0, {each(90, 127)}] scale 4 output y = x within 1")
+    == ["input i16/4", "<< 4 i16/8", "keep i16/8"]
+}
+
+test "an input's scale is refused just if an integer wouldn't fit" {
+  (range, finest) = each(
+    ("[0, 90]", 8),
+    ("[0, 90] bits 32", 24),
+    ("[0, 32767.49]", 0),
+    ("[0, 32767.5]", -1),  // The caller may round this up to 32768.
+    ("[-32767.5, 0]", -1),
+    ("[0, 1e23]", -62),
+  )
+  formulas = "word 16 input x in {range} scale N output y = 1 within 1"
+  expect listing(formulas.replace("N", "{finest}"))[0].ends_with("/{finest}")
+  expect listing(formulas.replace("N", "{each(finest + 1, 64)}")) fails Refusal.scale_too_fine(
+    _, _, offered,
+  ) and offered == finest
+}
+
+test "a divisor that its given scale rounds to zero is refused" {
+  formulas = "word 16 input x in [0.1, 25] scale N output y = 1 / x within 1"
+  expect refused_divisor_scale(formulas.replace("N", "2")) == 2
+  expect listing(formulas.replace("N", "3")) succeeds
+}
