@@ -625,7 +625,8 @@ fn check(case: Case) -> Verdict {
         check_runs_away(declared, node)
         return :error_runs_away
       }
-      :scale_too_fine(_, _, _) => panic("these formulas give no scales")
+      :scale_too_fine(_, _, _) | :state_scale_differs(_, _, _, _) =>
+        panic("these formulas give no scales")
     }
   }
 

@@ -4,7 +4,7 @@
 //     input NAME in [LOW, HIGH] [bits N] [scale N]
 //     curve NAME = (X, Y), (X, Y), ...
 //     let NAME = EXPRESSION [bits N]
-//     output NAME = EXPRESSION within ERROR [bits N] [feeds INPUT]
+//     output NAME = EXPRESSION within ERROR [bits N] [scale N] [feeds INPUT]
 import scan { Scanner }
 import ./curve { Curve, Point }
 import ./ends { Ends }
@@ -150,8 +150,16 @@ fn parse_output(
 
   bits_offset = token_start(edit input)
   own_bits = parse_own_bits(edit input, machine)
+  scale = parse_scale(edit input)
   feeds = parse_feeds(edit input, graph, edit fed)
-  var origin = Origin { text: name, offset, is_constant: false, bits: own_bits else machine.word }
+  var origin = Origin {
+    text: name,
+    offset,
+    is_constant: false,
+    bits: own_bits else machine.word,
+    scale,
+  }
+
   if feeds is some(state) {
     state_name = graph.origins[state].text
     bits = graph.origins[state].bits else panic("an input has a word")

@@ -209,6 +209,25 @@ test "anything else is refused where the scale should begin" {
     == "2:30: a scale has to be a whole number from -64 to 64, in digits"
 }
 
+test "an output's scale comes after any bits, and before any feeds" {
+  start = "word 16\ninput blade in [0, 90]\noutput y = 0.3 * blade within 0.05"
+  parsed = parse("{start} {each("", "bits 16")} scale -2 {each("", "feeds blade")}")
+  expect parsed.origins.filter_map(origin => origin.scale.map(n => "{origin.text} {n}")) == ["y -2"]
+  expect refusal("{start} scale {each("1.5", "feeds blade")}")
+    .starts_with("3:42: a scale has to be")
+  expect refusal("{start} feeds blade scale 8") == "3:48: expected input, let or output, or a curve"
+}
+
+test "scale can still be a name" {
+  declarations = each(
+    "input scale in [0, 1] scale 4 output y = scale within 1 scale 4 feeds scale",
+    "let scale = 1 input x in [-scale, scale] scale -1 output y = x * scale within scale scale -1",
+    "curve scale = (0, 1), (1, 2) output y = scale(0) within scale(1) scale 0",
+    "output scale = 1 within 1 scale 0 output y = scale within 1",
+  )
+  expect refusal("word 8 {declarations}") == "accepted"
+}
+
 test "a scale may be followed by a comment, or end the file" {
   ending = each("04", "4# sixteenths", "-4\n")
   expect refusal("word 8 output y = 1 within 1 input x in [0, 1] scale {ending}") == "accepted"

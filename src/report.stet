@@ -117,5 +117,11 @@ pub fn refusal(declared: Source, reason: Refusal, lines: LineIndex) -> Refused {
       message = "{origin.text} may overflow its {bits} bits at scale {given}: {why}"
       Refused { offset: origin.offset, message }
     }
+    :state_scale_differs(output, given, input, input_scale) => {
+      origin = declared.origins[output]
+      fed = "{declared.origins[input].text}, which has scale {input_scale}"
+      message = "{origin.text} has scale {given}, but feeds {fed}, so give them the same one"
+      Refused { offset: origin.offset, message }
+    }
   }
 }

@@ -22,6 +22,7 @@ pub type Refusal =
   | divisor_rounds_to_zero(division: NodeId, divisor: ValueId, so_far: Program)
   | error_runs_away(NodeId)
   | scale_too_fine(node: NodeId, given: GivenScale, finest: Scale)
+  | state_scale_differs(output: NodeId, given: GivenScale, input: NodeId, input_scale: Scale)
 
 type Chooser {
   machine: Machine,
@@ -42,8 +43,8 @@ pub fn choose(declared: Source) -> Scaled {
       :input(_) => chooser.input(node, bits, origin.scale)
       :number(_) => panic("a number is constant")
       :unary(:keep, operand) if outputs.get(node)?.feeds is some(input) =>
-        chooser.feed(node, operand, input)
-      :unary(:keep, operand) => chooser.store(node, operand, bits, outputs.has(node))
+        chooser.feed(node, operand, input, origin.scale)
+      :unary(:keep, operand) => chooser.store(node, operand, bits, outputs.has(node), origin.scale)
       :unary(operator, operand) => chooser.unary(node, operator, operand)
       :binary(:multiply, left, right) => chooser.product(node, left, right)
       :binary(:divide, left, right) => chooser.quotient(node, left, right)
@@ -70,16 +71,33 @@ fn given_or_finest(node: NodeId, given: GivenScale?, finest: Scale) -> Scale {
   scale
 }
 
-// An output fills its word, as an input does.
-fn Chooser.store(edit self, node: NodeId, operand: NodeId, bits: Bits, is_output: Bool) -> ValueId {
-  scale = if is_output { @room(operand, bits) } else { @narrowed(operand, bits) }
-  value = @value_at(operand, scale)
+// An output that gives no scale fills its word, as an input does.
+fn Chooser.store(
+  edit self,
+  node: NodeId,
+  operand: NodeId,
+  bits: Bits,
+  is_output: Bool,
+  given: GivenScale?,
+) -> ValueId {
+  finest = if is_output { @room(operand, bits) } else { @narrowed(operand, bits) }
+  value = @value_at(operand, given_or_finest(node, given, finest))
   @emit(node, :unary(:keep, value), bits)
 }
 
 // State is returned as its input takes it, so that the caller can copy it back.
-fn Chooser.feed(edit self, node: NodeId, operand: NodeId, input: NodeId) -> ValueId {
+fn Chooser.feed(
+  edit self,
+  node: NodeId,
+  operand: NodeId,
+  input: NodeId,
+  given: GivenScale?,
+) -> ValueId {
   state = @program.values[@values[input]]
+  if given is some(scale) and scale != state.scale {
+    fail Refusal.state_scale_differs(node, scale, input, state.scale)
+  }
+
   value = @value_inside(operand, state.scale, state.range)
   @emit(node, :unary(:keep, value), state.bits)
 }

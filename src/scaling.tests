@@ -208,3 +208,37 @@ test "a divisor that its given scale rounds to zero is refused" {
   expect refused_divisor_scale(formulas.replace("N", "2")) == 2
   expect listing(formulas.replace("N", "3")) succeeds
 }
+
+test "an output is rounded or shifted left to the scale that it gives" {
+  (scale, expected) = each(
+    (1, "input i16/4, >> 3 i16/1, keep i16/1"),
+    (4, "input i16/4, keep i16/4"),
+    (8, "input i16/4, << 4 i16/8, keep i16/8"),
+    (-7, "input i16/4, >> 11 i16/-7, keep i16/-7"),
+    (-8, "input i16/4, 0 i16/-8, keep i16/-8"),
+    (-64, "input i16/4, 0 i16/-64, keep i16/-64"),  // No word can be shifted this far.
+  )
+  expect listing("word 16 input x in [0, 90] scale 4 output y = x within 1 scale {scale}")
+      .join(", ")
+    == expected
+}
+
+test "a constant output has the scale that it gives" {
+  expect listing("word 16 output y = 0.3 within 1 scale 4") == ["5 i16/4", "keep i16/4"]
+  expect listing("word 16 output y = 0 within 1 scale 64") == ["0 i16/64", "keep i16/64"]
+}
+
+test "an output's scale is refused just if an integer wouldn't fit" {
+  (output, finest) = each(
+    ("x within 1", 8),
+    ("x within 1 bits 32", 24),
+    ("x within 1 bits 4", -4),
+    ("0.3 within 1", 16),
+    ("coarse within 1", 7),  // 127 would fit at scale 8, but it's passed as 128.
+  )
+  inputs = "input x in [0, 90] input coarse in [0, 127] scale -2"
+  formulas = "word 16 {inputs} output y = {output} scale"
+  expect listing("{formulas} {finest}").last() is some(last) and last.ends_with("/{finest}")
+  expect listing("{formulas} {each(finest + 1, 64)}") fails Refusal.scale_too_fine(_, _, offered)
+    and offered == finest
+}
