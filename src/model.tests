@@ -542,20 +542,25 @@ fn check_ranking(declared: Source, program: Program) {
   }
 }
 
-// Compiles what comes before a refused node, and then stores one of its operands in a word.
-fn stored_operand(declared: Source, refused: NodeId, operand: NodeId) -> Value {
-  var formula = Formula(), origins = copy declared.origins[..refused]
+fn declared_before(declared: Source, refused: NodeId) -> Source {
+  var formula = Formula()
   for curve in declared.formula.curves { _ = formula.add_curve(curve) }
   for node in declared.formula.nodes[..refused] { _ = formula.add(node.operation) }
-  stored = formula.add(:unary(:keep, operand))
-  origins.push(Origin {
+  Source { ..declared, formula, origins: copy declared.origins[..refused] }
+}
+
+// Compiles what comes before a refused node, and then stores one of its operands in a word.
+fn stored_operand(declared: Source, refused: NodeId, operand: NodeId) -> Value {
+  var start = declared_before(declared, refused)
+  stored = start.formula.add(:unary(:keep, operand))
+  start.origins.push(Origin {
     text: "stored",
     offset: 0,
     is_constant: false,
     bits: declared.machine.word,
   })
 
-  scaled = scaling.choose(Source { ..declared, formula, origins })
+  scaled = scaling.choose(start)
   scaled.program.values[scaled.values[stored]]
 }
 
@@ -594,6 +599,30 @@ fn check_runs_away(declared: Source, node: NodeId) {
   expect not most.is_at_most(power(10, 100))
 }
 
+// The value comes within half a step of overflowing at any scale past `finest`, but not at that
+// one.
+fn check_too_fine(declared: Source, node: NodeId, given: Int, finest: Int) {
+  scaled = scaling.choose(declared_before(declared, node))
+  var most = in_reals(declared.formula.nodes[node].range.magnitude())
+  if declared.formula.nodes[node].operation is :unary(:keep, operand)
+      and scaled.values.get(operand) is some(id) {
+    most = held(scaled.program.values[id].range.magnitude(), scaled.program.values[id].scale)
+  }
+
+  bits = declared.origins[node].bits else panic("an input or an output has a word")
+  edge = power(2, bits - 1).subtract(power(2, -1))
+  expect declared.origins[node].scale == given and given > finest
+  expect most.multiply(power(2, finest)).is_at_most(edge)
+  expect edge.is_at_most(most.multiply(power(2, finest + 1)))
+}
+
+fn check_state_differs(declared: Source, output: NodeId, input: NodeId) {
+  scaled = scaling.choose(declared_before(declared, output))
+  expect declared.outputs.any(state => state.node == output and state.feeds == input)
+  expect declared.origins[output].scale is some(given)
+    and given != scaled.program.values[scaled.values[input]].scale
+}
+
 // Copies the state back unchanged for a few cycles, which `run` checks as it does the first.
 fn check_cycles(values: [Value], output: Size, input: Size, take inputs: List<Fraction>) {
   (next, state) = (values[output], values[input])
@@ -606,7 +635,13 @@ fn check_cycles(values: [Value], output: Size, input: Size, take inputs: List<Fr
 }
 
 // `worst` has each output's worst error, as a part of its bound.
-type Verdict = accepted(worst: List<F64>) | bad_range | divisor_rounds_to_zero | error_runs_away
+type Verdict =
+  | accepted(worst: List<F64>)
+  | bad_range
+  | divisor_rounds_to_zero
+  | error_runs_away
+  | scale_too_fine
+  | state_scale_differs
 
 fn check(case: Case) -> Verdict {
   declared = parser.parse(case.text) catch e {
@@ -625,8 +660,14 @@ fn check(case: Case) -> Verdict {
         check_runs_away(declared, node)
         return :error_runs_away
       }
-      :scale_too_fine(_, _, _) | :state_scale_differs(_, _, _, _) =>
-        panic("these formulas give no scales")
+      :scale_too_fine(node, given, finest) => {
+        check_too_fine(declared, node, given, finest)
+        return :scale_too_fine
+      }
+      :state_scale_differs(output, _, input, _) => {
+        check_state_differs(declared, output, input)
+        return :state_scale_differs
+      }
     }
   }
 
@@ -703,6 +744,76 @@ test "most lookups compile, and most of their bounds are close to an error that 
 
   expect accepted >= 150
   expect 2 * parts.count(part => part >= 0.25) > parts.size
+}
+
+// The scale of each input and output, by its name. This is none if the formulas are refused.
+fn scales_of(text: Str) -> Map<Text, Int>? {
+  declared = parser.parse(text) catch _ { return none }
+  result = compiled.compile(declared) catch _ { return none }
+  passed = result.program.values.filter(value => value.instruction is :input(_))
+    + result.outcomes.map(outcome => result.program.values[outcome.value])
+  Map.of(passed, value => (declared.origins[value.node].text, value.scale))
+}
+
+// A random case has one declaration on each line.
+fn with_scales(case: Case, scales: Map<Text, Int>) -> Case {
+  lines = case.text.lines().map(line => {
+    scale = scales.get(line.words().get(1) else panic("a line has words")) else return "{line}"
+    (start, fed) = line.cut_text(" feeds")
+    "{start} scale {scale}{fed.map(name => " feeds{name}") else ""}"
+  })
+
+  Case { ..case, text: lines.join("\n") }
+}
+
+// Gives some of the inputs and outputs a scale, which is mostly a little coarser than the chosen
+// one.
+fn check_given_scales(edit rng: Rng, shape: Shape) -> Verdict? {
+  plain = random_case(edit rng, shape)
+  var given = Map<Text, Int>()
+  for name, chosen in try scales_of(plain.text) {
+    if rng.below(2) == 0 { continue }
+    change = pick(edit rng, [-1, -2, -rng.below(8), -rng.below(70), rng.below(3)])
+    given[name] = (chosen + change).clamp(-64, 64)
+  }
+
+  case = with_scales(plain, given)
+  if scales_of(case.text) is some(scales) {
+    expect given.all((name, scale) => scales[name] == scale)
+  }
+
+  check(case)
+}
+
+test "a given scale is kept, with no overflow and no error past its bound, or truly refused" (
+  seed: u64,
+) {
+  var rng = random.new(seed)
+  for shape in Shape.all { _ = check_given_scales(edit rng, shape) }
+}
+
+test "most formulas that give scales compile, and some are refused for each reason" {
+  var rng = random.new(1), verdicts = List<Verdict>()
+  for i in 0..300 {
+    verdicts.push(check_given_scales(edit rng, Shape.all[i % Shape.all.size]) else continue)
+  }
+
+  expect 2 * verdicts.count(verdict => verdict is :accepted(_)) > verdicts.size
+  expect verdicts.has(:scale_too_fine) and verdicts.has(:state_scale_differs)
+}
+
+test "giving the scales that would be chosen changes no instruction or bound" (
+  seed: u64,
+  shape: Shape,
+) {
+  var rng = random.new(seed)
+  plain = random_case(edit rng, shape)
+  var given = scales_of(plain.text) else return
+  given.retain((_, scale) => scale.abs() <= 64 and rng.below(4) > 0)
+
+  before = compiled.compile(parser.parse(plain.text))
+  after = compiled.compile(parser.parse(with_scales(plain, given).text))
+  expect after.program.values == before.program.values and after.outcomes == before.outcomes
 }
 
 fn in_reals(grains: Integer) -> Fraction { Fraction { top: grains, bottom: real.one } }

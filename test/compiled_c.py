@@ -25,6 +25,7 @@ SCHEDULE = EXAMPLE.with_name("schedule.ctl")
 FILES = 300
 STATE_FILES = 100
 CURVE_FILES = 60
+SCALE_FILES = 100
 SAMPLES = 40
 FUNCTIONS = {"abs": abs, "min": min, "max": max, "F": Fraction,
              "clamp": lambda x, low, high: min(max(x, low), high)}
@@ -105,6 +106,26 @@ output nested = step(x(low)) + x(n * low) within 1e90
 output parts = step(n / 9 - 1) - step(n / 9 + 1) * x(n + 4) within 1e90"""
 
 
+def scale_file():
+    """Its scales leave from one bit to all of them spare, so none is refused."""
+    word = rng.choice([4, 8, 12, 16, 16, 32])
+    accumulator = rng.choice([word, 2 * word])
+
+    def scale(bits):
+        return bits - rng.choice([4, 5, rng.randint(4, bits + 4), 64])
+
+    bits = rng.choice([word, accumulator])
+    state = scale(bits)
+    return f"""word {word} accumulator {accumulator}
+curve gain = (-1, 0.3), (0.2, -0.7), (1.1, 0.9)
+input scale in [-1.3, 0.9] scale {scale(word)}
+input s in [0.1, 1.7] bits {bits} scale {state}
+output product = clamp(0.3 * scale * s, -1, 1) within 1e90 scale {scale(word)}
+output wide = gain(scale) within 1e90 bits {accumulator} scale {scale(accumulator)}
+output kept = clamp(s + product, 0.1, 1.7) within 1e90{rng.choice(["", f" scale {state}"])} feeds s
+output y = wide - kept / 3 within 1e90"""
+
+
 def long_curve():
     """Its positions don't fit a 16-bit int."""
     points = ", ".join(f"({i}, {i % 7})" for i in range(33_000))
@@ -137,14 +158,17 @@ class Formulas:
 
     def __init__(self, text):
         self.ranges, self.definitions, self.parameters, self.feeds = {}, {}, [], {}
-        self.curves = {}
+        self.curves, self.scales = {}, {}
         word = re.search(r"^word (\d+)", text, re.M)[1]
         bits = {}
         for line in re.sub(" *#.*", "", text).splitlines():
-            if found := re.fullmatch(r"(input|output) (\w+) .*?(?: bits (\d+))?(?: feeds (\w+))?", line):
-                kind, name, own_bits, fed = found.groups()
+            ending = r"(?: bits (\d+))?(?: scale (-?\d+))?(?: feeds (\w+))?"
+            if found := re.fullmatch(rf"(input|output) (\w+) .*?{ending}", line):
+                kind, name, own_bits, scale, fed = found.groups()
                 bits[name] = bits[fed] if fed else int(own_bits or word)
                 self.parameters.append((kind, name, bits[name]))
+                if scale:
+                    self.scales[name] = int(scale)
                 if fed:
                     self.feeds[name] = fed
             if found := re.match(r"input (\w+) in (\[.*\])", line):
@@ -195,6 +219,7 @@ def check_table(formulas, table, prefix, code):
     for row in table.values():
         scale = re.search(rf"{prefix}_{row.name}_scale = (-?\d+),", code)[1]
         assert row.step == Fraction(2) ** -int(scale), row
+        assert row.name not in formulas.scales or int(scale) == formulas.scales[row.name], code
         assert max(-row.least, row.most) < 2 ** (row.bits - 1), row
 
     # A caller limits its inputs by these, so they may offer nothing that wasn't declared.
@@ -288,6 +313,7 @@ check_example_ends()
 reasonable = [EXAMPLE.read_text(), AWKWARD_ENDS, *map(full_words, [8, 9, 16, 17, 32])]
 drawn = [random_file() for _ in range(FILES)] + [state_file() for _ in range(STATE_FILES)]
 reasonable += [SCHEDULE.read_text(), long_curve(), *(curve_file() for _ in range(CURVE_FILES))]
+reasonable += [scale_file() for _ in range(SCALE_FILES)]
 for index, text in enumerate(reasonable + drawn):
     prefix = f"f{index}"
     code = translate(text, prefix)
