@@ -35,6 +35,9 @@ pub fn write(declared: Source, result: Compiled, prefix: Prefix, report: Str) ->
   // No program is written unless every output's bound is within the accepted error.
   proved require result.is_acceptable()
 
+  // Nor unless each input and output that gives a scale has it.
+  proved require result.keeps_given_scales(declared)
+
   values = result.program.values
   parameters = parameters_of(declared, result)
   is_needed = needed_values(values, parameters)

@@ -3,7 +3,7 @@ import big { Integer }
 import ./program { Program, Run, Value, ValueId }
 import ./real
 import ./scaling
-import ./source { Output, Source }
+import ./source { Origin, Output, Source }
 
 pub const bound_digits = 4
 
@@ -46,11 +46,27 @@ pub spec fn Compiled.is_acceptable(self) -> Bool {
   every outcome in @outcomes { outcome.bound.value() <= outcome.output.tolerance.value() }
 }
 
+// Each input and each output that gives a scale has exactly that scale.
+pub spec fn Compiled.keeps_given_scales(self, declared: Source) -> Bool {
+  (every value in @program.values {
+    if value.instruction is :input(_) and declared.origins.get(value.node)?.scale is some(given) {
+      value.scale == given
+    }
+  })
+    and every outcome in @outcomes {
+      if declared.origins.get(outcome.output.node)?.scale is some(given) {
+        @program.values.get(outcome.value)?.scale == given
+      }
+    }
+}
+
 pub fn compile(declared: Source) -> Compiled {
   claim if succeeds { result.program.formula == declared.formula }
   claim if succeeds {
     result.outcomes.map(outcome => outcome.output) == declared.outputs
   }
+
+  claim if succeeds { result.keeps_given_scales(declared) }
 
   scaled = scaling.choose(declared)
   outcomes = declared.outputs.map(output => {
@@ -58,7 +74,19 @@ pub fn compile(declared: Source) -> Compiled {
     outcome(scaled.program, output, scaled.values[output.node], feeds)
   })
 
+  values = scaled.program.values
+  inputs_match = values.all(
+    value => value.instruction is not :input(_) or has_given_scale(value, declared.origins)
+  )
+  outputs_match = outcomes.all(outcome => has_given_scale(values[outcome.value], declared.origins))
+  if not inputs_match or not outputs_match { panic("a given scale wasn't kept") }
+
   Compiled { program: scaled.program, outcomes }
+}
+
+fn has_given_scale(value: Value, origins: [Origin]) -> Bool {
+  given = origins[value.node].scale else return true
+  value.scale == given
 }
 
 fn outcome(program: Program, output: Output, value: ValueId, feeds: ValueId?) -> Outcome {
