@@ -34,8 +34,13 @@ void gain_step(
 ```
 
 The caller rounds each input to the nearest integer at its scale, and keeps it inside its range. The
-C code doesn't check that. Scales change when the formulas do, so use the constants that the file
-defines, such as `gain_x_scale`.
+C code doesn't check that. The scales that the compiler chooses change when the formulas do, so use the
+constants that the file defines, such as `gain_x_scale`. Or, if an encoder gives sixteenths of a degree
+and a drive takes thirty-seconds, give those scales, and they stay (see [Given scales](#given-scales)):
+
+    word 16
+    input blade in [0, 90] scale 4
+    output y = 0.3 * blade within 0.05 scale 5
 
 It's safe to limit an input by either the table's range or its integers. An output's range is that
 of the real formula, which the controller may pass by as much as the bound. It never leaves the
@@ -64,10 +69,23 @@ Each operand's range is taken by itself, so a range or a bound can be wider than
 With `x` in [0, 1], `1 / (1 + x - x^2)` is refused. Rewrite such a divisor as `1 + x * (1 - x)`, or
 state its limit with `max`. A square is known not to be negative.
 
+## Given scales
+
+An `input` or an `output` may give `scale N`, after any `bits` and before any `feeds`. N is a whole
+number from -64 to 64, in digits. The value is passed at that scale, in the same bits as without it. The
+compiler chooses every other scale.
+
+The bound counts an input's half step, and the rounding of an output to the nearest step. An output
+whose scale is finer than it needs is shifted left. Later formulas read an output as it's returned, so
+take them from a `let` if they need more precision.
+
+If a scale is too coarse for the accepted error, the file is refused with the usual report. If it's too
+fine for the value's bits, the refusal says the finest that fits. Use that one, or give more `bits`.
+
 ## State
 
 An integrator or a filter returns a value that's an input in the next cycle. Declare that with
-`feeds`, which comes last, after any `bits`:
+`feeds`, which comes last, after any `bits` or `scale`:
 
     word 16
     input total in [0, 90] bits 32
@@ -81,7 +99,8 @@ doesn't cover error that builds up in the state.
 
 The file is refused if the output's real range isn't inside the input's. Clamp it, or write a filter
 as `0.9 * s + 0.1 * x`, whose range is narrower than that of `s + 0.1 * (x - s)`. The input has to be
-declared above, and only one output may feed it.
+declared above, and only one output may feed it. To fix the state's scale, give it on the input. An
+output that gives another scale than its input has is refused.
 
 Without `feeds`, even a clamped output may have another scale than the input, or integers that the
 input doesn't allow. The guarantees don't cover passing those back in.
@@ -128,6 +147,8 @@ These are proved of the integer program as the compiler holds it, for all inputs
   smaller result in the points that are made from it, and likewise if it never rises. That a lookup is
   given those points, and that a shift of its argument keeps the order, is only tested.
 - **No C is generated unless every output's bound is within the accepted error.**
+- **No C is generated unless each input and output that gives a scale has exactly that scale.** This
+  is checked on every compile. The first four rules hold at given scales too.
 
 The first three leave out no input. src/evaluation.stet works out the formulas in ordinary fractions,
 and the program in ordinary integers, and proves them of those values, whichever way the caller
@@ -149,7 +170,8 @@ are only tested:
   is never refused for its range, and chosen cases that pass it by as little as 1e-200 are.
 - **The choice of words and scales.** The words are the ones declared, the scales are good ones, and
   most bounds are close to errors that really occur. An operand of a min, a max or a clamp that can't
-  win adds nothing to a bound.
+  win adds nothing to a bound. Giving the scale that the compiler would have chosen changes no integer
+  or bound, and a given scale is only refused as too fine if the value's integers wouldn't fit.
 - **That a lookup is tight and quick.** Its range is no wider than the curve's values, its argument's
   error grows by no more than the steepest slope, and its search takes logarithmically many steps.
 - **The ranking of the operations, and their percentages.** They're compared with cases worked by
