@@ -129,34 +129,34 @@ one costs precision. Points that round together make a jump, which the bound cou
 
 ## What's proved, and what isn't
 
-These are proved of the integer program as the compiler holds it, for all inputs in their ranges:
+These are proved of the integer program, before it's written as C. They hold at chosen and at given
+scales, if the caller keeps each input in its range and rounds it to the nearest step. A tie may go
+either way, but an encoder that truncates isn't covered by the bound.
 
 - **No integer overflows its word.** The range worked out for each integer is proved to hold it. That
   the range fits the word is checked on every compile.
-- **The reported bound never understates the error,** measured against the exact formula. That each
-  instruction computes its part of the formula is checked on every compile.
+- **The reported bound never understates one cycle's error,** measured against the exact formula. That
+  each instruction computes its part of the formula is checked on every compile.
 - **No divisor is ever zero,** in the real formula or after rounding. A division whose divisor's
   range includes zero is refused.
-- **State is safe to pass back in.** An output that feeds an input is always an integer that the caller
-  could have passed for a value in that input's range. So the three rules above hold in every cycle,
-  if the first state and the other inputs are in range. That the output has the input's bits and
-  scale, and that its range of integers is inside the input's, is checked on every compile.
+- **State is safe to pass back in.** An output that feeds an input is always an integer that the input
+  allows, which is checked on every compile. So the three rules above hold again in the next cycle.
+  Each cycle's error is measured from the state that was passed in, so nothing is proved about error
+  that builds up. An integrator may never move if each change is under half a step.
 - **A lookup reads nothing outside its points,** and the first three rules hold inside it too. That
   each segment's width, its rise and their product fit is checked on every compile.
-- **Rounding a curve keeps its direction.** If a curve never falls, a larger integer never gives a
-  smaller result in the points that are made from it, and likewise if it never rises. That a lookup is
-  given those points, and that a shift of its argument keeps the order, is only tested.
+- **Rounding a curve's points keeps its direction.** If a curve never falls, then looking up a larger
+  integer in its rounded points never gives a smaller result, and likewise if it never rises. That each
+  lookup uses those points, and that rescaling its argument keeps the order, is only tested.
 - **No C is generated unless every output's bound is within the accepted error.**
 - **No C is generated unless each input and output that gives a scale has exactly that scale.** This
-  is checked on every compile. The first four rules hold at given scales too.
+  is checked on every compile.
 
-The first three leave out no input. src/evaluation.stet works out the formulas in ordinary fractions,
-and the program in ordinary integers, and proves them of those values, whichever way the caller
-rounds a tie. The real inputs and the curves' points are taken to be fractions, of any size and
-precision.
+The proofs take the real inputs and the curves' points to be fractions, of any size and precision.
+src/evaluation.stet states the first four rules in ordinary fractions and integers.
 
 The proofs start from the formulas as they were parsed, and stop before any text is written. These
-are only tested:
+are only tested, and REVIEWS.md has cases where a bound is too loose or the wrong operation is named:
 
 - **Reading the formulas, and writing the C.** The printed C is run against exact fractions on a model
   of a controller whose `int` has 16 bits, where any overflow fails. The local C compiler, if there is
