@@ -76,3 +76,61 @@ README.md or NOTES.md names each of these gaps, so they aren't bugs, but they co
   outputs without `feeds`, before a scale could be given. Should a hard stop round inward?
 - **A sensor that fills its word can't be declared at its own size.** `input x in [-128, 127] scale 8`
   is refused at 16 bits, because -32768 is never used. It needs more `bits`, and so a wider C type.
+
+## 2027-01-08, a second review, at ee73c5c
+
+One new bug was found: a refusal that NOTES.md promises isn't made. No printed program overflowed,
+divided by zero or passed its bound. The code hasn't changed, so the three bugs above are still open.
+
+### What was tried
+- 30,000 random files, half of them with numbers from 1e-195 to 1e100. None panicked or hung. The 21,086
+  that compiled each ran on 8 inputs on the model with a 16-bit `int`, against exact fractions. Every
+  bound held, and every report's shares added up.
+- The same files print the same text at 61cab10, before given scales, and those without curves do at
+  f59be75. Giving scales that the compiler had chosen changed nothing.
+- Swapping operands and widening words in the ordinary half. Neither got a file refused.
+- 600 curves that never fall or never rise, each with four lookups, at every input integer, under gcc's
+  address and overflow checks. One had 40,000 points. Direction, bounds and integers all held.
+- Filters over 100,000 cycles, a rate limiter, 45 odd spellings of expressions, odd options and names,
+  closed input and output, and two programs in one C file.
+- A sum of 20,000 inputs, 2,000 curves, and 100 states that each read 1,000 points. Each took under 1 s.
+
+### Bug
+
+**1. A clamp whose limits always cross isn't refused if they share a variable.**
+
+    word 16
+    input blade in [0, 90]
+    input demand in [0, 90]
+    let moved = clamp(demand, blade + 0.08, blade - 0.08)
+    output next = clamp(moved, 0, 90) within 0.01 feeds blade
+
+- Right answer: it's refused at 4:13. This is a rate limiter with its limits swapped, so the low one is
+  0.16 above the high one for every input. NOTES.md says that if a clamp's limits always cross, "the
+  clamp is refused". The same slip written as `blade + clamp(demand - blade, 0.08, -0.08)` is refused,
+  with `this clamp's low limit is always above its high one`.
+- The program prints C, with a bound of 0.003909 and no warning. That C ignores `demand`: from a blade
+  at 45 and a demand of 90, it has driven the blade to 0 after 1,000 cycles.
+- NOTES.md takes each range by itself, but doesn't say that this limits the refusal. If the owner means
+  it to, the promise should say so.
+
+### More on the first review's bug 1
+The curve's points can all be exact decimals. With `curve p = (0, 0), (25, 2000), (25.1, 0)`, `x` in
+[0, 90] and `let kmh = 1 / 3.6`, `p(x * kmh)` gets a bound of 40.7, and `p(x / 3.6)` gets 0.1976.
+
+### For the owner to decide
+The first two use `word 16`.
+
+- **The way that README.md says to write a filter throws away its state's extra bits.** With `s` and `x`
+  in [0, 90] and `bits 32` on `s`, take `output next = 0.999 * s + 0.001 * x within 0.01 feeds s`. Its
+  bound is 0.002592. From 0, after 100,000 cycles, it gives 42.75 for an `x` of 45, and 0.0015 for 1.5.
+  `clamp(s + 0.001 * (x - s), 0, 90)` gives 44.998 and 1.498, with a bound 500 times smaller. The bound
+  is for one cycle, so it holds, but no coarse scale was given here. Should README.md advise the second form?
+- **The operation that adds most can go unnamed, since its roundings are ranked apart.** With `a` in
+  [0, 30001] at `bits 32`, and `b` to `f` in [0, 1], take
+  `output y = 9 * (a / 30001) + 10 * b + 10 * c + 10 * d + 10 * e + 10 * f within 0.001 bits 32`. The report
+  names five inputs at 15.7% each. Truncating and rounding `a / 30001` make 21.3%, but show only as
+  `3 other roundings`. Does rule 5 mean operations, as it says, or single roundings?
+- **Two programs with different names can define the same constant.** `--name pitch` with an input
+  `rate_limit`, and `--name pitch_rate` with an input `limit`, both define `pitch_rate_limit_scale`. A
+  caller that includes both for their scales gets an error from gcc, so nothing goes wrong silently.
