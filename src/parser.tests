@@ -238,3 +238,29 @@ test "a scale can't come before bits, twice, or on a let" {
   expect refusal("word 8 input x in [0, 1] scale 4\n{each("bits 8", "scale 4")}") == expected
   expect refusal("word 8 input x in [0, 1] let a = x {each("", "bits 8")}\nscale 4") == expected
 }
+
+test "a rate limiter whose limits are swapped is refused" {
+  expect refusal("""
+    word 16
+    input blade in [0, 90]
+    input demand in [0, 90]
+    let moved = clamp(demand, blade + 0.08, blade - 0.08)
+    output next = clamp(moved, 0, 90) within 0.01 feeds blade
+    """)
+    == "4:13: this clamp's low limit is always above its high one"
+}
+
+test "named limits are refused if they always cross, but not if they may meet" {
+  (least_rate, expected) =
+    each((1, "7:12: this clamp's low limit is always above its high one"), (0, "accepted"))
+  expect refusal("""
+    word 16
+    input blade in [0, 90]
+    input demand in [0, 90]
+    input rate in [{least_rate}, 8]
+    let low = blade + 0.01 * rate
+    let high = blade - rate / 100
+    output y = clamp(demand, low, high) within 0.1
+    """)
+    == expected
+}
