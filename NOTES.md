@@ -22,6 +22,7 @@
    never rises, it never gives a larger one.
 10. In every printed program, an input or an output that gives a scale has exactly that scale.
 11. Giving the scale that the compiler would have chosen changes none of the integers or bounds.
+12. A clamp is refused as crossed only if its limits really always cross.
 
 ## Other rules
 The owner has settled these:
@@ -62,7 +63,8 @@ These are our own choices:
 - State that rounding may take outside its input is limited at the input's scale. If the accumulator
   has no room for that, it's limited at the finest scale that fits, and may stop just short of an end.
   If that leaves only one integer, the output is a constant.
-- If a clamp's limits cross, the high one wins, and if they always do, the clamp is refused.
+- Two terms of a clamp's limits are alike only if they're one operation on the same operands, in the
+  same order. A crossing so small that rounding at the 200th place hides it isn't refused.
 - A division is checked even if no output uses it, but unused values are left out of the C.
 - If a divisor includes zero only after rounding, the refusal ranks the roundings in the divisor's
   bound, as the report does for an output.

@@ -69,6 +69,21 @@ Each operand's range is taken by itself, so a range or a bound can be wider than
 With `x` in [0, 1], `1 / (1 + x - x^2)` is refused. Rewrite such a divisor as `1 + x * (1 - x)`, or
 state its limit with `max`. A square is known not to be negative.
 
+A clamp is refused if its low limit is found to be always above its high one, as in
+`clamp(demand, blade + 0.08, blade - 0.08)`. The compiler takes low minus high, and multiplies out sums,
+differences, negations and constant factors or divisors, through named values too. It collects like
+terms, counts each by its own range, and refuses the clamp if the result is always above zero.
+
+Other crossings aren't detected, and where limits cross, the high one wins. These are accepted:
+
+- Limits that cross for only some inputs, or that may just meet.
+- Limits whose crossing is hidden inside a product of variables, a division by one, a power, an `abs`, a
+  `min`, a `max`, a clamp or a lookup. Each of those is one term, and is only like the same operation on
+  the same operands. So `a * b` isn't like `b * a` or `2 * a * b`, though it's like `2 * (a * b)`, and
+  `min(blade + 1, 90)` isn't like `blade`. A `let` with `bits` isn't a constant factor.
+- Limits that only cross because different terms move together, such as `x` and `x^2 - 0.1` for `x` in
+  [0, 1].
+
 ## Given scales
 
 An `input` or an `output` may give `scale N`, after any `bits` and before any `feeds`. N is a whole
@@ -167,7 +182,8 @@ are only tested, and REVIEWS.md has cases where a bound is too loose or the wron
 - **That refusals are deserved.** Random formulas include divisors that miss zero by about one step.
   Each divisor that's said to round to zero is checked, along with the roundings that the refusal
   names, and most random formulas have to compile. Random state whose real range is inside its input's
-  is never refused for its range, and chosen cases that pass it by as little as 1e-200 are.
+  is never refused for its range, and chosen cases that pass it by as little as 1e-200 are. Random sums
+  are refused as a clamp's limits if they always cross by 1e-150, and aren't if they may meet.
 - **The choice of words and scales.** The words are the ones declared, the scales are good ones, and
   most bounds are close to errors that really occur. An operand of a min, a max or a clamp that can't
   win adds nothing to a bound. Giving the scale that the compiler would have chosen changes no integer

@@ -1,5 +1,6 @@
 // Parses expressions into the graph.
 import scan { Scanner }
+import ./crossing
 import ./ends { EndFinder }
 import ./formula { Binary, CurveId, Formula, NodeId, Operation, RangeError }
 import ./real
@@ -233,10 +234,7 @@ fn Graph.parse_call(edit self, edit input: Scanner, offset: Size, name: Str) -> 
     (:min, [x, y]) => @binary(input, offset, :min, x, y)
     (:max, [x, y]) => @binary(input, offset, :max, x, y)
     (:clamp, [x, low, high]) => {
-      if not real.is_at_most(
-        @formula.nodes[low.node].range.low,
-        @formula.nodes[high.node].range.high,
-      ) {
+      if crossing.always_cross(@formula, @origins, low.node, high.node) {
         fail input.error_at(offset, "this clamp's low limit is always above its high one")
       }
 

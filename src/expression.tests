@@ -64,3 +64,14 @@ test "a clamp is reported as it was written, though it's a max and a min" {
   (graph, term) = parsed("clamp(x, 0, 1)")
   expect graph.origins[term.node].text == "clamp(x, 0, 1)"
 }
+
+test "a term that isn't multiplied out is collected only where it's written alike" {
+  (low, high, is_refused) = each(
+    ("2 * (x * abs(x)) + 0.1", "x * abs(x) * 2", true),
+    ("x * abs(x) + 0.1", "abs(x) * x", false),
+    ("min(x, 0.5) + 0.1", "min(x, 0.5)", true),
+    ("min(x + 0.1, 9)", "x", false),
+    ("abs(x)", "x^2 - 0.1", false),
+  )
+  expect (refusal("clamp(0, {low}, {high})") != "accepted") == is_refused
+}

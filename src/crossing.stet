@@ -1,0 +1,78 @@
+// Finds a clamp whose low limit is always above its high one, even if the two share terms.
+import big { Integer }
+import sorted { SortedMap }
+import ./formula { Binary, Formula, NodeId }
+import ./range { Range }
+import ./real { is_at_most }
+import ./source { Origin }
+
+// Every range here is rounded outward, so this is only true of limits that really always cross.
+pub fn always_cross(graph: Formula, origins: [Origin], low: NodeId, high: NodeId) -> Bool {
+  gap = graph.nodes[low].range.subtract(graph.nodes[high].range)
+  if is_positive(gap.low) { return true }
+
+  // Collecting terms narrows a range about its middle. So most clamps needn't be multiplied out,
+  // which may visit every node above them.
+  is_positive(gap.low.add(gap.high)) and is_positive(collected_gap(graph, origins, low, high).low)
+}
+
+fn is_positive(number: Integer) -> Bool { not is_at_most(number, real.zero) }
+
+// The range of `low` minus `high`, once its like terms are collected.
+fn collected_gap(graph: Formula, origins: [Origin], low: NodeId, high: NodeId) -> Range {
+  var weights = SortedMap<NodeId, Range>(), gap = Range.point(real.zero)
+  add_weights(edit weights, [(low, Range.point(real.one)), (high, Range.point(real.one.neg()))])
+
+  // Only later nodes use a node, so the last one has all of its weight.
+  while weights.pop_last() is some(entry) {
+    (node, weight) = (entry.key, entry.value)
+    if weight.magnitude().is_zero() { continue }
+    if multiplied_out(graph, origins, node, weight) is some(parts) {
+      add_weights(edit weights, parts)
+    } else {
+      gap = gap.add(apply(:multiply, weight, graph.nodes[node].range))
+    }
+  }
+
+  gap
+}
+
+fn add_weights(edit weights: SortedMap<NodeId, Range>, parts: [(NodeId, Range)]) {
+  for (node, weight) in parts {
+    edit total = weights.get_or_insert(node, Range.point(real.zero))
+    total = total.add(weight)
+  }
+}
+
+// `weight` times the node, as multiples of its operands. This is none if the node is a term.
+fn multiplied_out(
+  graph: Formula,
+  origins: [Origin],
+  node: NodeId,
+  weight: Range,
+) -> List<(NodeId, Range)>? {
+  // A single value has nothing to collect, and zero could take its weight past any limit.
+  range = graph.nodes[node].range
+  if origins[node].is_constant or range.low == range.high { return none }
+
+  match graph.nodes[node].operation {
+    :unary(:keep, operand) => [(operand, weight)]
+    :unary(:negate, operand) => [(operand, weight.negate())]
+    :binary(:add, left, right) => [(left, weight), (right, weight)]
+    :binary(:subtract, left, right) => [(left, weight), (right, weight.negate())]
+    :binary(:multiply, left, right) if origins[left].is_constant => [
+      (right, apply(:multiply, weight, graph.nodes[left].range)),
+    ]
+    :binary(operator, left, right)
+      if operator is :multiply | :divide and origins[right].is_constant => [
+        (left, apply(operator, weight, graph.nodes[right].range)),
+      ]
+    else => none
+  }
+}
+
+fn apply(operator: Binary, weight: Range, operand: Range) -> Range {
+  formula.binary_range(operator, weight, operand) catch _ {
+    panic("no divisor in a formula includes zero")
+  }
+}
