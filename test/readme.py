@@ -1,0 +1,38 @@
+#!/usr/bin/env python3
+"""Runs what README.md advises through the built program, and the printed C on the 16-bit model."""
+import os
+import re
+import subprocess
+from pathlib import Path
+
+import c_machine
+
+README = (Path(__file__).parent / "../README.md").read_text()
+
+
+def translate(text):
+    run = subprocess.run([os.environ["PROGRAM"]], input=text, text=True, capture_output=True)
+    assert run.returncode == 0, (text, run.stderr)
+    return run.stdout
+
+
+def settled(text, x, start=0):
+    """Feeds the state s back, with a steady x, and returns the value at which it stops."""
+    code = translate(text)
+    function = c_machine.Function(code)
+    unit = {name: 2 ** int(scale) for name, scale in re.findall(r"control_(\w+)_scale = (\S+),", code)}
+    state = round(start * unit["s"])
+    for _ in range(100_000):
+        before = state
+        state = function.call({"s": state, "x": round(x * unit["x"])}, int_bits=16)["next"]
+        if state == before:
+            return state / unit["s"]
+    raise AssertionError(f"this never settles: {text}")
+
+
+# README.md's form, for a slow filter.
+assert "as `0.9 * s + 0.1 * x`" in README
+FILTER = """word 16 input s in [0, 90] bits 32 input x in [0, 90]
+output next = 0.999 * s + 0.001 * x within 0.01 feeds s"""
+results = [round(settled(FILTER, x), 3) for x in [45, 1.5]]
+assert results == [44.998, 1.498], results
