@@ -3,11 +3,13 @@
 import os
 import re
 import subprocess
+import textwrap
 from pathlib import Path
 
 import c_machine
 
 README = (Path(__file__).parent / "../README.md").read_text()
+EXAMPLES = [textwrap.dedent(block) for block in re.findall(r"^    word .*\n(?:    .*\n)*", README, re.M)]
 
 
 def translate(text):
@@ -29,6 +31,16 @@ def settled(text, x, start=0):
             return state / unit["s"]
     raise AssertionError(f"this never settles: {text}")
 
+
+for example in EXAMPLES:
+    translate(example)
+
+# A filter is state that follows an input x. Wherever it starts, it has to stop within a step of x.
+filters = [example for example in EXAMPLES if "feeds s\n" in example]
+assert filters, "README.md has no filter that runs as shown"
+for example in filters:
+    for x, start in [(0, 90), (1.5, 0), (45, 0), (45, 90), (90, 0)]:
+        assert abs(settled(example, x, start) - x) <= 2 ** -8, (example, x, start)
 
 # README.md's form, for a slow filter.
 assert "as `0.9 * s + 0.1 * x`" in README
