@@ -112,10 +112,23 @@ back unchanged. If rounding could take it outside, the program limits it. The bo
 that this adds, and later formulas read the limited value. The bound is still for one cycle, so it
 doesn't cover error that builds up in the state.
 
-The file is refused if the output's real range isn't inside the input's. Clamp it, or write a filter
-as `0.9 * s + 0.1 * x`, whose range is narrower than that of `s + 0.1 * (x - s)`. The input has to be
-declared above, and only one output may feed it. To fix the state's scale, give it on the input. An
+The file is refused if the output's real range isn't inside the input's, so clamp it. The input has to
+be declared above, and only one output may feed it. To fix the state's scale, give it on the input. An
 output that gives another scale than its input has is refused.
+
+Write a filter as its state plus a small change, inside a clamp:
+
+    word 16
+    input s in [0, 90] bits 32
+    input x in [0, 90]
+    output next = clamp(s + 0.001 * (x - s), 0, 90) within 0.01 feeds s
+
+From 0, this reaches 44.998 for a steady 45, and 1.498 for 1.5. Don't multiply the state itself by a
+weight near 1. A factor is rounded to a word, so that throws away its extra bits in every cycle.
+
+Slow state needs extra bits and a fine scale, since it stops once a cycle's change is under half a step.
+With 16 bits for `s`, this filter stops at 43.05 for a steady 45. A coarse given scale does the same,
+whatever the bits. Neither the bound nor a warning shows that.
 
 Without `feeds`, even a clamped output may have another scale than the input, or integers that the
 input doesn't allow. The guarantees don't cover passing those back in.
@@ -188,6 +201,7 @@ are only tested, and REVIEWS.md has cases where a bound is too loose or the wron
   most bounds are close to errors that really occur. An operand of a min, a max or a clamp that can't
   win adds nothing to a bound. Giving the scale that the compiler would have chosen changes no integer
   or bound, and a given scale is only refused as too fine if the value's integers wouldn't fit.
+- **Where a filter settles.** The one above is run as printed C until it stops, for a few inputs.
 - **That a lookup is tight and quick.** Its range is no wider than the curve's values, its argument's
   error grows by no more than the steepest slope, and its search takes logarithmically many steps.
 - **The ranking of the operations, and their percentages.** They're compared with cases worked by

@@ -42,9 +42,7 @@ for example in filters:
     for x, start in [(0, 90), (1.5, 0), (45, 0), (45, 90), (90, 0)]:
         assert abs(settled(example, x, start) - x) <= 2 ** -8, (example, x, start)
 
-# README.md's form, for a slow filter.
-assert "as `0.9 * s + 0.1 * x`" in README
-FILTER = """word 16 input s in [0, 90] bits 32 input x in [0, 90]
-output next = 0.999 * s + 0.001 * x within 0.01 feeds s"""
-results = [round(settled(FILTER, x), 3) for x in [45, 1.5]]
-assert results == [44.998, 1.498], results
+# These are the figures that README.md gives.
+assert [round(settled(filters[0], x), 3) for x in [45, 1.5]] == [44.998, 1.498]
+for coarse in ["", " bits 32 scale 8"]:
+    assert round(settled(filters[0].replace(" bits 32", coarse), 45), 2) == 43.05
