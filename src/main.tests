@@ -451,6 +451,28 @@ test "a steep segment that the argument only touches changes nothing" {
     == bound_of("word 16 curve c = (0, 0), (0.3, 0.1), (1, 0.2) {rest}")
 }
 
+test "a lookup that ends on a point isn't charged for the segment beyond, even if one is inexact" {
+  (below, points, above, rest, bound) = each(
+    (
+      "",
+      "(0, 0), (100 / 3.6, 2000)",
+      ", (100.1 / 3.6, 0)",
+      "input wind in [0, 100 / 3.6] output y = p(wind) within 99",
+      0.129,
+    ),
+    (
+      "(2.9, 0), ",
+      "(3, 2000), (25, 1000)",
+      ", (25.1, 0)",
+      "input x in [10.8, 90] let kmh = 1 / 3.6 output y = p(x * kmh) within 99",
+      0.1371,
+    ),
+  )
+  formulas = "word 16 curve p = {below}{points}{above}\n{rest}"
+  expect bound_of(formulas) == bound
+  expect bound_of("word 16 curve p = {points}\n{rest}") == bound
+}
+
 fn sine(count: Size) -> Text {
   points = List.filled_by(count, i => {
     y = (6.283185 * F64(i) / F64(count - 1)).sin()
