@@ -873,6 +873,46 @@ test "a lookup is never refused, keeps its curve's direction, and is within its 
   if trend == :never_rises { expect results.reversed().is_sorted() }
 }
 
+// The points that the controller holds for an argument from `low` to `high`, and the bound. The
+// argument is an input from `low` / `factor` to `high` / `factor`, times that factor.
+fn lookup_over(
+  points: [(Fraction, Fraction)],
+  low: Str,
+  high: Str,
+  factor: Str,
+) -> (Table, Fraction) {
+  program = compiled.compile(parser.parse("""
+    word 16 curve c = {points.map(((x, y)) => "({x.text()}, {y.text()})").join(", ")}
+    input x in [({low}) / {factor}, ({high}) / {factor}]
+    output y = c({if factor == "1" { "x" } else { "x * {factor}" }}) within 1
+    """)).program
+  for value in program.values {
+    if value.instruction is :lookup(rounded, _) { return (rounded, in_reals(value.bound)) }
+  }
+
+  panic("there's a lookup")
+}
+
+test "a lookup uses just the points that its argument needs, in exact fractions" (seed: u64) {
+  var rng = random.new(seed)
+  start = state_range(edit rng).0
+  points = random_curve(edit rng, "c", Number { ..start, exponent: -2 }, :wanders).points
+  first = rng.below(points.size - 1)
+  last = first + 1 + rng.below(points.size - 1 - first)
+  (low, high) = (points[first].0.text(), points[last].0.text())
+  factor = pick(edit rng, ["1", "3", "(1 / 3.6)", "(3.14159 / 180)"])
+
+  (whole_curve, bound) = lookup_over(points, low, high, factor)
+  (needed, needed_bound) = lookup_over(points[first..last + 1], low, high, factor)
+  expect (whole_curve.entries, whole_curve.scales) == (needed.entries, needed.scales)
+  expect bound.subtract(needed_bound).abs().is_at_most(power(10, -100))
+
+  expect lookup_over(points, "{low} - 1e-190", high, factor).0.entries.size
+    == needed.entries.size + min(first, 1)
+  expect lookup_over(points, low, "{high} + 1e-190", factor).0.entries.size
+    == needed.entries.size + min(points.size - 1 - last, 1)
+}
+
 test "an error that's said to run away really does" {
   formula = each("x^28000", "x^14000 * x^14001", "x^21000 / 1e-26")
   text = "word 8 input x in [1, 1.008] output y = {formula} within 1"
