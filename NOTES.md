@@ -84,6 +84,9 @@ These are our own choices:
 - A lookup uses the points from the last one at or below its argument's real range to the first one at
   or above it. Only those set its scales, its slope and its bound, so a far point at either end of them
   costs precision. An argument that rounds to beyond them gets the Y at that end.
+- An end of a lookup's argument counts as on a point if rounding at the 200th place can't tell them
+  apart. The bound and the real range still cover what the curve could do in that sliver, so a bound
+  that would be a short decimal, or zero, may be printed just above it.
 - Points are held in words, rounded to the nearest with a tie going up. The distance between neighbours
   has to fit a word too, and its X times its Y the accumulator. The interpolation truncates.
 - Lookups of one curve at the same scales share their arrays. A position in an array is an address and

@@ -115,8 +115,8 @@ pub spec fn Polyline.keeps_to(self, trend: Trend) -> Bool {
 // The positions of some neighbouring points, including both ends.
 pub data Span { first: Size, last: Size }
 
-// The points that decide the curve's value for this argument. That may be just one.
-pub fn Curve.span(self, argument: Range) -> Span {
+// The points that may decide the curve's value for this argument. That may be just one.
+fn Curve.span(self, argument: Range) -> Span {
   claim result.surrounds(@points, argument)
 
   at_or_below = @points.partition_point(point => is_at_most(point.x.high, argument.low))
@@ -149,6 +149,51 @@ pub fn Curve.range_over(self, argument: Range) -> Range {
   }
 
   range_through(@points_for(argument), argument)
+}
+
+// How far the curve may be, over the argument's range, from one that has only the span's points.
+pub fn Curve.change_beyond(self, span: Span, argument: Range) -> Integer {
+  claim every line: Polyline, x: Fraction, y: Fraction {
+    if line.is_in(@points) and line.passes(x, y) and argument.has(x) and y.bottom == x.bottom {
+      line.is_near_height(line.end_passed(span, x), y, result.value())
+    }
+  } by {
+    if line.end_passed(span, x) is some(i) {
+      passing_is_in_range(line.spots[i], line.bottom, @points[i], argument, x)
+    }
+  }
+
+  below = Range { low: argument.low, high: @points[span.first].x.high }
+  above = Range { low: @points[span.last].x.low, high: argument.high }
+  real.greater(
+    if span.first > 0 { @change_from(span.first, below) } else { real.zero },
+    if span.last < @points.size - 1 { @change_from(span.last, above) } else { real.zero },
+  )
+}
+
+// How far the curve gets from a point's Y, over a stretch beside that point. That may be empty.
+fn Curve.change_from(self, point: Size, stretch: Range) -> Integer {
+  claim result.value() >= 0
+  claim every line: Polyline, x: Fraction, y: Fraction {
+    if line.is_in(@points)
+        and line.passes(x, y)
+        and stretch.has(x)
+        and y.bottom == x.bottom
+        and stretch.low.value() < stretch.high.value() {
+      line.is_near_height(point, y, result.value())
+    }
+  } by {
+    heights_are_near(
+      @range_over(stretch),
+      @points[point].y,
+      y,
+      Fraction { top: line.spots[point].y, bottom: line.bottom },
+      result.value(),
+    )
+  }
+
+  if is_at_most(stretch.high, stretch.low) { return real.zero }
+  @range_over(stretch).subtract(@points[point].y).magnitude()
 }
 
 fn range_through(points: [Point], argument: Range) -> Range {

@@ -2,7 +2,8 @@
 //
 // A node's range is rounded outward to grains, so with s and x in [0, 1], s / 3 + 2 * x / 3 seems
 // to pass 1 by a grain. This works out how far in each of its ends may really be. That only decides
-// a refusal, and no guarantee depends on it.
+// a refusal and which points a lookup holds, and no guarantee depends on it.
+import ./curve { Curve, Span }
 import ./formula { Formula, NodeId }
 import ./range { Range }
 import ./real { is_at_most }
@@ -14,23 +15,50 @@ pub fn Ends.surely_leave(self, allowed: Range) -> Bool {
   not is_at_most(allowed.low, @low.high) or not is_at_most(@high.low, allowed.high)
 }
 
-// The ends of each input, as they were declared, and of the first nodes. Few files need the nodes',
+// The points that an argument with these ends needs. If an end may be on a point, it counts as on
+// it.
+pub fn Ends.span(self, exact: Curve) -> Span {
+  at_or_below = exact.points.partition_point(point => is_at_most(point.x.low, @low.high))
+  below_high = exact.points.partition_point(point => not is_at_most(@high.low, point.x.high))
+  (first, last) = (max(at_or_below - 1, 0), min(below_high, exact.points.size - 1))
+
+  // These cross if the argument's rounding is wider than a segment.
+  Span { first: min(first, last), last: max(first, last) }
+}
+
+// The ends of each input, as they were declared, and of some nodes. Few of the nodes' are needed,
 // so those wait until they're asked for.
-pub type EndFinder { inputs: Map<NodeId, Ends> = Map(), nodes: List<Ends> = [] }
+pub type EndFinder { inputs: Map<NodeId, Ends> = Map(), nodes: Map<NodeId, Ends> = Map() }
 
 pub fn EndFinder.new() -> EndFinder { EndFinder {} }
 
 pub fn EndFinder.declare(edit self, input: NodeId, take ends: Ends) { @inputs[input] = ends }
 
 pub fn EndFinder.find(edit self, graph: Formula, node: NodeId) -> Ends {
-  for id in @nodes.size..=node {
+  for id in @missing_for(graph, node) {
     candidates = @candidates(graph, id)
     var ends = Ends { low: candidates[0], high: candidates[0] }
     for x in candidates { ends = Ends { low: ends.low.min(x), high: ends.high.max(x) } }
-    @nodes.push(ends)
+    @nodes[id] = ends
   }
 
   @nodes[node]
+}
+
+// The node and all that it depends on, unless their ends are known, with operands first.
+fn EndFinder.missing_for(self, graph: Formula, node: NodeId) -> List<NodeId> {
+  var missing = Set<NodeId>(), pending: List<NodeId> = [node]
+  while pending.pop() is some(id) {
+    if @nodes.has(id) or missing.has(id) { continue }
+    missing.add(id)
+    match graph.nodes[id].operation {
+      :input(_) | :number(_) => {}
+      :unary(_, operand) | :lookup(_, operand) => pending.push(operand)
+      :binary(_, left, right) => pending.extend([left, right])
+    }
+  }
+
+  missing.keys().sorted()
 }
 
 // Some of the operation's results, which include its least and its greatest.

@@ -209,7 +209,12 @@ fn Graph.parse_lookup(
   if input.eat_token(",") { fail input.error_at(offset, usage) }
   input.expect_token(")")
 
-  @term(input, offset, "{name}({x.text})", :lookup(id, x.node))
+  lookup = @term(input, offset, "{name}({x.text})", :lookup(id, x.node))
+  if not @origins[lookup.node].is_constant {
+    @formula.set_span(lookup.node, @ends.find(@formula, x.node).span(@formula.curves[id]))
+  }
+
+  lookup
 }
 
 pub table Function | usage: Str {

@@ -31,7 +31,13 @@ pub spec fn Operation.reads_before(self, id: Int) -> Bool {
   }
 }
 
-pub type Formula { pub readonly nodes: List<Node> = [], pub readonly curves: List<Curve> = [] }
+// `spans` has the points that the controller holds for each lookup that isn't constant. They
+// needn't be trusted, since the lookup's bound counts whatever the curve does beyond them.
+pub type Formula {
+  pub readonly nodes: List<Node> = [],
+  pub readonly curves: List<Curve> = [],
+  pub readonly spans: Map<NodeId, Span> = Map(),
+}
   // Operands come before the nodes that use them.
   claim every id, node in @nodes { node.operation.reads_before(id) }
   claim every node in @nodes {
@@ -147,10 +153,12 @@ fn Formula.range_of(self, operation: Operation) -> Range {
   }
 }
 
+pub fn Formula.set_span(edit self, lookup: NodeId, span: Span) { @spans[lookup] = span }
+
 // The curve that a lookup reads, and the points of it that its argument needs.
 pub fn Formula.span_of(self, lookup: NodeId) -> (CurveId, Span) {
-  :lookup(id, argument) = @nodes[lookup].operation else panic("only a lookup has points")
-  (id, @curves[id].span(@nodes[argument].range))
+  :lookup(id, _) = @nodes[lookup].operation else panic("only a lookup has points")
+  (id, @spans[lookup])
 }
 
 pub fn Formula.points_of(self, lookup: NodeId) -> [Point] {

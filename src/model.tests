@@ -455,8 +455,12 @@ fn lookup_errors(
     most = real.greater(most, real.divide(argument.bound.mul(rise), width, :ceiling))
   }
 
-  errors = rounded.errors(declared.formula.points_of(value.node), argument.bound)
+  var errors = rounded.errors(declared.formula.points_of(value.node), argument.bound)
   expect real.is_at_most(errors.argument, most)
+
+  beyond = declared.formula.curves[id].change_beyond(declared.formula.span_of(value.node).1, reals)
+  edit part = if argument.bound.is_zero() { errors.points } else { errors.argument }
+  part = part.add(beyond)
   errors
 }
 
@@ -546,6 +550,7 @@ fn declared_before(declared: Source, refused: NodeId) -> Source {
   var formula = Formula()
   for curve in declared.formula.curves { _ = formula.add_curve(curve) }
   for node in declared.formula.nodes[..refused] { _ = formula.add(node.operation) }
+  for lookup, span in declared.formula.spans { formula.set_span(lookup, span) }
   Source { ..declared, formula, origins: copy declared.origins[..refused] }
 }
 

@@ -377,8 +377,8 @@ fn Program.bound_of(self, node: NodeId, instruction: Instruction, scale: Scale) 
       }
     }
     :lookup(rounded, argument) => {
-      (curve_id, a) = (@formula.span_of(node).0, @values[argument])
-      lookup_bound(rounded, @formula.curves[curve_id], a, @formula.nodes[a.node].range)
+      ((curve_id, span), a) = (@formula.span_of(node), @values[argument])
+      lookup_bound(rounded, @formula.curves[curve_id], span, a, @formula.nodes[a.node].range)
     }
   }
 }
@@ -512,16 +512,27 @@ fn always_wins(operator: Binary, operand: Range, other: Range) -> Bool {
   }
 }
 
-fn lookup_bound(rounded: Table, exact: Curve, a: Value, real_a: Range) -> Bound {
+fn lookup_bound(rounded: Table, exact: Curve, span: Span, a: Value, real_a: Range) -> Bound {
   claim every line: Polyline, x: Reading, z: Reading {
     if is_lookup_step(rounded, line, a, x, z) and line.is_in(exact.points) and real_a.has(x.exact) {
       z.is_within(rounded.scales.y, result.value())
     }
   } by {
-    lookup_is_within(rounded, exact, exact.span(real_a), a, real_a, line, x, z, result.value())
+    more = exact.change_beyond(span, real_a).value()
+    lookup_is_within(rounded, exact, span, a, line, x, z, result.value() - more, more)
   }
 
-  errors = rounded.errors(exact.points_for(real_a), a.bound)
+  var errors = rounded.errors(exact.points[span.first..span.last + 1], a.bound)
+
+  // Rounding to grains may take the argument just past the span. That's too little for a line of
+  // its own in a report, so it goes with the argument's error, if there is one.
+  beyond = exact.change_beyond(span, real_a)
+  if a.bound.is_zero() {
+    errors.points = errors.points.add(beyond)
+  } else {
+    errors.argument = errors.argument.add(beyond)
+  }
+
   Bound { own: errors.interpolation, from_left: errors.argument, from_points: errors.points }
 }
 

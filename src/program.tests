@@ -8,12 +8,13 @@ const y_node = 1
 const result_node = 2
 
 // An empty program for one operation on x, from 0.1 to 3, and y, from 1 to 2.
-fn program_for(take operation: formula.Operation) -> Program {
+fn program_for(take operation: formula.Operation, last_point: Size = 2) -> Program {
   var graph = Formula()
   _ = graph.add_curve(curve_of("0 0, 2 5.1, 3 4, 4 90"))
   _ = graph.add(:input(Range { low: real.parse("0.1"), high: real.parse("3") }))
   _ = graph.add(:input(Range { low: real.parse("1"), high: real.parse("2") }))
   _ = graph.add(operation)
+  graph.set_span(result_node, Span { first: 0, last: last_point })
   Program(graph)
 }
 
@@ -131,6 +132,14 @@ test "a lookup has the errors of its interpolation, its argument and its points"
   value = program.add(result_node, :lookup(program.table_of(2, 3), x), 8)
   expect program.last_range() == "0..5 at 0" and program.bound_text(value) == "1 + 0.159375 + 0"
   expect real.text(program.values[value].carried.from_points) == "0.1"
+}
+
+// Beyond the second point, the table stays at 5.1, where the curve falls by 1.1.
+test "a lookup that holds too few points has the rest of the curve in its bound" {
+  var program = program_for(:lookup(0, x_node), last_point: 1)
+  x = program.add(x_node, :input(3), 8)
+  value = program.add(result_node, :lookup(program.table_of(1, 3), x), 8)
+  expect program.bound_text(value) == "1 + 1.259375 + 0"
 }
 
 test "a lookup with the wrong argument, scale or number of points is turned down" {

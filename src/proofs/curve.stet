@@ -49,7 +49,7 @@ proof fn later_is_further_right(spots: [Spot], i: Int, j: Int) {
 }
 
 // The span starts at or below the argument and ends at or above it, unless the points run out.
-pub spec fn Span.surrounds(self, points: [Point], argument: Range) -> Bool {
+spec fn Span.surrounds(self, points: [Point], argument: Range) -> Bool {
   @first < points.size
     and @last < points.size
     and (@first == 0 or points[@first].x.high.value() <= argument.low.value())
@@ -62,7 +62,7 @@ pub spec fn Polyline.cut_to(self, span: Span) -> Polyline {
 }
 
 // Puts a lookup over one bottom, and leaves out the points that it doesn't need.
-pub proof fn span_is_enough(
+proof fn span_is_enough(
   exact: Curve,
   span: Span,
   argument: Range,
@@ -90,6 +90,66 @@ pub proof fn span_is_enough(
   }
 
   stays_on_part(all.spots, span.first, span.last, z)
+}
+
+// The end of the span that x is beyond, unless the curve ends there too.
+pub spec fn Polyline.end_passed(self, span: Span, x: Fraction) -> Int? {
+  (some(first), some(last)) = (@spots.get(span.first), @spots.get(span.last)) else return none
+  if span.first > 0 and x.top * @bottom < first.x * x.bottom { return span.first }
+  if span.last < @spots.size - 1 and x.top * @bottom > last.x * x.bottom { return span.last }
+  none
+}
+
+// True if y is within `change` of the height of this spot, or if there's no such spot.
+pub spec fn Polyline.is_near_height(self, i: Int?, y: Fraction, change: Int) -> Bool {
+  spot = @spots.get(i else -1) else return change >= 0
+  size(spot.y * y.bottom - y.top * @bottom) <= change * (y.bottom * @bottom)
+}
+
+proof fn passing_is_in_range(spot: Spot, bottom: Int, point: Point, argument: Range, x: Fraction) {
+  require spot.is_in(bottom, point), argument.has(x)
+  claim if x.top * bottom < spot.x * x.bottom {
+    x.top < point.x.high.value() * x.bottom and argument.low.value() < point.x.high.value()
+  }
+
+  claim if x.top * bottom > spot.x * x.bottom {
+    x.top > point.x.low.value() * x.bottom and point.x.low.value() < argument.high.value()
+  }
+}
+
+proof fn heights_are_near(a: Range, b: Range, y: Fraction, z: Fraction, change: Int) {
+  require a.has(y), b.has(z)
+  require a.high.value() - b.low.value() <= change, b.high.value() - a.low.value() <= change
+  claim size(z.top * y.bottom - y.top * z.bottom) <= change * (y.bottom * z.bottom)
+}
+
+// Puts a lookup over one bottom, on the curve of just the span's points, which is flat beyond them.
+pub spec fn Polyline.spot_on_part(self, span: Span, x: Fraction, y: Fraction) -> Spot {
+  end = @spots.get(@end_passed(span, x) else -1)
+  Spot {
+    x: x.top * @bottom,
+    y: if end is some(spot) { spot.y * x.bottom } else { y.top * @bottom },
+  }
+}
+
+pub proof fn spot_is_on_part(exact: Curve, span: Span, line: Polyline, x: Fraction, y: Fraction) {
+  spec part = line.magnified(x.bottom).cut_to(span)
+
+  require span.first <= span.last < exact.points.size, x.bottom > 0
+  require line.is_in(exact.points), line.passes(x, y)
+
+  claim part.is_in(exact.points[span.first..span.last + 1])
+    and part.bottom == x.bottom * line.bottom
+  claim is_on(part.spots, line.spot_on_part(span, x, y))
+
+  (all, z) = (line.magnified(x.bottom), line.spot_on_part(span, x, y))
+  magnifying_keeps_points(line, exact.points, x.bottom)
+  spots_go_right(all, exact.points)
+  if line.end_passed(span, x) is none {
+    stays_on_part(all.spots, span.first, span.last, z)
+  } else {
+    prove is_on_piece(part.spots, 0, z) or is_on_piece(part.spots, part.spots.size, z)
+  }
 }
 
 proof fn stays_on_part(spots: [Spot], first: Int, last: Int, z: Spot) {

@@ -296,25 +296,29 @@ spec fn is_lookup_step(rounded: Table, line: Polyline, a: Value, x: Reading, z: 
     and line.passes(x.exact, z.exact)
 }
 
+// The table is within `bound` of the span's part of the curve, and that's within `beyond` of all of
+// it.
 proof fn lookup_is_within(
   rounded: Table,
   exact: Curve,
   span: Span,
   a: Value,
-  real_a: Range,
   line: Polyline,
   x: Reading,
   z: Reading,
   bound: Int,
+  beyond: Int,
 ) {
-  require is_lookup_step(rounded, line, a, x, z), line.is_in(exact.points), real_a.has(x.exact)
-  require span.surrounds(exact.points, real_a), span.first <= span.last
+  require is_lookup_step(rounded, line, a, x, z), line.is_in(exact.points), x.exact.bottom > 0
+  require span.first <= span.last < exact.points.size
   require rounded.follows(exact.points[span.first..span.last + 1], a.bound.value(), bound)
-  claim z.is_within(rounded.scales.y, bound)
+  require line.is_near_height(line.end_passed(span, x.exact), z.exact, beyond)
+  claim z.is_within(rounded.scales.y, bound + beyond)
 
   part = line.magnified(x.exact.bottom).cut_to(span)
-  spot = Spot { x: x.exact.top, y: z.exact.top }.times(line.bottom)
-  curve.span_is_enough(exact, span, real_a, line, x.exact, z.exact)
+  spot = line.spot_on_part(span, x.exact, z.exact)
+  curve.spot_is_on_part(exact, span, line, x.exact, z.exact)
+  magnifying_keeps_within(x, rounded.scales.x, a.bound.value(), line.bottom)
   result_is_near(
     rounded,
     exact.points[span.first..span.last + 1],
@@ -324,7 +328,8 @@ proof fn lookup_is_within(
     spot,
     whole(x.n),
   )
-  magnifying_keeps_within(z, rounded.scales.y, bound, line.bottom)
+  prove size(spot.y - z.exact.top * line.bottom) <= beyond * part.bottom
+  magnifying_keeps_within(z, rounded.scales.y, bound + beyond, line.bottom)
 }
 
 proof fn result_is_near(
