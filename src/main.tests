@@ -560,6 +560,15 @@ test "a scale that's too coarse is refused with the usual report" {
     and report.contains(cause)
 }
 
+test "the rounding that makes a value always zero is named, in a refusal and in a program" {
+  formulas = "word 16\ninput speed in [0.7, 1.6] scale -4\noutput torque = 2330 * speed^2 within"
+  cause = "  100.0%  rounding the input speed to a step of 2^4, at 2:7"
+  expect translate("{formulas} 1", "control") fails Refused { report, .. }
+    and report == "torque: error at most 5965, MORE THAN the accepted 1\n{cause}"
+  expect translate("{formulas} 6000", "control")
+    .contains("// torque: error at most 5965, within the accepted 6000\n// {cause}\n\n")
+}
+
 test "a scale that's too fine is refused, with the finest that fits" with scenarios {
   with_tool(() => {
     formulas = "word 16\ninput blade in [0, 130] scale 8\noutput y = blade within 1"
