@@ -569,6 +569,44 @@ test "the rounding that makes a value always zero is named, in a refusal and in 
     .contains("// torque: error at most 5965, within the accepted 6000\n// {cause}\n\n")
 }
 
+// Each of these is zero if Z is, and loses nothing more. None has another rounding to name.
+table Passing | form: Str {
+  same        | "Z"
+  scaled      | "(30 * Z)"
+  divided     | "(Z / 3)"
+  halved      | "(Z / 2)"
+  negated     | "(-Z)"
+  absolute    | "abs(Z)"
+  squared     | "(Z^2)"
+  added       | "(Z + Z)"
+  limited     | "min(Z, 5)"
+  looked_up   | "c(Z)"
+}
+
+test "only the rounding that made a value always zero is named, whatever passes that zero on" (
+  later: [Passing; 3],
+) {
+  (declaration, cause) = each(
+    ("input z in [0.1, 0.4] scale 0", "rounding the input z to a step of 2^0, at 2:7"),
+    ("input x in [0.1, 0.4] output z = x within 9 scale 0", "rounding x to zero, at 2:7"),
+  )
+  var zero = "z"
+  for step in later { zero = step.form.replace("Z", zero) }
+
+  use = each(
+    "output y = Z within 0",
+    "output y = Z within 0 scale 3",
+    "let named = Z output y = named + 0.5 within 0 bits 64",
+    "output y = 1 / Z within 0",
+    "input s in [0, 1e9] output y = abs(Z) within 0 feeds s",
+    "input s in [1e-9, 1e6] bits 64 output y = abs(Z) within 0 feeds s",
+  )
+  curve = "curve c = (-1e9, -3e8), (0, 0), (1e9, 3e8)"
+  formulas = "word 16 accumulator 64 {curve}\n{declaration}\n{use.replace("Z", zero)}"
+  expect translate(formulas, "control") fails Refused { report, .. }
+    and report.ends_with("\n  100.0%  {cause}")
+}
+
 test "a scale that's too fine is refused, with the finest that fits" with scenarios {
   with_tool(() => {
     formulas = "word 16\ninput blade in [0, 130] scale 8\noutput y = blade within 1"
