@@ -208,4 +208,5 @@ are only tested, and REVIEWS.md has cases where a bound is too loose or the wron
 - **The ranking of the operations, and their percentages.** They're compared with cases worked by
   hand, and with a second calculation on the example and on random formulas. They're shares of the
   bound, and not of the error in any one cycle. How a lookup's bound is split among its three causes is
-  only compared with cases worked by hand.
+  only compared with cases worked by hand. If a value is always zero, the rounding that made it so is
+  named, and not the operations that pass that zero on.

@@ -464,6 +464,23 @@ fn lookup_errors(
   errors
 }
 
+// The value that's always zero, if this one only rescales, limits, divides or looks up that zero.
+fn zero_passed_on(declared: Source, values: [Value], value: Value) -> Size? {
+  zero = Range.point(whole(0))
+  source = try match value.instruction {
+    :constant(_, _) if not declared.origins[value.node].is_constant =>
+      values.find_where(other => other.node == value.node)
+    :binary(:divide, a, _) => some(a)
+    :lookup(_, a) if value.range == zero => {
+      curve = declared.formula.curves[declared.formula.span_of(value.node).0]
+      if curve.range_over(zero).includes_zero() { some(a) } else { none }
+    }
+    else => none
+  }
+
+  if values[source].range == zero { source } else { none }
+}
+
 // A value's bound in grains, and the share of it that each rounding has. The curves' points are
 // numbered after the values.
 data Account { bound: Integer, shares: Map<Size, F64> }
@@ -501,14 +518,24 @@ fn forward_accounts(declared: Source, values: [Value]) -> List<Account> {
     var bound = whole(0), shares = Map<Size, F64>()
     for (_, part) in roundings + parts { bound = bound.add(part) }
 
+    // What only passes a zero on keeps its bound, but is no cause of it.
+    if zero_passed_on(declared, values, value) is some(zero)
+        and not accounts[zero].bound.is_zero() {
+      if parts.is_empty() { parts.push((zero, bound)) }
+      if not parts[0].1.is_zero() { roundings.clear() }
+    }
+
+    var blamed = whole(0)
+    for (_, part) in roundings + parts { blamed = blamed.add(part) }
+
     for (cause, own) in roundings {
-      if not own.is_zero() { shares[cause] = ratio(own, bound) }
+      if not own.is_zero() { shares[cause] = ratio(own, blamed) }
     }
 
     for (operand, part) in parts {
       if part.is_zero() { continue }
       for cause, share in accounts[operand].shares {
-        shares.get_or_insert(cause, 0.0) += share * ratio(part, bound)
+        shares.get_or_insert(cause, 0.0) += share * ratio(part, blamed)
       }
     }
 

@@ -81,6 +81,8 @@ pub data Value {
   bound: Integer,
 }
 
+pub fn Value.is_always_zero(self) -> Bool { @range.magnitude().is_zero() }
+
 // The furthest apart that an end of the value's integers and the other end of `reals` are, in
 // grains.
 pub spec fn Value.furthest_from(self, reals: Range) -> Int {

@@ -251,7 +251,7 @@ fn Chooser.narrowed(self, node: NodeId, bits: Bits) -> Scale {
   scale = @room(node, bits)
   if @values.get(node) is some(id) {
     value = @program.values[id]
-    if value.range.magnitude().is_zero() { return max(value.scale, min_zero_scale) }
+    if value.is_always_zero() { return max(value.scale, min_zero_scale) }
     return min(scale, value.scale)
   }
 
