@@ -104,6 +104,17 @@ test "an operand that can't win is neither counted nor named" {
     """)
 }
 
+test "a far limit that can't win leaves the bound as it was" {
+  (machine, formula) = each(
+    ("word 16", "clamp(x, 0, 100)"),
+    ("word 16", "clamp(x, 0, 1e9)"),
+    ("word 16 accumulator 16", "min(x, 100)"),
+    ("word 16 accumulator 16", "max(x, w)"),
+  )
+  inputs = "input x in [0, 1] input w in [-30000, -1000]"
+  expect bound_of("{machine} {inputs} output y = {formula} within 1") == 0.00003052
+}
+
 // w has a step of 8, so 1.5 rounds to 0.
 test "an operand that can win only after rounding still counts" {
   formulas = "word 8\ninput x in [0, 1]\ninput w in [1.5, 1000]\noutput y = min(x, w) within 0.1"
