@@ -1051,3 +1051,40 @@ test "any limits that are refused as crossed do cross, for each input that's tri
     expect combined(:subtract, low, high).samples.all(gap => gap?.top.sign() == 1)
   }
 }
+
+// The loser is at least 10 times as far from zero as any of the winner's integers. It's a constant,
+// or an input that's narrow enough for rounding to keep it far.
+test "a far operand that can't win changes neither the other's integers nor its bound" (seed: u64) {
+  var rng = random.new(seed)
+  case = random_case(edit rng, pick(edit rng, [Shape.anything, :lookups]))
+  winner = pick(edit rng, case.inputs + case.outputs)
+  declared = parser.parse("{case.text}\noutput plain = {winner.text} within 1") catch _ { return }
+  result = compiled.compile(declared) catch _ { return }
+  plain = result.program.values[result.outcomes[2].value]
+
+  most = declared.formula.nodes[plain.node].range.magnitude().add(plain.bound).add(real.one)
+  exponent = most.magnitude.decimal().size - real.places + 1 + rng.below(30)
+  if exponent > 99 { return }
+  far = Number { digits: 10, exponent: exponent - 1 }
+  (declaration, w) = random_input(edit rng, "w", (far, Number { ..far, digits: 11 }))
+  above = pick(edit rng, [constant(far), w])
+  below = combined(:negate, above, above)
+  choice = pick(edit rng, [
+    combined(:min, winner, above),
+    combined(:min, above, winner),
+    combined(:max, winner, below),
+    combined(:max, below, winner),
+    combined(:min, combined(:max, winner, below), above),
+  ])
+
+  // The model takes the inputs to be the first instructions.
+  (machine, rest) = case.text.cut('\n')
+  text = "{machine}\n{declaration}\n{rest else ""}\noutput chosen = {choice.text} within 1"
+  expect check(Case { text, inputs: [w] + case.inputs, outputs: case.outputs + [choice] })
+    is :accepted(_)
+
+  limited = compiled.compile(parser.parse(text))
+  chosen = limited.program.values[limited.outcomes[2].value]
+  expect (chosen.scale, chosen.range) == (plain.scale, plain.range)
+  expect chosen.bound == plain.bound
+}
