@@ -1,9 +1,9 @@
 # Notes
 
 ## Open questions about the spec
-- Should an input that gives no scale take the one that its state gives? The ticket says that the
-  compiler chooses every other scale, so for now it doesn't. If the two differ, the file is refused, and
-  the message says to give the input that scale too.
+- Should an operand that can't win be left out if it's finer than the other, too? With `x` in [0, 1],
+  `max(x, -0.001)` shifts `x` left to compare it. That loses nothing, so its program is printed as it
+  always was. But narrowing the result counts a rounding, so the bound is 0.00006104, twice that of `x`.
 
 ## Rules that must always hold
 1. No integer in the program overflows its word while the inputs are inside their declared ranges.
@@ -11,7 +11,7 @@
 3. The controller never divides by zero. A division is refused if its divisor's range includes zero,
    in real numbers or after rounding.
 4. No program is printed unless every output's bound is within the error that the team accepts.
-5. The operations that are named as the largest sources of error are those that add most to the bound.
+5. The roundings that are named as the largest sources of error are those that add most to the bound.
 6. A caller that keeps its inputs inside the printed table's ranges is covered by rules 1 to 3, and
    gets outputs that are inside the table's integers.
 7. An output that feeds an input is always an integer that the input allows, at the input's scale. So
@@ -43,9 +43,13 @@ The owner has settled these:
 - A lookup of a constant is a constant. An unused curve adds nothing to the printed text.
 - `curve` can be a name. A curve can't be named `abs`, `min`, `max` or `clamp`.
 - `scale` can be a name. A `let` can't give a scale.
+- An input that gives no scale doesn't take its state's. If the two differ, the file is refused.
+- The report ranks single roundings, so one operation may have two lines.
+- State may pass a clamp's limit within its bound, and gets no warning about standing still.
+- A word's most negative number is never used, so 16 bits hold -32767 to 32767.
+- A scale's constant is named PREFIX_NAME_scale, even though two programs' constants can then clash.
 
 These are our own choices:
-- A word's most negative number is never used, so 16 bits hold -32767 to 32767.
 - A right shift rounds to the nearest, with a tie going up. A division truncates toward zero.
 - Constant expressions are worked out by the compiler, and rounded afresh for each use. A `let` with
   `bits` is stored, so it isn't a constant. Nothing is reordered: `2 * x * 3` is two products.
@@ -74,13 +78,15 @@ These are our own choices:
   expression of a `let` or an `output` first writes it, so ranges and accepted errors don't count.
   Positions are line:column.
 - A bound is rounded up to four digits, unless that alone would take it past the accepted error.
-  Five operations are named for each output.
+  Five roundings are named for each output.
 - No value's bound is more than the widest gap between its real range and its integers. Where that
   cuts a bound down, the roundings before it share what's left, in the same proportions.
 - A min or a max takes its bound from its worse operand, so only that one's roundings are named. But an
   operand doesn't count if both its real range and its compared integers lie on the losing side of the
   other's, or only touch them. A clamp is a max and then a min. An end such as 1/3 is rounded outward,
   so two ranges that meet there overlap.
+- If comparing with an operand that can't win would round the other, the C copies that other and
+  compares nothing. Here "can't win" goes by the real ranges, and the integers at the winner's own scale.
 - An input's range is printed to twelve digits, rounded inward, or in full if that would leave it
   empty. Any other real range is printed to six digits, rounded outward.
 - A lookup uses the points from the last one at or below its argument's real range to the first one at

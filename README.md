@@ -69,6 +69,9 @@ Each operand's range is taken by itself, so a range or a bound can be wider than
 With `x` in [0, 1], `1 / (1 + x - x^2)` is refused. Rewrite such a divisor as `1 + x * (1 - x)`, or
 state its limit with `max`. A square is known not to be negative.
 
+An operand of a min, a max or a clamp that can't win, either in real numbers or after rounding, costs
+the other no precision, however far away it is. So `clamp(x, 0, 1e9)` is as good as `clamp(x, 0, 100)`.
+
 A clamp is refused if its low limit is found to be always above its high one, as in
 `clamp(demand, blade + 0.08, blade - 0.08)`. The compiler takes low minus high, and multiplies out sums,
 differences, negations and constant factors or divisors, through named values too. It collects like
@@ -185,7 +188,7 @@ The proofs take the real inputs and the curves' points to be fractions, of any s
 src/evaluation.stet states the first four rules in ordinary fractions and integers.
 
 The proofs start from the formulas as they were parsed, and stop before any text is written. These
-are only tested, and REVIEWS.md has cases where a bound is too loose or the wrong operation is named:
+are only tested:
 
 - **Reading the formulas, and writing the C.** The printed C is run against exact fractions on a model
   of a controller whose `int` has 16 bits, where any overflow fails. The local C compiler, if there is
@@ -200,11 +203,14 @@ are only tested, and REVIEWS.md has cases where a bound is too loose or the wron
   are refused as a clamp's limits if they always cross by 1e-150, and aren't if they may meet.
 - **The choice of words and scales.** The words are the ones declared, the scales are good ones, and
   most bounds are close to errors that really occur. An operand of a min, a max or a clamp that can't
-  win adds nothing to a bound. Giving the scale that the compiler would have chosen changes no integer
-  or bound, and a given scale is only refused as too fine if the value's integers wouldn't fit.
+  win adds none of its error to a bound, and a far one leaves the other's integers and bound as they
+  are. One with a finer scale may widen the result, and narrowing that counts a rounding. Giving the
+  scale that the compiler would have chosen changes no integer or bound, and a given scale is only
+  refused as too fine if the value's integers wouldn't fit.
 - **Where a filter settles.** The one above is run as printed C until it stops, for a few inputs.
-- **That a lookup is tight and quick.** Its range is no wider than the curve's values, its argument's
-  error grows by no more than the steepest slope, and its search takes logarithmically many steps.
+- **That a lookup is tight and quick.** Its range is no wider than the curve's values, it holds just the
+  points that it needs, its argument's error grows by no more than the steepest slope, and its search
+  takes logarithmically many steps.
 - **The ranking of the operations, and their percentages.** They're compared with cases worked by
   hand, and with a second calculation on the example and on random formulas. They're shares of the
   bound, and not of the error in any one cycle. How a lookup's bound is split among its three causes is

@@ -187,6 +187,7 @@ fn c_expression(
       c_binary(operator, "{cast}{variables[left]}", variables[right])
     }
     :lookup(_, _) => calls[at]
+    :winner(id) => variables[id]
   }
 }
 

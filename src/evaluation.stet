@@ -94,6 +94,7 @@ pub spec fn Inputs.integer(self, program: Program, id: Int) -> Int {
     :binary(operator, left, right) =>
       integer_result(operator, @integer(program, left), @integer(program, right))
     :lookup(rounded, argument) => rounded.result_for(@integer(program, argument))
+    :winner(operand) => @integer(program, operand)
   }
 }
 

@@ -166,6 +166,28 @@ pub fn Formula.points_of(self, lookup: NodeId) -> [Point] {
   @curves[id].points[span.first..span.last + 1]
 }
 
+// True if the node is a min or a max whose real value is always this operand's.
+pub fn Formula.is_won_by(self, node: NodeId, operand: NodeId) -> Bool {
+  claim every exact: Exact {
+    if result and exact.solves(@nodes, @curves) { exact.at(node) == exact.at(operand) }
+  }
+
+  :binary(operator, left, right) = @nodes[node].operation else return false
+  other = if operand == left { right } else { left }
+  operator is :min | :max
+    and (operand == left or operand == right)
+    and always_wins(operator, @nodes[operand].range, @nodes[other].range)
+}
+
+// A tie counts as a win, since it gives the same result.
+pub fn always_wins(operator: Binary, operand: Range, other: Range) -> Bool {
+  if operator == :min {
+    real.is_at_most(operand.high, other.low)
+  } else {
+    real.is_at_most(other.high, operand.low)
+  }
+}
+
 pub fn unary_range(operator: Unary, operand: Range) -> Range {
   claim every a: Fraction {
     if operand.has(a) { result.has(a.with_top(operator.apply(a.top))) }

@@ -317,7 +317,7 @@ fn run(values: [Value], inputs: [Fraction], ties: Round) -> List<i128> {
           (limits.low.to_i128(), limits.high.to_i128()) else panic("a limit is too wide")
         integers[a].clamp(low, high)
       }
-      :unary(:keep, a) => integers[a]
+      :unary(:keep, a) | :winner(a) => integers[a]
       :unary(:negate, a) => -integers[a]
       :unary(:abs, a) => integers[a].abs()
       :binary(:add, a, b) => integers[a] + integers[b]
@@ -401,7 +401,7 @@ fn own_rounding(declared: Source, values: [Value], accounts: [Account], value: V
       real.greater(whole(0), real.greater(covered_low.sub(reals.low), reals.high.sub(covered_high)))
     }
     :binary(:divide, _, b) if values[b].range.magnitude() != whole(1) => step
-    :shift_left(_, _) | :unary(_, _) | :binary(_, _, _) => whole(0)
+    :shift_left(_, _) | :unary(_, _) | :binary(_, _, _) | :winner(_) => whole(0)
     :lookup(rounded, a) => lookup_errors(declared, value, rounded, accounts[a]).interpolation
   }
 }
@@ -411,7 +411,7 @@ fn gains(declared: Source, values: [Value], value: Value) -> List<(Size, Fractio
   same = power(2, 0)
   match value.instruction {
     :input(_) | :constant(_, _) | :lookup(_, _) => []
-    :shift_left(a, _) | :shift_right(a, _) | :limit(a, _) | :unary(_, a) => [(a, same)]
+    :shift_left(a, _) | :shift_right(a, _) | :limit(a, _) | :unary(_, a) | :winner(a) => [(a, same)]
     :binary(:add | :subtract | :min | :max, a, b) => [(a, same), (b, same)]
     :binary(:multiply, a, b) => [
       (a, largest_real(declared, values[b])),

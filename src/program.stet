@@ -3,7 +3,7 @@
 import big { Integer }
 import ./curve { Curve, Polyline, Span, Spot }
 import ./fixed { Scale, step_size }
-import ./formula { Binary, Exact, Formula, NodeId, Unary }
+import ./formula { Binary, Exact, Formula, NodeId, Unary, always_wins }
 import ./lookup { Table }
 import ./range { Fraction, Range, are_in, size, whole }
 import ./real { zero }
@@ -25,6 +25,7 @@ pub type Instruction =
   | unary(Unary, ValueId)
   | binary(Binary, ValueId, ValueId)
   | lookup(Table, ValueId)
+  | winner(ValueId)  // A min or a max whose result is always this operand, so nothing is compared.
 
 pub fn Instruction.operands(self) -> List<ValueId> {
   match self {
@@ -33,7 +34,8 @@ pub fn Instruction.operands(self) -> List<ValueId> {
       | :shift_right(operand, _)
       | :limit(operand, _)
       | :unary(_, operand)
-      | :lookup(_, operand) => [operand]
+      | :lookup(_, operand)
+      | :winner(operand) => [operand]
     :binary(_, left, right) => [left, right]
   }
 }
@@ -45,7 +47,8 @@ pub spec fn Instruction.reads_before(self, id: Int) -> Bool {
       | :shift_right(operand, _)
       | :limit(operand, _)
       | :unary(_, operand)
-      | :lookup(_, operand) => operand < id
+      | :lookup(_, operand)
+      | :winner(operand) => operand < id
     :binary(_, left, right) => left < id and right < id
   }
 }
@@ -146,6 +149,7 @@ pub spec fn Run.executes(self, node: NodeId, instruction: Instruction, id: Int) 
     :unary(operator, operand) => n == operator.apply(@at(operand))
     :binary(operator, left, right) => gives_integer(operator, n, @at(left), @at(right))
     :lookup(rounded, argument) => n == rounded.result_for(@at(argument))
+    :winner(operand) => n == @at(operand)
   }
 }
 
@@ -226,6 +230,7 @@ fn Program.computes(self, node: NodeId, instruction: Instruction) -> Bool {
       and node_argument == @values[argument].node
       and rounded.scales.x == @values[argument].scale
       and rounded.entries.size == @formula.points_of(node).size
+    :winner(operand) => @formula.is_won_by(node, @values[operand].node)
   }
 }
 
@@ -236,7 +241,8 @@ fn Program.scale_of(self, instruction: Instruction) -> Int {
     :shift_right(operand, count) => @values[operand].scale - count
     :binary(:multiply, left, right) => @values[left].scale + @values[right].scale
     :binary(:divide, left, right) => @values[left].scale - @values[right].scale
-    :limit(operand, _) | :unary(_, operand) | :binary(_, operand, _) => @values[operand].scale
+    :limit(operand, _) | :unary(_, operand) | :binary(_, operand, _) | :winner(operand) =>
+      @values[operand].scale
     :lookup(rounded, _) => rounded.scales.y
   }
 }
@@ -279,6 +285,7 @@ pub fn Program.range_of(self, node: NodeId, instruction: Instruction) -> Range {
     :binary(operator, left, right) =>
       binary_range(operator, @values[left].range, @values[right].range)
     :lookup(rounded, argument) => rounded.range_over(@values[argument].range)
+    :winner(operand) => @values[operand].range
   }
 }
 
@@ -355,6 +362,7 @@ fn Program.bound_of(self, node: NodeId, instruction: Instruction, scale: Scale) 
         prove line.is_in(@formula.curves[curve_id].points)
         prove @formula.nodes[a.node].range.has(run.exact.at(a.node))
       }
+      :winner(operand) => prove run.exact.at(node) == run.exact.at(@values[operand].node)
     }
   }
 
@@ -362,7 +370,9 @@ fn Program.bound_of(self, node: NodeId, instruction: Instruction, scale: Scale) 
   match instruction {
     :input(_) => Bound { own: fixed.half_step(scale) }
     :constant(number, _) => Bound { own: range_bound(Range.point(number), scale, reals) }
-    :shift_left(operand, _) | :unary(_, operand) => Bound { from_left: @values[operand].bound }
+    :shift_left(operand, _) | :unary(_, operand) | :winner(operand) => Bound {
+      from_left: @values[operand].bound,
+    }
     :shift_right(operand, _) => Bound {
       own: fixed.half_step(scale),
       from_left: @values[operand].bound,
@@ -502,15 +512,6 @@ fn choice_bound(operator: Binary, a: Value, b: Value, real_a: Range, real_b: Ran
     Bound { from_left: a.bound }
   } else {
     Bound { from_right: b.bound }
-  }
-}
-
-// A tie counts as a win, since it gives the same result.
-fn always_wins(operator: Binary, operand: Range, other: Range) -> Bool {
-  if operator == :min {
-    real.is_at_most(operand.high, other.low)
-  } else {
-    real.is_at_most(other.high, operand.low)
   }
 }
 

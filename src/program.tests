@@ -66,6 +66,13 @@ test "an instruction that doesn't compute its node is turned down" {
   expect program.last_range() == "-30..32 at 4"
 }
 
+test "an operand stands for a min or a max only if it always wins" {
+  (operator, operand) = (each(Binary.min, :max, :add), each(x_node, y_node))
+  var program = program_for(:binary(operator, x_node, y_node))
+  value = program.add(operand, :input(4), 8)
+  expect program.add(result_node, :winner(value), 8) fails :mismatch
+}
+
 fn Program.bound_text(self, value: ValueId) -> Text {
   bound = @values[value].carried
   [bound.own, bound.from_left, bound.from_right].map(part => real.text(part)).join(" + ")

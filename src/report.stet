@@ -88,7 +88,8 @@ fn cause(value: Value, origin: Origin) -> Text {
     :limit(_, _) => "limiting {origin.text} at {step}"
     :binary(:divide, _, _) => "truncating the division {origin.text} to {step}"
     :lookup(_, _) => "interpolating {origin.text} to {step}"
-    :shift_left(_, _) | :unary(_, _) | :binary(_, _, _) => panic("this instruction doesn't round")
+    :shift_left(_, _) | :unary(_, _) | :binary(_, _, _) | :winner(_) =>
+      panic("this instruction doesn't round")
   }
 }
 

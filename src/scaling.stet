@@ -122,7 +122,29 @@ fn Chooser.aligned(
   var scale: Scale = min(wanted, min(@room(left, wide), @room(right, wide)))
   while not fixed.fits(@result_range(operator, left, scale, right, scale), wide) { scale -= 1 }
 
+  // The accumulator needn't have room for an operand that can't win.
+  for (operand, other) in [(left, right), (right, left)] {
+    if not @program.formula.is_won_by(node, operand) { continue }
+    own_scale = @narrowed(operand, @bits_to_align(operand))
+    if @loses_precision(operand, own_scale, scale)
+        and formula.always_wins(
+          operator,
+          @range_at(operand, own_scale),
+          @range_at(other, own_scale),
+        ) {
+      value = @value_at(operand, own_scale)
+      return @emit(node, :winner(value))
+    }
+  }
+
   @binary(node, operator, left, scale, right, scale)
+}
+
+// A single integer, such as zero, may be just as exact at a coarser scale.
+fn Chooser.loses_precision(self, node: NodeId, from: Scale, to: Scale) -> Bool {
+  if to >= from { return false }
+  integers = @range_at(node, from)
+  integers.low != integers.high or fixed.shifted_left(@range_at(node, to), from - to) != integers
 }
 
 fn Chooser.bits_to_align(self, node: NodeId) -> Bits {

@@ -11,6 +11,7 @@ fn listing(text: Str) -> List<Text> {
       :limit(_, limits) => "limit {limits.low}..{limits.high}"
       :unary(operator, _) => "{operator.name}"
       :binary(operator, _, _) => "{operator.name}"
+      :winner(_) => "winner"
       :lookup(rounded, _) => rounded.entries.map(entry => "({entry.x}, {entry.y})").join(" ")
     }
 
@@ -72,6 +73,24 @@ test "a term that's too small to matter becomes zero" {
 test "a term whose gain is zero costs the others no shift" {
   expect listing("word 16 input x in [0, 8e6] output y = 0 * x + x within 1")
     == ["input i16/-8", "0 i16/0", "multiply i16/-8", "add i16/-8", "keep i16/-8"]
+}
+
+test "an operand that can't win is left out only if comparing it would round the other" {
+  (formula, expected) = each(
+    ("min(x, 1e9)", "winner i16/14, keep i16/14"),
+    ("min(x, 100)", "1638400 i32/14, min i16/14, keep i16/14"),
+    ("min(0.3, w)", "19661 i16/16, winner i16/16, keep i16/16"),
+    ("min(0, w)", "0 i16/0, << 16 i32/0, min i16/0, 0 i16/199, keep i16/199"),
+  )
+  inputs = "input x in [0, 1] input w in [1e9, 2e9]"
+  expect listing("word 16 {inputs} output y = {formula} within 1")[2..].join(", ") == expected
+}
+
+// w has a step of 8, so its low end rounds to 0 or to 8.
+test "an operand that can win after rounding is still compared" {
+  (low, expected) = each((3, "min i8/-3"), (5, "winner i8/6"))
+  inputs = "input x in [0, 1] input w in [{low}, 1000]"
+  expect listing("word 8 accumulator 8 {inputs} output y = min(x, w) within 1").has(expected)
 }
 
 test "a divisor that only includes zero after rounding is refused" {

@@ -42,6 +42,14 @@ output z = thirds * narrow within 1
 output same = ties within 1 bits 8"""
 
 
+# Limits that can't win, and that the accumulator couldn't hold at the other operand's scale.
+FAR_LIMITS = """word 16 accumulator 16
+input x in [0, 1]
+input w in [-30000, -1000]
+output y = clamp(x, w, 1e9) within 0.0001
+output z = max(w, 0.3) * min(x, 100) within 0.01"""
+
+
 def number():
     digits = rng.choice([1, 2, 3, 127, rng.randrange(10), rng.randrange(10000)])
     return f"{digits}e{rng.choice([0, 0, 0, -1, -2, -4, 2])}"
@@ -310,7 +318,7 @@ static long long fit(long long n, int bits) {
 printed, callers, expectations = [], [], []
 
 check_example_ends()
-reasonable = [EXAMPLE.read_text(), AWKWARD_ENDS, *map(full_words, [8, 9, 16, 17, 32])]
+reasonable = [EXAMPLE.read_text(), AWKWARD_ENDS, FAR_LIMITS, *map(full_words, [8, 9, 16, 17, 32])]
 drawn = [random_file() for _ in range(FILES)] + [state_file() for _ in range(STATE_FILES)]
 reasonable += [SCHEDULE.read_text(), long_curve(), *(curve_file() for _ in range(CURVE_FILES))]
 reasonable += [scale_file() for _ in range(SCALE_FILES)]

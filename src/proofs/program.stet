@@ -28,6 +28,8 @@ spec fn Program.is_well_formed(self, node: NodeId, instruction: Instruction, sca
       and node_argument == a.node
       and a.scale == rounded.scales.x
       and scale == rounded.scales.y
+    :winner(operand) =>
+      @values.get(operand) is some(a) and @formula.is_won_by(node, a.node) and scale == a.scale
   }
 }
 
