@@ -144,10 +144,10 @@ pub proof fn spot_is_on_part(exact: Curve, span: Span, line: Polyline, x: Fracti
 
   (all, z) = (line.magnified(x.bottom), line.spot_on_part(span, x, y))
   magnifying_keeps_points(line, exact.points, x.bottom)
-  spots_go_right(all, exact.points)
   if line.end_passed(span, x) is none {
     stays_on_part(all.spots, span.first, span.last, z)
   } else {
+    // It's on one of the part's two flat pieces.
     prove is_on_piece(part.spots, 0, z) or is_on_piece(part.spots, part.spots.size, z)
   }
 }

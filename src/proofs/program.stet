@@ -320,7 +320,6 @@ proof fn lookup_is_within(
   part = line.magnified(x.exact.bottom).cut_to(span)
   spot = line.spot_on_part(span, x.exact, z.exact)
   curve.spot_is_on_part(exact, span, line, x.exact, z.exact)
-  magnifying_keeps_within(x, rounded.scales.x, a.bound.value(), line.bottom)
   result_is_near(
     rounded,
     exact.points[span.first..span.last + 1],
@@ -330,7 +329,6 @@ proof fn lookup_is_within(
     spot,
     whole(x.n),
   )
-  prove size(spot.y - z.exact.top * line.bottom) <= beyond * part.bottom
   magnifying_keeps_within(z, rounded.scales.y, bound + beyond, line.bottom)
 }
 
