@@ -61,9 +61,9 @@ These are our own choices:
   rounding takes them that far. The refusal is at the value's name, and says the finest scale that fits.
 - State that gives another scale than its input has is refused at its name, to keep rule 7.
 - A scale may have leading zeros. `+4`, `- 4`, `-0` and `2 + 2` are refused.
-- The rounding that makes a value always zero may be reported as "to zero", with no step. Rescaling,
-  dividing or limiting that zero as state isn't named, nor is looking it up in a curve through (0, 0).
-  The roundings in its other factor or its divisor keep their shares of the bound.
+- The rounding that makes a value always zero may be reported as "to zero", with no step. It gets the
+  whole share of whatever rescales, multiplies or divides that zero, limits it as state, or looks it up
+  in a curve through (0, 0). Of two such factors, the left one gets it.
 - State isn't refused for what the compiler itself rounds at the 200th place, so `s / 3 + 2 * x / 3`
   can feed `s`. The table still rounds its range outward.
 - State that rounding may take outside its input is limited at the input's scale. If the accumulator

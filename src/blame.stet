@@ -5,10 +5,10 @@
 // ranges cut a bound down, all its parts shrink alike. The shares only rank the roundings, and no
 // bound depends on these floats.
 //
-// An instruction that only passes a zero on loses nothing, so it gets no share of its own.
+// An instruction that only passes a zero on loses nothing, so it hands back its whole share.
 import big { Integer }
 import ./formula { CurveId, NodeId }
-import ./program { Bound, Program, Value, ValueId }
+import ./program { Program, Value, ValueId }
 import ./range { Range }
 import ./real
 
@@ -22,62 +22,54 @@ data Split { own: F64, operands: List<(ValueId, F64)>, points: (CurveId, F64)? =
 pub type Blame { splits: List<Split> }
 
 pub fn Blame.new(program: Program) -> Blame {
-  // The nodes that were computed as always zero, though they aren't in real numbers. Such a node is
-  // a constant at any other scale, which has no operand to lead back to the cause.
-  var lost = Map<NodeId, ValueId>(), splits = List<Split>()
-  for id, value in program.values {
-    if value.bound.is_zero() {
-      splits.push(Split { own: 0.0, operands: [] })
-    } else if value.instruction is :constant(_, _) {
-      splits.push(match lost.get(value.node) {
-        some(computed) => Split { own: 0.0, operands: [(computed, 1.0)] }
-        none => Split { own: 1.0, operands: [] }
-      })
-    } else {
-      if value.is_always_zero() { lost[value.node] = id }
-      splits.push(split_of(program, value))
-    }
+  // A node's first value is the one that's computed. Any others are that one at other scales.
+  var computed = Map<NodeId, ValueId>()
+  for id, value in reverse program.values {
+    if value.instruction is not :constant(_, _) { computed[value.node] = id }
   }
+
+  splits = program.values.map(value => {
+    if value.bound.is_zero() { return Split { own: 0.0, operands: [] } }
+    if zero_passed_on(program, value, computed) is some(zero) {
+      return Split { own: 0.0, operands: [(zero, 1.0)] }
+    }
+
+    total = value.carried.total()
+    parts = [value.carried.from_left, value.carried.from_right]
+    var operands = List<(ValueId, F64)>()
+    for side, operand in value.instruction.operands() {
+      operands.push((operand, fraction(parts[side], total)))
+    }
+
+    var split = Split { own: fraction(value.carried.own, total), operands }
+    if not value.carried.from_points.is_zero() {
+      (curve, _) = program.formula.span_of(value.node)
+      split.points = (curve, fraction(value.carried.from_points, total))
+    }
+
+    split
+  })
 
   Blame { splits }
 }
 
-fn split_of(program: Program, value: Value) -> Split {
-  carried = if passes_zero_on(program, value) {
-    Bound { from_left: value.carried.from_left, from_right: value.carried.from_right }
-  } else {
-    value.carried
-  }
-
-  total = carried.total()
-  parts = [carried.from_left, carried.from_right]
-  var operands = List<(ValueId, F64)>()
-  for side, operand in value.instruction.operands() {
-    operands.push((operand, fraction(parts[side], total)))
-  }
-
-  var split = Split { own: fraction(carried.own, total), operands }
-  if not carried.from_points.is_zero() {
-    (curve, _) = program.formula.span_of(value.node)
-    split.points = (curve, fraction(carried.from_points, total))
-  }
-
-  split
-}
-
-// True for an instruction that usually rounds, but here is given a value that was rounded to zero,
-// and rightly gives zero for it.
-fn passes_zero_on(program: Program, value: Value) -> Bool {
-  if not value.is_always_zero() or value.carried.from_left.is_zero() { return false }
-  match value.instruction {
-    :binary(:divide, dividend, _) => program.values[dividend].is_always_zero()
-    :lookup(_, argument) => {
+// The value that rounding has made always zero, if all of this one's error comes from that.
+fn zero_passed_on(program: Program, value: Value, computed: Map<NodeId, ValueId>) -> ValueId? {
+  sources: List<ValueId> = match value.instruction {
+    // A zero is rescaled or limited by writing a constant in its place.
+    :constant(_, _) => [try computed.get(value.node)]
+    :binary(:multiply, left, right) => [left, right]
+    :binary(:divide, dividend, _) => [dividend]
+    :lookup(_, argument) if value.is_always_zero() => {
       exact = program.formula.curves[program.formula.span_of(value.node).0]
-      program.values[argument].is_always_zero()
-        and exact.range_over(Range.point(real.zero)).includes_zero()
+      if exact.range_over(Range.point(real.zero)).includes_zero() { [argument] } else { [] }
     }
-    else => false
+    else => []
   }
+
+  sources.first_where(
+    id => program.values[id].is_always_zero() and not program.values[id].bound.is_zero()
+  )
 }
 
 fn fraction(part: Integer, total: Integer) -> F64 {

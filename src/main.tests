@@ -580,11 +580,14 @@ test "the rounding that makes a value always zero is named, in a refusal and in 
     .contains("// torque: error at most 5965, within the accepted 6000\n// {cause}\n\n")
 }
 
-// Each of these is zero if Z is, and loses nothing more. None has another rounding to name.
+// Each of these is zero if Z is, and loses nothing more, however its other operand is rounded.
 table Passing | form: Str {
   same        | "Z"
   scaled      | "(30 * Z)"
+  weighted    | "(0.7 * Z)"
+  multiplied  | "(v * Z)"
   divided     | "(Z / 3)"
+  shared      | "(Z / v)"
   halved      | "(Z / 2)"
   negated     | "(-Z)"
   absolute    | "abs(Z)"
@@ -613,7 +616,8 @@ test "only the rounding that made a value always zero is named, whatever passes 
     "input s in [1e-9, 1e6] bits 64 output y = abs(Z) within 0 feeds s",
   )
   curve = "curve c = (-1e9, -3e8), (0, 0), (1e9, 3e8)"
-  formulas = "word 16 accumulator 64 {curve}\n{declaration}\n{use.replace("Z", zero)}"
+  formulas =
+    "word 16 accumulator 64 input v in [1, 2] {curve}\n{declaration}\n{use.replace("Z", zero)}"
   expect translate(formulas, "control") fails Refused { report, .. }
     and report.ends_with("\n  100.0%  {cause}")
 }

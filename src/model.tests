@@ -464,12 +464,14 @@ fn lookup_errors(
   errors
 }
 
-// The value that's always zero, if this one only rescales, limits, divides or looks up that zero.
+// The value that's always zero, if this one only rescales, limits, multiplies, divides or looks it
+// up.
 fn zero_passed_on(declared: Source, values: [Value], value: Value) -> Size? {
   zero = Range.point(whole(0))
   source = try match value.instruction {
     :constant(_, _) if not declared.origins[value.node].is_constant =>
       values.find_where(other => other.node == value.node)
+    :binary(:multiply, a, b) => some(if values[a].range == zero { a } else { b })
     :binary(:divide, a, _) => some(a)
     :lookup(_, a) if value.range == zero => {
       curve = declared.formula.curves[declared.formula.span_of(value.node).0]
@@ -521,21 +523,18 @@ fn forward_accounts(declared: Source, values: [Value]) -> List<Account> {
     // What only passes a zero on keeps its bound, but is no cause of it.
     if zero_passed_on(declared, values, value) is some(zero)
         and not accounts[zero].bound.is_zero() {
-      if parts.is_empty() { parts.push((zero, bound)) }
-      if not parts[0].1.is_zero() { roundings.clear() }
+      roundings.clear()
+      parts = [(zero, bound)]
     }
 
-    var blamed = whole(0)
-    for (_, part) in roundings + parts { blamed = blamed.add(part) }
-
     for (cause, own) in roundings {
-      if not own.is_zero() { shares[cause] = ratio(own, blamed) }
+      if not own.is_zero() { shares[cause] = ratio(own, bound) }
     }
 
     for (operand, part) in parts {
       if part.is_zero() { continue }
       for cause, share in accounts[operand].shares {
-        shares.get_or_insert(cause, 0.0) += share * ratio(part, blamed)
+        shares.get_or_insert(cause, 0.0) += share * ratio(part, bound)
       }
     }
 
