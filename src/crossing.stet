@@ -6,25 +6,21 @@ import ./range { Range }
 import ./real { is_at_most }
 import ./source { Origin }
 
-// Every range here is rounded outward, so this is only true of limits that really always cross.
+// Collects the like terms of `low` minus `high`. Every range here is rounded outward, so this is
+// only true of limits that really always cross.
 pub fn always_cross(graph: Formula, origins: [Origin], low: NodeId, high: NodeId) -> Bool {
-  gap = graph.nodes[low].range.subtract(graph.nodes[high].range)
-  if is_positive(gap.low) { return true }
+  plain = graph.nodes[low].range.subtract(graph.nodes[high].range)
+  if is_positive(plain.low) { return true }
 
-  // Collecting terms narrows a range about its middle. So most clamps needn't be multiplied out,
-  // which may visit every node above them.
-  is_positive(gap.low.add(gap.high)) and is_positive(collected_gap(graph, origins, low, high).low)
-}
-
-fn is_positive(number: Integer) -> Bool { not is_at_most(number, real.zero) }
-
-// The range of `low` minus `high`, once its like terms are collected.
-fn collected_gap(graph: Formula, origins: [Origin], low: NodeId, high: NodeId) -> Range {
   var weights = SortedMap<NodeId, Range>(), gap = Range.point(real.zero)
   add_weights(edit weights, [(low, Range.point(real.one)), (high, Range.point(real.one.neg()))])
 
   // Only later nodes use a node, so the last one has all of its weight.
   while weights.pop_last() is some(entry) {
+    // The gap ends up with the same middle as `plain`, so once it's this wide, it will reach zero.
+    // Going on could visit every node above, for each clamp.
+    if is_at_most(plain.low.add(plain.high), gap.high.sub(gap.low)) { return false }
+
     (node, weight) = (entry.key, entry.value)
     if weight.magnitude().is_zero() { continue }
     if multiplied_out(graph, origins, node, weight) is some(parts) {
@@ -34,8 +30,10 @@ fn collected_gap(graph: Formula, origins: [Origin], low: NodeId, high: NodeId) -
     }
   }
 
-  gap
+  is_positive(gap.low)
 }
+
+fn is_positive(number: Integer) -> Bool { not is_at_most(number, real.zero) }
 
 fn add_weights(edit weights: SortedMap<NodeId, Range>, parts: [(NodeId, Range)]) {
   for (node, weight) in parts {

@@ -21,12 +21,12 @@ awk 'BEGIN {
 }' | "$PROGRAM" > gains.c
 grep -q 'y: error at most 2,' gains.c
 
-# 20,000 clamps, whose limits share a sum that grows by a term each time. Only the last is crossed.
+# 40,000 clamps, whose limits have a sum that grows by a term each time. Only the last is crossed.
 awk 'BEGIN {
   print "word 32 input s0 in [-1, 1]"
   for (i = 1; i <= 20000; i++) {
     print "input x" i " in [-1, 1] let s" i " = s" (i - 1) " + x" i " / 3"
-    print "let c" i " = clamp(s0, s" i " - 1, 2 * s" i " + 1)"
+    print "let c" i " = clamp(s0, s" i " - 1, 2 * s" i " + 1) + clamp(s0, 0.5, s" i ")"
   }
   print "output y = clamp(s0, s20000 + 1, s19999) within 1"
 }' | "$PROGRAM" 2>&1 | grep -q "40002:12: this clamp's low limit is always above"
