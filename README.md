@@ -157,7 +157,7 @@ steepest slope that it reaches, `rounding the points of cp` and `interpolating c
 The C holds the points as constant arrays, and a lookup is one binary search, one multiplication and
 one division. The points that a lookup needs share one scale for X and one for Y, so a very distant
 one costs precision. An argument that ends on a point, even one such as `100 / 3.6`, doesn't need the
-next. Points that round together make a jump, which the bound counts.
+point beyond it. Points that round together make a jump, which the bound counts.
 
 ## What's proved, and what isn't
 

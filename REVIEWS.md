@@ -1,5 +1,8 @@
 # Reviews
 
+The four bugs below have since been mended, and so has README.md's advice on filters. NOTES.md has the
+owner's answers to the other questions.
+
 ## 2027-01-08, at 2900875
 
 Three bugs were found. Each gives a misleading report, or refuses a file that should compile. None
