@@ -80,9 +80,9 @@ terms, counts each by its own range, and refuses the clamp if the result is alwa
 Other crossings aren't detected, and where limits cross, the high one wins. These are accepted:
 
 - Limits that cross for only some inputs, or that may just meet.
-- Limits whose crossing is hidden inside a product of variables, a division by one, a power, an `abs`, a
-  `min`, a `max`, a clamp or a lookup. Each of those is one term, and is only like the same operation on
-  the same operands. So `a * b` isn't like `b * a` or `2 * a * b`, though it's like `2 * (a * b)`, and
+- Limits whose crossing is hidden inside a product of variables, a division by a variable, a power, an
+  `abs`, a `min`, a `max`, a clamp or a lookup. Each of those is one term, and is only like the same
+  operation on the same operands. So `a * b` is like `2 * (a * b)`, but not `b * a` or `2 * a * b`, and
   `min(blade + 1, 90)` isn't like `blade`. A `let` with `bits` isn't a constant factor.
 - Limits that only cross because different terms move together, such as `x` and `x^2 - 0.1` for `x` in
   [0, 1].

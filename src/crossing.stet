@@ -49,7 +49,8 @@ fn multiplied_out(
   node: NodeId,
   weight: Range,
 ) -> List<(NodeId, Range)>? {
-  // A single value has nothing to collect, and zero could take its weight past any limit.
+  // A single value has nothing to collect. Stopping at one also keeps the weights small, since zero
+  // can be multiplied by 1e100 any number of times.
   range = graph.nodes[node].range
   if origins[node].is_constant or range.low == range.high { return none }
 
