@@ -1,10 +1,5 @@
 # Notes
 
-## Open questions about the spec
-- Should an operand that can't win be left out if it's finer than the other, too? With `x` in [0, 1],
-  `max(x, -0.001)` shifts `x` left to compare it. That loses nothing, so its program is printed as it
-  always was. But narrowing the result counts a rounding, so the bound is 0.00006104, twice that of `x`.
-
 ## Rules that must always hold
 1. No integer in the program overflows its word while the inputs are inside their declared ranges.
 2. An output is never further from the real formula's value than the reported bound says.
@@ -87,6 +82,8 @@ These are our own choices:
   so two ranges that meet there overlap.
 - If comparing with an operand that can't win would round the other, the C copies that other and
   compares nothing. Here "can't win" goes by the real ranges, and the integers at the winner's own scale.
+  One that can't win but is finer than the other is still compared, and narrowing the result counts a
+  rounding. So with `x` in [0, 1], `max(x, -0.001)` has twice the bound of `x`.
 - An input's range is printed to twelve digits, rounded inward, or in full if that would leave it
   empty. Any other real range is printed to six digits, rounded outward.
 - A lookup uses the points from the last one at or below its argument's real range to the first one at
