@@ -1,4 +1,4 @@
-import ./curves { cp, curve_of, points_of, reals }
+import ./fixtures { cp, curve_of, points_of, reals }
 
 test "a curve is straight between its points, and flat beyond them" {
   (x, y) = each(("-7", "0.02"), ("2", "0.02"), ("3.5", "0.185"), ("8", "0.485"), ("99", "0.22"))

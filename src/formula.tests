@@ -1,10 +1,6 @@
-fn signed(text: Str) -> Integer {
-  if text.strip_prefix("-") is some(digits) { real.parse(digits).neg() } else { real.parse(text) }
-}
+import ./fixtures { reals }
 
-fn Formula.input(edit self, low: Str, high: Str) -> NodeId {
-  @add(:input(Range { low: signed(low), high: signed(high) }))
-}
+fn Formula.input(edit self, range: Str) -> NodeId { @add(:input(reals(range))) }
 
 fn Formula.range_after(edit self, take operation: Operation) -> Text {
   node = @add(operation)
@@ -13,8 +9,8 @@ fn Formula.range_after(edit self, take operation: Operation) -> Text {
 
 test "ranges pass through each operation" {
   var formula = Formula()
-  x = formula.input("-2", "0.5")
-  y = formula.input("3", "4")
+  x = formula.input("-2..0.5")
+  y = formula.input("3..4")
 
   expect formula.range_after(:unary(:negate, x)) == "[-0.5, 2]"
   expect formula.range_after(:unary(:abs, x)) == "[0, 2]"
@@ -29,15 +25,14 @@ test "ranges pass through each operation" {
 
 test "a divisor whose range includes zero is refused, even at an end" {
   var formula = Formula()
-  (low, high) = each(("-1", "1"), ("0", "1"), ("-1", "0"), ("0", "0"))
-  x = formula.input(low, high)
+  x = formula.input(each("-1..1", "0..1", "-1..0", "0..0"))
   expect formula.add(:binary(:divide, x, x)) fails :divisor_includes_zero(_)
   expect formula.nodes.size == 1
 }
 
 test "a value that may pass 1e100 is refused" {
   var formula = Formula()
-  x = formula.input("0", "1e50")
+  x = formula.input("0..1e50")
   square = formula.add(:binary(:multiply, x, x))
   expect formula.add(:binary(:add, square, x)) fails :too_large
 }

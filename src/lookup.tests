@@ -1,4 +1,4 @@
-import ./curves { cp, curve_of, points_of }
+import ./fixtures { cp, curve_of, points_of }
 
 const machine = Machine { word: 8, accumulator: 16 }
 

@@ -1,4 +1,4 @@
-import ./curves { curve_of }
+import ./fixtures { curve_of }
 import ./lookup { Scales }
 import ./real
 import ./source { Machine }

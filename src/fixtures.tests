@@ -1,4 +1,4 @@
-// Curves for tests, written as text.
+// Ranges and curves for other modules' tests, written as text.
 import big { Integer }
 import ./curve { Curve, Point }
 import ./range { Range }
