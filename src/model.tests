@@ -8,145 +8,18 @@ import ./compiled
 import ./fixed
 import ./formula { Binary, Formula, NodeId }
 import ./lookup { Table }
+import ./model/exact_curves { ExactCurve, Trend, looked_up, random_curve }
+import ./model/expressions {
+  Expression, Form, Number, combined, constant, pick, random_expression, random_input,
+  random_literal, random_range, sample_count, off_step_range,
+}
+import ./model/fractions { Fraction, held, in_reals, power, whole }
 import ./parser
 import ./program { Program, Value }
 import ./range { Range }
 import ./real
 import ./scaling
 import ./source { Origin, Source }
-
-// The denominator is positive.
-data Fraction { top: Integer, bottom: Integer }
-
-fn whole(n: Int) -> Integer { Integer.from_int(n) }
-
-fn Fraction.add(self, other: Fraction) -> Fraction {
-  Fraction {
-    top: @top.mul(other.bottom).add(other.top.mul(@bottom)),
-    bottom: @bottom.mul(other.bottom),
-  }
-}
-
-fn Fraction.negate(self) -> Fraction { Fraction { ..self, top: @top.neg() } }
-
-fn Fraction.subtract(self, other: Fraction) -> Fraction { @add(other.negate()) }
-
-fn Fraction.abs(self) -> Fraction { Fraction { ..self, top: @top.abs() } }
-
-fn Fraction.multiply(self, other: Fraction) -> Fraction {
-  Fraction { top: @top.mul(other.top), bottom: @bottom.mul(other.bottom) }
-}
-
-fn Fraction.invert(self) -> Fraction {
-  expect not @top.is_zero()
-  Fraction { top: @bottom.mul_int(@top.sign()), bottom: @top.abs() }
-}
-
-fn Fraction.is_at_most(self, other: Fraction) -> Bool { @add(other.negate()).top.sign() <= 0 }
-
-fn power(base: Int, exponent: Int) -> Fraction {
-  size = Fraction { top: whole(base).pow(exponent.abs()), bottom: whole(1) }
-  if exponent < 0 { size.invert() } else { size }
-}
-
-// The number `digits` times 10^`exponent`.
-data Number { digits: Int, exponent: Int }
-
-fn Number.text(self) -> Text { "({@digits}e{@exponent})" }
-
-fn Number.exact(self) -> Fraction {
-  Fraction { top: whole(@digits), bottom: whole(1) }.multiply(power(10, @exponent))
-}
-
-// An expression, and its exact value for each sample of the inputs. A division by zero has none.
-data Expression { text: Text, samples: List<Fraction?> }
-
-type Form = add | subtract | multiply | divide | min | max | negate | abs | square
-
-fn apply(form: Form, a: Fraction, b: Fraction) -> Fraction? {
-  match form {
-    :add => a.add(b)
-    :subtract => a.add(b.negate())
-    :multiply => a.multiply(b)
-    :divide => if b.top.is_zero() { none } else { a.multiply(b.invert()) }
-    :min => if a.is_at_most(b) { a } else { b }
-    :max => if a.is_at_most(b) { b } else { a }
-    :negate => a.negate()
-    :abs => a.abs()
-    :square => a.multiply(a)
-  }
-}
-
-fn written(form: Form, a: Str, b: Str) -> Text {
-  match form {
-    :add => "({a} + {b})"
-    :subtract => "({a} - {b})"
-    :multiply => "({a} * {b})"
-    :divide => "({a} / {b})"
-    :min | :max => "{form.name}({a}, {b})"
-    :negate => "(-{a})"
-    :abs => "abs({a})"
-    :square => "({a}^2)"
-  }
-}
-
-const sample_count = 12
-
-fn pick<T: Copy>(edit rng: Rng, choices: [T]) -> T { choices[rng.below(choices.size)] }
-
-fn random_literal(edit rng: Rng) -> Number {
-  digits = pick(edit rng, [0, 1, 2, 4, 127, 128, 1 + rng.below(9), rng.below(100_000)])
-  Number {
-    digits: if rng.below(4) == 0 { -digits } else { digits },
-    exponent: pick(edit rng, [0, 0, 0, -1, -2, -4, 3, rng.below(81) - 60]),
-  }
-}
-
-fn random_range(edit rng: Rng) -> (Number, Number) {
-  a = random_literal(edit rng)
-  b = random_literal(edit rng)
-  if a.exact().is_at_most(b.exact()) { (a, b) } else { (b, a) }
-}
-
-// Each sample is an end of the range, or lies between them.
-fn random_input(edit rng: Rng, name: Str, range: (Number, Number)) -> (Text, Expression) {
-  (low, high) = range
-  width = high.exact().add(low.exact().negate())
-  var samples = List<Fraction?>()
-  for _ in 0..sample_count {
-    part = pick(edit rng, [0, 4096, rng.below(4096), rng.below(4096)])
-    samples.push(low.exact()
-      .add(width.multiply(Fraction { top: whole(part), bottom: whole(4096) })))
-  }
-
-  ("input {name} in [{low.text()}, {high.text()}]", Expression { text: name, samples })
-}
-
-fn random_expression(edit rng: Rng, named: [Expression], depth: Int) -> Expression {
-  if depth == 0 or rng.below(6) == 0 {
-    if rng.below(4) > 0 { return pick(edit rng, named) }
-    return constant(random_literal(edit rng))
-  }
-
-  form = pick(edit rng, Form.all)
-  a = random_expression(edit rng, named, depth - 1)
-  b = if form is :negate | :abs | :square {
-    a
-  } else {
-    random_expression(edit rng, named, depth - 1)
-  }
-
-  combined(form, a, b)
-}
-
-fn constant(number: Number) -> Expression {
-  Expression { text: number.text(), samples: List.filled(sample_count, some(number.exact())) }
-}
-
-fn combined(form: Form, a: Expression, b: Expression) -> Expression {
-  samples = List.filled_by(sample_count, i => apply(form, try a.samples[i], try b.samples[i]))
-  Expression { text: written(form, a.text, b.text), samples }
-}
 
 // A quotient whose divisor misses zero by about one step of a word, so that rounding decides.
 fn risky_quotient(edit rng: Rng, named: [Expression], word: Int) -> Expression {
@@ -162,13 +35,6 @@ fn risky_quotient(edit rng: Rng, named: [Expression], word: Int) -> Expression {
   positive = combined(pick(edit rng, [Form.add, :max]), distance, constant(margin))
   divisor = if rng.below(2) == 0 { positive } else { combined(:negate, positive, positive) }
   combined(:divide, pick(edit rng, named), divisor)
-}
-
-// Most of these ends fall between two steps, so that rounding can pass them.
-fn state_range(edit rng: Rng) -> (Number, Number) {
-  if rng.below(4) == 0 { return random_range(edit rng) }
-  low = Number { digits: rng.below(2000) - 1000, exponent: -2 - rng.below(4) }
-  (low, Number { ..low, digits: low.digits + rng.below(2000) })
 }
 
 // A formula whose real value stays in `range`, which is the first input's.
@@ -189,52 +55,8 @@ fn next_state(edit rng: Rng, inputs: [Expression], range: (Number, Number)) -> E
   pick(edit rng, [clamped, clamped, filtered, filtered, coarsened, low, high])
 }
 
-type Trend = never_falls | never_rises | wanders
-
-data Curve { text: Text, points: List<(Fraction, Fraction)> }
-
-// The Xs are spread around `start`. Some points are inexact, and some are far closer than a step.
-fn random_curve(edit rng: Rng, name: Str, start: Number, trend: Trend) -> Curve {
-  three = constant(Number { digits: 3, exponent: 0 })
-  var x = constant(Number { ..start, digits: start.digits + rng.below(600) - 400 })
-  var y = constant(Number { digits: rng.below(41) - 20, exponent: -1 })
-  var points = List<(Expression, Expression)>()
-  for _ in 0..2 + rng.below(7) {
-    blurred = combined(:multiply, combined(:divide, y, three), three)
-    points.push((x, pick(edit rng, [y, blurred])))
-
-    exponent = start.exponent + pick(edit rng, [0, 0, 0, 0, -2, -9, 3])
-    gap = constant(Number { digits: 1 + rng.below(500), exponent })
-    x = combined(:add, x, pick(edit rng, [gap, combined(:divide, gap, three)]))
-
-    change =
-      pick(edit rng, [random_literal(edit rng), Number { digits: rng.below(9), exponent: -1 }])
-    rises = trend == :never_falls or (trend == :wanders and rng.below(2) == 0)
-    y = combined(if rises { :add } else { :subtract }, y, constant(Number {
-      ..change,
-      digits: change.digits.abs(),
-    }))
-  }
-
-  Curve {
-    text: "curve {name} = {points.map(((a, b)) => "({a.text}, {b.text})").join(", ")}",
-    points: points.filter_map(((a, b)) => (try a.samples[0], try b.samples[0])),
-  }
-}
-
-fn Curve.at(self, x: Fraction) -> Fraction {
-  next = @points.find_where(point => x.is_at_most(point.0)) else return @points[@points.size - 1].1
-  if next == 0 { return @points[0].1 }
-  ((x0, y0), (x1, y1)) = (@points[next - 1], @points[next])
-  y0.add(y1.subtract(y0).multiply(x.subtract(x0)).multiply(x1.subtract(x0).invert()))
-}
-
-fn looked_up(curve: Curve, name: Str, x: Expression) -> Expression {
-  Expression { text: "{name}({x.text})", samples: x.samples.map(sample => curve.at(try sample)) }
-}
-
 // Mixes lookups of the first input, of any expression and of another lookup.
-fn with_lookups(edit rng: Rng, curves: [Curve], named: [Expression]) -> Expression {
+fn with_lookups(edit rng: Rng, curves: [ExactCurve], named: [Expression]) -> Expression {
   plain = looked_up(curves[0], "c0", named[0])
   lookups = [
     plain,
@@ -254,13 +76,13 @@ fn random_case(edit rng: Rng, shape: Shape) -> Case {
   word = pick(edit rng, [2, 3, 4, 8, 8, 12, 16, 16, 24, 32, 64])
   accumulator = min(pick(edit rng, [word, word + 1, 2 * word, 2 * word, 2 * word + 8]), 64)
   var case = Case { text: "word {word} accumulator {accumulator}", inputs: [], outputs: [] }
-  var ranges = List<(Number, Number)>(), curves = List<Curve>()
+  var ranges = List<(Number, Number)>(), curves = List<ExactCurve>()
   for i in 0..5 {
     is_state = i == 3 and shape == :state
     if i < 3 {
       ranges.push(
         if i == 0 and shape is :state | :lookups {
-          state_range(edit rng)
+          off_step_range(edit rng)
         } else {
           random_range(edit rng)
         }
@@ -376,10 +198,6 @@ fn check_words(declared: Source, values: [Value]) {
       expect value.bits == declared.origins[value.node].bits
     }
   }
-}
-
-fn held(integer: Integer, scale: Int) -> Fraction {
-  Fraction { top: integer, bottom: whole(1) }.multiply(power(2, -scale))
 }
 
 // How far any of a value's integers is from any of its real values, in grains.
@@ -847,13 +665,6 @@ test "giving the scales that would be chosen changes no instruction or bound" (
   expect after.program.values == before.program.values and after.outcomes == before.outcomes
 }
 
-fn in_reals(grains: Integer) -> Fraction { Fraction { top: grains, bottom: real.one } }
-
-// The ends of a range, and the curve's Xs between them. The curve's extremes are among these.
-fn Curve.corners(self, low: Fraction, high: Fraction) -> List<Fraction> {
-  @points.map(point => point.0).filter(x => low.is_at_most(x) and x.is_at_most(high)) + [low, high]
-}
-
 // The range has all the values, and passes them only by the compiler's own rounding.
 fn check_is_tight(range: Range, values: [Fraction]) {
   (low, high) = (in_reals(range.low), in_reals(range.high))
@@ -870,7 +681,7 @@ test "a lookup is never refused, keeps its curve's direction, and is within its 
   var rng = random.new(seed)
   word = pick(edit rng, [2, 3, 5, 7, 16, 64])
   accumulator = min(pick(edit rng, [word, word + 1, 2 * word]), 64)
-  (low, high) = state_range(edit rng)
+  (low, high) = off_step_range(edit rng)
   curve = random_curve(edit rng, "c", low, trend)
   result = compiled.compile(parser.parse("""
     word {word} accumulator {accumulator} {curve.text}
@@ -926,7 +737,7 @@ fn lookup_over(
 
 test "a lookup uses just the points that its argument needs, in exact fractions" (seed: u64) {
   var rng = random.new(seed)
-  start = state_range(edit rng).0
+  start = off_step_range(edit rng).0
   points = random_curve(edit rng, "c", Number { ..start, exponent: -2 }, :wanders).points
   first = rng.below(points.size - 1)
   last = first + 1 + rng.below(points.size - 1 - first)
@@ -970,11 +781,6 @@ test "the shares are right in the example, and in a bound of a single grain" {
   tiny = "word 8 input x in [0, 1e-60] output y = x^8 within 1"
   declared = parser.parse(each(example.utf8_lossy(), tiny))
   check_ranking(declared, compiled.compile(declared).program)
-}
-
-fn Fraction.text(self) -> Text {
-  common = @top.magnitude.gcd(@bottom.magnitude).to_integer()
-  "({real.divide(@top, common, :down)} / {real.divide(@bottom, common, :down)})"
 }
 
 fn is_refused_as_crossed(start: Str, low: Str, high: Str) -> Bool {
