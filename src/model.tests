@@ -8,7 +8,8 @@ import ./compiled
 import ./fixed
 import ./formula { Binary, Formula, NodeId }
 import ./lookup { Table }
-import ./model/exact_curves { ExactCurve, Trend, looked_up, random_curve }
+import ./model/cases { Case, Shape, random_case }
+import ./model/exact_curves { Trend, random_curve }
 import ./model/expressions {
   Expression, Form, Number, combined, constant, pick, random_expression, random_input,
   random_literal, random_range, sample_count, off_step_range,
@@ -20,107 +21,6 @@ import ./range { Range }
 import ./real
 import ./scaling
 import ./source { Origin, Source }
-
-// A quotient whose divisor misses zero by about one step of a word, so that rounding decides.
-fn risky_quotient(edit rng: Rng, named: [Expression], word: Int) -> Expression {
-  (a, b) = (random_expression(edit rng, named, 1), pick(edit rng, named))
-  difference = combined(:subtract, a, b)
-  distance = combined(pick(edit rng, [Form.abs, :square]), difference, difference)
-
-  var margin = Number { digits: 1 + rng.below(9), exponent: -40 }
-  for sample in distance.samples.filter_map(sample => sample) {
-    while margin.exact().is_at_most(sample.multiply(power(2, -word - 1))) { margin.exponent += 1 }
-  }
-
-  positive = combined(pick(edit rng, [Form.add, :max]), distance, constant(margin))
-  divisor = if rng.below(2) == 0 { positive } else { combined(:negate, positive, positive) }
-  combined(:divide, pick(edit rng, named), divisor)
-}
-
-// A formula whose real value stays in `range`, which is the first input's.
-fn next_state(edit rng: Rng, inputs: [Expression], range: (Number, Number)) -> Expression {
-  (low, high) = (constant(range.0), constant(range.1))
-  sum = combined(:add, inputs[0], random_expression(edit rng, inputs, 2))
-  clamped = combined(:min, combined(:max, sum, low), high)
-
-  weight = rng.below(10_000)
-  filtered = combined(
-    :add,
-    combined(:multiply, constant(Number { digits: weight, exponent: -4 }), inputs[0]),
-    combined(:multiply, constant(Number { digits: 10_000 - weight, exponent: -4 }), clamped),
-  )
-
-  offset = constant(random_literal(edit rng))
-  coarsened = combined(:subtract, combined(:add, inputs[0], offset), offset)
-  pick(edit rng, [clamped, clamped, filtered, filtered, coarsened, low, high])
-}
-
-// Mixes lookups of the first input, of any expression and of another lookup.
-fn with_lookups(edit rng: Rng, curves: [ExactCurve], named: [Expression]) -> Expression {
-  plain = looked_up(curves[0], "c0", named[0])
-  lookups = [
-    plain,
-    looked_up(curves[0], "c0", random_expression(edit rng, named, 1)),
-    looked_up(curves[1], "c1", plain),
-  ]
-
-  random_expression(edit rng, lookups, rng.below(3))
-}
-
-// A risky quotient is a case's last output. State is its first, and feeds the first input.
-type Shape = anything | risky_quotient | state | lookups
-
-data Case { text: Text, inputs: List<Expression>, outputs: List<Expression> }
-
-fn random_case(edit rng: Rng, shape: Shape) -> Case {
-  word = pick(edit rng, [2, 3, 4, 8, 8, 12, 16, 16, 24, 32, 64])
-  accumulator = min(pick(edit rng, [word, word + 1, 2 * word, 2 * word, 2 * word + 8]), 64)
-  var case = Case { text: "word {word} accumulator {accumulator}", inputs: [], outputs: [] }
-  var ranges = List<(Number, Number)>(), curves = List<ExactCurve>()
-  for i in 0..5 {
-    is_state = i == 3 and shape == :state
-    if i < 3 {
-      ranges.push(
-        if i == 0 and shape is :state | :lookups {
-          off_step_range(edit rng)
-        } else {
-          random_range(edit rng)
-        }
-      )
-      (declaration, input) = random_input(edit rng, "x{i}", ranges[i])
-      case.text.add("\n{declaration}")
-      case.inputs.push(input)
-    } else {
-      expression = if i == 4 and shape == :risky_quotient {
-        risky_quotient(edit rng, case.inputs, word)
-      } else if is_state {
-        next_state(edit rng, case.inputs, ranges[0])
-      } else if shape == :lookups {
-        for start in [ranges[0].0, Number { digits: 0, exponent: -2 }][curves.size..] {
-          curves.push(random_curve(edit rng, "c{curves.size}", start, :wanders))
-          case.text.add("\n{curves[curves.size - 1].text}")
-        }
-
-        with_lookups(edit rng, curves, case.inputs + case.outputs)
-      } else {
-        random_expression(edit rng, case.inputs + case.outputs, 3)
-      }
-
-      case.text.add("\noutput y{i} = {expression.text} within 1")
-      case.outputs.push(Expression { ..expression, text: "y{i}" })
-    }
-
-    if is_state {
-      case.text.add(" feeds x0")
-    } else if i == 0 and shape == :state and rng.below(2) == 0 {
-      case.text.add(" bits {accumulator}")  // This leaves a shift no room to spare.
-    } else if rng.below(4) == 0 {
-      case.text.add(" bits {2 + rng.below(accumulator - 1)}")
-    }
-  }
-
-  case
-}
 
 // Returns every integer that the controller computes. An input's tie goes as `ties` says.
 fn run(values: [Value], inputs: [Fraction], ties: Round) -> List<i128> {
@@ -862,7 +762,7 @@ test "any limits that are refused as crossed do cross, for each input that's tri
 test "a far operand that can't win changes neither the other's integers nor its bound" (seed: u64) {
   var rng = random.new(seed)
   case = random_case(edit rng, pick(edit rng, [Shape.anything, :lookups]))
-  winner = pick(edit rng, case.inputs + case.outputs)
+  winner = pick(edit rng, case.named())
   declared = parser.parse("{case.text}\noutput plain = {winner.text} within 1") catch _ { return }
   result = compiled.compile(declared) catch _ { return }
   plain = result.program.values[result.outcomes[2].value]
