@@ -9,6 +9,7 @@ import ./fixed
 import ./formula { Binary, Formula, NodeId }
 import ./lookup { Table }
 import ./model/cases { Case, Shape, random_case }
+import ./model/controller { check_cycles, check_words, run }
 import ./model/exact_curves { Trend, random_curve }
 import ./model/expressions {
   Expression, Form, Number, combined, constant, pick, random_expression, random_input,
@@ -21,84 +22,6 @@ import ./range { Range }
 import ./real
 import ./scaling
 import ./source { Origin, Source }
-
-// Returns every integer that the controller computes. An input's tie goes as `ties` says.
-fn run(values: [Value], inputs: [Fraction], ties: Round) -> List<i128> {
-  var integers = List<i128>()
-  for id, value in values {
-    integer: i128 = match value.instruction {
-      :input(scale) => {
-        scaled = inputs[id].multiply(power(2, scale))
-        scaled.top.div_rounded(scaled.bottom, ties)?.to_i128() else panic("an input is too wide")
-      }
-      :constant(number, _) => number.to_i128() else panic("a constant is too wide")
-      :shift_left(a, count) => integers[a] * (i128(1) << count)
-      :shift_right(a, count) => (integers[a] >> count) + ((integers[a] >> (count - 1)) & 1)
-      :limit(a, limits) => {
-        (some(low), some(high)) =
-          (limits.low.to_i128(), limits.high.to_i128()) else panic("a limit is too wide")
-        integers[a].clamp(low, high)
-      }
-      :unary(:keep, a) | :winner(a) => integers[a]
-      :unary(:negate, a) => -integers[a]
-      :unary(:abs, a) => integers[a].abs()
-      :binary(:add, a, b) => integers[a] + integers[b]
-      :binary(:subtract, a, b) => integers[a] - integers[b]
-      :binary(:multiply, a, b) => integers[a] * integers[b]
-      :binary(:divide, a, b) => integers[a] / integers[b]
-      :binary(:min, a, b) => min(integers[a], integers[b])
-      :binary(:max, a, b) => max(integers[a], integers[b])
-      :lookup(rounded, a) => run_lookup(rounded, integers[a])
-    }
-
-    expect integer.abs() < i128(1) << (value.bits - 1)
-    integers.push(integer)
-  }
-
-  integers
-}
-
-// Tries each segment in turn, where the controller would search.
-fn run_lookup(rounded: Table, n: i128) -> i128 {
-  points = rounded.entries.map(entry => (in_word(entry.x, rounded), in_word(entry.y, rounded)))
-  if n <= points[0].0 { return points[0].1 }
-  for i in 1..points.size {
-    ((x0, y0), (x1, y1)) = (points[i - 1], points[i])
-    if n >= x1 { continue }
-
-    product = (y1 - y0) * (n - x0)
-    expect max(x1 - x0, (y1 - y0).abs()) < i128(1) << (rounded.machine.word - 1)
-    expect product.abs() < i128(1) << (rounded.machine.accumulator - 1)
-    return y0 + product / (x1 - x0)
-  }
-
-  points[points.size - 1].1
-}
-
-fn in_word(number: Integer, rounded: Table) -> i128 {
-  expect number.magnitude.bit_length() < rounded.machine.word
-  number.to_i128() else panic("a word has 64 bits at most")
-}
-
-// The program keeps to the word sizes that were declared.
-fn check_words(declared: Source, values: [Value]) {
-  word_limit = whole(2).pow(declared.machine.word - 1)
-  for value in values {
-    expect value.bits <= declared.machine.accumulator
-    word_operands: List<Size> = match value.instruction {
-      :binary(:multiply, a, b) => [a, b]
-      :binary(:divide, _, b) => [b]
-      else => []
-    }
-
-    expect word_operands.all(id => values[id].range.magnitude().compare(word_limit) < 0)
-
-    if value.instruction is :lookup(rounded, _) { expect rounded.machine == declared.machine }
-    if value.instruction is :input(_) | :unary(:keep, _) {
-      expect value.bits == declared.origins[value.node].bits
-    }
-  }
-}
 
 // How far any of a value's integers is from any of its real values, in grains.
 fn furthest_apart(declared: Source, value: Value) -> Integer {
@@ -370,17 +293,6 @@ fn check_state_differs(declared: Source, output: NodeId, input: NodeId) {
   expect declared.outputs.any(state => state.node == output and state.feeds == input)
   expect declared.origins[output].scale is some(given)
     and given != scaled.program.values[scaled.values[input]].scale
-}
-
-// Copies the state back unchanged for a few cycles, which `run` checks as it does the first.
-fn check_cycles(values: [Value], output: Size, input: Size, take inputs: List<Fraction>) {
-  (next, state) = (values[output], values[input])
-  expect (next.bits, next.scale) == (state.bits, state.scale)
-  for _ in 0..3 {
-    integer = Integer.from_i128(run(values, inputs, :half_up)[output])
-    expect real.is_at_most(state.range.low, integer) and real.is_at_most(integer, state.range.high)
-    inputs[input] = held(integer, state.scale)
-  }
 }
 
 // `worst` has each output's worst error, as a part of its bound.
@@ -782,10 +694,8 @@ test "a far operand that can't win changes neither the other's integers nor its 
     combined(:min, combined(:max, winner, below), above),
   ])
 
-  // The model takes the inputs to be the first instructions.
-  (machine, rest) = case.text.cut('\n')
-  text = "{machine}\n{declaration}\n{rest else ""}\noutput chosen = {choice.text} within 1"
-  expect check(Case { text, inputs: [w] + case.inputs, outputs: case.outputs + [choice] })
+  text = "{case.text}\n{declaration}\noutput chosen = {choice.text} within 1"
+  expect check(Case { text, inputs: case.inputs + [w], outputs: case.outputs + [choice] })
     is :accepted(_)
 
   limited = compiled.compile(parser.parse(text))
