@@ -4,7 +4,6 @@
 import big { Integer }
 import random { Rng }
 import ./compiled
-import ./formula { Binary, Formula, NodeId }
 import ./lookup { Table }
 import ./model/cases { Case, Shape, random_case }
 import ./model/controller { check_cycles, check_words, run }
@@ -15,155 +14,11 @@ import ./model/expressions {
 }
 import ./model/fractions { Fraction, held, in_reals, power, whole }
 import ./model/shares { check_ranking }
+import ./model/verdicts { Verdict, check }
 import ./parser
-import ./program { Program, Value }
 import ./range { Range }
 import ./real
 import ./scaling
-import ./source { Origin, Source }
-
-fn declared_before(declared: Source, refused: NodeId) -> Source {
-  var formula = Formula()
-  for curve in declared.formula.curves { _ = formula.add_curve(curve) }
-  for node in declared.formula.nodes[..refused] { _ = formula.add(node.operation) }
-  for lookup, span in declared.formula.spans { formula.set_span(lookup, span) }
-  Source { ..declared, formula, origins: copy declared.origins[..refused] }
-}
-
-// Compiles what comes before a refused node, and then stores one of its operands in a word.
-fn stored_operand(declared: Source, refused: NodeId, operand: NodeId) -> Value {
-  var start = declared_before(declared, refused)
-  stored = start.formula.add(:unary(:keep, operand))
-  start.origins.push(Origin {
-    text: "stored",
-    offset: 0,
-    is_constant: false,
-    bits: declared.machine.word,
-  })
-
-  scaled = scaling.choose(start)
-  scaled.program.values[scaled.values[stored]]
-}
-
-// The real divisor is never zero, but in a word it may be, and its rounding error accounts for
-// that.
-fn check_rounds_to_zero(declared: Source, division: NodeId, refused: Value) {
-  divisor = refused.node
-  expect declared.formula.nodes[division].operation is :binary(:divide, _, right)
-    and right == divisor
-
-  reals = declared.formula.nodes[divisor].range
-  stored = stored_operand(declared, division, divisor)
-  expect not reals.includes_zero() and stored.range.includes_zero()
-  expect (stored.scale, stored.range, stored.bound) == (refused.scale, refused.range, refused.bound)
-  expect real.is_at_most(reals.least_magnitude(), stored.bound)
-}
-
-// The operands, as the controller holds them, really may give more than 1e100.
-fn check_runs_away(declared: Source, node: NodeId) {
-  operation = declared.formula.nodes[node].operation
-  (left, right) = match operation {
-    :binary(_, left, right) => (left, right)
-    :unary(_, operand) => (operand, operand)
-    :lookup(_, _) => panic("a lookup stays between its Ys")
-    :input(_) | :number(_) => panic("this has no operand to take an error from")
-  }
-
-  (a, b) = (stored_operand(declared, node, left), stored_operand(declared, node, right))
-  (most_a, most_b) = (held(a.range.magnitude(), a.scale), held(b.range.magnitude(), b.scale))
-  most = match operation {
-    :binary(:multiply, _, _) => most_a.multiply(most_b)
-    :binary(:divide, _, _) => most_a.multiply(held(b.range.least_magnitude(), b.scale).invert())
-    else => most_a.add(most_b)
-  }
-
-  expect not most.is_at_most(power(10, 100))
-}
-
-// The value comes within half a step of overflowing at any scale past `finest`, but not at that
-// one.
-fn check_too_fine(declared: Source, node: NodeId, given: Int, finest: Int) {
-  scaled = scaling.choose(declared_before(declared, node))
-  var most = in_reals(declared.formula.nodes[node].range.magnitude())
-  if declared.formula.nodes[node].operation is :unary(:keep, operand)
-      and scaled.values.get(operand) is some(id) {
-    most = held(scaled.program.values[id].range.magnitude(), scaled.program.values[id].scale)
-  }
-
-  bits = declared.origins[node].bits else panic("an input or an output has a word")
-  edge = power(2, bits - 1).subtract(power(2, -1))
-  expect declared.origins[node].scale == given and given > finest
-  expect most.multiply(power(2, finest)).is_at_most(edge)
-  expect edge.is_at_most(most.multiply(power(2, finest + 1)))
-}
-
-fn check_state_differs(declared: Source, output: NodeId, input: NodeId) {
-  scaled = scaling.choose(declared_before(declared, output))
-  expect declared.outputs.any(state => state.node == output and state.feeds == input)
-  expect declared.origins[output].scale is some(given)
-    and given != scaled.program.values[scaled.values[input]].scale
-}
-
-// `worst` has each output's worst error, as a part of its bound.
-type Verdict =
-  | accepted(worst: List<F64>)
-  | bad_range
-  | divisor_rounds_to_zero
-  | error_runs_away
-  | scale_too_fine
-  | state_scale_differs
-
-fn check(case: Case) -> Verdict {
-  declared = parser.parse(case.text) catch e {
-    expect e.message.ends_with("includes zero") or e.message.ends_with("larger than 1e100")
-    return :bad_range
-  }
-
-  result = compiled.compile(declared) catch refusal {
-    match refusal {
-      :divisor_rounds_to_zero(division, divisor, so_far) => {
-        check_rounds_to_zero(declared, division, so_far.values[divisor])
-        check_ranking(declared, so_far)
-        return :divisor_rounds_to_zero
-      }
-      :error_runs_away(node) => {
-        check_runs_away(declared, node)
-        return :error_runs_away
-      }
-      :scale_too_fine(node, given, finest) => {
-        check_too_fine(declared, node, given, finest)
-        return :scale_too_fine
-      }
-      :state_scale_differs(output, _, input, _) => {
-        check_state_differs(declared, output, input)
-        return :state_scale_differs
-      }
-    }
-  }
-
-  values = result.program.values
-  check_words(declared, values)
-  check_ranking(declared, result.program)
-
-  var worst = List.filled(case.outputs.size, 0.0)
-  for sample in 0..sample_count {
-    inputs = case.inputs.map(input => input.samples[sample] else panic("an input has a value"))
-    integers = run(values, inputs, if sample % 2 == 0 { :half_up } else { :half_down })
-    for i, outcome in result.outcomes {
-      exact = case.outputs[i].samples[sample] else panic("a division by zero was accepted")
-      output = held(Integer.from_i128(integers[outcome.value]), values[outcome.value].scale)
-      error = output.add(exact.negate()).abs()
-      bound = Fraction { top: outcome.bound, bottom: real.one }
-      expect error.is_at_most(bound)
-      if outcome.feeds is some(input) { check_cycles(values, outcome.value, input, inputs) }
-
-      part = error.top.mul(bound.bottom).divide_to_float(error.bottom.mul(bound.top))
-      worst[i] = max(worst[i], part else 1.0)  // A bound of zero is exact.
-    }
-  }
-
-  :accepted(worst)
-}
 
 test "no integer overflows, no error passes its bound, and each refusal is true" (seed: u64) {
   var rng = random.new(seed)
