@@ -686,7 +686,7 @@ test "the example compiles" {
   expect translate(example.utf8_lossy(), "control").contains("pitch: error at most 0.06614, within")
 }
 
-// model.tests works these shares out in another way.
+// src/model/shares.tests works these shares out in another way.
 test "the example's report names the five largest roundings, and each kind in its own words" {
   expect translate(example.utf8_lossy(), "control").contains("""
     // pitch: error at most 0.06614, within the accepted 0.1
