@@ -19,7 +19,7 @@ data Options {
 
 Options is cli.Cli { file as "FILE", name as "--name NAME" }
 
-fn translate(text: Str, prefix: c_code.Prefix) -> Text fails Refused {
+pub fn translate(text: Str, prefix: c_code.Prefix) -> Text fails Refused {
   declared = parser.parse(text) catch e { fail Refused { offset: e.offset, message: e.message } }
   lines = LineIndex(text)
   result = compiled.compile(declared) catch reason { fail report.refusal(declared, reason, lines) }
