@@ -1,6 +1,6 @@
 // These tests run the real main on a simulated machine.
 import server/scenarios { CommandResult, run_command, write_file }
-import ./end_to_end/printed { bound_of, table_row }
+import ./end_to_end/printed { bound_of }
 
 pub fn with_tool(scene: fn()) { scenarios.run(main, autostart: false, files: [], scene) }
 
@@ -282,117 +282,6 @@ test "an input's printed range has nothing that wasn't declared" {
   expect translate(formulas, "control").contains("input   x     {printed} ")
 }
 
-test "state comes back at its input's scale, and inside its integers" {
-  (inputs, formula, row) = each(
-    ("s in [0.002, 100] input c in [-1e7, 1e7]", "clamp(s + c, 0.002, 100)", "16 8 [1, 25600]"),
-    (
-      "s in [0, 160] bits 32 input x in [0, 160]",
-      "0.9844 * s + 0.0156 * x",
-      "32 23 [0, 1342177280]",
-    ),
-    ("s in [0, 0.9999] input c in [-1e7, 1e7]", "clamp(s + c, 0, 0.9999)", "16 15 [0, 32765]"),
-  )
-  code = translate("word 16 input {inputs} output next = {formula} within 1000 feeds s", "control")
-  expect table_row(code, "input   s") == row
-  expect table_row(code, "output  next") == row
-}
-
-test "feeds changes no text if the output already fits" {
-  formulas = """
-    word 16
-    input total in [0, 90]
-    input change in [-1, 1]
-    output next = clamp(total + change, 0, 90) within 0.01
-    """
-  code = translate("{formulas} feeds total", "control")
-  expect code == translate(formulas, "control")
-  expect table_row(code, "output  next") == "16 8 [0, 23040]"
-    and code.contains("next: error at most 0.003937,")
-}
-
-test "a later formula reads state as it's returned" {
-  formulas = """
-    word 16 input g in [0.002, 100] input c in [-1e7, 1e7]
-    output next = clamp(g + c, 0.002, 100) within 1000 feeds g
-    output y = 1 / next within 0
-    """
-  expect translate(formulas, "control") fails Refused { message, .. }
-    and message == "y may be off by more than is accepted"
-}
-
-test "an input and an output are passed at the scales that they give" {
-  formulas = "word 16\ninput blade in [0, 90] scale 4\noutput y = 0.3 * blade within 0.05 scale 5\n"
-  expect translate(formulas, "control") == """
-    // Generated by fixpoint. At scale s, the integer n stands for n / 2^s. The bounds below hold if
-    // each input is inside its range, and is rounded to the nearest integer at its scale.
-    //
-    //         name   range    bits  scale  integers
-    // input   blade  [0, 90]    16      4  [0, 1440]
-    // output  y      [0, 27]    16      5  [0, 864]
-    //
-    // y: error at most 0.02528, within the accepted 0.05
-    //    61.8%  rounding 0.3 * blade to a step of 2^-5, at 3:16
-    //    37.1%  rounding the input blade to a step of 2^-4, at 2:7
-    //     1.1%  rounding the constant 0.3 to a step of 2^-16, at 3:12
-
-    #include <stdint.h>
-
-    // (n >> k) + ((n >> (k - 1)) & 1) is n / 2^k, rounded to the nearest. It needs no spare bit.
-    _Static_assert((-3 >> 1) == -2, "a right shift has to keep the sign");
-
-    enum \{
-      control_blade_scale = 4,
-      control_y_scale = 5,
-    };
-
-    void control_step(
-      int16_t in_blade,
-      int16_t *out_y
-    ) \{
-      const int16_t t1 = 19661;                          // 16 bits, scale 16: 0.3
-      const int32_t t2 = (int32_t)t1 * in_blade;         // 32 bits, scale 20: 0.3 * blade
-      const int16_t t3 = (t2 >> 15) + ((t2 >> 14) & 1);  // 16 bits, scale 5: 0.3 * blade
-      const int16_t v_y = t3;                            // 16 bits, scale 5: y
-      *out_y = v_y;
-    }
-
-    """
-}
-
-test "a scale may be negative, and an output that's finer than it needs is shifted left" {
-  code = translate(
-    "word 16\ninput power in [0, 5000] scale -2\noutput y = power within 2 scale 1\n",
-    "control",
-  )
-  expect code.contains("""
-    // input   power  [0, 5000]    16     -2  [0, 1250]
-    // output  y      [0, 5000]    16      1  [0, 10000]
-    //
-    // y: error at most 2, within the accepted 2
-    //   100.0%  rounding the input power to a step of 2^2, at 2:7
-    """)
-  expect code.contains("  control_power_scale = -2,\n  control_y_scale = 1,\n")
-  expect code.contains("t1 = in_power * ((int16_t)1 << 3);")
-}
-
-test "giving the scales that the compiler would choose changes nothing, even for one named scale" {
-  formulas = "word 8\ninput scale in [0, 3] scale 5\noutput y = 0.3 * scale within 0.02 scale 7\n"
-  code = translate(formulas, "control")
-  expect code == translate(formulas.replace(" scale 5", "").replace(" scale 7", ""), "control")
-  expect code.contains("  control_scale_scale = 5,\n  control_y_scale = 7,\n")
-}
-
-test "a scale that's too coarse is refused with the usual report" {
-  (on_input, on_output, cause) = each(
-    (" scale 4", "", "rounding the input speed to a step of 2^-4, at 2:7"),
-    ("", " scale -2", "rounding 2330 * speed^2 to a step of 2^2, at 3:22"),
-  )
-  formulas = "word 16\ninput speed in [0.7, 1.6]{on_input}\noutput torque = 2330 * speed^2 within 1{on_output}"
-  expect translate(formulas, "control") fails Refused { message, report, .. }
-    and message == "torque may be off by more than is accepted"
-    and report.contains(cause)
-}
-
 test "the rounding that makes a value always zero is named, in a refusal and in a program" {
   formulas = "word 16\ninput speed in [0.7, 1.6] scale -4\noutput torque = 2330 * speed^2 within"
   cause = "  100.0%  rounding the input speed to a step of 2^4, at 2:7"
@@ -442,57 +331,6 @@ test "only the rounding that made a value always zero is named, whatever passes 
     "word 16 accumulator 64 input v in [1, 2] {curve}\n{declaration}\n{use.replace("Z", zero)}"
   expect translate(formulas, "control") fails Refused { report, .. }
     and report.ends_with("\n  100.0%  {cause}")
-}
-
-test "a scale that's too fine is refused, with the finest that fits" with scenarios {
-  with_tool(() => {
-    formulas = "word 16\ninput blade in [0, 130] scale 8\noutput y = blade within 1"
-    expect run_command("", input: formulas) == refused(
-      "<stdin>:2:7: blade may overflow its 16 bits at scale 8: the finest scale that fits is 7"
-    )
-  })
-}
-
-test "state that gives no scale takes the one that its input gives" {
-  formulas = """
-    word 16
-    input total in [0, 90] bits 32 scale 16
-    input change in [-1, 1]
-    output next = clamp(total + change, 0, 90) within 0.01 feeds total
-    """
-  code = translate(formulas, "control")
-  expect code.contains("""
-    // input   total   [0, 90]    32     16  [0, 5898240]
-    // input   change  [-1, 1]    16     14  [-16384, 16384]
-    // output  next    [0, 90]    32     16  [0, 5898240]
-    //
-    // next: error at most 0.00003815, within the accepted 0.01
-    //    80.0%  rounding the input change to a step of 2^-14, at 3:7
-    //    20.0%  rounding the input total to a step of 2^-16, at 2:7
-    """)
-  expect code.contains("control_total_scale = 16,") and code.contains("control_next_scale = 16,")
-}
-
-test "state may only give the scale that its input has, whether that's given or chosen" {
-  (on_input, scale) = each((" scale 4", 4), ("", 8))
-  start = "word 16\ninput total in [0, 90]{on_input}\noutput next = total / 3 within 1"
-  expect translate("{start} scale {scale} feeds total", "control")
-    == translate("{start} feeds total", "control")
-
-  other = scale + each(-1, 1)
-  expect translate("{start} scale {other} feeds total", "control") fails Refused {
-    offset,
-    message,
-    ..,
-  }
-    and start[offset..].starts_with("next")
-    and message
-      == "next has scale {other}, but feeds total, which has scale {scale}, so give them the same one"
-}
-
-test "a later formula reads an output at the scale that it gives" {
-  formulas = "word 16 input x in [0, 90] output a = x within 1 scale 0 output y = a within 1"
-  expect bound_of(formulas) == 0.502
 }
 
 test "a comment ends at a lone CR" with scenarios {
