@@ -106,6 +106,15 @@ test "each kind of refusal says where and why" with scenarios {
   })
 }
 
+test "a refusal starts with its file's name" with scenarios {
+  with_tool(() => {
+    write_file("ratio.ctl", "word 16\ninput wind in [0, 25]\noutput ratio = 63 / wind within 1\n")
+    expect run_command("ratio.ctl") == refused(
+      "ratio.ctl:3:19: the division 63 / wind is refused: its divisor's range [0, 25] includes zero"
+    )
+  })
+}
+
 test "input that can't be read, and a wrong option, exit with 2" with scenarios {
   with_tool(() => {
     expect run_command("x")
@@ -129,6 +138,60 @@ test "what no output needs is left out, but every input stays a parameter" with 
     code = run_command("", input: formulas).stdout
     expect code.contains("int8_t in_x,") and code.contains("(void)in_x;")
     expect not code.contains("unused")
+  })
+}
+
+test "a file with CR LF and a spare input is printed under the name that's asked for"
+    with scenarios {
+  formulas = """
+    word 8
+    input error in [-3, 3]  # degrees
+    input spare in [0, 1]
+    let unused = spare + spare
+    output size = abs(error) / 4 within 0.01
+
+    """
+  with_tool(() => {
+    write_file("yaw.ctl", formulas.replace("\n", "\r\n"))
+    expect run_command("--name yaw yaw.ctl") == CommandResult {
+      stdout: """
+        // Generated by fixpoint. At scale s, the integer n stands for n / 2^s. The bounds below hold if
+        // each input is inside its range, and is rounded to the nearest integer at its scale.
+        //
+        //         name   range      bits  scale  integers
+        // input   error  [-3, 3]       8      5  [-96, 96]
+        // input   spare  [0, 1]        8      6  [0, 64]
+        // output  size   [0, 0.75]     8      7  [0, 96]
+        //
+        // size: error at most 0.003907, within the accepted 0.01
+        //   100.0%  rounding the input error to a step of 2^-5, at 2:7
+
+        #include <stdint.h>
+
+        // (n >> k) + ((n >> (k - 1)) & 1) is n / 2^k, rounded to the nearest. It needs no spare bit.
+        _Static_assert((-3 >> 1) == -2, "a right shift has to keep the sign");
+
+        enum \{
+          yaw_error_scale = 5,
+          yaw_spare_scale = 6,
+          yaw_size_scale = 7,
+        };
+
+        void yaw_step(
+          int8_t in_error,
+          int8_t in_spare,
+          int8_t *out_size
+        ) \{
+          (void)in_spare;
+          const int8_t t5 = in_error < 0 ? -in_error : in_error;  // 8 bits, scale 5: abs(error)
+          const int8_t t6 = 1;                                    // 8 bits, scale -2: 4
+          const int8_t t7 = t5 / t6;                              // 8 bits, scale 7: abs(error) / 4
+          const int8_t v_size = t7;                               // 8 bits, scale 7: size
+          *out_size = v_size;
+        }
+
+        """,
+    }
   })
 }
 

@@ -65,6 +65,52 @@ test "lookups at the same scales share the points that they need, and an unused 
   expect code.contains("(x1_c, y1_c, 0, 1, in_a)") and code.contains("(x1_c, y1_c, 2, 3, in_b)")
 }
 
+test "lookups that overlap share one pair of arrays, and each is a cause" {
+  formulas = """
+    word 8
+    curve c = (0, 0), (40, 80), (100, 110)
+    input a in [0, 100]
+    input b in [40, 100]
+    output y = c(a) - c(b) within 4
+    """
+  code = translate(formulas, "control")
+  expect code.contains("""
+    //         name  range       bits  scale  integers
+    // input   a     [0, 100]       8      0  [0, 100]
+    // input   b     [40, 100]      8      0  [40, 100]
+    // output  y     [-110, 30]     8      0  [-110, 30]
+    //
+    // y: error at most 3.25, within the accepted 4
+    //    30.8%  rounding the input a to a step of 2^0, at 3:7
+    //    30.8%  interpolating c(a) to a step of 2^0, at 5:12
+    //    30.8%  interpolating c(b) to a step of 2^0, at 5:19
+    //     7.7%  rounding the input b to a step of 2^0, at 4:7
+
+    """)
+  expect code.ends_with("""
+    void control_step(
+      int8_t in_a,
+      int8_t in_b,
+      int8_t *out_y
+    ) \{
+      // The points of c, with X at scale 0 and Y at scale 0.
+      static const int8_t x1_c[3] = \{
+        0, 40, 100,
+      };
+      static const int8_t y1_c[3] = \{
+        0, 80, 110,
+      };
+
+      const int8_t t2 = curve_control_lookup(x1_c, y1_c, 0, 2, in_a);  // 8 bits, scale 0: c(a)
+      const int8_t t3 = curve_control_lookup(x1_c, y1_c, 1, 2, in_b);  // 8 bits, scale 0: c(b)
+      const int8_t t4 = t2 - t3;                                       // 8 bits, scale 0: c(a) - c(b)
+      const int8_t v_y = t4;                                           // 8 bits, scale 0: y
+      *out_y = v_y;
+    }
+
+    """)
+}
+
 test "a lookup of a constant is a constant" {
   formulas = """
     word 16
