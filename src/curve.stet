@@ -113,10 +113,17 @@ pub spec fn Polyline.keeps_to(self, trend: Trend) -> Bool {
 }
 
 // The positions of some neighbouring points, including both ends.
+//
+// A lookup has two spans. The deciding one, below, gives its real range. The held one has the
+// points that go in the controller, and may leave out a point that only the compiler's own rounding
+// reaches (see `Ends.span_to_hold`).
 pub data Span { first: Size, last: Size }
 
+// The span's part of a list that has an item for each point.
+pub fn Span.part_of<T>(self, items: [T]) -> [T] { items[@first..@last + 1] }
+
 // The points that may decide the curve's value for this argument. That may be just one.
-fn Curve.span(self, argument: Range) -> Span {
+fn Curve.deciding_span(self, argument: Range) -> Span {
   claim result.surrounds(@points, argument)
 
   at_or_below = @points.partition_point(point => is_at_most(point.x.high, argument.low))
@@ -124,9 +131,8 @@ fn Curve.span(self, argument: Range) -> Span {
   Span { first: max(at_or_below - 1, 0), last: min(below_high, @points.size - 1) }
 }
 
-pub fn Curve.points_for(self, argument: Range) -> [Point] {
-  span = @span(argument)
-  @points[span.first..span.last + 1]
+pub fn Curve.deciding_points(self, argument: Range) -> [Point] {
+  @deciding_span(argument).part_of(@points)
 }
 
 // From the least to the greatest value that the curve takes over the argument's range.
@@ -136,11 +142,11 @@ pub fn Curve.range_over(self, argument: Range) -> Range {
       result.has(y)
     }
   } by {
-    (span, z) = (@span(argument), Spot { x: x.top, y: y.top }.times(line.bottom))
+    (span, z) = (@deciding_span(argument), Spot { x: x.top, y: y.top }.times(line.bottom))
     span_is_enough(self, span, argument, line, x, y)
     line_is_covered(
       result,
-      @points_for(argument),
+      @deciding_points(argument),
       argument,
       line.magnified(x.bottom).cut_to(span),
       z,
@@ -148,26 +154,26 @@ pub fn Curve.range_over(self, argument: Range) -> Range {
     magnifying_keeps_member(result, y.top, y.bottom, line.bottom)
   }
 
-  range_through(@points_for(argument), argument)
+  range_through(@deciding_points(argument), argument)
 }
 
-// How far the curve may be, over the argument's range, from one that has only the span's points.
-pub fn Curve.change_beyond(self, span: Span, argument: Range) -> Integer {
+// How far the curve may be, over the argument's range, from one that has only the held points.
+pub fn Curve.change_beyond(self, held: Span, argument: Range) -> Integer {
   claim every line: Polyline, x: Fraction, y: Fraction {
     if line.is_in(@points) and line.passes(x, y) and argument.has(x) and y.bottom == x.bottom {
-      line.is_near_height(line.end_passed(span, x), y, result.value())
+      line.is_near_height(line.end_passed(held, x), y, result.value())
     }
   } by {
-    if line.end_passed(span, x) is some(i) {
+    if line.end_passed(held, x) is some(i) {
       passing_is_in_range(line.spots[i], line.bottom, @points[i], argument, x)
     }
   }
 
-  below = Range { low: argument.low, high: @points[span.first].x.high }
-  above = Range { low: @points[span.last].x.low, high: argument.high }
+  below = Range { low: argument.low, high: @points[held.first].x.high }
+  above = Range { low: @points[held.last].x.low, high: argument.high }
   real.greater(
-    if span.first > 0 { @change_from(span.first, below) } else { real.zero },
-    if span.last < @points.size - 1 { @change_from(span.last, above) } else { real.zero },
+    if held.first > 0 { @change_from(held.first, below) } else { real.zero },
+    if held.last < @points.size - 1 { @change_from(held.last, above) } else { real.zero },
   )
 }
 

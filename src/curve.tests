@@ -17,10 +17,10 @@ test "a range has the peaks that the argument reaches, and no others" {
   expect curve_of(cp).range_over(reals(argument)) == reals(expected)
 }
 
-test "an argument that only touches a segment doesn't need its far point" {
+test "the far point of a segment that the argument only touches doesn't decide its real range" {
   (argument, first, last) =
     each(("5..8", 1, 2), ("4.9..8.1", 0, 3), ("5", 1, 1), ("0..2", 0, 0), ("13..14", 3, 3))
-  expect curve_of(cp).span(reals(argument)) == Span { first, last }
+  expect curve_of(cp).deciding_span(reals(argument)) == Span { first, last }
 }
 
 test "an inexact value is rounded outward" {

@@ -15,9 +15,9 @@ pub fn Ends.surely_leave(self, allowed: Range) -> Bool {
   not is_at_most(allowed.low, @low.high) or not is_at_most(@high.low, allowed.high)
 }
 
-// The points that an argument with these ends needs. If an end may be on a point, it counts as on
-// it.
-pub fn Ends.span(self, exact: Curve) -> Span {
+// The points that the controller holds for an argument with these ends. If an end may be on a
+// point, it counts as on it.
+pub fn Ends.span_to_hold(self, exact: Curve) -> Span {
   at_or_below = exact.points.partition_point(point => is_at_most(point.x.low, @low.high))
   below_high = exact.points.partition_point(point => not is_at_most(@high.low, point.x.high))
   (first, last) = (max(at_or_below - 1, 0), min(below_high, exact.points.size - 1))
@@ -73,7 +73,7 @@ fn EndFinder.candidates(self, graph: Formula, node: NodeId) -> List<Range> {
     :binary(operator, left, right) =>
       @nodes[left].both().flat_map(x => @nodes[right].both().map(y => apply(operator, x, y)))
     :lookup(id, argument) => {
-      points = graph.curves[id].points_for(graph.nodes[argument].range)
+      points = graph.curves[id].deciding_points(graph.nodes[argument].range)
       corners = points.map(point => @nodes[argument].nearest_to(point.x))
       (@nodes[argument].both() + corners).map(x => graph.curves[id].range_over(x))
     }

@@ -211,7 +211,7 @@ fn Graph.parse_lookup(
 
   lookup = @term(input, offset, "{name}({x.text})", :lookup(id, x.node))
   if not @origins[lookup.node].is_constant {
-    @formula.set_span(lookup.node, @ends.find(@formula, x.node).span(@formula.curves[id]))
+    @formula.set_span(lookup.node, @ends.find(@formula, x.node).span_to_hold(@formula.curves[id]))
   }
 
   lookup

@@ -163,7 +163,7 @@ pub fn Formula.span_of(self, lookup: NodeId) -> (CurveId, Span) {
 
 pub fn Formula.points_of(self, lookup: NodeId) -> [Point] {
   (id, span) = @span_of(lookup)
-  @curves[id].points[span.first..span.last + 1]
+  span.part_of(@curves[id].points)
 }
 
 // True if the node is a min or a max whose real value is always this operand's.

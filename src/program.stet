@@ -525,7 +525,7 @@ fn lookup_bound(rounded: Table, exact: Curve, span: Span, a: Value, real_a: Rang
     lookup_is_within(rounded, exact, span, a, line, x, z, result.value() - more, more)
   }
 
-  var errors = rounded.errors(exact.points[span.first..span.last + 1], a.bound)
+  var errors = rounded.errors(span.part_of(exact.points), a.bound)
 
   // Rounding to grains may take the argument just past the span. That's too little for a line of
   // its own in a report, so it goes with the argument's error, if there is one.

@@ -197,7 +197,7 @@ fn Chooser.look_up(edit self, node: NodeId, argument: NodeId) -> ValueId {
   (id, span) = @program.formula.span_of(node)
   exact = @program.formula.curves[id]
   xs = @program.formula.points_of(node).map(point => point.x.low)
-  ys = exact.heights[span.first..span.last + 1]
+  ys = span.part_of(exact.heights)
 
   x_scale = min(scale_to_hold(xs, @machine.word), @room(argument, @machine.accumulator))
   var scales = Scales { x: x_scale, y: scale_to_hold(ys, @machine.word) }

@@ -94,7 +94,7 @@ fn lookup_over(
   panic("there's a lookup")
 }
 
-test "a lookup uses just the points that its argument needs, in exact fractions" (seed: u64) {
+test "a lookup holds just the points that its argument needs, in exact fractions" (seed: u64) {
   var rng = random.new(seed)
   start = off_step_range(edit rng).0
   points = random_curve(edit rng, "c", Number { ..start, exponent: -2 }, :wanders).points
