@@ -43,7 +43,7 @@ pub fn Blame.new(program: Program) -> Blame {
 
     var split = Split { own: fraction(value.carried.own, total), operands }
     if not value.carried.from_points.is_zero() {
-      (curve, _) = program.formula.span_of(value.node)
+      curve = program.formula.curve_id_of(value.node)
       split.points = (curve, fraction(value.carried.from_points, total))
     }
 
@@ -61,7 +61,7 @@ fn zero_passed_on(program: Program, value: Value, computed: Map<NodeId, ValueId>
     :binary(:multiply, left, right) => [left, right]
     :binary(:divide, dividend, _) => [dividend]
     :lookup(_, argument) if value.is_always_zero() => {
-      exact = program.formula.curves[program.formula.span_of(value.node).0]
+      exact = program.formula.curve_of(value.node)
       if exact.range_over(Range.point(real.zero)).includes_zero() { [argument] } else { [] }
     }
     else => []

@@ -42,11 +42,11 @@ pub fn write(
     code.arrays.add(c_array(declared.machine, ys, entries.map(entry => entry.y)) + "\n")
 
     for value in group.lookups {
-      (_, span) = program.formula.span_of(program.values[value].node)
-      low = group.entries[..span.first].count(entry => entry is not none)
+      held = program.formula.held_span(program.values[value].node)
+      low = group.entries[..held.first].count(entry => entry is not none)
       argument = variables[program.values[value].instruction.operands()[0]]
       code.calls[value] =
-        "{function}({xs}, {ys}, {low}, {low + span.last - span.first}, {argument})"
+        "{function}({xs}, {ys}, {low}, {low + held.last - held.first}, {argument})"
     }
   }
 
@@ -64,13 +64,13 @@ fn groups_of(program: Program, is_needed: [Bool]) -> Map<(CurveId, Scales), Grou
     :lookup(rounded, _) = value.instruction else continue
     if not is_needed[id] { continue }
 
-    (curve, span) = program.formula.span_of(value.node)
+    (curve, held) = (program.formula.curve_id_of(value.node), program.formula.held_span(value.node))
     count = program.formula.curves[curve].points.size
     edit group = groups.get_or_insert_by((curve, rounded.scales), () => Group {
       entries: List.filled(count, none),
     })
 
-    for i, entry in rounded.entries { group.entries[span.first + i] = entry }
+    for i, entry in rounded.entries { group.entries[held.first + i] = entry }
     group.lookups.push(id)
   }
 

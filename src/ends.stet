@@ -53,7 +53,7 @@ fn EndFinder.missing_for(self, graph: Formula, node: NodeId) -> List<NodeId> {
     missing.add(id)
     match graph.nodes[id].operation {
       :input(_) | :number(_) => {}
-      :unary(_, operand) | :lookup(_, operand) => pending.push(operand)
+      :unary(_, operand) | :lookup(_, operand, _) => pending.push(operand)
       :binary(_, left, right) => pending.extend([left, right])
     }
   }
@@ -72,7 +72,7 @@ fn EndFinder.candidates(self, graph: Formula, node: NodeId) -> List<Range> {
       @nodes[left].turning_points().map(x => apply(:multiply, x, x))
     :binary(operator, left, right) =>
       @nodes[left].both().flat_map(x => @nodes[right].both().map(y => apply(operator, x, y)))
-    :lookup(id, argument) => {
+    :lookup(id, argument, _) => {
       points = graph.curves[id].deciding_points(graph.nodes[argument].range)
       corners = points.map(point => @nodes[argument].nearest_to(point.x))
       (@nodes[argument].both() + corners).map(x => graph.curves[id].range_over(x))

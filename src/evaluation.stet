@@ -58,7 +58,7 @@ pub spec fn Inputs.real_value(self, formula: Formula, id: Int) -> Fraction {
     }
     :binary(operator, left, right) =>
       real_result(operator, @real_value(formula, left), @real_value(formula, right))
-    :lookup(curve_id, argument) => {
+    :lookup(curve_id, argument, _) => {
       line = @curves.get(curve_id) else return whole(0)
       grains = curve_result(line.spots, line.bottom, in_grains(@real_value(formula, argument)))
       Fraction { ..grains, bottom: grains.bottom * real.one.value() }

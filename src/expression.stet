@@ -1,6 +1,7 @@
 // Parses expressions into the graph.
 import scan { Scanner }
 import ./crossing
+import ./curve { Span }
 import ./ends { EndFinder }
 import ./formula { Binary, CurveId, Formula, NodeId, Operation, RangeError }
 import ./real
@@ -56,7 +57,7 @@ fn Graph.term(edit self, input: Scanner, offset: Size, text: Str, operation: Ope
   is_constant = match operation {
     :input(_) => false
     :number(_) => true
-    :unary(_, operand) | :lookup(_, operand) => @origins[operand].is_constant
+    :unary(_, operand) | :lookup(_, operand, _) => @origins[operand].is_constant
     :binary(_, left, right) => @origins[left].is_constant and @origins[right].is_constant
   }
 
@@ -209,12 +210,14 @@ fn Graph.parse_lookup(
   if input.eat_token(",") { fail input.error_at(offset, usage) }
   input.expect_token(")")
 
-  lookup = @term(input, offset, "{name}({x.text})", :lookup(id, x.node))
-  if not @origins[lookup.node].is_constant {
-    @formula.set_span(lookup.node, @ends.find(@formula, x.node).span_to_hold(@formula.curves[id]))
-  }
+  held = @span_to_hold(id, x.node)
+  @term(input, offset, "{name}({x.text})", :lookup(id, x.node, held))
+}
 
-  lookup
+// A lookup of a constant is a constant, so the controller holds no points for it.
+fn Graph.span_to_hold(edit self, id: CurveId, argument: NodeId) -> Span? {
+  if @origins[argument].is_constant { return none }
+  @ends.find(@formula, argument).span_to_hold(@formula.curves[id])
 }
 
 pub table Function | usage: Str {

@@ -14,37 +14,33 @@ pub type CurveId = Size
 pub type Unary = keep | negate | abs
 pub type Binary = add | subtract | multiply | divide | min | max
 
+// `held` has the points that the controller holds for a lookup, and is none if the compiler works
+// the lookup out. It needn't be trusted, since the bound counts whatever the curve does beyond it.
 pub type Operation =
   | input(Range)
   | number(Integer)
   | unary(Unary, NodeId)
   | binary(Binary, NodeId, NodeId)
-  | lookup(CurveId, NodeId)
+  | lookup(CurveId, NodeId, held: Span?)
 
 pub data Node { operation: Operation, range: Range }
 
 pub spec fn Operation.reads_before(self, id: Int) -> Bool {
   match self {
     :input(_) | :number(_) => true
-    :unary(_, operand) | :lookup(_, operand) => operand < id
+    :unary(_, operand) | :lookup(_, operand, _) => operand < id
     :binary(_, left, right) => left < id and right < id
   }
 }
 
-// `spans` has the points that the controller holds for each lookup that isn't constant. They
-// needn't be trusted, since the lookup's bound counts whatever the curve does beyond them.
-pub type Formula {
-  pub readonly nodes: List<Node> = [],
-  pub readonly curves: List<Curve> = [],
-  pub readonly spans: Map<NodeId, Span> = Map(),
-}
+pub type Formula { pub readonly nodes: List<Node> = [], pub readonly curves: List<Curve> = [] }
   // Operands come before the nodes that use them.
   claim every id, node in @nodes { node.operation.reads_before(id) }
   claim every node in @nodes {
     if node.operation is :input(declared) { node.range == declared }
   }
   claim every node in @nodes {
-    if node.operation is :lookup(curve_id, _) { curve_id < @curves.size }
+    if node.operation is :lookup(curve_id, _, _) { curve_id < @curves.size }
   }
   // For any inputs in their ranges, every real value is in its range, and no divisor is zero.
   claim every exact: Exact {
@@ -80,7 +76,7 @@ pub spec fn Exact.obeys(self, operation: Operation, id: Int) -> Bool {
     :number(grains) => x == grains.value() * @bottom
     :unary(operator, operand) => x == operator.apply(@at(operand).top)
     :binary(operator, left, right) => operator.gives(x, @at(left).top, @at(right).top, one)
-    :lookup(curve_id, argument) => @curve(curve_id).passes(@at(argument), @at(id))
+    :lookup(curve_id, argument, _) => @curve(curve_id).passes(@at(argument), @at(id))
   }
 }
 
@@ -149,21 +145,24 @@ fn Formula.range_of(self, operation: Operation) -> Range {
     :binary(:multiply, left, right) if left == right => in_grains(@nodes[left].range.square())
     :binary(operator, left, right) =>
       binary_range(operator, @nodes[left].range, @nodes[right].range)
-    :lookup(curve_id, argument) => @curves[curve_id].range_over(@nodes[argument].range)
+    :lookup(curve_id, argument, _) => @curves[curve_id].range_over(@nodes[argument].range)
   }
 }
 
-pub fn Formula.set_span(edit self, lookup: NodeId, span: Span) { @spans[lookup] = span }
-
-// The curve that a lookup reads, and the points of it that its argument needs.
-pub fn Formula.span_of(self, lookup: NodeId) -> (CurveId, Span) {
-  :lookup(id, _) = @nodes[lookup].operation else panic("only a lookup has points")
-  (id, @spans[lookup])
+pub fn Formula.curve_id_of(self, lookup: NodeId) -> CurveId {
+  :lookup(id, _, _) = @nodes[lookup].operation else panic("only a lookup has a curve")
+  id
 }
 
-pub fn Formula.points_of(self, lookup: NodeId) -> [Point] {
-  (id, span) = @span_of(lookup)
-  span.part_of(@curves[id].points)
+pub fn Formula.curve_of(self, lookup: NodeId) -> read Curve { @curves[@curve_id_of(lookup)] }
+
+pub fn Formula.held_span(self, lookup: NodeId) -> Span {
+  :lookup(_, _, some(held)) = @nodes[lookup].operation else panic("this node holds no points")
+  held
+}
+
+pub fn Formula.held_points(self, lookup: NodeId) -> [Point] {
+  @held_span(lookup).part_of(@curve_of(lookup).points)
 }
 
 // True if the node is a min or a max whose real value is always this operand's.

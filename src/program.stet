@@ -226,10 +226,10 @@ fn Program.computes(self, node: NodeId, instruction: Instruction) -> Bool {
     :binary(operator, left, right) => operation
         == :binary(operator, @values[left].node, @values[right].node)
       and (operator is :multiply | :divide or @values[left].scale == @values[right].scale)
-    :lookup(rounded, argument) => operation is :lookup(_, node_argument)
+    :lookup(rounded, argument) => operation is :lookup(_, node_argument, _)
       and node_argument == @values[argument].node
       and rounded.scales.x == @values[argument].scale
-      and rounded.entries.size == @formula.points_of(node).size
+      and rounded.entries.size == @formula.held_points(node).size
     :winner(operand) => @formula.is_won_by(node, @values[operand].node)
   }
 }
@@ -356,7 +356,7 @@ fn Program.bound_of(self, node: NodeId, instruction: Instruction, scale: Scale) 
         prove is_binary_step(operator, @values[left], @values[right], x, y, run.reading(node, id))
         prove @formula.nodes[@values[right].node].range.has(y.exact)
       }
-      :lookup(rounded, argument) => if @formula.nodes[node].operation is :lookup(curve_id, _) {
+      :lookup(rounded, argument) => if @formula.nodes[node].operation is :lookup(curve_id, _, _) {
         (a, line) = (@values[argument], run.exact.curve(curve_id))
         prove is_lookup_step(rounded, line, a, run.reading(a.node, argument), run.reading(node, id))
         prove line.is_in(@formula.curves[curve_id].points)
@@ -389,8 +389,8 @@ fn Program.bound_of(self, node: NodeId, instruction: Instruction, scale: Scale) 
       }
     }
     :lookup(rounded, argument) => {
-      ((curve_id, span), a) = (@formula.span_of(node), @values[argument])
-      lookup_bound(rounded, @formula.curves[curve_id], span, a, @formula.nodes[a.node].range)
+      (exact, held, a) = (@formula.curve_of(node), @formula.held_span(node), @values[argument])
+      lookup_bound(rounded, exact, held, a, @formula.nodes[a.node].range)
     }
   }
 }

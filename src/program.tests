@@ -8,13 +8,12 @@ const y_node = 1
 const result_node = 2
 
 // An empty program for one operation on x, from 0.1 to 3, and y, from 1 to 2.
-fn program_for(take operation: formula.Operation, last_point: Size = 2) -> Program {
+fn program_for(take operation: formula.Operation) -> Program {
   var graph = Formula()
   _ = graph.add_curve(curve_of("0 0, 2 5.1, 3 4, 4 90"))
   _ = graph.add(:input(Range { low: real.parse("0.1"), high: real.parse("3") }))
   _ = graph.add(:input(Range { low: real.parse("1"), high: real.parse("2") }))
   _ = graph.add(operation)
-  graph.set_span(result_node, Span { first: 0, last: last_point })
   Program(graph)
 }
 
@@ -127,6 +126,9 @@ test "a constant's error is its distance from all that it stands for" {
   expect program.bound_text(wiped_out) == "3 + 0 + 0"
 }
 
+// A lookup of x, which holds the curve's points up to `last`.
+fn lookup_up_to(last: Size) -> formula.Operation { :lookup(0, x_node, Span { first: 0, last }) }
+
 fn Program.table_of(self, last: Size, x_scale: Scale) -> Table {
   scales = Scales { x: x_scale, y: 0 }
   Table(@formula.curves[0], Span { first: 0, last }, scales, Machine { word: 8, accumulator: 16 })
@@ -134,7 +136,7 @@ fn Program.table_of(self, last: Size, x_scale: Scale) -> Table {
 
 // x is off by 1/16 at most, and doesn't reach the steep last segment. 5.1 rounds to 5.
 test "a lookup has the errors of its interpolation, its argument and its points" {
-  var program = program_for(:lookup(0, x_node))
+  var program = program_for(lookup_up_to(2))
   x = program.add(x_node, :input(3), 8)
   value = program.add(result_node, :lookup(program.table_of(2, 3), x), 8)
   expect program.last_range() == "0..5 at 0" and program.bound_text(value) == "1 + 0.159375 + 0"
@@ -143,14 +145,14 @@ test "a lookup has the errors of its interpolation, its argument and its points"
 
 // Beyond the second point, the table stays at 5.1, where the curve falls by 1.1.
 test "a lookup that holds too few points has the rest of the curve in its bound" {
-  var program = program_for(:lookup(0, x_node), last_point: 1)
+  var program = program_for(lookup_up_to(1))
   x = program.add(x_node, :input(3), 8)
   value = program.add(result_node, :lookup(program.table_of(1, 3), x), 8)
   expect program.bound_text(value) == "1 + 1.259375 + 0"
 }
 
 test "a lookup with the wrong argument, scale or number of points is turned down" {
-  var program = program_for(:lookup(0, x_node))
+  var program = program_for(lookup_up_to(2))
   x = program.add(x_node, :input(3), 8)
   y = program.add(y_node, :input(3), 8)
   (rounded, argument) =

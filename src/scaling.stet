@@ -49,7 +49,7 @@ pub fn choose(declared: Source) -> Scaled {
       :binary(:multiply, left, right) => chooser.product(node, left, right)
       :binary(:divide, left, right) => chooser.quotient(node, left, right)
       :binary(operator, left, right) => chooser.aligned(node, operator, left, right)
-      :lookup(_, argument) => chooser.look_up(node, argument)
+      :lookup(_, argument, _) => chooser.look_up(node, argument)
     }
 
     chooser.values[node] = value
@@ -191,13 +191,12 @@ fn Chooser.quotient(edit self, node: NodeId, left: NodeId, right: NodeId) -> Val
   @binary(node, :divide, left, min(a, max_scale + b), right, b)
 }
 
-// The points that the argument needs fill their words. The argument is only compared until it's
-// between two of them, so it may fill the accumulator.
+// The held points fill their words. The argument is only compared until it's between two of them,
+// so it may fill the accumulator.
 fn Chooser.look_up(edit self, node: NodeId, argument: NodeId) -> ValueId {
-  (id, span) = @program.formula.span_of(node)
-  exact = @program.formula.curves[id]
-  xs = @program.formula.points_of(node).map(point => point.x.low)
-  ys = span.part_of(exact.heights)
+  (exact, held) = (@program.formula.curve_of(node), @program.formula.held_span(node))
+  xs = held.part_of(exact.points).map(point => point.x.low)
+  ys = held.part_of(exact.heights)
 
   x_scale = min(scale_to_hold(xs, @machine.word), @room(argument, @machine.accumulator))
   var scales = Scales { x: x_scale, y: scale_to_hold(ys, @machine.word) }
@@ -205,7 +204,7 @@ fn Chooser.look_up(edit self, node: NodeId, argument: NodeId) -> ValueId {
     make_room(edit scales, xs[i].sub(xs[i - 1]), ys[i].sub(ys[i - 1]).abs(), @machine)
   }
 
-  rounded = Table(exact, span, scales, @machine)
+  rounded = Table(exact, held, scales, @machine)
   value = @value_at(argument, scales.x)
   @emit(node, :lookup(rounded, value))
 }

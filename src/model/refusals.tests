@@ -26,7 +26,7 @@ pub fn check_runs_away(declared: Source, node: NodeId) {
   (left, right) = match operation {
     :binary(_, left, right) => (left, right)
     :unary(_, operand) => (operand, operand)
-    :lookup(_, _) => panic("a lookup stays between its Ys")
+    :lookup(_, _, _) => panic("a lookup stays between its Ys")
     :input(_) | :number(_) => panic("this has no operand to take an error from")
   }
 
@@ -69,7 +69,6 @@ fn declared_before(declared: Source, refused: NodeId) -> Source {
   var formula = Formula()
   for curve in declared.formula.curves { _ = formula.add_curve(curve) }
   for node in declared.formula.nodes[..refused] { _ = formula.add(node.operation) }
-  for lookup, span in declared.formula.spans { formula.set_span(lookup, span) }
   Source { ..declared, formula, origins: copy declared.origins[..refused] }
 }
 

@@ -65,7 +65,7 @@ fn forward_accounts(declared: Source, values: [Value]) -> List<Account> {
     if value.instruction is :lookup(rounded, a) {
       errors = lookup_errors(declared, value, rounded, accounts[a])
       parts.push((a, errors.argument))
-      roundings.push((values.size + declared.formula.span_of(value.node).0, errors.points))
+      roundings.push((values.size + declared.formula.curve_id_of(value.node), errors.points))
     }
 
     var bound = whole(0), shares = Map<Size, F64>()
@@ -163,7 +163,7 @@ fn lookup_errors(
   rounded: Table,
   argument: Account,
 ) -> lookup.Errors {
-  :lookup(id, node) = declared.formula.nodes[value.node].operation else panic("this is a lookup")
+  :lookup(id, node, _) = declared.formula.nodes[value.node].operation else panic("this is a lookup")
   (points, reals) = (declared.formula.curves[id].points, declared.formula.nodes[node].range)
   var most = whole(0)
   for i in 1..points.size {
@@ -173,10 +173,10 @@ fn lookup_errors(
     most = real.greater(most, real.divide(argument.bound.mul(rise), width, :ceiling))
   }
 
-  var errors = rounded.errors(declared.formula.points_of(value.node), argument.bound)
+  var errors = rounded.errors(declared.formula.held_points(value.node), argument.bound)
   expect real.is_at_most(errors.argument, most)
 
-  beyond = declared.formula.curves[id].change_beyond(declared.formula.span_of(value.node).1, reals)
+  beyond = declared.formula.curves[id].change_beyond(declared.formula.held_span(value.node), reals)
   edit part = if argument.bound.is_zero() { errors.points } else { errors.argument }
   part = part.add(beyond)
   errors
@@ -192,7 +192,7 @@ fn zero_passed_on(declared: Source, values: [Value], value: Value) -> Size? {
     :binary(:multiply, a, b) => some(if values[a].range == zero { a } else { b })
     :binary(:divide, a, _) => some(a)
     :lookup(_, a) if value.range == zero => {
-      curve = declared.formula.curves[declared.formula.span_of(value.node).0]
+      curve = declared.formula.curve_of(value.node)
       if curve.range_over(zero).includes_zero() { some(a) } else { none }
     }
     else => none

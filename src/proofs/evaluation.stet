@@ -93,7 +93,7 @@ proof fn bottom_is_positive(program: Program, inputs: Inputs, id: Int) {
   match program.formula.nodes[id].operation {
     :input(_) | :number(_) => {}
     :unary(_, operand) => bottom_is_positive(program, inputs, operand)
-    :lookup(curve_id, argument) => {
+    :lookup(curve_id, argument, _) => {
       line = inputs.curves[curve_id]
       bottom_is_positive(program, inputs, argument)
       curve_result_has_a_bottom(
@@ -118,7 +118,7 @@ proof fn node_is_obeyed(program: Program, inputs: Inputs, run: Run, id: Int) {
     :input(range) =>
       same_is_in_range(in_grains(inputs.real_value(formula, id)), exact.at(id), range)
     :number(_) => {}
-    :lookup(curve_id, argument) => {
+    :lookup(curve_id, argument, _) => {
       (line, a) = (inputs.curves[curve_id], in_grains(inputs.real_value(formula, argument)))
       grains_come_back(curve_result(line.spots, line.bottom, a), exact.at(id))
       curve.spots_go_right(line, formula.curves[curve_id].points)

@@ -24,7 +24,7 @@ spec fn Program.is_well_formed(self, node: NodeId, instruction: Instruction, sca
       }
     }
     :lookup(rounded, argument) => @values.get(argument) is some(a)
-      and found.operation is :lookup(_, node_argument)
+      and found.operation is :lookup(_, node_argument, _)
       and node_argument == a.node
       and a.scale == rounded.scales.x
       and scale == rounded.scales.y
