@@ -7,7 +7,7 @@
 //
 // An instruction that only passes a zero on loses nothing, so it hands back its whole share.
 import big { Integer }
-import ./formula { CurveId, NodeId }
+import ./formula { CurveId }
 import ./program { Program, Value, ValueId }
 import ./range { Range }
 import ./real
@@ -22,42 +22,35 @@ data Split { own: F64, operands: List<(ValueId, F64)>, points: (CurveId, F64)? =
 pub type Blame { splits: List<Split> }
 
 pub fn Blame.new(program: Program) -> Blame {
-  // A node's first value is the one that's computed. Any others are that one at other scales.
-  var computed = Map<NodeId, ValueId>()
-  for id, value in reverse program.values {
-    if value.instruction is not :constant(_, _) { computed[value.node] = id }
+  Blame { splits: program.values.map(value => split_of(program, value)) }
+}
+
+fn split_of(program: Program, value: Value) -> Split {
+  if value.bound.is_zero() { return Split { own: 0.0, operands: [] } }
+  if zero_passed_on(program, value) is some(zero) {
+    return Split { own: 0.0, operands: [(zero, 1.0)] }
   }
 
-  splits = program.values.map(value => {
-    if value.bound.is_zero() { return Split { own: 0.0, operands: [] } }
-    if zero_passed_on(program, value, computed) is some(zero) {
-      return Split { own: 0.0, operands: [(zero, 1.0)] }
-    }
+  total = value.carried.total()
+  parts = [value.carried.from_left, value.carried.from_right]
+  var operands = List<(ValueId, F64)>()
+  for side, operand in value.instruction.operands() {
+    operands.push((operand, fraction(parts[side], total)))
+  }
 
-    total = value.carried.total()
-    parts = [value.carried.from_left, value.carried.from_right]
-    var operands = List<(ValueId, F64)>()
-    for side, operand in value.instruction.operands() {
-      operands.push((operand, fraction(parts[side], total)))
-    }
+  var split = Split { own: fraction(value.carried.own, total), operands }
+  if not value.carried.from_points.is_zero() {
+    curve = program.formula.curve_id_of(value.node)
+    split.points = (curve, fraction(value.carried.from_points, total))
+  }
 
-    var split = Split { own: fraction(value.carried.own, total), operands }
-    if not value.carried.from_points.is_zero() {
-      curve = program.formula.curve_id_of(value.node)
-      split.points = (curve, fraction(value.carried.from_points, total))
-    }
-
-    split
-  })
-
-  Blame { splits }
+  split
 }
 
 // The value that rounding has made always zero, if all of this one's error comes from that.
-fn zero_passed_on(program: Program, value: Value, computed: Map<NodeId, ValueId>) -> ValueId? {
+fn zero_passed_on(program: Program, value: Value) -> ValueId? {
   sources: List<ValueId> = match value.instruction {
-    // A zero is rescaled or limited by writing a constant in its place.
-    :constant(_, _) => [try computed.get(value.node)]
+    :constant(_, _, kind) => [try kind.replaced()]
     :binary(:multiply, left, right) => [left, right]
     :binary(:divide, dividend, _) => [dividend]
     :lookup(_, argument) if value.is_always_zero() => {

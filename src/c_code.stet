@@ -173,7 +173,7 @@ fn c_expression(
   value = values[at]
   match value.instruction {
     :input(_) => panic("an input is a parameter")
-    :constant(number, _) => "{number}"
+    :constant(number, _, _) => "{number}"
     // C leaves the left shift of a negative number undefined.
     :shift_left(id, count) => "{variables[id]} * (({c_type(value.bits)})1 << {count})"
     :shift_right(id, count) =>

@@ -85,7 +85,7 @@ pub spec fn Inputs.integer(self, program: Program, id: Int) -> Int {
   value = program.values.get(id) else return 0
   match value.instruction {
     :input(_) => @integers.get(id) else 0
-    :constant(number, _) => number.value()
+    :constant(number, _, _) => number.value()
     :shift_left(operand, count) => @integer(program, operand) * big.power(2, count)
     :shift_right(operand, count) => fixed.rounding_shift(@integer(program, operand), count)
     :limit(operand, limits) =>

@@ -16,9 +16,23 @@ pub type ValueId = Size
 
 pub type Shift = Int where 1 <= it <= 63
 
+// Why the program has a constant. The controller treats them all alike, but a report doesn't.
+// `replaced` is the node's computed value, which the controller needn't read.
+pub type ConstantKind =
+  | rounded_constant                  // A constant expression, rounded for this use.
+  | rescaled_zero(replaced: ValueId)  // A value that's always zero at this scale.
+  | limited_state(replaced: ValueId)  // State whose limits leave it one integer.
+
+pub fn ConstantKind.replaced(self) -> ValueId? {
+  match self {
+    :rounded_constant => none
+    :rescaled_zero(value) | :limited_state(value) => value
+  }
+}
+
 pub type Instruction =
   | input(Scale)
-  | constant(Integer, Scale)
+  | constant(Integer, Scale, ConstantKind)
   | shift_left(ValueId, Shift)
   | shift_right(ValueId, Shift)
   | limit(ValueId, Range)  // Keeps an integer in this range. The real value stays as it is.
@@ -29,7 +43,7 @@ pub type Instruction =
 
 pub fn Instruction.operands(self) -> List<ValueId> {
   match self {
-    :input(_) | :constant(_, _) => []
+    :input(_) | :constant(_, _, _) => []
     :shift_left(operand, _)
       | :shift_right(operand, _)
       | :limit(operand, _)
@@ -42,7 +56,7 @@ pub fn Instruction.operands(self) -> List<ValueId> {
 
 pub spec fn Instruction.reads_before(self, id: Int) -> Bool {
   match self {
-    :input(_) | :constant(_, _) => true
+    :input(_) | :constant(_, _, _) => true
     :shift_left(operand, _)
       | :shift_right(operand, _)
       | :limit(operand, _)
@@ -142,7 +156,7 @@ pub spec fn Run.executes(self, node: NodeId, instruction: Instruction, id: Int) 
   n = @at(id)
   match instruction {
     :input(scale) => fixed.is_nearest(n, scale, @exact.at(node))
-    :constant(number, _) => n == number.value()
+    :constant(number, _, _) => n == number.value()
     :shift_left(operand, count) => n == @at(operand) * big.power(2, count)
     :shift_right(operand, count) => n == fixed.rounding_shift(@at(operand), count)
     :limit(operand, limits) => n == limited(@at(operand), limits)
@@ -219,7 +233,7 @@ fn Program.computes(self, node: NodeId, instruction: Instruction) -> Bool {
   operation = @formula.nodes[node].operation
   match instruction {
     :input(_) => operation is :input(_)
-    :constant(_, _) => true
+    :constant(_, _, kind) => kind.replaced().map(id => @values[id].node == node) else true
     :shift_left(operand, _) | :shift_right(operand, _) | :limit(operand, _) =>
       @values[operand].node == node
     :unary(operator, operand) => operation == :unary(operator, @values[operand].node)
@@ -236,7 +250,7 @@ fn Program.computes(self, node: NodeId, instruction: Instruction) -> Bool {
 
 fn Program.scale_of(self, instruction: Instruction) -> Int {
   match instruction {
-    :input(scale) | :constant(_, scale) => scale
+    :input(scale) | :constant(_, scale, _) => scale
     :shift_left(operand, count) => @values[operand].scale + count
     :shift_right(operand, count) => @values[operand].scale - count
     :binary(:multiply, left, right) => @values[left].scale + @values[right].scale
@@ -276,7 +290,7 @@ pub fn Program.range_of(self, node: NodeId, instruction: Instruction) -> Range {
 
   match instruction {
     :input(scale) => fixed.nearest_integers(@formula.nodes[node].range, scale)
-    :constant(number, _) => Range.point(number)
+    :constant(number, _, _) => Range.point(number)
     :shift_left(operand, count) => fixed.shifted_left(@values[operand].range, count)
     :shift_right(operand, count) => fixed.shifted_right(@values[operand].range, count)
     :limit(operand, limits) => @values[operand].range.clamp(limits)
@@ -327,7 +341,7 @@ fn Program.bound_of(self, node: NodeId, instruction: Instruction, scale: Scale) 
       and run.exact.is_covered(@formula.nodes[node], node)
     match instruction {
       :input(_) => prove run.reading(node, id).is_within(scale, result.value())
-      :constant(_, _) => prove run.reading(node, id).is_within(scale, result.value())
+      :constant(_, _, _) => prove run.reading(node, id).is_within(scale, result.value())
       :shift_left(operand, count) => left_shift_is_exact(
         run.reading(node, operand),
         run.reading(node, id),
@@ -369,7 +383,7 @@ fn Program.bound_of(self, node: NodeId, instruction: Instruction, scale: Scale) 
   reals = @formula.nodes[node].range
   match instruction {
     :input(_) => Bound { own: fixed.half_step(scale) }
-    :constant(number, _) => Bound { own: range_bound(Range.point(number), scale, reals) }
+    :constant(number, _, _) => Bound { own: range_bound(Range.point(number), scale, reals) }
     :shift_left(operand, _) | :unary(_, operand) | :winner(operand) => Bound {
       from_left: @values[operand].bound,
     }

@@ -119,11 +119,19 @@ test "a limit adds just the error that its operand's bound doesn't cover" {
 
 test "a constant's error is its distance from all that it stands for" {
   var program = program_for(:number(real.parse("0.3")))
-  quarter = program.add(result_node, :constant(Integer.from_int(1), 2), 8)
+  quarter = program.add(result_node, :constant(Integer.from_int(1), 2, :rounded_constant), 8)
   expect program.bound_text(quarter) == "0.05 + 0 + 0"
 
-  wiped_out = program.add(x_node, :constant(zero, 2), 8)
+  x = program.add(x_node, :input(3), 8)
+  wiped_out = program.add(x_node, :constant(zero, 2, :rescaled_zero(x)), 8)
   expect program.bound_text(wiped_out) == "3 + 0 + 0"
+}
+
+test "a constant that replaces another node's value is turned down" {
+  var program = program_for(:unary(:keep, x_node))
+  y = program.add(y_node, :input(3), 8)
+  kind = each(ConstantKind.rescaled_zero(y), :limited_state(y))
+  expect program.add(x_node, :constant(zero, 2, kind), 8) fails :mismatch
 }
 
 // A lookup of x, which holds the curve's points up to `last`.

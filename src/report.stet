@@ -81,9 +81,11 @@ fn cause(value: Value, origin: Origin) -> Text {
   step = "a step of 2^{-value.scale}"
   match value.instruction {
     :input(_) => "rounding the input {origin.text} to {step}"
-    :constant(number, _) if number.is_zero() => "rounding {origin.text} to zero"
-    :constant(_, _) if not origin.is_constant => "limiting {origin.text} to a single integer"
-    :constant(_, _) => "rounding the constant {origin.text} to {step}"
+    :constant(number, _, kind) => match (kind, number.is_zero()) {
+      (:rounded_constant, false) => "rounding the constant {origin.text} to {step}"
+      (:limited_state(_), false) => "limiting {origin.text} to a single integer"
+      (:rescaled_zero(_), _) | (_, true) => "rounding {origin.text} to zero"
+    }
     :shift_right(_, _) => "rounding {origin.text} to {step}"
     :limit(_, _) => "limiting {origin.text} at {step}"
     :binary(:divide, _, _) => "truncating the division {origin.text} to {step}"

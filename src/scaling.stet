@@ -5,7 +5,7 @@ import big { Integer }
 import ./fixed { Scale, max_scale }
 import ./formula { Binary, NodeId, Unary }
 import ./lookup { Scales, Table }
-import ./program { Instruction, Program, Rejection, ValueId }
+import ./program { ConstantKind, Instruction, Program, Rejection, ValueId }
 import ./range { Range }
 import ./real
 import ./source { Bits, GivenScale, Machine, Source }
@@ -312,13 +312,15 @@ fn Chooser.value_at(edit self, node: NodeId, scale: Scale) -> ValueId {
   if computed is some(id) and @program.values[id].scale == scale { return id }
   if @rescaled.get((node, scale)) is some(id) { return id }
 
-  // A value that comes out as zero may be more than a word's shift away.
   range = @range_at(node, scale)
-  instruction: Instruction = if computed is some(id) and not range.magnitude().is_zero() {
-    count = scale - @program.values[id].scale
-    if count > 0 { :shift_left(id, count) } else { :shift_right(id, -count) }
-  } else {
-    :constant(range.low, scale)
+  instruction: Instruction = match computed {
+    none => :constant(range.low, scale, :rounded_constant)
+    // A value that comes out as zero may be more than a word's shift away.
+    some(id) if range.magnitude().is_zero() => :constant(real.zero, scale, :rescaled_zero(id))
+    some(id) => {
+      count = scale - @program.values[id].scale
+      if count > 0 { :shift_left(id, count) } else { :shift_right(id, -count) }
+    }
   }
 
   value = @emit(node, instruction)
@@ -340,7 +342,13 @@ fn Chooser.value_inside(edit self, node: NodeId, scale: Scale, allowed: Range) -
   kept = @range_at(node, limit_scale).clamp(limits)
   if kept.low == kept.high {
     nearest = integers.clamp(allowed)
-    return @emit(node, :constant(nearest.low.add(nearest.high).shr(1), scale))
+    kind: ConstantKind = if @values.get(node) is some(id) {
+      :limited_state(id)
+    } else {
+      :rounded_constant
+    }
+
+    return @emit(node, :constant(nearest.low.add(nearest.high).shr(1), scale, kind))
   }
 
   unlimited = @value_at(node, limit_scale)

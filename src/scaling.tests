@@ -5,7 +5,7 @@ fn listing(text: Str) -> List<Text> {
   choose(parser.parse(text)).program.values.map(value => {
     what = match value.instruction {
       :input(_) => "input"
-      :constant(number, _) => "{number}"
+      :constant(number, _, _) => "{number}"
       :shift_left(_, count) => "<< {count}"
       :shift_right(_, count) => ">> {count}"
       :limit(_, limits) => "limit {limits.low}..{limits.high}"

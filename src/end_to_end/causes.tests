@@ -14,6 +14,24 @@ test "five causes are named, and the rest are summed" with scenarios {
   })
 }
 
+test "each kind of constant is reported in its own words, unless it's zero" {
+  (declarations, cause) = each(
+    ("output y = 0.3 within 0", "rounding the constant 0.3 to a step of 2^-16"),
+    ("output y = 0.3 within 0 scale 0", "rounding 0.3 to zero"),
+    ("input x in [0, 0.3] output y = x within 0 scale 0", "rounding x to zero"),
+    (
+      "input s in [0.6, 0.9] input x in [0.6, 0.9] scale 0 output y = x within 0 feeds s",
+      "limiting x to a single integer",
+    ),
+    (
+      "input s in [0, 0.4] scale 0 input x in [0, 0.4] scale 1 output y = x within 0 feeds s",
+      "rounding x to zero",
+    ),
+  )
+  expect translate("word 16 {declarations}", "control") fails Refused { report, .. }
+    and report.contains("100.0%  {cause}, at")
+}
+
 test "a constant isn't reported in an unrelated input's range" {
   formulas = "word 8\ninput x in [0, 0.3]\ninput z in [0, 3]\noutput y = 0.3 * z within 1\n"
   expect translate(formulas, "control").contains("""

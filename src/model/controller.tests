@@ -17,7 +17,7 @@ pub fn run(values: [Value], inputs: [Fraction], ties: Round) -> List<i128> {
         inputs_read += 1
         scaled.top.div_rounded(scaled.bottom, ties)?.to_i128() else panic("an input is too wide")
       }
-      :constant(number, _) => number.to_i128() else panic("a constant is too wide")
+      :constant(number, _, _) => number.to_i128() else panic("a constant is too wide")
       :shift_left(a, count) => integers[a] * (i128(1) << count)
       :shift_right(a, count) => (integers[a] >> count) + ((integers[a] >> (count - 1)) & 1)
       :limit(a, limits) => {

@@ -105,7 +105,7 @@ fn own_rounding(declared: Source, values: [Value], accounts: [Account], value: V
   step = fixed.step(value.scale)
   match value.instruction {
     :input(_) | :shift_right(_, _) => step.shr(1)
-    :constant(_, _) => furthest_apart(declared, value)
+    :constant(_, _, _) => furthest_apart(declared, value)
     :limit(a, limits) => {
       reals = declared.formula.nodes[value.node].range
       covered_low = limits.low.mul(step).sub(accounts[a].bound)
@@ -128,7 +128,7 @@ fn furthest_apart(declared: Source, value: Value) -> Integer {
 fn gains(declared: Source, values: [Value], value: Value) -> List<(Size, Fraction)> {
   same = power(2, 0)
   match value.instruction {
-    :input(_) | :constant(_, _) | :lookup(_, _) => []
+    :input(_) | :constant(_, _, _) | :lookup(_, _) => []
     :shift_left(a, _) | :shift_right(a, _) | :limit(a, _) | :unary(_, a) | :winner(a) => [(a, same)]
     :binary(:add | :subtract | :min | :max, a, b) => [(a, same), (b, same)]
     :binary(:multiply, a, b) => [
@@ -187,7 +187,7 @@ fn lookup_errors(
 fn zero_passed_on(declared: Source, values: [Value], value: Value) -> Size? {
   zero = Range.point(whole(0))
   source = try match value.instruction {
-    :constant(_, _) if not declared.origins[value.node].is_constant =>
+    :constant(_, _, _) if not declared.origins[value.node].is_constant =>
       values.find_where(other => other.node == value.node)
     :binary(:multiply, a, b) => some(if values[a].range == zero { a } else { b })
     :binary(:divide, a, _) => some(a)

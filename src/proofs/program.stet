@@ -5,7 +5,7 @@ part of program
 spec fn Program.is_well_formed(self, node: NodeId, instruction: Instruction, scale: Int) -> Bool {
   found = @formula.nodes.get(node) else return false
   match instruction {
-    :input(own_scale) | :constant(_, own_scale) => scale == own_scale
+    :input(own_scale) | :constant(_, own_scale, _) => scale == own_scale
     :shift_left(operand, count) =>
       @values.get(operand) is some(a) and a.node == node and scale == a.scale + count
     :shift_right(operand, count) =>
