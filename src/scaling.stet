@@ -46,9 +46,12 @@ pub fn choose(declared: Source) -> Scaled {
         chooser.feed(node, operand, input, origin.scale)
       :unary(:keep, operand) => chooser.store(node, operand, bits, outputs.has(node), origin.scale)
       :unary(operator, operand) => chooser.unary(node, operator, operand)
-      :binary(:multiply, left, right) => chooser.product(node, left, right)
-      :binary(:divide, left, right) => chooser.quotient(node, left, right)
-      :binary(operator, left, right) => chooser.aligned(node, operator, left, right)
+      :binary(operator, left, right) => match operator {
+        :add | :subtract => chooser.sum(node, operator, left, right)
+        :multiply => chooser.product(node, left, right)
+        :divide => chooser.quotient(node, left, right)
+        :min | :max => chooser.choice(node, operator, left, right)
+      }
       :lookup(_, argument, _) => chooser.look_up(node, argument)
     }
 
@@ -107,32 +110,39 @@ fn Chooser.unary(edit self, node: NodeId, operator: Unary, operand: NodeId) -> V
   @emit(node, :unary(operator, value), @program.values[value].bits)
 }
 
+fn Chooser.sum(edit self, node: NodeId, operator: Binary, left: NodeId, right: NodeId) -> ValueId {
+  scale = @common_scale(operator, left, right)
+  @binary(node, operator, left, scale, right, scale)
+}
+
 // The operands of a sum, a difference, a min or a max need the same scale. That's the finer of
-// theirs, if the accumulator has room. A constant counts as having a word's precision.
-fn Chooser.aligned(
+// their own, if the accumulator has room.
+fn Chooser.common_scale(self, operator: Binary, left: NodeId, right: NodeId) -> Scale {
+  wide = @machine.accumulator
+  wanted = max(@own_scale(left), @own_scale(right))
+  var scale: Scale = min(wanted, min(@room(left, wide), @room(right, wide)))
+  while not fixed.fits(@result_range(operator, left, scale, right, scale), wide) { scale -= 1 }
+  scale
+}
+
+// A constant counts as having a word's precision.
+fn Chooser.own_scale(self, node: NodeId) -> Scale {
+  @narrowed(node, if @values.has(node) { @machine.accumulator } else { @machine.word })
+}
+
+// A min or a max compares its operands, unless making room for one that can't win would round the
+// other. Then it copies that other.
+fn Chooser.choice(
   edit self,
   node: NodeId,
   operator: Binary,
   left: NodeId,
   right: NodeId,
 ) -> ValueId {
-  wide = @machine.accumulator
-  (left_bits, right_bits) = (@bits_to_align(left), @bits_to_align(right))
-  wanted = max(@narrowed(left, left_bits), @narrowed(right, right_bits))
-  var scale: Scale = min(wanted, min(@room(left, wide), @room(right, wide)))
-  while not fixed.fits(@result_range(operator, left, scale, right, scale), wide) { scale -= 1 }
-
-  // The accumulator needn't have room for an operand that can't win.
+  scale = @common_scale(operator, left, right)
   for (operand, other) in [(left, right), (right, left)] {
-    if not @program.formula.is_won_by(node, operand) { continue }
-    own_scale = @narrowed(operand, @bits_to_align(operand))
-    if @loses_precision(operand, own_scale, scale)
-        and formula.always_wins(
-          operator,
-          @range_at(operand, own_scale),
-          @range_at(other, own_scale),
-        ) {
-      value = @value_at(operand, own_scale)
+    if @should_copy(node, operator, operand, other, scale) {
+      value = @value_at(operand, @own_scale(operand))
       return @emit(node, :winner(value))
     }
   }
@@ -140,15 +150,27 @@ fn Chooser.aligned(
   @binary(node, operator, left, scale, right, scale)
 }
 
+// True if the operand always wins, in real numbers and at its own scale, but the common scale would
+// round it.
+fn Chooser.should_copy(
+  self,
+  node: NodeId,
+  operator: Binary,
+  operand: NodeId,
+  other: NodeId,
+  common: Scale,
+) -> Bool {
+  if not @program.formula.is_won_by(node, operand) { return false }
+  own = @own_scale(operand)
+  @loses_precision(operand, own, common)
+    and formula.always_wins(operator, @range_at(operand, own), @range_at(other, own))
+}
+
 // A single integer, such as zero, may be just as exact at a coarser scale.
 fn Chooser.loses_precision(self, node: NodeId, from: Scale, to: Scale) -> Bool {
   if to >= from { return false }
   integers = @range_at(node, from)
   integers.low != integers.high or fixed.shifted_left(@range_at(node, to), from - to) != integers
-}
-
-fn Chooser.bits_to_align(self, node: NodeId) -> Bits {
-  if @values.has(node) { @machine.accumulator } else { @machine.word }
 }
 
 // Each factor is a word. If the product is still too wide, the longer factor gives up bits first.
