@@ -5,6 +5,7 @@
 //     curve NAME = (X, Y), (X, Y), ...
 //     let NAME = EXPRESSION [bits N]
 //     output NAME = EXPRESSION within ERROR [bits N] [scale N] [feeds INPUT]
+import big { Integer }
 import scan { Scanner }
 import ./curve { Curve, Point }
 import ./ends { Ends }
@@ -141,40 +142,28 @@ fn parse_output(
   (name, offset) = parse_new_name(edit input, graph)
   input.expect_token("=")
   value = graph.parse_sum(edit input).node
-  expect_keyword(edit input, "within", "the error that {name} may have, as in: within 0.01")
-  tolerance_offset = token_start(edit input)
-  tolerance = parse_constant(edit input, edit graph).low
-  if tolerance.negative {
-    fail input.error_at(tolerance_offset, "an error can't be negative")
-  }
-
+  tolerance = parse_tolerance(edit input, edit graph, name)
   bits_offset = token_start(edit input)
   own_bits = parse_own_bits(edit input, machine)
   scale = parse_scale(edit input)
   feeds = parse_feeds(edit input, graph, edit fed)
-  var origin = Origin {
-    text: name,
-    offset,
-    is_constant: false,
-    bits: own_bits else machine.word,
-    scale,
+
+  bits = match feeds {
+    some(state) => state_bits(input, bits_offset, name, own_bits, graph.origins[state])
+    none => own_bits else machine.word
   }
 
-  if feeds is some(state) {
-    state_name = graph.origins[state].text
-    bits = graph.origins[state].bits else panic("an input has a word")
-    if own_bits is some(own) and own != bits {
-      fail input.error_at(
-        bits_offset,
-        "{name} has bits {own}, but feeds {state_name}, which has bits {bits}",
-      )
-    }
-
-    check_state_range(input, edit graph, origin, value, state)
-    origin.bits = bits
-  }
-
+  origin = Origin { text: name, offset, is_constant: false, bits, scale }
+  if feeds is some(state) { check_state_range(input, edit graph, origin, value, state) }
   Output { node: define(input, edit graph, value, origin), tolerance, feeds }
+}
+
+fn parse_tolerance(edit input: Scanner, edit graph: Graph, name: Str) -> Integer {
+  expect_keyword(edit input, "within", "the error that {name} may have, as in: within 0.01")
+  offset = token_start(edit input)
+  tolerance = parse_constant(edit input, edit graph).low
+  if tolerance.negative { fail input.error_at(offset, "an error can't be negative") }
+  tolerance
 }
 
 // No name can stand here, so `feeds` needn't be a keyword.
@@ -196,6 +185,19 @@ fn parse_feeds(edit input: Scanner, graph: Graph, edit fed: Set<NodeId>) -> Node
 
   fed.add(node)
   node
+}
+
+// An output has the bits of the input that it feeds, and may give no others.
+fn state_bits(input: Scanner, offset: Size, name: Str, own_bits: Bits?, state: Origin) -> Bits {
+  bits = state.bits else panic("an input has a word")
+  if own_bits is some(own) and own != bits {
+    fail input.error_at(
+      offset,
+      "{name} has bits {own}, but feeds {state.text}, which has bits {bits}",
+    )
+  }
+
+  bits
 }
 
 fn check_state_range(
