@@ -1,5 +1,6 @@
 // A curve's points as the controller holds them, and the integer that it looks up in them.
 import big { Integer }
+import ./bound { Bound }
 import ./curve { Curve, Point, Polyline, Span, Spot, Trend, is_on }
 import ./fixed { Scale, step_size }
 import ./range { Fraction, Range, size, whole }
@@ -209,13 +210,6 @@ pub fn Table.range_over(self, arguments: Range) -> Range {
   results
 }
 
-// How far a lookup may be from the exact curve's value, in grains, and where that comes from.
-pub data Errors { interpolation: Integer, points: Integer, argument: Integer }
-
-pub spec fn Errors.value(self) -> Int {
-  @interpolation.value() + @points.value() + @argument.value()
-}
-
 // If an integer is within `before` of an X on the true curve, its result is within `after` of the
 // Y.
 pub spec fn Table.follows(self, points: [Point], before: Int, after: Int) -> Bool {
@@ -235,10 +229,12 @@ pub spec fn is_near(grains: Int, top: Int, bottom: Int, bound: Int) -> Bool {
   size(grains * bottom - top) <= bound * bottom
 }
 
+// How far a lookup may be from the curve through `points`. Its own error is the interpolation's.
+//
 // Before it's truncated, a result lies part of the way between two entries. The place that's as far
 // between their exact points is on the curve, and is off by no more than the entries are. So its X
 // is within `distance` of the real argument.
-pub fn Table.errors(self, points: [Point], argument_bound: Integer) -> Errors {
+pub fn Table.bound(self, points: [Point], argument_bound: Integer) -> Bound {
   require points.size == @entries.size
   proved require curve.are_in_order(points)
   claim @follows(points, argument_bound.value(), result.value())
@@ -262,7 +258,7 @@ pub fn Table.errors(self, points: [Point], argument_bound: Integer) -> Errors {
     interpolation: interpolation.value(),
   })
 
-  Errors { interpolation, points: y_error.add(change).sub(argument), argument }
+  Bound { own: interpolation, from_left: argument, from_points: y_error.add(change).sub(argument) }
 }
 
 fn largest_error(reals: [Range], integers: [Integer], scale: Scale) -> Integer {

@@ -51,7 +51,7 @@ test "a lookup's errors are what working them out by hand gives" {
     ("0 0.25, 4 10.25, 8.1 11", "1 + 0.5 + 1.25"),  // A Y is off by 0.25, and an X by 0.1.
     ("0 0, 1 0, 1.125 50, 100 50", "0 + 10 + 40"),  // The jump is shared as 0.125 is to 0.5.
   )
-  errors = table_of(points).errors(points_of(points), real.parse("0.5"))
-  parts = [errors.interpolation, errors.points, errors.argument]
+  bound = table_of(points).bound(points_of(points), real.parse("0.5"))
+  parts = [bound.own, bound.from_points, bound.from_left]
   expect parts.map(part => real.text(part)).join(" + ") == expected
 }

@@ -1,6 +1,7 @@
 // The integer program. It grows by one instruction at a time, and turns down any that could
 // overflow or divide by zero, so the code that chooses the scales doesn't have to be trusted.
 import big { Integer }
+import ./bound { Bound }
 import ./curve { Curve, Polyline, Span, Spot }
 import ./fixed { Scale, step_size }
 import ./formula { Binary, Exact, Formula, NodeId, Unary, always_wins }
@@ -65,25 +66,6 @@ pub spec fn Instruction.reads_before(self, id: Int) -> Bool {
       | :winner(operand) => operand < id
     :binary(_, left, right) => left < id and right < id
   }
-}
-
-// How far a value may be from the real one, in grains, and where that comes from. An instruction
-// with one operand has only a left one, and only a lookup has points.
-pub data Bound {
-  own: Integer = zero,
-  from_left: Integer = zero,
-  from_right: Integer = zero,
-  from_points: Integer = zero,
-}
-
-pub spec fn Bound.value(self) -> Int {
-  @own.value() + @from_left.value() + @from_right.value() + @from_points.value()
-}
-
-pub fn Bound.total(self) -> Integer {
-  claim result.value() == @value()
-
-  @own.add(@from_left).add(@from_right).add(@from_points)
 }
 
 // An integer that the controller computes. It's within `bound` grains of the real value of `node`.
@@ -529,28 +511,26 @@ fn choice_bound(operator: Binary, a: Value, b: Value, real_a: Range, real_b: Ran
   }
 }
 
-fn lookup_bound(rounded: Table, exact: Curve, span: Span, a: Value, real_a: Range) -> Bound {
+fn lookup_bound(rounded: Table, exact: Curve, held: Span, a: Value, real_a: Range) -> Bound {
   claim every line: Polyline, x: Reading, z: Reading {
     if is_lookup_step(rounded, line, a, x, z) and line.is_in(exact.points) and real_a.has(x.exact) {
       z.is_within(rounded.scales.y, result.value())
     }
   } by {
-    more = exact.change_beyond(span, real_a).value()
-    lookup_is_within(rounded, exact, span, a, line, x, z, result.value() - more, more)
+    more = exact.change_beyond(held, real_a).value()
+    lookup_is_within(rounded, exact, held, a, line, x, z, result.value() - more, more)
   }
 
-  var errors = rounded.errors(span.part_of(exact.points), a.bound)
+  inside = rounded.bound(held.part_of(exact.points), a.bound)
 
-  // Rounding to grains may take the argument just past the span. That's too little for a line of
-  // its own in a report, so it goes with the argument's error, if there is one.
-  beyond = exact.change_beyond(span, real_a)
+  // Rounding to grains may take the argument just past the held points. That's too little for a
+  // line of its own in a report, so it goes with the argument's error, if there is one.
+  beyond = exact.change_beyond(held, real_a)
   if a.bound.is_zero() {
-    errors.points = errors.points.add(beyond)
+    Bound { ..inside, from_points: inside.from_points.add(beyond) }
   } else {
-    errors.argument = errors.argument.add(beyond)
+    Bound { ..inside, from_left: inside.from_left.add(beyond) }
   }
-
-  Bound { own: errors.interpolation, from_left: errors.argument, from_points: errors.points }
 }
 
 fn amplified(bound: Integer, numerator: Integer, denominator: Integer) -> Integer {

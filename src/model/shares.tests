@@ -2,6 +2,7 @@
 // program.stet and blame.stet, so it mustn't be merged with them, however alike they look.
 import big { Integer }
 import ../blame { Blame }
+import ../bound { Bound }
 import ../fixed
 import ../formula { Binary }
 import ../lookup { Table }
@@ -64,8 +65,8 @@ fn forward_accounts(declared: Source, values: [Value]) -> List<Account> {
     var roundings: List<(Size, Integer)> = [(id, own_rounding(declared, values, accounts, value))]
     if value.instruction is :lookup(rounded, a) {
       errors = lookup_errors(declared, value, rounded, accounts[a])
-      parts.push((a, errors.argument))
-      roundings.push((values.size + declared.formula.curve_id_of(value.node), errors.points))
+      parts.push((a, errors.from_left))
+      roundings.push((values.size + declared.formula.curve_id_of(value.node), errors.from_points))
     }
 
     var bound = whole(0), shares = Map<Size, F64>()
@@ -114,7 +115,7 @@ fn own_rounding(declared: Source, values: [Value], accounts: [Account], value: V
     }
     :binary(:divide, _, b) if values[b].range.magnitude() != whole(1) => step
     :shift_left(_, _) | :unary(_, _) | :binary(_, _, _) | :winner(_) => whole(0)
-    :lookup(rounded, a) => lookup_errors(declared, value, rounded, accounts[a]).interpolation
+    :lookup(rounded, a) => lookup_errors(declared, value, rounded, accounts[a]).own
   }
 }
 
@@ -157,12 +158,7 @@ fn cannot_win(declared: Source, operator: Binary, operand: Value, other: Value) 
 
 // These are the compiler's own parts, with the argument's held to the steepest slope that it
 // reaches.
-fn lookup_errors(
-  declared: Source,
-  value: Value,
-  rounded: Table,
-  argument: Account,
-) -> lookup.Errors {
+fn lookup_errors(declared: Source, value: Value, rounded: Table, argument: Account) -> Bound {
   :lookup(id, node, _) = declared.formula.nodes[value.node].operation else panic("this is a lookup")
   (points, reals) = (declared.formula.curves[id].points, declared.formula.nodes[node].range)
   var most = whole(0)
@@ -173,11 +169,11 @@ fn lookup_errors(
     most = real.greater(most, real.divide(argument.bound.mul(rise), width, :ceiling))
   }
 
-  var errors = rounded.errors(declared.formula.held_points(value.node), argument.bound)
-  expect real.is_at_most(errors.argument, most)
+  var errors = rounded.bound(declared.formula.held_points(value.node), argument.bound)
+  expect real.is_at_most(errors.from_left, most)
 
   beyond = declared.formula.curves[id].change_beyond(declared.formula.held_span(value.node), reals)
-  edit part = if argument.bound.is_zero() { errors.points } else { errors.argument }
+  edit part = if argument.bound.is_zero() { errors.from_points } else { errors.from_left }
   part = part.add(beyond)
   errors
 }

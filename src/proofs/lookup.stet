@@ -60,7 +60,7 @@ spec fn Table.never_truncates(self) -> Bool {
   every i in 1..@entries.size { @width(i - 1) == 0 or @rise(i - 1) % @width(i - 1) == 0 }
 }
 
-// The bounds that `Table.errors` has worked out, in grains.
+// The bounds that `Table.bound` has worked out, in grains.
 spec data Margins { argument: Int, x: Int, y: Int, change: Int, interpolation: Int }
 
 spec fn Margins.total(self) -> Int { @y + @change + @interpolation }
