@@ -1,15 +1,15 @@
 // Finds a clamp whose low limit is always above its high one, even if the two share terms.
 import big { Integer }
 import sorted { SortedMap }
-import ./formula { Binary, Formula, NodeId }
+import ./formula { Formula, NodeId, accepted_binary_range }
 import ./range { Range }
 import ./real { is_at_most }
 import ./source { Origin }
 
 // Collects the like terms of `low` minus `high`. Every range here is rounded outward, so this is
 // only true of limits that really always cross.
-pub fn always_cross(graph: Formula, origins: [Origin], low: NodeId, high: NodeId) -> Bool {
-  plain = graph.nodes[low].range.subtract(graph.nodes[high].range)
+pub fn always_cross(formula: Formula, origins: [Origin], low: NodeId, high: NodeId) -> Bool {
+  plain = formula.nodes[low].range.subtract(formula.nodes[high].range)
   if is_positive(plain.low) { return true }
 
   var weights = SortedMap<NodeId, Range>(), gap = Range.point(real.zero)
@@ -23,10 +23,10 @@ pub fn always_cross(graph: Formula, origins: [Origin], low: NodeId, high: NodeId
 
     (node, weight) = (entry.key, entry.value)
     if weight.magnitude().is_zero() { continue }
-    if multiplied_out(graph, origins, node, weight) is some(parts) {
+    if multiplied_out(formula, origins, node, weight) is some(parts) {
       add_weights(edit weights, parts)
     } else {
-      gap = gap.add(apply(:multiply, weight, graph.nodes[node].range))
+      gap = gap.add(accepted_binary_range(:multiply, weight, formula.nodes[node].range))
     }
   }
 
@@ -44,34 +44,28 @@ fn add_weights(edit weights: SortedMap<NodeId, Range>, parts: [(NodeId, Range)])
 
 // `weight` times the node, as multiples of its operands. This is none if the node is a term.
 fn multiplied_out(
-  graph: Formula,
+  formula: Formula,
   origins: [Origin],
   node: NodeId,
   weight: Range,
 ) -> List<(NodeId, Range)>? {
   // A single value has nothing to collect. Stopping at one also keeps the weights small, since zero
   // can be multiplied by 1e100 any number of times.
-  range = graph.nodes[node].range
+  range = formula.nodes[node].range
   if origins[node].is_constant or range.low == range.high { return none }
 
-  match graph.nodes[node].operation {
+  match formula.nodes[node].operation {
     :unary(:keep, operand) => [(operand, weight)]
     :unary(:negate, operand) => [(operand, weight.negate())]
     :binary(:add, left, right) => [(left, weight), (right, weight)]
     :binary(:subtract, left, right) => [(left, weight), (right, weight.negate())]
     :binary(:multiply, left, right) if origins[left].is_constant => [
-      (right, apply(:multiply, weight, graph.nodes[left].range)),
+      (right, accepted_binary_range(:multiply, weight, formula.nodes[left].range)),
     ]
     :binary(operator, left, right)
       if operator is :multiply | :divide and origins[right].is_constant => [
-        (left, apply(operator, weight, graph.nodes[right].range)),
+        (left, accepted_binary_range(operator, weight, formula.nodes[right].range)),
       ]
     else => none
-  }
-}
-
-fn apply(operator: Binary, weight: Range, operand: Range) -> Range {
-  formula.binary_range(operator, weight, operand) catch _ {
-    panic("no divisor in a formula includes zero")
   }
 }

@@ -4,7 +4,7 @@
 // to pass 1 by a grain. This works out how far in each of its ends may really be. That only decides
 // a refusal and which points a lookup holds, and no guarantee depends on it.
 import ./curve { Curve, Span }
-import ./formula { Formula, NodeId }
+import ./formula { Formula, NodeId, accepted_binary_range, unary_range }
 import ./range { Range }
 import ./real { is_at_most }
 
@@ -34,9 +34,9 @@ pub fn EndFinder.new() -> EndFinder { EndFinder {} }
 
 pub fn EndFinder.declare(edit self, input: NodeId, take ends: Ends) { @inputs[input] = ends }
 
-pub fn EndFinder.find(edit self, graph: Formula, node: NodeId) -> Ends {
-  for id in @missing_for(graph, node) {
-    candidates = @candidates(graph, id)
+pub fn EndFinder.find(edit self, formula: Formula, node: NodeId) -> Ends {
+  for id in @missing_for(formula, node) {
+    candidates = @candidates(formula, id)
     var ends = Ends { low: candidates[0], high: candidates[0] }
     for x in candidates { ends = Ends { low: ends.low.min(x), high: ends.high.max(x) } }
     @nodes[id] = ends
@@ -46,12 +46,12 @@ pub fn EndFinder.find(edit self, graph: Formula, node: NodeId) -> Ends {
 }
 
 // The node and all that it depends on, unless their ends are known, with operands first.
-fn EndFinder.missing_for(self, graph: Formula, node: NodeId) -> List<NodeId> {
+fn EndFinder.missing_for(self, formula: Formula, node: NodeId) -> List<NodeId> {
   var missing = Set<NodeId>(), pending: List<NodeId> = [node]
   while pending.pop() is some(id) {
     if @nodes.has(id) or missing.has(id) { continue }
     missing.add(id)
-    match graph.nodes[id].operation {
+    match formula.nodes[id].operation {
       :input(_) | :number(_) => {}
       :unary(_, operand) | :lookup(_, operand, _) => pending.push(operand)
       :binary(_, left, right) => pending.extend([left, right])
@@ -62,20 +62,19 @@ fn EndFinder.missing_for(self, graph: Formula, node: NodeId) -> List<NodeId> {
 }
 
 // Some of the operation's results, which include its least and its greatest.
-fn EndFinder.candidates(self, graph: Formula, node: NodeId) -> List<Range> {
-  match graph.nodes[node].operation {
+fn EndFinder.candidates(self, formula: Formula, node: NodeId) -> List<Range> {
+  match formula.nodes[node].operation {
     :input(_) => @inputs[node].both()
     :number(grains) => [Range.point(grains)]
-    :unary(operator, operand) =>
-      @nodes[operand].turning_points().map(x => formula.unary_range(operator, x))
+    :unary(operator, operand) => @nodes[operand].turning_points().map(x => unary_range(operator, x))
     :binary(:multiply, left, right) if left == right =>
-      @nodes[left].turning_points().map(x => apply(:multiply, x, x))
-    :binary(operator, left, right) =>
-      @nodes[left].both().flat_map(x => @nodes[right].both().map(y => apply(operator, x, y)))
+      @nodes[left].turning_points().map(x => accepted_binary_range(:multiply, x, x))
+    :binary(operator, left, right) => @nodes[left].both()
+      .flat_map(x => @nodes[right].both().map(y => accepted_binary_range(operator, x, y)))
     :lookup(id, argument, _) => {
-      points = graph.curves[id].deciding_points(graph.nodes[argument].range)
+      points = formula.curves[id].deciding_points(formula.nodes[argument].range)
       corners = points.map(point => @nodes[argument].nearest_to(point.x))
-      (@nodes[argument].both() + corners).map(x => graph.curves[id].range_over(x))
+      (@nodes[argument].both() + corners).map(x => formula.curves[id].range_over(x))
     }
   }
 }
@@ -86,9 +85,3 @@ fn Ends.both(self) -> List<Range> { [@low, @high] }
 fn Ends.turning_points(self) -> List<Range> { [@low, @high, @nearest_to(Range.point(real.zero))] }
 
 fn Ends.nearest_to(self, x: Range) -> Range { x.max(@low).min(@high) }
-
-fn apply(operator: formula.Binary, x: Range, y: Range) -> Range {
-  formula.binary_range(operator, x, y) catch _ {
-    panic("a divisor's ends are inside its range, which has no zero")
-  }
-}

@@ -16,6 +16,7 @@ pub const max_nesting = 200
 const max_operand_size = 40
 const left_out = "(...)"
 
+// A Formula that's being parsed, with all that the parser knows about its nodes.
 pub data Graph {
   formula: Formula = Formula(),
   origins: List<Origin> = [],

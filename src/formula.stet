@@ -224,6 +224,11 @@ pub fn binary_range(operator: Binary, left: Range, right: Range) -> Range {
   }
 }
 
+// The same, for callers that only divide by some or all of a divisor that a Formula has accepted.
+pub fn accepted_binary_range(operator: Binary, left: Range, right: Range) -> Range {
+  binary_range(operator, left, right) catch _ { panic("no divisor in a formula includes zero") }
+}
+
 // A product of two numbers of grains has a factor of `one` too many.
 fn in_grains(products: Range) -> Range {
   claim every product: Fraction, x: Fraction {

@@ -1,4 +1,5 @@
 import ./fixtures { curve_of }
+import ./formula { Operation }
 import ./lookup { Scales }
 import ./real
 import ./source { Machine }
@@ -8,13 +9,13 @@ const y_node = 1
 const result_node = 2
 
 // An empty program for one operation on x, from 0.1 to 3, and y, from 1 to 2.
-fn program_for(take operation: formula.Operation) -> Program {
-  var graph = Formula()
-  _ = graph.add_curve(curve_of("0 0, 2 5.1, 3 4, 4 90"))
-  _ = graph.add(:input(Range { low: real.parse("0.1"), high: real.parse("3") }))
-  _ = graph.add(:input(Range { low: real.parse("1"), high: real.parse("2") }))
-  _ = graph.add(operation)
-  Program(graph)
+fn program_for(take operation: Operation) -> Program {
+  var formula = Formula()
+  _ = formula.add_curve(curve_of("0 0, 2 5.1, 3 4, 4 90"))
+  _ = formula.add(:input(Range { low: real.parse("0.1"), high: real.parse("3") }))
+  _ = formula.add(:input(Range { low: real.parse("1"), high: real.parse("2") }))
+  _ = formula.add(operation)
+  Program(formula)
 }
 
 fn Program.last_range(self) -> Text {
@@ -135,7 +136,7 @@ test "a constant that replaces another node's value is turned down" {
 }
 
 // A lookup of x, which holds the curve's points up to `last`.
-fn lookup_up_to(last: Size) -> formula.Operation { :lookup(0, x_node, Span { first: 0, last }) }
+fn lookup_up_to(last: Size) -> Operation { :lookup(0, x_node, Span { first: 0, last }) }
 
 fn Program.table_of(self, last: Size, x_scale: Scale) -> Table {
   scales = Scales { x: x_scale, y: 0 }

@@ -1,27 +1,32 @@
 type Small = Int where -6 <= it <= 6
-data Ends { one: Small, other: Small }
 
-fn Ends.members(self) -> List<Int> {
+// The numbers between two ends, which may come in either order.
+data SmallRange { one: Small, other: Small }
+
+fn SmallRange.members(self) -> List<Int> {
   List.filled_by((@one - @other).abs() + 1, i => min(@one, @other) + i)
 }
 
-fn span(numbers: [Int]) -> Range {
+fn range_of(numbers: [Int]) -> Range {
   (some(low), some(high)) = (numbers.min(), numbers.max()) else panic("a range has a member")
   Range { low: Integer.from_int(low), high: Integer.from_int(high) }
 }
 
 fn results(xs: [Int], ys: [Int], operation: fn(Int, Int) -> Int) -> Range {
-  span(xs.flat_map(x => ys.map(y => operation(x, y))))
+  range_of(xs.flat_map(x => ys.map(y => operation(x, y))))
 }
 
-test "each operation gives just the span of its members' results" (left: Ends, right: Ends) {
+test "each operation gives just the range of its members' results" (
+  left: SmallRange,
+  right: SmallRange,
+) {
   (xs, ys) = (left.members(), right.members())
-  (a, b) = (span(xs), span(ys))
+  (a, b) = (range_of(xs), range_of(ys))
 
   expect a.includes_zero() == xs.has(0)
-  expect a.negate() == span(xs.map(x => -x))
-  expect a.abs() == span(xs.map(x => x.abs()))
-  expect a.square() == span(xs.map(x => x * x))
+  expect a.negate() == range_of(xs.map(x => -x))
+  expect a.abs() == range_of(xs.map(x => x.abs()))
+  expect a.square() == range_of(xs.map(x => x * x))
   expect a.add(b) == results(xs, ys, (x, y) => x + y)
   expect a.subtract(b) == results(xs, ys, (x, y) => x - y)
   expect a.multiply(b) == results(xs, ys, (x, y) => x * y)

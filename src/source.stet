@@ -11,7 +11,7 @@ pub type GivenScale = Int where -64 <= it <= 64
 // Values are stored and multiplied in words. Sums, products and dividends may fill the accumulator.
 pub data Machine { word: Bits, accumulator: Bits }
 
-// What the file says about one node of the graph.
+// What the file says about one node of the formula.
 pub data Origin {
   text: Text,  // A declared name, or the operation with its long operands left out.
   offset: Size,  // Where it's first written.
