@@ -1,19 +1,12 @@
 // Writes the integer program as a C function, with one line for each instruction.
 import unicode
 import ./c_lookup
+import ./c_names { Prefix, c_type, c_width }
 import ./compiled { Compiled }
-import ./expression { name_bytes }
 import ./formula { Binary, Unary }
 import ./program { Value, ValueId }
 import ./range { Range }
-import ./source { Bits, Source }
-
-// The start of each name that the C file exports. With a suffix, it can't be one of C's keywords.
-pub type Prefix = Text where is_name(it), "has to be a name in C"
-
-fn is_name(text: Str) -> Bool {
-  text.get(0) is some(first) and first.is_letter() and text.bytes.all(byte => name_bytes.has(byte))
-}
+import ./source { Source }
 
 const introduction = """
   // Generated by fixpoint. At scale s, the integer n stands for n / 2^s. The bounds below hold if
@@ -216,13 +209,4 @@ fn c_binary(operator: Binary, a: Str, b: Str) -> Text {
     :min => "{a} < {b} ? {a} : {b}"
     :max => "{a} > {b} ? {a} : {b}"
   }
-}
-
-pub fn c_type(bits: Bits) -> Text { "int{c_width(bits)}_t" }
-
-table c_width(bits: Bits) -> Int {
-  2..=8   => 8
-  9..=16  => 16
-  17..=32 => 32
-  else    => 64
 }

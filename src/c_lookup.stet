@@ -1,7 +1,7 @@
 // Writes the C for lookups: the points as arrays, and one function that searches and interpolates.
 import big { Integer }
 import unicode
-import ./c_code { Prefix, c_type }
+import ./c_names { Prefix, c_type }
 import ./formula { CurveId }
 import ./lookup { Entry, Scales }
 import ./program { Program, ValueId }

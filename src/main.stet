@@ -7,19 +7,20 @@ import io
 import scan { LineIndex }
 import system
 import ./c_code
+import ./c_names { Prefix }
 import ./compiled
 import ./parser
 import ./report { Refused }
 
 // Compiles control formulas in real numbers to fixed-point integer code, and bounds its error.
 data Options {
-  file: cli.File?,                  // the formulas, if they aren't on standard input
-  name: c_code.Prefix = "control",  // call the C function NAME_step
+  file: cli.File?,           // the formulas, if they aren't on standard input
+  name: Prefix = "control",  // call the C function NAME_step
 }
 
 Options is cli.Cli { file as "FILE", name as "--name NAME" }
 
-pub fn translate(text: Str, prefix: c_code.Prefix) -> Text fails Refused {
+pub fn translate(text: Str, prefix: Prefix) -> Text fails Refused {
   declared = parser.parse(text) catch e { fail Refused { offset: e.offset, message: e.message } }
   lines = LineIndex(text)
   result = compiled.compile(declared) catch reason { fail report.refusal(declared, reason, lines) }
