@@ -1,12 +1,12 @@
 // Writes the integer program as a C function, with one line for each instruction.
 import unicode
-import ./c_lookup
+import ./c_lookup { Lookups }
 import ./c_names { Prefix, c_type, c_width }
 import ./compiled { Compiled }
 import ./formula { Binary, Unary }
-import ./program { Value, ValueId }
+import ./program { Program, Value, ValueId }
 import ./range { Range }
-import ./source { Source }
+import ./source { Origin, Source }
 
 const introduction = """
   // Generated by fixpoint. At scale s, the integer n stands for n / 2^s. The bounds below hold if
@@ -20,8 +20,19 @@ const preamble = """
   _Static_assert((-3 >> 1) == -2, "a right shift has to keep the sign");
   """
 
-// An input or an output.
-data Parameter { is_input: Bool, name: Text, value: ValueId }
+// An input or an output. `kind`, `name` and `reals` are as the opening comment's table gives them.
+data Parameter { value: ValueId, c_name: Text, kind: Text, name: Text, reals: Text }
+
+// What the step function's body is written from. `is_needed` and `variables` have an item for each
+// value.
+type Body {
+  origins: [Origin],
+  values: [Value],
+  outputs: [Parameter],
+  is_needed: List<Bool>,
+  variables: List<Text>,
+  lookups: Lookups,
+}
 
 // `report` goes in the opening comment.
 pub fn write(declared: Source, result: Compiled, prefix: Prefix, report: Str) -> Text {
@@ -32,18 +43,16 @@ pub fn write(declared: Source, result: Compiled, prefix: Prefix, report: Str) ->
   proved require result.keeps_given_scales(declared)
 
   values = result.program.values
-  parameters = parameters_of(declared, result)
-  is_needed = needed_values(values, parameters)
-  variables = variables_of(declared, values)
-  lookups = c_lookup.write(declared, result.program, is_needed, prefix, variables)
-  summary = "{interface(declared, values, parameters)}\n{report}"
+  outputs = outputs_of(declared, result)
+  parameters = inputs_of(declared, values) + outputs
+  body = Body(declared, result.program, outputs, prefix)
+  summary = "{interface(values, parameters)}\n{report}"
   comment = summary.lines().map(line => if line.is_empty() { "//" } else { "// {line}" })
   scales = parameters.map(
     parameter => "  {prefix}_{parameter.name}_scale = {values[parameter.value].scale},"
   )
-  declarations = parameters.map(parameter => {
-    "  {c_type(values[parameter.value].bits)} {if parameter.is_input { "in_" } else { "*out_" }}{parameter.name}"
-  })
+  declarations =
+    parameters.map(parameter => "  {c_type(values[parameter.value].bits)} {parameter.c_name}")
 
   """
     {introduction}
@@ -56,42 +65,52 @@ pub fn write(declared: Source, result: Compiled, prefix: Prefix, report: Str) ->
     {scales.join("\n")}
     };
 
-    {lookups.function}void {prefix}_step(
+    {body.lookups.function()}void {prefix}_step(
     {declarations.join(",\n")}
     ) \{
-    {lookups.arrays}{body(declared, values, parameters, is_needed, variables, lookups.calls)}}
+    {body.lookups.arrays}{body.statements()}}
 
     """
 }
 
-fn parameters_of(declared: Source, result: Compiled) -> List<Parameter> {
-  var parameters = List<Parameter>()
-  for id, value in result.program.values {
+fn inputs_of(declared: Source, values: [Value]) -> List<Parameter> {
+  var inputs = List<Parameter>()
+  for id, value in values {
     if value.instruction is not :input(_) { continue }
-    parameters.push(Parameter {
-      is_input: true,
-      name: declared.origins[value.node].text,
+    origin = declared.origins[value.node]
+    inputs.push(Parameter {
       value: id,
+      c_name: variable(id, value, origin),
+      kind: "input",
+      name: origin.text,
+      reals: declared.formula.nodes[value.node].range.limits_text(),
     })
   }
 
-  for outcome in result.outcomes {
-    name = declared.origins[outcome.output.node].text
-    parameters.push(Parameter { is_input: false, name, value: outcome.value })
-  }
-
-  parameters
+  inputs
 }
 
-fn interface(declared: Source, values: [Value], parameters: [Parameter]) -> Text {
+fn outputs_of(declared: Source, result: Compiled) -> List<Parameter> {
+  result.outcomes.map(outcome => {
+    name = declared.origins[outcome.output.node].text
+    Parameter {
+      value: outcome.value,
+      c_name: "*out_{name}",
+      kind: "output",
+      name,
+      reals: declared.formula.nodes[outcome.output.node].range.text(),
+    }
+  })
+}
+
+fn interface(values: [Value], parameters: [Parameter]) -> Text {
   var rows: List<List<Text>> = [["", "name", "range", "bits", "scale", "integers"]]
   for parameter in parameters {
     value = values[parameter.value]
-    reals = declared.formula.nodes[value.node].range
     rows.push([
-      if parameter.is_input { "input" } else { "output" },
+      parameter.kind,
       parameter.name,
-      if parameter.is_input { reals.limits_text() } else { reals.text() },
+      parameter.reals,
       "{value.bits}",
       "{value.scale}",
       "[{value.range.low}, {value.range.high}]",
@@ -101,53 +120,19 @@ fn interface(declared: Source, values: [Value], parameters: [Parameter]) -> Text
   unicode.format_table(rows, [:left, :left, :left, :right, :right])
 }
 
-fn variables_of(declared: Source, values: [Value]) -> List<Text> {
-  List.filled_by(values.size, id => {
-    origin = declared.origins[values[id].node].text
-    match values[id].instruction {
-      :input(_) => "in_{origin}"
-      :unary(:keep, _) => "v_{origin}"
-      else => "t{id}"
-    }
-  })
-}
-
-fn body(
-  declared: Source,
-  values: [Value],
-  parameters: [Parameter],
-  is_needed: [Bool],
-  variables: [Text],
-  calls: Map<ValueId, Text>,
-) -> Text {
-  var rows = List<List<Text>>()
-  for id, value in values {
-    (origin, variable) = (declared.origins[value.node].text, variables[id])
-    if value.instruction is :input(_) {
-      if not is_needed[id] { rows.push(["  (void){variable};"]) }
-    } else if is_needed[id] {
-      rows.push([
-        "  const {c_type(value.bits)} {variable} = {c_expression(id, values, variables, calls)};",
-        "// {value.bits} bits, scale {value.scale}: {origin}",
-      ])
-    }
-  }
-
-  for output in parameters {
-    if not output.is_input {
-      rows.push(["  *out_{output.name} = {variables[output.value]};"])
-    }
-  }
-
-  unicode.format_table(rows, [])
+fn Body.new(declared: Source, program: Program, outputs: [Parameter], prefix: Prefix) -> Body {
+  origins = declared.origins[..]
+  values = program.values[..]
+  is_needed = needed_values(values, outputs)
+  variables = List.filled_by(values.size, id => variable(id, values[id], origins[values[id].node]))
+  lookups = Lookups(declared, program, is_needed, prefix)
+  Body { origins, values, outputs, is_needed, variables, lookups }
 }
 
 // Leaves out what no output depends on, which a C compiler would warn about.
-fn needed_values(values: [Value], parameters: [Parameter]) -> List<Bool> {
+fn needed_values(values: [Value], outputs: [Parameter]) -> List<Bool> {
   var is_needed = List.filled(values.size, false)
-  for parameter in parameters {
-    if not parameter.is_input { is_needed[parameter.value] = true }
-  }
+  for output in outputs { is_needed[output.value] = true }
 
   for id, value in reverse values {
     if not is_needed[id] { continue }
@@ -157,30 +142,53 @@ fn needed_values(values: [Value], parameters: [Parameter]) -> List<Bool> {
   is_needed
 }
 
-fn c_expression(
-  at: ValueId,
-  values: [Value],
-  variables: [Text],
-  calls: Map<ValueId, Text>,
-) -> Text {
-  value = values[at]
+fn variable(id: ValueId, value: Value, origin: Origin) -> Text {
+  match value.instruction {
+    :input(_) => "in_{origin.text}"
+    :unary(:keep, _) => "v_{origin.text}"
+    else => "t{id}"
+  }
+}
+
+fn Body.statements(self) -> Text {
+  var rows = List<List<Text>>()
+  for id, value in @values {
+    if value.instruction is :input(_) {
+      if not @is_needed[id] { rows.push(["  (void){@variables[id]};"]) }
+    } else if @is_needed[id] {
+      rows.push([
+        "  const {c_type(value.bits)} {@variables[id]} = {@expression(id)};",
+        "// {value.bits} bits, scale {value.scale}: {@origins[value.node].text}",
+      ])
+    }
+  }
+
+  for output in @outputs {
+    rows.push(["  {output.c_name} = {@variables[output.value]};"])
+  }
+
+  unicode.format_table(rows, [])
+}
+
+fn Body.expression(self, at: ValueId) -> Text {
+  value = @values[at]
   match value.instruction {
     :input(_) => panic("an input is a parameter")
     :constant(number, _, _) => "{number}"
     // C leaves the left shift of a negative number undefined.
-    :shift_left(id, count) => "{variables[id]} * (({c_type(value.bits)})1 << {count})"
+    :shift_left(id, count) => "{@variables[id]} * (({c_type(value.bits)})1 << {count})"
     :shift_right(id, count) =>
-      "({variables[id]} >> {count}) + (({variables[id]} >> {count - 1}) & 1)"
-    :limit(id, limits) => c_limit(variables[id], values[id].range, limits)
-    :unary(operator, id) => c_unary(operator, variables[id])
+      "({@variables[id]} >> {count}) + (({@variables[id]} >> {count - 1}) & 1)"
+    :limit(id, limits) => c_limit(@variables[id], @values[id].range, limits)
+    :unary(operator, id) => c_unary(operator, @variables[id])
     :binary(operator, left, right) => {
       // C computes in the operands' type, so one of them has to be as wide as the result.
-      is_narrow = c_width(max(values[left].bits, values[right].bits)) < c_width(value.bits)
+      is_narrow = c_width(max(@values[left].bits, @values[right].bits)) < c_width(value.bits)
       cast = if is_narrow { "({c_type(value.bits)})" } else { "" }
-      c_binary(operator, "{cast}{variables[left]}", variables[right])
+      c_binary(operator, "{cast}{@variables[left]}", @variables[right])
     }
-    :lookup(_, _) => calls[at]
-    :winner(id) => variables[id]
+    :lookup(_, id) => @lookups.call(at, @variables[id])
+    :winner(id) => @variables[id]
   }
 }
 

@@ -2,6 +2,7 @@
 import big { Integer }
 import unicode
 import ./c_names { Prefix, c_type }
+import ./curve { Span }
 import ./formula { CurveId }
 import ./lookup { Entry, Scales }
 import ./program { Program, ValueId }
@@ -12,50 +13,58 @@ const numbers_per_line = 12
 // The largest number that any C compiler's `int` holds.
 const max_int = 32767
 
-// `function` goes above the step function, and `arrays` at its top, where no other program's names
-// can clash with theirs. `calls` has the expression for each lookup.
-pub data Lookups { function: Text = "", arrays: Text = "", calls: Map<ValueId, Text> = Map() }
+// `arrays` goes at the top of the step function, where no other program's names can clash with
+// theirs. `points` has the arguments by which each lookup's call finds its points in them.
+pub type Lookups {
+  machine: Machine,
+  function_name: Text,
+  pub readonly arrays: Text = "",
+  longest_array: Size = 0,
+  points: Map<ValueId, Text> = Map(),
+}
 
-// The lookups of one curve at the same scales. `entries` has each point that any of them needs.
-data Group { entries: List<Entry?>, lookups: List<ValueId> = [] }
+// The lookups of one curve at the same scales. `entries` has each point that any of them holds.
+data Group { entries: List<Entry?>, lookups: List<(ValueId, Span)> = [] }
 
-pub fn write(
+pub fn Lookups.new(
   declared: Source,
   program: Program,
   is_needed: [Bool],
   prefix: Prefix,
-  variables: [Text],
 ) -> Lookups {
   // No variable starts like this, and none of a program's other names ends like it.
-  function = "curve_{prefix}_lookup"
-  var code = Lookups {}, longest = 0, number = 0
+  var lookups = Lookups { machine: declared.machine, function_name: "curve_{prefix}_lookup" }
+  var number = 0
   for (id, scales), group in groups_of(program, is_needed) {
     number += 1
-    name = declared.curves[id].name
-    (xs, ys) = ("x{number}_{name}", "y{number}_{name}")
-    entries = group.entries.filter_map(entry => entry)
-    longest = max(longest, entries.size)
-    code.arrays.add(
-      "  // The points of {name}, with X at scale {scales.x} and Y at scale {scales.y}.\n"
-    )
-    code.arrays.add(c_array(declared.machine, xs, entries.map(entry => entry.x)))
-    code.arrays.add(c_array(declared.machine, ys, entries.map(entry => entry.y)) + "\n")
-
-    for value in group.lookups {
-      held = program.formula.held_span(program.values[value].node)
-      low = group.entries[..held.first].count(entry => entry is not none)
-      argument = variables[program.values[value].instruction.operands()[0]]
-      code.calls[value] =
-        "{function}({xs}, {ys}, {low}, {low + held.last - held.first}, {argument})"
-    }
+    lookups.add_arrays(number, declared.curves[id].name, scales, group)
   }
 
-  if longest > 0 {
-    code.function =
-      c_function(declared.machine, function, if longest > max_int { "long" } else { "int" })
-  }
+  lookups
+}
 
-  code
+fn Lookups.add_arrays(edit self, number: Int, curve: Str, scales: Scales, group: Group) {
+  (xs, ys) = ("x{number}_{curve}", "y{number}_{curve}")
+  entries = group.entries.filter_map(entry => entry)
+  @longest_array = max(@longest_array, entries.size)
+  @arrays.add("  // The points of {curve}, with X at scale {scales.x} and Y at scale {scales.y}.\n")
+  @arrays.add(c_array(@machine, xs, entries.map(entry => entry.x)))
+  @arrays.add(c_array(@machine, ys, entries.map(entry => entry.y)) + "\n")
+
+  for (lookup, held) in group.lookups {
+    low = group.entries[..held.first].count(entry => entry is not none)
+    @points[lookup] = "{xs}, {ys}, {low}, {low + held.last - held.first}"
+  }
+}
+
+pub fn Lookups.call(self, lookup: ValueId, argument: Str) -> Text {
+  "{@function_name}({@points[lookup]}, {argument})"
+}
+
+// This goes above the step function. It's empty if there are no lookups.
+pub fn Lookups.function(self) -> Text {
+  if @points.is_empty() { return "" }
+  c_function(@machine, @function_name, if @longest_array > max_int { "long" } else { "int" })
 }
 
 fn groups_of(program: Program, is_needed: [Bool]) -> Map<(CurveId, Scales), Group> {
@@ -71,7 +80,7 @@ fn groups_of(program: Program, is_needed: [Bool]) -> Map<(CurveId, Scales), Grou
     })
 
     for i, entry in rounded.entries { group.entries[held.first + i] = entry }
-    group.lookups.push(id)
+    group.lookups.push((id, held))
   }
 
   groups
