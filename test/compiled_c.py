@@ -13,7 +13,6 @@ import random
 import re
 import shutil
 import subprocess
-import sys
 from collections import namedtuple
 from fractions import Fraction
 from pathlib import Path
@@ -146,6 +145,12 @@ def full_words(word):
              "max(a, 3 * b)"]
     return "\n".join([f"word {word}", "input a in [-1.98, 1.98]", "input b in [1, 1.98]",
                       *(f"output y{i} = {form} within 1" for i, form in enumerate(forms))])
+
+
+def files_that_must_compile():
+    return [EXAMPLE.read_text(), AWKWARD_ENDS, FAR_LIMITS, *map(full_words, [8, 9, 16, 17, 32]),
+            SCHEDULE.read_text(), long_curve(), *(curve_file() for _ in range(CURVE_FILES)),
+            *(scale_file() for _ in range(SCALE_FILES))]
 
 
 def exactly(text, values):
@@ -286,6 +291,15 @@ def check_example_ends():
             assert (table[name].low, table[name].high) == (0, 90), name
 
 
+WORD_CHECK = """
+#include <assert.h>
+#include <stdio.h>
+static long long fit(long long n, int bits) {
+  assert((n < 0 ? -n : n) >> (bits - 1) == 0);
+  return n;
+}"""
+
+
 def with_word_checks(code):
     """C narrows a result silently, so each line's result is tested against its stated word."""
     return re.sub(r"= (.*);( +// (\d+) bits)", r"= fit(\1, \3);\2", code)
@@ -308,54 +322,63 @@ def caller(prefix, code, calls):
       }}"""
 
 
-sources = ["""
-#include <assert.h>
-#include <stdio.h>
-static long long fit(long long n, int bits) {
-  assert((n < 0 ? -n : n) >> (bits - 1) == 0);
-  return n;
-}"""]
-printed, callers, expectations = [], [], []
+Program = namedtuple("Program", "text prefix code calls")
 
-check_example_ends()
-reasonable = [EXAMPLE.read_text(), AWKWARD_ENDS, FAR_LIMITS, *map(full_words, [8, 9, 16, 17, 32])]
-drawn = [random_file() for _ in range(FILES)] + [state_file() for _ in range(STATE_FILES)]
-reasonable += [SCHEDULE.read_text(), long_curve(), *(curve_file() for _ in range(CURVE_FILES))]
-reasonable += [scale_file() for _ in range(SCALE_FILES)]
-for index, text in enumerate(reasonable + drawn):
-    prefix = f"f{index}"
-    code = translate(text, prefix)
-    if code is None:
-        assert text not in reasonable, text
-        continue
 
-    calls = run_on_model(text, prefix, code)
-    printed.append(code)
-    sources.append(with_word_checks(code))
-    callers.append(caller(prefix, code, calls))
-    expectations += [(text, inputs, outputs) for inputs, outputs in calls]
+def check_on_model(group, texts):
+    """Runs each file that's accepted on the model, and returns those programs."""
+    programs = []
+    for index, text in enumerate(texts):
+        prefix = f"{group}{index}"
+        if (code := translate(text, prefix)) is not None:
+            programs.append(Program(text, prefix, code, run_on_model(text, prefix, code)))
+    return programs
 
-with_state = sum("*out_next," in code for code in printed)
-assert with_state > STATE_FILES / 2, f"only {with_state} files with state were accepted"
-assert len(printed) - with_state - len(reasonable) > FILES / 3, f"only {len(printed)} files were accepted"
-if not shutil.which("cc"):
-    with open(os.environ["SKIP_FILE"], "w") as file:
-        file.write("there's no C compiler")
-    sys.exit(0)
 
-# A random min(x, x) compares a value with itself, which is the only warning that is allowed.
-with open("printed.c", "w") as file:
-    file.write("\n".join(printed))
-subprocess.run("cc -std=c11 -Wall -Wextra -pedantic -Werror -Wno-tautological-compare -c printed.c",
-               shell=True, check=True)
+def check_warnings(programs):
+    """A random min(x, x) compares a value with itself, which is the only warning that is allowed."""
+    Path("printed.c").write_text("\n".join(program.code for program in programs))
+    subprocess.run("cc -std=c11 -Wall -Wextra -pedantic -Werror -Wno-tautological-compare -c printed.c",
+                   shell=True, check=True)
 
-with open("checked.c", "w") as file:
-    file.write("\n".join([*sources, "int main(void) {", *callers, "}"]))
-subprocess.run("cc -fsanitize=undefined -fsanitize-undefined-trap-on-error -o checked checked.c",
-               shell=True, check=True)
 
-results = subprocess.check_output("./checked", text=True).splitlines()
-assert len(results) == len(expectations)
-for result, (text, inputs, outputs) in zip(results, expectations):
-    assert list(map(int, result.split())) == list(outputs.values()), (text, inputs, result)
-print(f"{len(printed)} programs and {len(results)} calls were checked")
+def check_with_compiler(programs):
+    """Makes the model's calls again in compiled C, which has to give the same integers."""
+    functions = [with_word_checks(program.code) for program in programs]
+    callers = [caller(program.prefix, program.code, program.calls) for program in programs]
+    Path("checked.c").write_text("\n".join([WORD_CHECK, *functions, "int main(void) {", *callers, "}"]))
+    subprocess.run("cc -fsanitize=undefined -fsanitize-undefined-trap-on-error -o checked checked.c",
+                   shell=True, check=True)
+
+    results = subprocess.check_output("./checked", text=True).splitlines()
+    calls = [(program.text, *call) for program in programs for call in program.calls]
+    for result, (text, inputs, outputs) in zip(results, calls, strict=True):
+        assert list(map(int, result.split())) == list(outputs.values()), (text, inputs, result)
+    print(f"{len(programs)} programs and {len(results)} calls were checked")
+
+
+def main():
+    check_example_ends()
+    random_files = [random_file() for _ in range(FILES)]
+    state_files = [state_file() for _ in range(STATE_FILES)]
+    good_files = files_that_must_compile()
+
+    good = check_on_model("good", good_files)
+    refused = set(good_files) - {program.text for program in good}
+    assert not refused, refused
+    drawn = check_on_model("random", random_files)
+    assert len(drawn) > FILES / 3, f"only {len(drawn)} random files were accepted"
+    with_state = check_on_model("state", state_files)
+    assert len(with_state) > STATE_FILES / 2, f"only {len(with_state)} files with state were accepted"
+
+    if not shutil.which("cc"):
+        Path(os.environ["SKIP_FILE"]).write_text("there's no C compiler")
+        return
+
+    programs = good + drawn + with_state
+    check_warnings(programs)
+    check_with_compiler(programs)
+
+
+if __name__ == "__main__":
+    main()
