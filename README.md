@@ -1,17 +1,29 @@
 # fixpoint
 
-Compiles control formulas in real numbers to fixed-point integer code. You declare the inputs'
-ranges, the word sizes and the error that you accept. It chooses where each value's binary point
-sits, inserts the shifts and the rounding, and prints a C function. The function's opening comment
-gives each output's error bound, and names the operations that add most to it.
+fixpoint is for people who design control formulas in real numbers, and have to run them on a
+controller that has only integers. You declare the inputs' ranges, the word sizes and the error that
+you accept. It chooses where each value's binary point sits, inserts the shifts and the rounding, and
+prints a C function. It also gives each output's error bound, and names the roundings that add most.
 
-    stet build
-    tmp/main examples/pitch.ctl > pitch.c
-    printf 'word 8\ninput x in [0, 3]\noutput y = 0.3 * x within 0.02\n' | tmp/main --name gain
+## Running it
 
-The last command prints this, among other lines. At scale s, the integer n stands for n / 2^s.
+Run `stet build`, which writes the program to tmp/main. Then give it some formulas:
+
+```sh
+tmp/main --name gain <<'END'
+word 8
+input x in [0, 3]
+output y = 0.3 * x within 0.02
+END
+```
+
+That prints the C below. To read a file instead, run `tmp/main examples/pitch.ctl > pitch.c`. Without
+`--name`, the function is called `control_step`.
 
 ```c
+// Generated by fixpoint. At scale s, the integer n stands for n / 2^s. The bounds below hold if
+// each input is inside its range, and is rounded to the nearest integer at its scale.
+//
 //         name  range     bits  scale  integers
 // input   x     [0, 3]       8      5  [0, 96]
 // output  y     [0, 0.9]     8      7  [0, 116]
@@ -20,6 +32,16 @@ The last command prints this, among other lines. At scale s, the integer n stand
 //    42.9%  rounding the input x to a step of 2^-5, at 2:7
 //    35.7%  rounding 0.3 * x to a step of 2^-7, at 3:16
 //    21.4%  rounding the constant 0.3 to a step of 2^-8, at 3:12
+
+#include <stdint.h>
+
+// (n >> k) + ((n >> (k - 1)) & 1) is n / 2^k, rounded to the nearest. It needs no spare bit.
+_Static_assert((-3 >> 1) == -2, "a right shift has to keep the sign");
+
+enum {
+  gain_x_scale = 5,
+  gain_y_scale = 7,
+};
 
 void gain_step(
   int8_t in_x,
@@ -33,21 +55,21 @@ void gain_step(
 }
 ```
 
-The caller rounds each input to the nearest integer at its scale, and keeps it inside its range. The
-C code doesn't check that. The scales that the compiler chooses change when the formulas do, so use the
-constants that the file defines, such as `gain_x_scale`. Or, if an encoder gives sixteenths of a degree
-and a drive takes thirty-seconds, give those scales, and they stay (see [Given scales](#given-scales)):
+Here `x` has scale 5, so the caller passes 1.5 as 48. It gets back 58, which at scale 7 stands for
+about 0.453. The scales that the compiler chooses change when the formulas do, so use the constants
+that the file defines, such as `gain_x_scale`.
 
-    word 16
-    input blade in [0, 90] scale 4
-    output y = 0.3 * blade within 0.05 scale 5
+The caller has to round each input to the nearest integer at its scale, and keep it inside its range.
+The C code doesn't check that. It's safe to limit an input by either the table's range or its integers.
+An output's range is that of the real formula, which the controller may pass by as much as the bound.
+It never leaves the output's integers.
 
-It's safe to limit an input by either the table's range or its integers. An output's range is that
-of the real formula, which the controller may pass by as much as the bound. It never leaves the
-output's integers.
+**The bound is for one cycle.** It doesn't cover error that builds up in an integrator or a filter, so
+read [State](#state) before you write one.
 
-The exit code is 1 if the formulas are refused, and then only standard error is written. It's 2 for a
-wrong option, or if reading or writing fails.
+The formulas are refused if a bound is above the accepted error, or if a divisor may be zero. After
+any refusal the exit code is 1, and only standard error is written. The code is 2 for a wrong option,
+or if reading or writing fails.
 
 ## The formulas
 
@@ -72,22 +94,39 @@ state its limit with `max`. A square is known not to be negative.
 An operand of a min, a max or a clamp that can't win, either in real numbers or after rounding, costs
 the other no precision, however far away it is. So `clamp(x, 0, 1e9)` is as good as `clamp(x, 0, 100)`.
 
-A clamp is refused if its low limit is found to be always above its high one, as in
-`clamp(demand, blade + 0.08, blade - 0.08)`. The compiler takes low minus high, and multiplies out sums,
-differences, negations and constant factors or divisors, through named values too. It collects like
-terms, counts each by its own range, and refuses the clamp if the result is always above zero.
+Check the order of a clamp's limits yourself, since [only some crossings are detected](#crossed-clamps).
 
-Other crossings aren't detected, and where limits cross, the high one wins. These are accepted:
+## Curves
 
-- Limits that cross for only some inputs, or that may just meet.
-- Limits whose crossing is hidden inside a product of variables, a division by a variable, a power, an
-  `abs`, a `min`, a `max`, a clamp or a lookup. Each of those is one term, and is only like the same
-  operation on the same operands. So `a * b` is like `2 * (a * b)`, but not `b * a` or `2 * a * b`, and
-  `min(blade + 1, 90)` isn't like `blade`. A `let` with `bits` isn't a constant factor.
-- Limits that only cross because different terms move together, such as `x` and `x^2 - 0.1` for `x` in
-  [0, 1].
+Declare a gain schedule, a power curve or a sine by its points, as examples/schedule.ctl does:
+
+    word 16
+    curve cp = (2, 0.02), (5, 0.35), (8, 0.485), (13, 0.22)
+    input ratio in [2, 13]
+    output power = cp(ratio) within 0.0001
+    output inverse = 1 / cp(ratio) within 0.5
+
+A curve has two or more points (X, Y). Both are constant expressions, and the Xs rise strictly. It's
+straight between its points, and flat beyond the first and the last. Errors are measured against
+that, so they don't count how well the points follow a true sine.
+
+A lookup may stand in any expression below its curve. Its range runs from the least to the greatest
+value that the curve takes over its argument's range. Its bound counts the argument's error times the
+steepest slope that it reaches, `rounding the points of cp` and `interpolating cp(ratio)`.
+
+The C holds the points as constant arrays, and a lookup is one binary search, one multiplication and
+one division. The points that a lookup needs share one scale for X and one for Y, so a very distant
+one costs precision. An argument that ends on a point, even one such as `100 / 3.6`, doesn't need the
+point beyond it. Points that round together make a jump, which the bound counts.
 
 ## Given scales
+
+The hardware may fix a scale for you. If an encoder gives sixteenths of a degree and a drive takes
+thirty-seconds, give those scales, and they stay however the formulas change:
+
+    word 16
+    input blade in [0, 90] scale 4
+    output y = 0.3 * blade within 0.05 scale 5
 
 An `input` or an `output` may give `scale N`, after any `bits` and before any `feeds`. N is a whole
 number from -64 to 64, in digits. The value is passed at that scale, in the same bits as without it. The
@@ -119,6 +158,11 @@ The file is refused if the output's real range isn't inside the input's, so clam
 be declared above, and only one output may feed it. To fix the state's scale, give it on the input. An
 output that gives another scale than its input has is refused.
 
+Without `feeds`, even a clamped output may have another scale than the input, or integers that the
+input doesn't allow. The guarantees don't cover passing those back in.
+
+### Filters
+
 Write a filter as its state plus a small change, inside a clamp:
 
     word 16
@@ -133,33 +177,24 @@ Slow state needs extra bits and a fine scale, since it stops once a cycle's chan
 With 16 bits for `s`, this filter stops at 43.05 for a steady 45. A coarse given scale does the same,
 whatever the bits. Neither the bound nor a warning shows that.
 
-Without `feeds`, even a clamped output may have another scale than the input, or integers that the
-input doesn't allow. The guarantees don't cover passing those back in.
+## Crossed clamps
 
-## Curves
+A clamp is refused if its low limit is found to be always above its high one, as in
+`clamp(demand, blade + 0.08, blade - 0.08)`. The compiler takes low minus high, and multiplies out sums,
+differences, negations and constant factors or divisors, through named values too. It collects like
+terms, counts each by its own range, and refuses the clamp if the result is always above zero.
 
-Declare a gain schedule, a power curve or a sine by its points, as examples/schedule.ctl does:
+Other crossings aren't detected, and where limits cross, the high one wins. These are accepted:
 
-    word 16
-    curve cp = (2, 0.02), (5, 0.35), (8, 0.485), (13, 0.22)
-    input ratio in [2, 13]
-    output power = cp(ratio) within 0.0001
-    output inverse = 1 / cp(ratio) within 0.5
+- Limits that cross for only some inputs, or that may just meet.
+- Limits whose crossing is hidden inside a product of variables, a division by a variable, a power, an
+  `abs`, a `min`, a `max`, a clamp or a lookup. Each of those is one term, and is only like the same
+  operation on the same operands. So `a * b` is like `2 * (a * b)`, but not `b * a` or `2 * a * b`, and
+  `min(blade + 1, 90)` isn't like `blade`. A `let` with `bits` isn't a constant factor.
+- Limits that only cross because different terms move together, such as `x` and `x^2 - 0.1` for `x` in
+  [0, 1].
 
-A curve has two or more points (X, Y). Both are constant expressions, and the Xs rise strictly. It's
-straight between its points, and flat beyond the first and the last. Errors are measured against
-that, so they don't count how well the points follow a true sine.
-
-A lookup may stand in any expression below its curve. Its range runs from the least to the greatest
-value that the curve takes over its argument's range. Its bound counts the argument's error times the
-steepest slope that it reaches, `rounding the points of cp` and `interpolating cp(ratio)`.
-
-The C holds the points as constant arrays, and a lookup is one binary search, one multiplication and
-one division. The points that a lookup needs share one scale for X and one for Y, so a very distant
-one costs precision. An argument that ends on a point, even one such as `100 / 3.6`, doesn't need the
-point beyond it. Points that round together make a jump, which the bound counts.
-
-## What's proved, and what isn't
+## What's proved
 
 These are proved of the integer program, before it's written as C. They hold at chosen and at given
 scales, if the caller keeps each input in its range and rounds it to the nearest step. A tie may go
@@ -187,32 +222,35 @@ either way, but an encoder that truncates isn't covered by the bound.
 The proofs take the real inputs and the curves' points to be fractions, of any size and precision.
 src/evaluation.stet states the first four rules in ordinary fractions and integers.
 
-The proofs start from the formulas as they were parsed, and stop before any text is written. These
-are only tested:
+## What's only tested
 
-- **Reading the formulas, and writing the C.** The printed C is run against exact fractions on a model
-  of a controller whose `int` has 16 bits, where any overflow fails. The local C compiler, if there is
-  one, has to give the same integers with overflow checks on. No real 16-bit compiler is tried.
-- **The printed table and bounds.** The ranges, bits, scales and integers are held to what was declared
-  and to the values that occur in those runs. That shortening a range or a bound rounds it in the safe
-  direction is proved, but writing its digits isn't.
-- **That refusals are deserved.** Random formulas include divisors that miss zero by about one step.
-  Each divisor that's said to round to zero is checked, along with the roundings that the refusal
-  names, and most random formulas have to compile. Random state whose real range is inside its input's
-  is never refused for its range, and chosen cases that pass it by as little as 1e-200 are. Random sums
-  are refused as a clamp's limits if they always cross by 1e-150, and aren't if they may meet.
-- **The choice of words and scales.** The words are the ones declared, the scales are good ones, and
-  most bounds are close to errors that really occur. An operand of a min, a max or a clamp that can't
-  win adds none of its error to a bound, and a far one leaves the other's integers and bound as they
-  are. One with a finer scale may widen the result, and narrowing that counts a rounding. Giving the
-  scale that the compiler would have chosen changes no integer or bound, and a given scale is only
-  refused as too fine if the value's integers wouldn't fit.
-- **Where a filter settles.** The one above is run as printed C until it stops, for a few inputs.
-- **That a lookup is tight and quick.** Its range is no wider than the curve's values, it holds just the
-  points that it needs, its argument's error grows by no more than the steepest slope, and its search
-  takes logarithmically many steps.
-- **The ranking of the operations, and their percentages.** They're compared with cases worked by
-  hand, and with a second calculation on the example and on random formulas. They're shares of the
-  bound, and not of the error in any one cycle. How a lookup's bound is split among its three causes is
-  only compared with cases worked by hand. If a value is always zero, the rounding that made it so is
-  named, and not the operations that pass that zero on.
+The proofs start from the formulas as they were parsed, and stop before any text is written. So reading
+the formulas, writing the C, and printing the table and the bounds are only tested. It's proved that
+shortening a range or a bound rounds it in the safe direction, but not that its digits are written
+correctly. The tests run the printed C against exact fractions, on a model of a controller whose `int`
+has 16 bits, and again through the local C compiler if there is one. No real 16-bit compiler is tried.
+
+The proofs say that a program is safe, but not that it's a good one. It's only tested that the words
+are the ones that you declared, that the scales are well chosen, and that most bounds are close to
+errors that really occur. The same goes for what this page says about an operand that can't win, about
+where a filter settles, and about a lookup's tight range, its points, its slope and its speed.
+
+It's only tested that a refusal is deserved, whether it's of a divisor that rounds to zero, a crossed
+clamp, state that leaves its range or a scale that's too fine.
+
+Which roundings a report names, their order and their percentages are only tested too. The percentages
+are shares of the bound, and not of the error in any one cycle.
+
+## Working on it
+
+Run `stet prove --thorough`, and then `stet test --thorough --scripts`. NOTES.md has the rules that a
+change has to keep.
+
+Start reading at `translate` in src/main.stet. The parser builds a `Formula`, src/scaling.stet proposes
+instructions for it, and src/program.stet checks each one and works out its bound. Then src/report.stet
+and src/c_code.stet write the text.
+
+Each module's own tests are beside it. Those in src/end_to_end check what's printed, and those in
+src/against_model compare the compiler with the model in src/model. The scripts in test/ run the built
+program. The models, the spec functions and src/evaluation.stet repeat some of the compiler's work in
+order to check it, so keep them separate from it.

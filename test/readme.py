@@ -32,6 +32,11 @@ def settled(text, x, start=0):
     raise AssertionError(f"this never settles: {text}")
 
 
+# The first example prints exactly what's shown.
+command, shown = (re.search(rf"^```{kind}\n(.*?)^```", README, re.M | re.S)[1] for kind in ["sh", "c"])
+assert subprocess.check_output(command.replace("tmp/main", '"$PROGRAM"'), shell=True, text=True) == shown
+assert c_machine.Function(shown).call({"x": 48}, int_bits=16) == {"y": 58}
+
 for example in EXAMPLES:
     translate(example)
 
