@@ -67,8 +67,7 @@
 - A min or a max takes its bound from its worse operand, and only that one's roundings are named. But an
   operand can't win, and doesn't count, if both its real range and its integers lie on the losing side
   of the other's, or only touch them. If that holds at the winner's own scale, and comparing would round
-  the winner, the C just copies it. Otherwise they're still compared. A finer loser may then widen the
-  result, so with `x` in [0, 1], `max(x, -0.001)` has twice the bound of `x`.
+  the winner, the C just copies it. Otherwise they're still compared, even if the loser is finer.
 
 ### Lookups
 - A lookup holds the points from the last one at or below its argument's real range to the first one at

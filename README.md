@@ -93,6 +93,8 @@ state its limit with `max`. A square is known not to be negative.
 
 An operand of a min, a max or a clamp that can't win, either in real numbers or after rounding, costs
 the other no precision, however far away it is. So `clamp(x, 0, 1e9)` is as good as `clamp(x, 0, 100)`.
+But one with a finer scale may widen the result, and narrowing that counts a rounding. With `x` in
+[0, 1], `max(x, -0.001)` has twice the bound of `x`.
 
 Check the order of a clamp's limits yourself, since [only some crossings are detected](#crossed-clamps).
 
@@ -232,8 +234,9 @@ has 16 bits, and again through the local C compiler if there is one. No real 16-
 
 The proofs say that a program is safe, but not that it's a good one. It's only tested that the words
 are the ones that you declared, that the scales are well chosen, and that most bounds are close to
-errors that really occur. The same goes for what this page says about an operand that can't win, about
-where a filter settles, and about a lookup's tight range, its points, its slope and its speed.
+errors that really occur. It's also only tested that giving the scale that the compiler would have chosen
+changes nothing. The same goes for what this page says about an operand that can't win, about where a
+filter settles, and about a lookup's tight range, its points, its slope and its speed.
 
 It's only tested that a refusal is deserved, whether it's of a divisor that rounds to zero, a crossed
 clamp, state that leaves its range or a scale that's too fine.
